@@ -1,0 +1,53 @@
+# Notes
+
+## Open questions
+The brief leaves these open. Each says what the app does until the owner decides otherwise.
+
+- **What if hay spoils after it has all been reserved?** The barn may never hold less than is owed, so the farmer can only take out bales that nobody has reserved. To take out more, the farmer first releases some of an owner's bales, and that owner sees who did it.
+- **What is an owner's "pace so far"?** It's the bales that they had collected before their latest haul, over the days from their first load to that haul. The latest haul is left out, since it's still being eaten. The details are under Forecasts.
+- **What happens to hay that's never collected?** It stays reserved until the farmer opens the next season, which starts from a fresh count with no reservations.
+- **May anyone reserve?** Anyone with an email address can join and reserve. The farmer can release their bales and disable their account.
+- **Is money involved?** The app keeps no prices or payments.
+
+## Rules that always hold
+1. My collected and requested loads never add up to more than I've reserved.
+2. I can only release bales that I haven't requested or collected.
+3. Everyone's uncollected reservations never add up to more than the barn holds, even when two of us claim the same bales at once.
+4. Only I or the farmer can change my reservation, and every change stays in its history.
+5. Only I or the farm can request or cancel my loads.
+6. Only the farm can mark a load collected, or take that back.
+7. Only the farmer can open a season, change its terms or change the barn's count, and every change to the count stays in the barn's log.
+8. Once a new season is opened, nothing in an earlier one changes.
+9. Other owners can't see my reservation or my loads. They only see how many bales are free.
+
+"The farm" is the farmer and any farmhands.
+
+| | Visitor | Owner | Farmhand | Farmer |
+|-|-|-|-|-|
+| See the season's end, the farm's notice and the free bales | no | yes | yes | yes |
+| See a reservation, its loads and its forecast | no | their own | all | all |
+| Reserve and release | no | their own | their own | all |
+| Request and cancel loads | no | their own | all | all |
+| Mark loads collected, and see the barn's count and log | no | no | yes | yes |
+| Invite and disable owners | no | no | yes | yes |
+| Open a season, change the count, give roles | no | no | no | yes |
+
+## Other rules
+### Seasons
+- A season ends today at the earliest, and within 18 months. Its last day counts as part of it.
+- Days are counted in the time zone of the device on which the farmer opened the season.
+- After its last day, nobody can reserve or request. Loads can still be collected or canceled, bales can be released, and the farmer can move the end later.
+- The next season can be opened once this one has ended and no load is waiting.
+
+### Loads
+- A pickup is requested for a day from today to the season's end. One that's overdue keeps its bales until it's collected or canceled.
+- The farm can record a different count than was requested, if the reservation covers it, and any day in the last 180.
+- The farm can record a load that nobody requested, for an owner who just turned up.
+- Taking back a collection makes the load wait again, as it was requested.
+
+### Forecasts
+- Only collected loads count toward a pace.
+- Loads collected up to two days before the latest one belong to the same haul, since a big order may take a weekend to move.
+- There's no forecast until the latest haul is at least a week after the first load, or once the season has ended.
+- An owner can't have fed more than they've collected. So if they stay away for longer than their hay should have lasted, their pace slows to all that they've collected over the days until today.
+- Bales to spare are rounded down, and bales short are rounded up.
