@@ -1,0 +1,12 @@
+// How the screens word their counts and dates.
+import locale
+import time
+import ../../src/seasons { Overview }
+
+pub fn season_end(season: Overview) -> Text {
+  last_day = locale.date(season.terms.ends_on)
+  days = time.days_between(season.today, season.terms.ends_on)
+  if days < 0 { return "The season ended on {last_day}." }
+  if days == 0 { return "The season ends today." }
+  "The season ends on {last_day}, in {days.with_noun("day", "days")}."
+}

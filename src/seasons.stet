@@ -1,0 +1,50 @@
+// Opening a season, and what everyone may know about it.
+import calls
+import time { Date }
+import tzdata
+import server/backend { Now, Tx, User }
+import ./access
+import ./records { Season, Terms }
+import ./state { State }
+
+pub data Overview { number: Int, terms: Terms, today: Date, has_ended: Bool }
+
+// Gives none until the farmer opens the first season.
+export query current(_: User, db: State, now: Now) -> Overview? {
+  season = try db.seasons.get(db.season_number)
+  Overview {
+    number: db.season_number,
+    terms: season.terms,
+    today: season.today(now),
+    has_ended: season.has_ended(now),
+  }
+}
+
+export mutation open(edit db: State, edit tx: Tx, zone: Text, terms: Terms) {
+  access.writer(tx).permit(:run_barn)
+  if tzdata.load(zone) is none {
+    fail calls.invalid("Your device's time zone isn't a known one.")
+  }
+
+  if db.seasons.get(db.season_number) is some(previous) and not previous.has_ended(tx.now) {
+    fail calls.invalid("A season is already open.")
+  }
+
+  season = Season { terms, zone }
+  check_end(terms.ends_on, season.today(tx.now))
+  db.season_number += 1
+  db.seasons.insert(db.season_number, season)
+}
+
+// This catches a mistyped year, which would have every owner told to reserve far too much.
+const max_months = 18
+
+fn check_end(ends_on: Date, today: Date) {
+  if ends_on < today {
+    fail calls.invalid("That day has already passed.", field: "ends_on")
+  }
+
+  if today.plus_months(max_months) is some(latest) and ends_on > latest {
+    fail calls.invalid("Choose a day within the next {max_months} months.", field: "ends_on")
+  }
+}

@@ -1,0 +1,70 @@
+import calls { ExportCall }
+import test_tabs
+import server/scenarios { TestClient, wait }
+import ./account { joined, signed_in }
+import ./main { play }
+import ./people { invited }
+
+pub fn day(text: Str) -> Date { Date.parse(text) else panic("that isn't a date") }
+
+// Sends a call that should be refused, and returns what the person is told.
+pub fn refusal<T: Owned>(client: TestClient, call: ExportCall<T>) -> Text {
+  _ = client.send(call) catch error { return error.message }
+  "It wasn't refused."
+}
+
+fn opening(last_day: Str, zone: Str = "UTC") -> ExportCall<()> {
+  Server.seasons.open(zone, Terms { ends_on: day(last_day), notice: "" })
+}
+
+pub fn overview(client: TestClient) -> Overview {
+  client.send(Server.seasons.current()) else panic("no season has been opened")
+}
+
+test "only the farmer opens a season, and only one at a time" with scenarios {
+  play(() => {
+    for client in [joined("ann"), invited("hal", :farmhand).0] {
+      expect refusal(client, opening("2027-04-30")).starts_with("Only the farmer can")
+    }
+
+    farmer = signed_in("farmer")
+    farmer.send(opening("2027-04-30"))
+    expect refusal(farmer, opening("2028-04-30")) == "A season is already open."
+  })
+}
+
+test "a season needs a real time zone, and an end within 18 months" with scenarios {
+  play(() => {
+    farmer = signed_in("farmer")
+    expect refusal(farmer, opening("2027-02-28")) == "That day has already passed."
+    expect refusal(farmer, opening("2028-09-02")) == "Choose a day within the next 18 months."
+    expect refusal(farmer, opening("2027-04-30", "Mars/Olympus")).contains("time zone")
+    farmer.send(opening(each("2027-03-01", "2028-09-01")))
+  })
+}
+
+test "a season lasts until midnight at the farm" with scenarios {
+  play(() => {
+    farmer = signed_in("farmer")
+    farmer.send(opening("2027-03-01", "America/Denver"))
+    wait(21h)  // It's now 06:00 on March 2 in UTC, and 23:00 on March 1 in Denver.
+    expect overview(farmer).today == day("2027-03-01") and not overview(farmer).has_ended
+    wait(1h)
+    expect overview(farmer).has_ended
+  })
+}
+
+test "an owner waits for the farmer to open the season" with scenarios, test_tabs {
+  play(() => {
+    (ann, farmer) = (joined("ann").open_tab("/"), signed_in("farmer").open_tab("/"))
+    expect ann.is_visible("The farmer hasn't opened a season yet. Check back soon.")
+
+    farmer.type("Season ends on", "2026-04-30")
+    farmer.click("Open the season")
+    expect farmer.is_visible("That day has already passed.")
+    farmer.type("Season ends on", "2027-04-30")
+    farmer.click("Open the season")
+    wait(3s)
+    expect ann.is_visible("The season ends on Apr 30, 2027, in 60 days.")
+  })
+}
