@@ -10,3 +10,8 @@
 .sign-in-again > .row { order: -1 }
 .sign-in-again::backdrop { background: var(--background) }
 fieldset[name=code] { display: contents }
+
+.account-link { display: flex; align-items: center; gap: 0.5rem; color: inherit; text-decoration: none }
+.first-season { width: 100%; max-width: 32rem; margin-inline: auto }
+.form-dialog { width: 27rem }
+.written { white-space: pre-line; overflow-wrap: anywhere }

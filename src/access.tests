@@ -4,12 +4,20 @@ import server/two_worlds
 import ./account { joined, signed_in }
 import ./main { play }
 import ./people { invited }
+import ./seasons { open_farm }
+
+fn with_open_farm(scene: fn()) {
+  play(() => {
+    _ = open_farm(100)
+    scene()
+  })
+}
 
 // This fails if a user can see or change what's another's, or use what's only for staff. It finds
 // each export by itself. What the app is meant to share is listed here.
 test "each route keeps users apart" with scenarios {
   set_time_limit(5m)
-  access_test.run(play, set_up_users, [
+  access_test.run(with_open_farm, set_up_users, [
     :shared("/_calls/account/join"),
     :shared("/_calls/reset/*"),
     :shared_reply("/_calls/seasons/current"),
@@ -34,8 +42,9 @@ test "only staff can tell what a member's email address is" with scenarios {
 
 // List what a lower role may use after `except`, so that a route that's added later is refused too.
 const only_for_farmers = """
-  /_calls/people/* except /_calls/people/list /_calls/people/invite /_calls/people/withdraw
-  /_calls/people/set_disabled
+  /_calls/barn/* /_calls/people/* /_calls/seasons/*
+  except /_calls/barn/summary /_calls/seasons/current
+  /_calls/people/list /_calls/people/invite /_calls/people/withdraw /_calls/people/set_disabled
   """
 
 // This is called for each of two users, on one server. If the test can't make an export work, it
@@ -48,7 +57,9 @@ fn set_up_users(name: Str) -> Customer {
   Customer {
     people: [user],
     staff: [copy farmer, copy clerk],  // They may see every user's data.
-    staff_only: ["/_calls/people/*", "/_calls/seasons/open"],
+    staff_only: [
+      "/_calls/people/*", "/_calls/barn/*", "/_calls/seasons/open", "/_calls/seasons/set_terms",
+    ],
     refused: [(signed_out, "/_calls/account/me"), (clerk, only_for_farmers)],
     leavers: [(leaver, farmer.new_call(Server.people.set_disabled(leaver_id, true)))],
   }

@@ -1,9 +1,11 @@
 // Opening a season, and what everyone may know about it.
-import calls
+import calls { Edit }
 import time { Date }
 import tzdata
 import server/backend { Now, Tx, User }
+import ../share/counts { Bales }
 import ./access
+import ./barn
 import ./records { Season, Terms }
 import ./state { State }
 
@@ -20,7 +22,7 @@ export query current(_: User, db: State, now: Now) -> Overview? {
   }
 }
 
-export mutation open(edit db: State, edit tx: Tx, zone: Text, terms: Terms) {
+export mutation open(edit db: State, edit tx: Tx, zone: Text, bales: Bales, terms: Terms) {
   access.writer(tx).permit(:run_barn)
   if tzdata.load(zone) is none {
     fail calls.invalid("Your device's time zone isn't a known one.")
@@ -34,6 +36,20 @@ export mutation open(edit db: State, edit tx: Tx, zone: Text, terms: Terms) {
   check_end(terms.ends_on, season.today(tx.now))
   db.season_number += 1
   db.seasons.insert(db.season_number, season)
+  barn.restock(edit db, edit tx, bales, "Opening count")
+}
+
+// `number` keeps a form that was left open since last season from changing this one.
+export mutation set_terms(edit db: State, edit tx: Tx, number: Int, change: Edit<Terms>) -> Terms {
+  access.writer(tx).permit(:run_barn)
+  var season = db.season()
+  if number != db.season_number { fail calls.invalid("A new season has been opened since.") }
+
+  terms = change.over(season.terms)
+  if terms.ends_on != season.terms.ends_on { check_end(terms.ends_on, season.today(tx.now)) }
+  season.terms = terms
+  db.seasons.put(number, season)
+  terms
 }
 
 // This catches a mistyped year, which would have every owner told to reserve far too much.

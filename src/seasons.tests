@@ -13,8 +13,15 @@ pub fn refusal<T: Owned>(client: TestClient, call: ExportCall<T>) -> Text {
   "It wasn't refused."
 }
 
-fn opening(last_day: Str, zone: Str = "UTC") -> ExportCall<()> {
-  Server.seasons.open(zone, Terms { ends_on: day(last_day), notice: "" })
+fn opening(last_day: Str, zone: Str = "UTC", bales: Int = 100) -> ExportCall<()> {
+  Server.seasons.open(zone, bales, Terms { ends_on: day(last_day), notice: "" })
+}
+
+// Opens a season, and returns the farmer.
+pub fn open_farm(bales: Int, last_day: Str = "2027-04-30") -> TestClient {
+  farmer = signed_in("farmer")
+  farmer.send(opening(last_day, bales: bales))
+  farmer
 }
 
 pub fn overview(client: TestClient) -> Overview {
@@ -54,11 +61,30 @@ test "a season lasts until midnight at the farm" with scenarios {
   })
 }
 
+test "only the farmer changes the terms, and not from a form that's out of date" with scenarios {
+  play(() => {
+    farmer = open_farm(100)
+    terms = overview(farmer).terms
+    later = Edit.of(terms, Terms { ..terms, ends_on: day("2027-05-15") })
+    too_early = Edit.of(terms, Terms { ..terms, ends_on: day("2027-02-28") })
+    for client in [joined("ann"), invited("hal", :farmhand).0] {
+      expect refusal(client, Server.seasons.set_terms(1, later)).starts_with("Only the farmer can")
+    }
+
+    expect refusal(farmer, Server.seasons.set_terms(1, too_early)) == "That day has already passed."
+    expect refusal(farmer, Server.seasons.set_terms(0, later)).starts_with("A new season")
+    expect farmer.send(Server.seasons.set_terms(1, later)).ends_on == day("2027-05-15")
+    stale = Edit.of(terms, Terms { ..terms, ends_on: day("2027-06-01") })
+    expect farmer.send(Server.seasons.set_terms(1, stale)) fails e and e.code == "changed_elsewhere"
+  })
+}
+
 test "an owner waits for the farmer to open the season" with scenarios, test_tabs {
   play(() => {
     (ann, farmer) = (joined("ann").open_tab("/"), signed_in("farmer").open_tab("/"))
     expect ann.is_visible("The farmer hasn't opened a season yet. Check back soon.")
 
+    farmer.type("Bales in the barn", "500")
     farmer.type("Season ends on", "2026-04-30")
     farmer.click("Open the season")
     expect farmer.is_visible("That day has already passed.")

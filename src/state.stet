@@ -4,7 +4,7 @@ import calls
 import server/members
 import server/saved_state
 import server/store
-import ./records { Season, UserName }
+import ./records { Season, StockEntry, UserName }
 import ./roles { Role }
 
 pub type State {
@@ -14,6 +14,7 @@ pub type State {
   // Seasons are numbered from 1, so this is 0 until the first one is opened.
   pub season_number: Int = 0,
   pub seasons: store.Table<Int, Season> = store.Table(),
+  pub stock_log: store.Table<(Int, Text), StockEntry> = store.Table(),  // by season and id
 }
 
 pub State is store.Tables
@@ -41,24 +42,46 @@ pub State is saved_state.Stored {
 
   // These say who may change what. They're tested at every change, and proved of every mutation.
   fn rules(before: State, after: State, edit tx: saved_state.Tx) {
-    State { names, season_number, seasons } = after
+    State { names, season_number, seasons, stock_log } = after
     is_farm = tx.role >= Role.farmhand.rank()
     is_farmer = tx.role >= Role.farmer.rank()
 
     only_own_name = names.all_changes(before.names, (member_id, _, _) => member_id == tx.user_id)
     tx.guard_rule("only the farm can set someone else's name", only_own_name or is_farm)
 
-    same_season = season_number == before.season_number
+    same_barn = season_number == before.season_number
+      and stock_log.all_changes(before.stock_log, (_, _, _) => false)
       and seasons.all_changes(before.seasons, (_, old_season, new_season) => {
         old_season?.terms == new_season?.terms and old_season?.zone == new_season?.zone
       })
 
-    kept_barn = tx.keeps_rule("only the farmer runs the barn", is_farmer or same_season)
+    kept_barn = tx.keeps_rule("only the farmer runs the barn", is_farmer or same_barn)
     proved require kept_barn
 
     only_latest = season_number >= before.season_number
       and seasons.all_changes(before.seasons, (number, _, _) => number == season_number)
+      and stock_log.all_changes(before.stock_log, (key, _, _) => key.0 == season_number)
     kept_past = tx.keeps_rule("an earlier season never changes", only_latest)
     proved require kept_past
+
+    only_added = stock_log.all_old_rows(before.stock_log, _ => false)
+    kept_history = tx.keeps_rule("history is never rewritten", only_added)
+    proved require kept_history
+  }
+
+  // These keep each total equal to the rows that it adds up. They're proved too.
+  fn invariants(before: State, after: State, edit checks: saved_state.Checks) {
+    State { seasons, stock_log, .. } = after
+
+    stock_adds_up = stock_log.totals_match(
+      before.stock_log,
+      key: entry => entry.season,
+      amount: entry => entry.change,
+      totals: seasons,
+      totals_before: before.seasons,
+      total: season => season.stocked,
+    )
+    kept_stock = checks.keeps_rule("the barn's stock is the sum of its log", stock_adds_up)
+    proved require kept_stock
   }
 }

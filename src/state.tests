@@ -12,7 +12,17 @@ fn sample() -> State {
   var db = State { season_number: 2 }
   db.seasons.insert(1, season_until("2026-04-30"))
   db.seasons.insert(2, season_until("2027-04-30"))
+  add_stock(edit db, "first", 100)
   db
+}
+
+fn stock_entry(change: Int) -> StockEntry {
+  StockEntry { season: 2, day: day("2027-03-01"), change, note: "", author_id: "fay" }
+}
+
+fn add_stock(edit db: State, id: Str, change: Int) {
+  db.stock_log.insert((2, id), stock_entry(change))
+  _ = db.seasons.update(2, season => { season.stocked += change })
 }
 
 // Returns the name of the rule that this edit of the sample breaks, or "" if it breaks none.
@@ -40,10 +50,23 @@ test "only the farmer runs the barn" {
   expect broken("fay", :farmer, db => extend_season(edit db, 2)) == ""
   expect broken("bo", role, db => extend_season(edit db, 2)) == rule
   expect broken("bo", role, db => { db.season_number = 3 }) == rule
+  expect broken("bo", role, db => add_stock(edit db, "more", 5)) == rule
 }
 
 test "an earlier season never changes" {
   rule = "an earlier season never changes"
   expect broken("fay", :farmer, db => extend_season(edit db, 1)) == rule
   expect broken("fay", :farmer, db => { db.season_number = 1 }) == rule
+}
+
+test "history is never rewritten" {
+  rule = "history is never rewritten"
+  reworded = StockEntry { ..stock_entry(100), note: "Something else" }
+  expect broken("fay", :farmer, db => db.stock_log.put((2, "first"), reworded)) == rule
+}
+
+test "the barn's stock is the sum of its log" {
+  rule = "the barn's stock is the sum of its log"
+  expect broken("fay", :farmer, db => add_stock(edit db, "more", 5)) == ""
+  expect broken("fay", :farmer, db => db.stock_log.put((2, "more"), stock_entry(5))) == rule
 }

@@ -2,7 +2,7 @@
 import ../../src/account
 import ../../src/seasons
 import ./layout { Shell }
-import ./season_forms { OpenSeasonForm }
+import ./season_forms { NoSeason }
 import ./words
 
 view HomeScreen() at "/" in Shell {
@@ -11,10 +11,7 @@ view HomeScreen() at "/" in Shell {
 
   if @season is some(season) {
     <p>{words.season_end(season)}</p>
-  } else if @me.is_farmer {
-    <h1>"Open the order book"</h1>
-    <OpenSeasonForm/>
   } else {
-    <p class="empty">"The farmer hasn't opened a season yet. Check back soon."</p>
+    <NoSeason is_farmer={@me.is_farmer}/>
   }
 }

@@ -50,6 +50,9 @@ view FarmLinks() {
   live section = router.segments().first() else ""
 
   <nav>
+    <a href="/barn" aria-current={if @section == "barn" { "page" }}>
+      <Icon name={icons.warehouse}/>"Barn"
+    </a>
     <a href="/people" aria-current={if @section == "people" { "page" }}>
       <Icon name={icons.users}/>"People"
     </a>

@@ -1,7 +1,15 @@
 // How the screens word their counts and dates.
 import locale
-import time
+import time { Date }
 import ../../src/seasons { Overview }
+
+pub fn bales(count: Int) -> Text { count.with_noun("bale", "bales") }
+
+pub fn signed(change: Int) -> Text {
+  if change < 0 { "−{change.abs().with_commas()}" } else { "+{change.with_commas()}" }
+}
+
+pub fn day(date: Date) -> Text { locale.date(date, :month_and_day) }
 
 pub fn season_end(season: Overview) -> Text {
   last_day = locale.date(season.terms.ends_on)

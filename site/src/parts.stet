@@ -1,0 +1,39 @@
+// Small pieces that several screens draw.
+import widgets/dialog
+import ./layout { Field }
+
+// One figure in a `<dl class="stats">`.
+pub view Stat(label: Str, count: Int) {
+  <div><dt>{label}</dt><dd>{count.with_commas()}</dd></div>
+}
+
+pub view FormDialog(title: Str, hint: Str = "", on.close, children: view()) {
+  <dialog.Dialog class="form-dialog" aria-label={title} on.close={on.close()}>
+    <div class="stack">
+      <hgroup>
+        <h2>{title}</h2>
+        if not hint.is_empty() { <p>{hint}</p> }
+      </hgroup>
+      children()
+    </div>
+  </dialog.Dialog>
+}
+
+pub view DialogButtons(accept: Str, on.close) {
+  <footer>
+    <button type="button" on.click={on.close()}>"Cancel"</button>
+    <button class="primary">{accept}</button>
+  </footer>
+}
+
+// This has no `max`, since the server knows the current limit and explains it.
+pub view BalesField(label: Str = "Bales", suggested: Int = 0) {
+  <Field
+    label={label}
+    name="bales"
+    type="number"
+    inputmode="numeric"
+    value={if suggested > 0 { "{suggested}" } else { "" }}
+    required
+  />
+}
