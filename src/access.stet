@@ -1,7 +1,10 @@
 // Who may see and do what. Queries and mutations ask here, and don't test the user themselves.
 import calls
 import server/backend { Tx, User }
+import server/private_rows { Private }
+import ./records { Adjustment, Reservation }
 import ./roles { Role }
+import ./state { State }
 
 // Who is asking. Only this module can make one, so nobody can ask as someone else.
 pub check Caller { pub readonly id: Text, role: Role }
@@ -11,18 +14,54 @@ pub fn viewer(user: User) -> Caller { Caller { id: user.id, role: roles.with_ran
 // A mutation's caller comes from its Tx, since that's whom `State.rules` is about.
 pub fn writer(tx: Tx) -> Caller { Caller { id: tx.user_id, role: roles.with_rank(tx.role) } }
 
-pub type Action = see_book | run_barn
+pub type Action = see_book | run_barn | see_hay | change_reservation
 
-// The first row that matches wins.
-table refusal(action: Action, role: Role) -> Str? {
-  _         | :farmer   => none
-  :run_barn | _         => "Only the farmer can change the season or the barn's count."
-  _         | :farmhand => none
-  :see_book | _         => "Only the farm can see that."
+// `is_own` says that it's the caller's own hay. The first row that matches wins.
+table refusal(action: Action, role: Role, is_own: Bool) -> Str? {
+  _                     | :farmer   | _    => none
+  :run_barn             | _         | _    => "Only the farmer can change the season or the count."
+  :change_reservation   | _         | true => none
+  :change_reservation   | _         | _    => "Only its owner or the farmer can change a reservation."
+  _                     | :farmhand | _    => none
+  :see_hay              | _         | true => none
+  :see_hay or :see_book | _         | _    => "Only the farm can see that."
 }
 
-pub fn Caller.may(self, action: Action) -> Bool { refusal(action, @role) is none }
+pub fn Caller.may(self, action: Action, owner_id: Str? = none) -> Bool {
+  refusal(action, @role, is_own: owner_id == @id) is none
+}
 
-pub fn Caller.permit(self, action: Action) {
-  if refusal(action, @role) is some(reason) { fail calls.forbidden(reason) }
+// This comes before anything is looked up, so a refusal doesn't give away who has hay.
+pub fn Caller.permit(self, action: Action, owner_id: Str? = none) {
+  if refusal(action, @role, is_own: owner_id == @id) is some(reason) {
+    fail calls.forbidden(reason)
+  }
+}
+
+// ## Private rows
+
+pub fn read<T: Copy + Owned>(caller: Caller, stored: Private<T>) -> T {
+  claim succeeds == (stored.owner == caller.id or caller.role is :farmhand | :farmer)
+
+  caller.permit(:see_hay, stored.owner)
+  stored.read(private_rows.read_as(stored.owner)) else never
+}
+
+// Someone who hasn't reserved this season has a reservation of no bales.
+pub fn reservation(db: State, caller: Caller, owner_id: Str, action: Action) -> Reservation {
+  caller.permit(action, owner_id)
+  if not db.names.has(owner_id) { fail calls.not_found("There's no such person.") }
+
+  season = db.season_number
+  stored = db.reservations.get((season, owner_id)) else return Reservation { season }
+  found = read(caller, stored)
+  if found.season != season { panic("a reservation is saved under its own season") }
+  found
+}
+
+// The newest change comes first.
+pub fn history(db: State, caller: Caller, owner_id: Str) -> List<Adjustment> {
+  caller.permit(:see_hay, owner_id)
+  rows = db.adjustments.all().under((db.season_number, owner_id)).reversed().values()
+  rows.map(stored => read(caller, stored))
 }

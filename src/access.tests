@@ -4,6 +4,7 @@ import server/two_worlds
 import ./account { joined, signed_in }
 import ./main { play }
 import ./people { invited }
+import ./reservations { releasing, reserving }
 import ./seasons { open_farm }
 
 fn with_open_farm(scene: fn()) {
@@ -21,6 +22,7 @@ test "each route keeps users apart" with scenarios {
     :shared("/_calls/account/join"),
     :shared("/_calls/reset/*"),
     :shared_reply("/_calls/seasons/current"),
+    :shared_table("seasons"),  // Any reservation changes how many bales are free.
   ])
 }
 
@@ -54,6 +56,8 @@ fn set_up_users(name: Str) -> Customer {
   expect signed_out.post("/_calls/sign_out", "").status() == 204
   ((clerk, _), (leaver, leaver_id)) =
     (invited("clerk-{name}", :farmhand), invited("left-{name}", :farmhand))
+  user.send(reserving(user, 10))
+  user.send(releasing(user, 1))
   Customer {
     people: [user],
     staff: [copy farmer, copy clerk],  // They may see every user's data.

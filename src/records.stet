@@ -2,7 +2,7 @@
 import calls
 import time { Date }
 import tzdata
-import ../share/counts { Count, max_bales }
+import ../share/counts { Bales, Count, max_bales }
 
 pub type UserName = Text
   where not it.is_blank() and it.char_count() <= 100, "Enter a name of up to 100 characters."
@@ -15,7 +15,12 @@ pub type Note = Text where it.char_count() <= 500, "Keep this to 500 characters.
 pub data Terms { ends_on: Date, notice: Note }
 
 // `stocked` is all the hay that the farmer has put in the barn, less any that they've taken out.
-pub data Season { terms: Terms, zone: Text, stocked: Count = 0 }
+// `reserved` is the sum of the reservations. Each includes the bales that have been collected, so
+// the `where` says that uncollected reservations never add up to more than the barn holds.
+pub data Season { terms: Terms, zone: Text, stocked: Count = 0, reserved: Count = 0 }
+  where reserved <= stocked
+
+pub fn Season.free(self) -> Count { @stocked - @reserved }
 
 // The date at the farm, which in the evening is often not the date in UTC.
 pub fn Season.today(self, now: Moment) -> Date {
@@ -27,12 +32,58 @@ pub fn Season.has_ended(self, now: Moment) -> Bool { @today(now) > @terms.ends_o
 
 // Puts bales in the barn, or takes them out if `change` is negative.
 pub fn Season.restock(edit self, change: Int) {
-  if change < -@stocked { fail bad_count("The barn only holds {@stocked}.") }
+  claim never panics
+  claim succeeds == (old @reserved <= old @stocked + change <= max_bales)
+
+  if change < -@free() {
+    fail bad_count("You can take out at most {@free().with_commas()}. The rest are reserved.")
+  }
+
   if change > max_bales - @stocked { fail bad_count("That's more than any barn holds.") }
   @stocked += change
 }
 
+pub fn Season.set_aside(edit self, bales: Bales) {
+  claim never panics
+  claim succeeds == (old @reserved + bales <= @stocked)
+
+  if @free() == 0 { fail bad_count("Every bale in the barn is reserved now.") }
+  if bales > @free() {
+    fail bad_count("The barn has only {@free().with_commas()} free now.")
+  }
+
+  @reserved += bales
+}
+
 // A line in the barn's log.
 pub data StockEntry { season: Int, day: Date, change: Int, note: Note, author_id: Text }
+
+// ## Reservations
+
+// One owner's hay for a season. `requested` counts the bales in loads that are still waiting.
+pub data Reservation {
+  season: Int,
+  reserved: Count = 0,
+  requested: Count = 0,
+  collected: Count = 0,
+} where requested + collected <= reserved
+
+pub fn Reservation.unrequested(self) -> Count { @reserved - @requested - @collected }
+
+pub fn Reservation.release(edit self, bales: Bales) {
+  claim never panics
+  claim succeeds == (old @reserved - bales >= @requested + @collected)
+  claim if succeeds { @reserved == old @reserved - bales }
+
+  if bales > @unrequested() {
+    most = @unrequested().with_commas()
+    fail bad_count("Only bales that haven't been requested can be released. That leaves {most}.")
+  }
+
+  @reserved -= bales
+}
+
+// A line in a reservation's history. `change` is negative for a release.
+pub data Adjustment { season: Int, day: Date, change: Int, author_id: Text }
 
 fn bad_count(message: Str) -> calls.CallError { calls.invalid(message, field: "bales") }

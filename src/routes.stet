@@ -5,6 +5,7 @@ import ./account
 import ./account_mail
 import ./barn
 import ./people
+import ./reservations
 import ./reset
 import ./seasons
 import ./state { database }
@@ -21,6 +22,7 @@ pub fn add(edit router: backend.Router) {
   account.add_routes(edit router)
   barn.add_routes(edit router)
   people.add_routes(edit router)
+  reservations.add_routes(edit router)
   reset.add_routes(edit router)
   seasons.add_routes(edit router)
   backend.add_sign_out(edit router, database)

@@ -9,7 +9,7 @@ import ./barn
 import ./records { Season, Terms }
 import ./state { State }
 
-pub data Overview { number: Int, terms: Terms, today: Date, has_ended: Bool }
+pub data Overview { number: Int, terms: Terms, today: Date, has_ended: Bool, free: Int }
 
 // Gives none until the farmer opens the first season.
 export query current(_: User, db: State, now: Now) -> Overview? {
@@ -19,6 +19,7 @@ export query current(_: User, db: State, now: Now) -> Overview? {
     terms: season.terms,
     today: season.today(now),
     has_ended: season.has_ended(now),
+    free: season.free(),
   }
 }
 

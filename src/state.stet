@@ -2,9 +2,10 @@
 // and each change is synced to a log on disk before the reply is sent.
 import calls
 import server/members
+import server/private_rows { Private, read_as }
 import server/saved_state
 import server/store
-import ./records { Season, StockEntry, UserName }
+import ./records { Adjustment, Reservation, Season, StockEntry, UserName }
 import ./roles { Role }
 
 pub type State {
@@ -15,6 +16,10 @@ pub type State {
   pub season_number: Int = 0,
   pub seasons: store.Table<Int, Season> = store.Table(),
   pub stock_log: store.Table<(Int, Text), StockEntry> = store.Table(),  // by season and id
+
+  // These are by season and owner, and then by id. Only access.stet can show what's in them.
+  pub reservations: store.Table<(Int, Text), Private<Reservation>> = store.Table(),
+  pub adjustments: store.Table<(Int, Text, Text), Private<Adjustment>> = store.Table(),
 }
 
 pub State is store.Tables
@@ -42,7 +47,7 @@ pub State is saved_state.Stored {
 
   // These say who may change what. They're tested at every change, and proved of every mutation.
   fn rules(before: State, after: State, edit tx: saved_state.Tx) {
-    State { names, season_number, seasons, stock_log } = after
+    State { names, season_number, seasons, stock_log, reservations, adjustments } = after
     is_farm = tx.role >= Role.farmhand.rank()
     is_farmer = tx.role >= Role.farmer.rank()
 
@@ -58,20 +63,35 @@ pub State is saved_state.Stored {
     kept_barn = tx.keeps_rule("only the farmer runs the barn", is_farmer or same_barn)
     proved require kept_barn
 
+    // A reservation is the sum of its history, so this covers any change to its size.
+    only_own_history =
+      adjustments.all_new_values(before.adjustments, row => row.owner, id => id == tx.user_id)
+    kept_reservations = tx.keeps_rule(
+      "only its owner or the farmer changes a reservation",
+      is_farmer or only_own_history,
+    )
+    proved require kept_reservations
+
     only_latest = season_number >= before.season_number
       and seasons.all_changes(before.seasons, (number, _, _) => number == season_number)
       and stock_log.all_changes(before.stock_log, (key, _, _) => key.0 == season_number)
+      and reservations.all_changes(before.reservations, (key, _, _) => key.0 == season_number)
+      and adjustments.all_changes(before.adjustments, (key, _, _) => key.0 == season_number)
     kept_past = tx.keeps_rule("an earlier season never changes", only_latest)
     proved require kept_past
 
     only_added = stock_log.all_old_rows(before.stock_log, _ => false)
+      and adjustments.all_old_rows(before.adjustments, _ => false)
     kept_history = tx.keeps_rule("history is never rewritten", only_added)
     proved require kept_history
   }
 
   // These keep each total equal to the rows that it adds up. They're proved too.
+  //
+  // A row can always be read as its own owner, so no `else 0` here is ever taken. The reads are
+  // written out, since the prover doesn't follow a total through a helper that makes a Reader.
   fn invariants(before: State, after: State, edit checks: saved_state.Checks) {
-    State { seasons, stock_log, .. } = after
+    State { seasons, stock_log, reservations, adjustments, .. } = after
 
     stock_adds_up = stock_log.totals_match(
       before.stock_log,
@@ -83,5 +103,27 @@ pub State is saved_state.Stored {
     )
     kept_stock = checks.keeps_rule("the barn's stock is the sum of its log", stock_adds_up)
     proved require kept_stock
+
+    reserved_adds_up = reservations.totals_match(
+      before.reservations,
+      key: row => row.read(read_as(row.owner))?.season else 0,
+      amount: row => row.read(read_as(row.owner))?.reserved else 0,
+      totals: seasons,
+      totals_before: before.seasons,
+      total: season => season.reserved,
+    )
+    kept_reserved = checks.keeps_rule("the barn counts every reservation", reserved_adds_up)
+    proved require kept_reserved
+
+    history_adds_up = adjustments.totals_match(
+      before.adjustments,
+      key: row => (row.read(read_as(row.owner))?.season else 0, row.owner),
+      amount: row => row.read(read_as(row.owner))?.change else 0,
+      totals: reservations,
+      totals_before: before.reservations,
+      total: row => row.read(read_as(row.owner))?.reserved else 0,
+    )
+    kept_history = checks.keeps_rule("a reservation is the sum of its history", history_adds_up)
+    proved require kept_history
   }
 }

@@ -7,12 +7,13 @@ fn season_until(last_day: Str) -> Season {
   Season { terms: Terms { ends_on: day(last_day), notice: "" }, zone: "UTC" }
 }
 
-// The farm is in its second season.
+// The farm is in its second season, and Ann has reserved 40 of its 100 bales.
 fn sample() -> State {
   var db = State { season_number: 2 }
   db.seasons.insert(1, season_until("2026-04-30"))
   db.seasons.insert(2, season_until("2027-04-30"))
   add_stock(edit db, "first", 100)
+  adjust(edit db, "first", 40)
   db
 }
 
@@ -23,6 +24,24 @@ fn stock_entry(change: Int) -> StockEntry {
 fn add_stock(edit db: State, id: Str, change: Int) {
   db.stock_log.insert((2, id), stock_entry(change))
   _ = db.seasons.update(2, season => { season.stocked += change })
+}
+
+fn edit_anns_reservation(edit db: State, make_edit: fn(edit Reservation)) {
+  stored = db.reservations.get((2, "ann")) else Private("ann", Reservation { season: 2 })
+  var reservation = copy (stored.read(read_as("ann")) else never)
+  make_edit(edit reservation)
+  db.reservations.put((2, "ann"), Private("ann", reservation))
+}
+
+fn add_to_history(edit db: State, id: Str, change: Int, author_id: Str = "ann") {
+  adjustment = Adjustment { season: 2, day: day("2027-03-01"), change, author_id }
+  db.adjustments.put((2, "ann", id), Private("ann", adjustment))
+}
+
+fn adjust(edit db: State, id: Str, change: Int) {
+  add_to_history(edit db, id, change)
+  edit_anns_reservation(edit db, reservation => { reservation.reserved += change })
+  _ = db.seasons.update(2, season => { season.reserved += change })
 }
 
 // Returns the name of the rule that this edit of the sample breaks, or "" if it breaks none.
@@ -63,10 +82,30 @@ test "history is never rewritten" {
   rule = "history is never rewritten"
   reworded = StockEntry { ..stock_entry(100), note: "Something else" }
   expect broken("fay", :farmer, db => db.stock_log.put((2, "first"), reworded)) == rule
+  expect broken("fay", :farmer, db => add_to_history(edit db, "first", 40, "fay")) == rule
 }
 
 test "the barn's stock is the sum of its log" {
   rule = "the barn's stock is the sum of its log"
   expect broken("fay", :farmer, db => add_stock(edit db, "more", 5)) == ""
   expect broken("fay", :farmer, db => db.stock_log.put((2, "more"), stock_entry(5))) == rule
+}
+
+test "only its owner or the farmer changes a reservation" {
+  rule = "only its owner or the farmer changes a reservation"
+  change = each(5, -5)
+  expect broken("ann", :owner, db => adjust(edit db, "more", change)) == ""
+  expect broken("fay", :farmer, db => adjust(edit db, "more", change)) == ""
+  expect broken("bo", each(:owner, :farmhand), db => adjust(edit db, "more", change)) == rule
+}
+
+test "the barn counts every reservation" {
+  forgotten = Season { ..season_until("2027-04-30"), stocked: 100, reserved: 0 }
+  expect broken("fay", :farmer, db => db.seasons.put(2, forgotten))
+    == "the barn counts every reservation"
+}
+
+test "a reservation is the sum of its history" {
+  expect broken("ann", :owner, db => add_to_history(edit db, "more", 5))
+    == "a reservation is the sum of its history"
 }

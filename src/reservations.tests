@@ -1,0 +1,134 @@
+import calls { ExportCall }
+import tasks
+import server/scenarios { TestClient, anonymous, wait }
+import ./account { joined }
+import ./main { play }
+import ./people { invited }
+import ./seasons { open_farm, overview, refusal }
+import ./barn
+
+with scenarios
+
+pub fn statement_of(owner: TestClient) -> Statement {
+  owner.send(Server.reservations.statement(none))
+}
+
+// These make the call that the owner's screen would, as it is now. Anyone can then try to send it.
+pub fn reserving(owner: TestClient, bales: Int) -> ExportCall<()> {
+  Server.reservations.reserve(Seen.of(statement_of(owner).holding), bales)
+}
+
+pub fn releasing(owner: TestClient, bales: Int) -> ExportCall<()> {
+  Server.reservations.release(Seen.of(statement_of(owner).holding), bales)
+}
+
+pub fn owner_with(name: Str, bales: Int) -> TestClient {
+  owner = joined(name)
+  owner.send(reserving(owner, bales))
+  owner
+}
+
+test "owners reserve up to what the barn holds, and released bales are free again" {
+  play(() => {
+    _ = open_farm(100)
+    (ann, bo) = (owner_with("ann", 70), joined("bo"))
+    expect refusal(bo, reserving(bo, 31)) == "The barn has only 30 free now."
+    bo.send(reserving(bo, 30))
+    expect refusal(bo, reserving(bo, 1)) == "Every bale in the barn is reserved now."
+
+    expect refusal(ann, releasing(ann, 71)).ends_with("That leaves 70.")
+    ann.send(releasing(ann, 10))
+    bo.send(reserving(bo, 10))
+    expect (statement_of(ann).holding.reserved, statement_of(bo).holding.reserved) == (60, 40)
+  })
+}
+
+test "four owners and the farmer race for 25 released bales, and two of them get 10" {
+  play(() => {
+    simulate(only: [], () => {
+      (farmer, ann) = (open_farm(100), owner_with("ann", 100))
+      owners = ["bo", "cy", "di", "ed"].map(name => joined(name))
+      var claims = owners.map(owner => owner.new_call(reserving(owner, 10)))
+      claims.push(farmer.new_call(Server.barn.take_out(10, "")))
+      ann.send(releasing(ann, 25))
+
+      replies = tasks.map_index(claims.size, i => claims[i].send())
+      expect replies.count(reply => reply.status() == 200) == 2
+      expect replies.all(reply => reply.status() < 500) and overview(ann).free == 5
+    })
+  })
+}
+
+test "the farmer can't take out bales that are reserved" {
+  play(() => {
+    (farmer, _) = (open_farm(100), owner_with("ann", 70))
+    expect refusal(farmer, Server.barn.take_out(31, "Mold"))
+      == "You can take out at most 30. The rest are reserved."
+    farmer.send(Server.barn.take_out(30, "Mold"))
+  })
+}
+
+test "a surplus isn't released once by the farmer and again by its owner" {
+  play(() => {
+    (farmer, ann) = (open_farm(100), owner_with("ann", 70))
+    call = releasing(ann, 20)
+    farmer.send(call)
+    expect ann.send(call) fails e and e.code == "changed_elsewhere"
+    expect statement_of(ann).history.map(entry => (entry.change, entry.farmer))
+      == [(-20, some("Farmer")), (70, none)]
+  })
+}
+
+test "other owners can't see or change a reservation, and a farmhand can only see it" {
+  play(() => {
+    _ = open_farm(100)
+    (ann, bo, (hal, _)) = (owner_with("ann", 70), joined("bo"), invited("hal", :farmhand))
+    reading = Server.reservations.statement(statement_of(ann).holding.owner_id)
+    expect anonymous().send(reading) fails e and e.kind is :signed_out
+    expect refusal(bo, reading) == "Only the farm can see that."
+    expect hal.send(reading).unrequested == 70 and not hal.send(reading).may_change
+    for call in [reserving(ann, 1), releasing(ann, 1)] {
+      expect refusal(bo, call) == "Only its owner or the farmer can change a reservation."
+      expect refusal(hal, call) == "Only its owner or the farmer can change a reservation."
+    }
+  })
+}
+
+test "nobody reserves before a season, after it, or from last season's screen" {
+  play(() => {
+    ann = joined("ann")
+    expect refusal(ann, reserving(ann, 5)) == "The farmer hasn't opened a season yet."
+    _ = open_farm(100, "2027-03-01")
+    from_old_screen = reserving(ann, 5)
+    ann.send(reserving(ann, 30))
+    wait(24h)
+    expect refusal(ann, reserving(ann, 5)) == "The season has ended."
+    ann.send(releasing(ann, 5))
+
+    _ = open_farm(80, "2028-04-30")
+    expect statement_of(ann).holding.reserved == 0 and overview(ann).free == 80
+    expect ann.send(from_old_screen) fails e and e.code == "changed_elsewhere"
+  })
+}
+
+test "an invitation can't be withdrawn once the farmer has reserved for that person" {
+  play(() => {
+    farmer = open_farm(100)
+    farmer.send(Server.people.invite("Ann", "ann@example.com", :owner))
+    id = farmer.send(Server.people.list()).filter(person => person.is_invited)[0].id
+    holding = farmer.send(Server.reservations.statement(id)).holding
+    farmer.send(Server.reservations.reserve(Seen.of(holding), 10))
+    expect refusal(farmer, Server.people.withdraw(id)).contains("in this season's order book")
+  })
+}
+
+test "bales are reserved once, even if the server crashes or its disk fails" {
+  play(() => {
+    _ = open_farm(100)
+    ann = joined("ann")
+    (sender, call) = (ann.with_header("idempotency-key", "first"), reserving(ann, 60))
+    _ = simulate(() => sender.post_call(call))
+    sender.send(call)
+    expect statement_of(ann).holding.reserved == 60 and overview(ann).free == 40
+  })
+}
