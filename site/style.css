@@ -3,6 +3,16 @@
 /* The build works out the page's colors from this one, which is that of cured hay. */
 @palette { color: #96620f; gray: warm }
 
+:root {
+  --font-heading: "Iowan Old Style", Charter, Georgia, serif;
+
+  /* Bales have the same color on every screen, by where they are. */
+  --bales-collected: light-dark(#8d8578, #857e73);
+  --bales-requested: light-dark(#3f7ca6, #6ba7d0);
+  --bales-reserved: light-dark(#d9a127, #d6a63f);
+  --bales-free: light-dark(#5f9349, #7fb268);
+}
+
 .sign-in { width: 100%; max-width: 24rem; margin-inline: auto }
 .signed-out { visibility: hidden }
 .sign-in-again { width: 26rem; border: 0; background: none; box-shadow: none }
@@ -15,3 +25,7 @@ fieldset[name=code] { display: contents }
 .first-season { width: 100%; max-width: 32rem; margin-inline: auto }
 .form-dialog { width: 27rem }
 .written { white-space: pre-line; overflow-wrap: anywhere }
+.pair { display: grid; grid-template-columns: 1fr 1fr; gap: 1rem; align-items: start }
+.first-reservation { align-items: stretch }
+.notice { display: flex; gap: 0.75rem; padding: 0.75rem 1rem; border-radius: var(--radius); background: var(--selected) }
+.notice > svg { flex: none; margin-top: 0.15em; color: var(--primary-text) }

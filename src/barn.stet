@@ -10,7 +10,7 @@ import ./state { State }
 pub data LogEntry { key id: Text, day: Date, change: Int, note: Text, author: Text }
 
 // The log has its newest entry first.
-pub data Summary { in_barn: Int = 0, log: List<LogEntry> = [] }
+pub data Summary { in_barn: Int = 0, uncollected: Int = 0, log: List<LogEntry> = [] }
 
 export query summary(user: User, db: State) -> Summary {
   access.viewer(user).permit(:see_book)
@@ -20,7 +20,7 @@ export query summary(user: User, db: State) -> Summary {
     LogEntry { id: row.key().1, day, change, note, author: account.name_of(db, author_id) }
   })
 
-  Summary { in_barn: season.stocked, log }
+  Summary { in_barn: season.stocked, uncollected: season.reserved, log }
 }
 
 export mutation put_in(edit db: State, edit tx: Tx, bales: Bales, note: Note) {

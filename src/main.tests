@@ -1,6 +1,10 @@
 // Scenes run the real main on a simulated network, disk and clock.
 import server/scenarios
-import ./account { joined }  // so that stet eval has it
+
+// These are here for `stet eval`.
+import ./account { joined }
+import ./reservations { owner_with }
+import ./seasons { open_farm }
 
 // Starts the server and runs a scene. It begins on Monday, March 1, 2027, just after 09:00 UTC.
 pub fn play(scene: fn()) {

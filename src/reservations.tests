@@ -1,5 +1,6 @@
 import calls { ExportCall }
 import tasks
+import test_tabs { css }
 import server/scenarios { TestClient, anonymous, wait }
 import ./account { joined }
 import ./main { play }
@@ -130,5 +131,52 @@ test "bales are reserved once, even if the server crashes or its disk fails" {
     _ = simulate(() => sender.post_call(call))
     sender.send(call)
     expect statement_of(ann).holding.reserved == 60 and overview(ann).free == 40
+  })
+}
+
+// ## Through the page
+
+test "an owner works out a winter's hay, reserves it, and releases some" with test_tabs {
+  play(() => {
+    farmer = open_farm(200)
+    tab = joined("ann").open_tab("/")
+    tab.type("Horses", "2")
+
+    // Two horses eat 6 bales a week, and 61 days of that is 52.3.
+    expect tab.is_visible("That's 53 bales, from today through Apr 30.")
+    tab.click("Reserve")
+    tab.click("Release some")
+    tab.type("Bales", "54")
+    tab.click("Release")
+    expect tab.has_text(css("dialog"), "That leaves 53.")
+    tab.type("Bales", "3")
+    tab.click("Release")
+
+    expect tab.texts(css(".stats dd")) == ["50", "0", "0", "50"]
+    expect tab.texts(css("#reservation li")) == ["Released Mar 1 −3", "Reserved Mar 1 +53"]
+    expect tab.is_visible("The barn has 150 bales free.")
+    expect farmer.open_tab("/barn").is_visible("150")
+  })
+}
+
+test "of two owners who see the same released bales, the slower is told that they've gone"
+    with test_tabs {
+  play(() => {
+    _ = open_farm(100)
+    ann = owner_with("ann", 90)
+    (cy, bo) = (owner_with("cy", 10).open_tab("/"), joined("bo").open_tab("/"))
+    expect bo.has_text(css("main"), "Every bale is reserved.") and not cy.is_visible("Reserve more")
+    ann.send(releasing(ann, 20))
+    wait(4s)
+
+    cy.click("Reserve more")
+    cy.type("Bales", "20")
+    cy.set_network(:late_request(2s))
+    cy.click("Reserve")
+    bo.type("Bales for the winter", "20")
+    bo.click("Reserve")
+    wait(5s)
+    expect cy.has_text(css("body"), "Every bale in the barn is reserved now.")
+    expect (bo.texts(css(".stats dd"))[0], cy.texts(css(".stats dd"))[0]) == ("20", "10")
   })
 }

@@ -5,6 +5,7 @@ import site
 import ./layout { Layout }
 import ./account_screen
 import ./barn_screen
+import ./hay_screen
 import ./home_screen
 import ./people_screen
 import ./reset_screens

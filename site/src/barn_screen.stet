@@ -1,9 +1,10 @@
 // The farm's view of the barn and the season.
 import ../../src/account
-import ../../src/barn { LogEntry }
+import ../../src/barn { LogEntry, Summary }
 import ../../src/seasons { Overview }
+import ./breakdown { Breakdown, Share }
 import ./layout { Field, Shell }
-import ./parts { BalesField, DialogButtons, FormDialog, Stat }
+import ./parts { BalesField, DialogButtons, FormDialog }
 import ./season_forms { NoSeason, OpenSeasonForm, TermsDialog }
 import ./words
 
@@ -26,7 +27,7 @@ view BarnScreen() at "/barn" in Shell {
         <button on.click={@restocking = choice}>{choice.title}</button>
       }
     </header>
-    <dl class="stats"><Stat label="In the barn" count={@summary.in_barn}/></dl>
+    <BarnFigures summary={@summary} free={season.free}/>
     <div class="columns">
       <StockLog log={@summary.log}/>
       <SeasonTerms season={season} is_farmer={@me.is_farmer}/>
@@ -37,6 +38,17 @@ view BarnScreen() at "/barn" in Shell {
   } else {
     <NoSeason is_farmer={@me.is_farmer}/>
   }
+}
+
+view BarnFigures(summary: Summary, free: Int) {
+  <Breakdown
+    label="In the barn"
+    total={summary.in_barn}
+    shares={[
+      Share { label: "Reserved, not collected", count: summary.uncollected, color: :reserved },
+      Share { label: "Free to reserve", count: free, color: :free },
+    ]}
+  />
 }
 
 view StockLog(log: [LogEntry]) {

@@ -2,11 +2,6 @@
 import widgets/dialog
 import ./layout { Field }
 
-// One figure in a `<dl class="stats">`.
-pub view Stat(label: Str, count: Int) {
-  <div><dt>{label}</dt><dd>{count.with_commas()}</dd></div>
-}
-
 pub view FormDialog(title: Str, hint: Str = "", on.close, children: view()) {
   <dialog.Dialog class="form-dialog" aria-label={title} on.close={on.close()}>
     <div class="stack">

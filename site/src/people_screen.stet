@@ -41,10 +41,11 @@ view PeopleScreen() at "/people" in Shell {
 view PersonRow(person: Person, is_farmer: Bool) {
   <li tabindex="-1">
     <div>
-      "{person.name} ({person.email})"
+      <a href="/owners/{person.id}">{person.name}</a>
       <small>
-        {person.role.name}
+        "{person.email} · {person.role.name}"
         if person.is_invited { ", invited" }
+        if person.is_disabled { ", disabled" }
       </small>
     </div>
     if person.may_change {

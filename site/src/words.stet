@@ -18,3 +18,11 @@ pub fn season_end(season: Overview) -> Text {
   if days == 0 { return "The season ends today." }
   "The season ends on {last_day}, in {days.with_noun("day", "days")}."
 }
+
+pub fn free(season: Overview) -> Text {
+  if season.free == 0 {
+    "The barn has no bales free."
+  } else {
+    "The barn has {bales(season.free)} free."
+  }
+}

@@ -1,0 +1,58 @@
+// One owner's hay. They see it as their first screen, and the farm opens it from its lists.
+import icons { Icon }
+import ../../src/account
+import ../../src/reservations { Statement }
+import ../../src/seasons { Overview }
+import ./breakdown { Breakdown, Share }
+import ./layout { Shell }
+import ./reservation_forms { FirstReservation, ReservationPanel }
+import ./season_forms { NoSeason }
+import ./words
+
+view OwnerScreen(id: Text) at "/owners/{id}" in Shell {
+  live me = await Server.account.me()
+  live season = await Server.seasons.current()
+  live statement = await Server.reservations.statement(id)
+
+  if @season is some(season) {
+    <Hay title="{@statement.owner}'s hay" statement={@statement} season={season}/>
+  } else {
+    <NoSeason is_farmer={@me.is_farmer}/>
+  }
+}
+
+pub view Hay(title: Str, statement: Statement, season: Overview) {
+  <title>{title}</title>
+  <header>
+    <hgroup>
+      <h1>{title}</h1>
+      <p>{words.season_end(season)}</p>
+    </hgroup>
+  </header>
+  if not season.terms.notice.is_blank() {
+    <p class="notice" aria-label="From the farm">
+      <Icon name={icons.megaphone}/>
+      <span class="written">{season.terms.notice}</span>
+    </p>
+  }
+  if statement.history.is_empty() {
+    <FirstReservation statement={statement} season={season}/>
+  } else {
+    <ReservationFigures statement={statement}/>
+    <div class="columns">
+      <ReservationPanel statement={statement} season={season}/>
+    </div>
+  }
+}
+
+view ReservationFigures(statement: Statement) {
+  <Breakdown
+    label="Bales reserved"
+    total={statement.holding.reserved}
+    shares={[
+      Share { label: "Collected", count: statement.collected, color: :collected },
+      Share { label: "Waiting for pickup", count: statement.requested, color: :requested },
+      Share { label: "Left to request", count: statement.unrequested, color: :reserved },
+    ]}
+  />
+}
