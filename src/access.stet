@@ -2,7 +2,7 @@
 import calls
 import server/backend { Tx, User }
 import server/private_rows { Private }
-import ./records { Adjustment, Reservation }
+import ./records { Adjustment, Load, Reservation }
 import ./roles { Role }
 import ./state { State }
 
@@ -14,17 +14,19 @@ pub fn viewer(user: User) -> Caller { Caller { id: user.id, role: roles.with_ran
 // A mutation's caller comes from its Tx, since that's whom `State.rules` is about.
 pub fn writer(tx: Tx) -> Caller { Caller { id: tx.user_id, role: roles.with_rank(tx.role) } }
 
-pub type Action = see_book | run_barn | see_hay | change_reservation
+pub type Action = see_book | run_barn | see_hay | change_reservation | order_loads | collect
 
 // `is_own` says that it's the caller's own hay. The first row that matches wins.
 table refusal(action: Action, role: Role, is_own: Bool) -> Str? {
-  _                     | :farmer   | _    => none
-  :run_barn             | _         | _    => "Only the farmer can change the season or the count."
-  :change_reservation   | _         | true => none
-  :change_reservation   | _         | _    => "Only its owner or the farmer can change a reservation."
-  _                     | :farmhand | _    => none
-  :see_hay              | _         | true => none
-  :see_hay or :see_book | _         | _    => "Only the farm can see that."
+  _                        | :farmer   | _    => none
+  :run_barn                | _         | _    => "Only the farmer can change the season or the count."
+  :change_reservation      | _         | true => none
+  :change_reservation      | _         | _    => "Only its owner or the farmer can change a reservation."
+  _                        | :farmhand | _    => none
+  :see_hay or :order_loads | _         | true => none
+  :see_hay or :see_book    | _         | _    => "Only the farm can see that."
+  :order_loads             | _         | _    => "That isn't your hay."
+  :collect                 | _         | _    => "Only the farm can say what was collected."
 }
 
 pub fn Caller.may(self, action: Action, owner_id: Str? = none) -> Bool {
@@ -59,9 +61,36 @@ pub fn reservation(db: State, caller: Caller, owner_id: Str, action: Action) -> 
   found
 }
 
+// Everyone's reservation for this season, by owner.
+pub fn all_reservations(db: State, caller: Caller) -> Map<Text, Reservation> {
+  caller.permit(:see_book)
+  rows = db.reservations.all().under(db.season_number).values()
+  Map.of(rows, stored => (stored.owner, read(caller, stored)))
+}
+
 // The newest change comes first.
 pub fn history(db: State, caller: Caller, owner_id: Str) -> List<Adjustment> {
   caller.permit(:see_hay, owner_id)
   rows = db.adjustments.all().under((db.season_number, owner_id)).reversed().values()
   rows.map(stored => read(caller, stored))
+}
+
+pub fn load(db: State, caller: Caller, owner_id: Str, id: Str, action: Action) -> Load {
+  caller.permit(action, owner_id)
+  stored = db.loads.get((db.season_number, owner_id, id))
+    else fail calls.not_found("That load isn't in this season's book.")
+
+  found = read(caller, stored)
+  if found.season != db.season_number or stored.owner != owner_id {
+    panic("a load is saved under its own season and owner")
+  }
+
+  found
+}
+
+// An owner's loads this season, by id, in the order that they were entered.
+pub fn loads(db: State, caller: Caller, owner_id: Str) -> Map<Text, Load> {
+  caller.permit(:see_hay, owner_id)
+  rows = db.loads.all().under((db.season_number, owner_id)).to_list()
+  Map.of(rows, ((key, stored)) => (key.2, read(caller, stored)))
 }

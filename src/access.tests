@@ -1,7 +1,9 @@
+import calls { Seen }
 import server/access_test { Customer }
 import server/scenarios { anonymous }
 import server/two_worlds
 import ./account { joined, signed_in }
+import ./loads { collecting, newest_load, requesting }
 import ./main { play }
 import ./people { invited }
 import ./reservations { releasing, reserving }
@@ -42,6 +44,11 @@ test "only staff can tell what a member's email address is" with scenarios {
   })
 }
 
+const only_for_the_farm: List<Text> = [
+  "/_calls/barn/*", "/_calls/loads/collect", "/_calls/loads/record", "/_calls/loads/undo",
+  "/_calls/people/*", "/_calls/seasons/open", "/_calls/seasons/set_terms",
+]
+
 // List what a lower role may use after `except`, so that a route that's added later is refused too.
 const only_for_farmers = """
   /_calls/barn/* /_calls/people/* /_calls/seasons/*
@@ -58,12 +65,15 @@ fn set_up_users(name: Str) -> Customer {
     (invited("clerk-{name}", :farmhand), invited("left-{name}", :farmhand))
   user.send(reserving(user, 10))
   user.send(releasing(user, 1))
+  user.send(requesting(user, 2, note: "{name}'s trailer"))
+  user.send(Server.loads.cancel(Seen.of(newest_load(user))))
+  user.send(requesting(user, 2))
+  user.send(requesting(user, 2, note: "{name}'s truck"))
+  clerk.send(collecting(user))
   Customer {
     people: [user],
     staff: [copy farmer, copy clerk],  // They may see every user's data.
-    staff_only: [
-      "/_calls/people/*", "/_calls/barn/*", "/_calls/seasons/open", "/_calls/seasons/set_terms",
-    ],
+    staff_only: only_for_the_farm,
     refused: [(signed_out, "/_calls/account/me"), (clerk, only_for_farmers)],
     leavers: [(leaver, farmer.new_call(Server.people.set_disabled(leaver_id, true)))],
   }

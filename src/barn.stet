@@ -13,14 +13,15 @@ pub data LogEntry { key id: Text, day: Date, change: Int, note: Text, author: Te
 pub data Summary { in_barn: Int = 0, uncollected: Int = 0, log: List<LogEntry> = [] }
 
 export query summary(user: User, db: State) -> Summary {
-  access.viewer(user).permit(:see_book)
+  reservations = access.all_reservations(db, access.viewer(user)).values()
   season = db.seasons.get(db.season_number) else return Summary {}
   log = db.stock_log.all().under(db.season_number).reversed().map(row => {
     StockEntry { day, change, note, author_id, .. } = row.value()
     LogEntry { id: row.key().1, day, change, note, author: account.name_of(db, author_id) }
   })
 
-  Summary { in_barn: season.stocked, uncollected: season.reserved, log }
+  collected = reservations.sum(reservation => reservation.collected)
+  Summary { in_barn: season.stocked - collected, uncollected: season.reserved - collected, log }
 }
 
 export mutation put_in(edit db: State, edit tx: Tx, bales: Bales, note: Note) {

@@ -1,10 +1,6 @@
 // Scenes run the real main on a simulated network, disk and clock.
 import server/scenarios
-
-// These are here for `stet eval`.
-import ./account { joined }
-import ./reservations { owner_with }
-import ./seasons { open_farm }
+import ./account { joined }  // so that stet eval has it
 
 // Starts the server and runs a scene. It begins on Monday, March 1, 2027, just after 09:00 UTC.
 pub fn play(scene: fn()) {

@@ -2,7 +2,7 @@
 import calls
 import time { Date }
 import tzdata
-import ../share/counts { Bales, Count, max_bales }
+import ../share/counts { Bales, Count, Difference, max_bales }
 
 pub type UserName = Text
   where not it.is_blank() and it.char_count() <= 100, "Enter a name of up to 100 characters."
@@ -83,7 +83,57 @@ pub fn Reservation.release(edit self, bales: Bales) {
   @reserved -= bales
 }
 
+// Changes the totals by as much as a load has changed.
+pub fn Reservation.draw(edit self, requested: Difference, collected: Difference) {
+  claim succeeds == (old @requested + requested + old @collected + collected <= @reserved)
+  claim if succeeds {
+    @requested == old @requested + requested and @collected == old @collected + collected
+  }
+
+  claim @season == old @season and @reserved == old @reserved
+
+  excess = requested + collected - @unrequested()
+  if excess > 0 {
+    fail bad_count("That's {excess.with_noun("bale", "bales")} more than the reservation has left.")
+  }
+
+  self = Reservation {
+    ..self,
+    requested: @requested + requested,
+    collected: @collected + collected,
+  }
+}
+
 // A line in a reservation's history. `change` is negative for a release.
 pub data Adjustment { season: Int, day: Date, change: Int, author_id: Text }
+
+// ## Loads
+
+// What left the barn and when, which may not be quite what was requested.
+pub data Pickup { day: Date, bales: Bales }
+
+pub type Status = waiting | collected(Pickup) | canceled | canceled_by_farm
+
+// `revision` counts its changes, so that a late "Collected" can't cancel out a newer "Undo".
+pub data Load {
+  season: Int,
+  bales: Bales,
+  due_on: Date,
+  note: Note,
+  status: Status,
+  revision: Int = 0,
+}
+
+pub fn Load.requested(self) -> Count {
+  if @status is :waiting { @bales } else { 0 }
+}
+
+pub fn Load.pickup(self) -> Pickup? {
+  if @status is :collected(pickup) { pickup } else { none }
+}
+
+pub fn Load.collected(self) -> Count {
+  if @status is :collected(pickup) { pickup.bales } else { 0 }
+}
 
 fn bad_count(message: Str) -> calls.CallError { calls.invalid(message, field: "bales") }

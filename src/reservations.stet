@@ -6,6 +6,7 @@ import server/private_rows { Private }
 import ../share/counts { Bales }
 import ./access
 import ./account
+import ./loads { Ticket }
 import ./records { Adjustment, Reservation, Season }
 import ./state { State }
 
@@ -27,7 +28,9 @@ pub data Statement {
   requested: Int,
   unrequested: Int,
   history: List<HistoryEntry>,
+  loads: List<Ticket>,
   may_change: Bool,
+  may_collect: Bool,
 }
 
 // Gives the user's own statement if `owner_id` is none.
@@ -47,7 +50,9 @@ export query statement(user: User, db: State, owner_id: Text?) -> Statement {
     requested: reservation.requested,
     unrequested: reservation.unrequested(),
     history,
+    loads: loads.tickets(db, caller, id),
     may_change: caller.may(:change_reservation, id),
+    may_collect: caller.may(:collect, id),
   }
 }
 

@@ -4,6 +4,7 @@ import server/http
 import ./account
 import ./account_mail
 import ./barn
+import ./loads
 import ./people
 import ./reservations
 import ./reset
@@ -21,6 +22,7 @@ pub fn config() -> http.Config {
 pub fn add(edit router: backend.Router) {
   account.add_routes(edit router)
   barn.add_routes(edit router)
+  loads.add_routes(edit router)
   people.add_routes(edit router)
   reservations.add_routes(edit router)
   reset.add_routes(edit router)

@@ -5,7 +5,7 @@ import server/members
 import server/private_rows { Private, read_as }
 import server/saved_state
 import server/store
-import ./records { Adjustment, Reservation, Season, StockEntry, UserName }
+import ./records { Adjustment, Load, Pickup, Reservation, Season, StockEntry, UserName }
 import ./roles { Role }
 
 pub type State {
@@ -20,6 +20,7 @@ pub type State {
   // These are by season and owner, and then by id. Only access.stet can show what's in them.
   pub reservations: store.Table<(Int, Text), Private<Reservation>> = store.Table(),
   pub adjustments: store.Table<(Int, Text, Text), Private<Adjustment>> = store.Table(),
+  pub loads: store.Table<(Int, Text, Text), Private<Load>> = store.Table(),
 }
 
 pub State is store.Tables
@@ -47,7 +48,7 @@ pub State is saved_state.Stored {
 
   // These say who may change what. They're tested at every change, and proved of every mutation.
   fn rules(before: State, after: State, edit tx: saved_state.Tx) {
-    State { names, season_number, seasons, stock_log, reservations, adjustments } = after
+    State { names, season_number, seasons, stock_log, reservations, adjustments, loads } = after
     is_farm = tx.role >= Role.farmhand.rank()
     is_farmer = tx.role >= Role.farmer.rank()
 
@@ -72,11 +73,25 @@ pub State is saved_state.Stored {
     )
     proved require kept_reservations
 
+    only_own_loads = loads.all_old_rows(before.loads, row => row.owner == tx.user_id)
+      and loads.all_new_values(before.loads, row => row.owner, id => id == tx.user_id)
+    kept_loads =
+      tx.keeps_rule("only its owner or the farm changes a load", is_farm or only_own_loads)
+    proved require kept_loads
+
+    same_pickups = loads.all_changes(before.loads, (_, old_row, new_row) => {
+      pickup_in(old_row) == pickup_in(new_row)
+    })
+
+    kept_pickups = tx.keeps_rule("only the farm says what was collected", is_farm or same_pickups)
+    proved require kept_pickups
+
     only_latest = season_number >= before.season_number
       and seasons.all_changes(before.seasons, (number, _, _) => number == season_number)
       and stock_log.all_changes(before.stock_log, (key, _, _) => key.0 == season_number)
       and reservations.all_changes(before.reservations, (key, _, _) => key.0 == season_number)
       and adjustments.all_changes(before.adjustments, (key, _, _) => key.0 == season_number)
+      and loads.all_changes(before.loads, (key, _, _) => key.0 == season_number)
     kept_past = tx.keeps_rule("an earlier season never changes", only_latest)
     proved require kept_past
 
@@ -91,7 +106,7 @@ pub State is saved_state.Stored {
   // A row can always be read as its own owner, so no `else 0` here is ever taken. The reads are
   // written out, since the prover doesn't follow a total through a helper that makes a Reader.
   fn invariants(before: State, after: State, edit checks: saved_state.Checks) {
-    State { seasons, stock_log, reservations, adjustments, .. } = after
+    State { seasons, stock_log, reservations, adjustments, loads, .. } = after
 
     stock_adds_up = stock_log.totals_match(
       before.stock_log,
@@ -125,5 +140,34 @@ pub State is saved_state.Stored {
     )
     kept_history = checks.keeps_rule("a reservation is the sum of its history", history_adds_up)
     proved require kept_history
+
+    requested_adds_up = loads.totals_match(
+      before.loads,
+      key: row => (row.read(read_as(row.owner))?.season else 0, row.owner),
+      amount: row => row.read(read_as(row.owner))?.requested() else 0,
+      totals: reservations,
+      totals_before: before.reservations,
+      total: row => row.read(read_as(row.owner))?.requested else 0,
+    )
+    kept_requested = checks.keeps_rule("a reservation counts its waiting loads", requested_adds_up)
+    proved require kept_requested
+
+    collected_adds_up = loads.totals_match(
+      before.loads,
+      key: row => (row.read(read_as(row.owner))?.season else 0, row.owner),
+      amount: row => row.read(read_as(row.owner))?.collected() else 0,
+      totals: reservations,
+      totals_before: before.reservations,
+      total: row => row.read(read_as(row.owner))?.collected else 0,
+    )
+    kept_collected =
+      checks.keeps_rule("a reservation counts its collected loads", collected_adds_up)
+    proved require kept_collected
   }
+}
+
+fn pickup_in(row: Private<Load>?) -> Pickup? {
+  stored = try row
+  load = try stored.read(read_as(stored.owner))
+  load.pickup()
 }

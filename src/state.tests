@@ -1,19 +1,20 @@
 // These tests break each rule on purpose. The mutations never do, so nothing else would notice if a
 // rule were weakened or removed.
-import ./records { Terms }
+import ./records { Status, Terms }
 import ./seasons { day }
 
 fn season_until(last_day: Str) -> Season {
   Season { terms: Terms { ends_on: day(last_day), notice: "" }, zone: "UTC" }
 }
 
-// The farm is in its second season, and Ann has reserved 40 of its 100 bales.
+// The farm is in its second season. Ann has reserved 40 of its 100 bales, and canceled a load.
 fn sample() -> State {
   var db = State { season_number: 2 }
   db.seasons.insert(1, season_until("2026-04-30"))
   db.seasons.insert(2, season_until("2027-04-30"))
   add_stock(edit db, "first", 100)
   adjust(edit db, "first", 40)
+  put_load(edit db, :canceled)
   db
 }
 
@@ -108,4 +109,41 @@ test "the barn counts every reservation" {
 test "a reservation is the sum of its history" {
   expect broken("ann", :owner, db => add_to_history(edit db, "more", 5))
     == "a reservation is the sum of its history"
+}
+
+// Saves a load of ten bales for Ann, without counting it.
+fn put_load(edit db: State, status: Status) {
+  load = Load { season: 2, bales: 10, due_on: day("2027-03-06"), note: "", status }
+  db.loads.put((2, "ann", "load"), Private("ann", load))
+}
+
+fn request_ten(edit db: State) {
+  put_load(edit db, :waiting)
+  edit_anns_reservation(edit db, reservation => { reservation.requested = 10 })
+}
+
+fn ten_collected() -> Status { :collected(Pickup { day: day("2027-03-01"), bales: 10 }) }
+
+fn collect_ten(edit db: State) {
+  put_load(edit db, ten_collected())
+  edit_anns_reservation(edit db, reservation => { reservation.collected = 10 })
+}
+
+test "only its owner or the farm changes a load" {
+  rule = "only its owner or the farm changes a load"
+  expect broken("ann", :owner, request_ten) == "" and broken("hal", :farmhand, request_ten) == ""
+  expect broken("bo", :owner, request_ten) == rule
+  expect broken("bo", :owner, db => db.loads.remove((2, "ann", "load"))) == rule
+}
+
+test "only the farm says what was collected" {
+  expect broken("hal", :farmhand, collect_ten) == ""
+  expect broken("ann", :owner, collect_ten) == "only the farm says what was collected"
+}
+
+test "a reservation counts its loads" {
+  expect broken("fay", :farmer, db => put_load(edit db, :waiting))
+    == "a reservation counts its waiting loads"
+  expect broken("fay", :farmer, db => put_load(edit db, ten_collected()))
+    == "a reservation counts its collected loads"
 }

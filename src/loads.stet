@@ -1,0 +1,132 @@
+// Requesting loads against a reservation, and collecting them.
+import calls { Seen }
+import time { Date }
+import server/backend { Tx }
+import server/private_rows { Private }
+import ../share/counts { Bales }
+import ./access { Action, Caller }
+import ./records { Load, Note, Pickup, Status }
+import ./state { State }
+
+// A load as the page shows it. A decision passes this back, and is refused if it's out of date.
+pub data Ticket {
+  key id: Text,
+  owner_id: Text,
+  bales: Int,
+  due_on: Date,
+  note: Text,
+  status: Status,
+  revision: Int,
+}
+
+fn Ticket.new(owner_id: Str, id: Str, load: Load) -> Ticket {
+  Load { bales, due_on, note, status, revision, .. } = load
+  Ticket { id, owner_id, bales, due_on, note, status, revision }
+}
+
+pub fn tickets(db: State, caller: Caller, owner_id: Str) -> List<Ticket> {
+  access.loads(db, caller, owner_id).map((id, load) => Ticket(owner_id, id, load))
+}
+
+// ## For an owner, or the farm on their behalf
+
+export mutation request(
+  edit db: State,
+  edit tx: Tx,
+  owner_id: Text,
+  bales: Bales,
+  day: Date,
+  note: Note,
+) {
+  access.writer(tx).permit(:order_loads, owner_id)
+  season = db.season()
+  if season.has_ended(tx.now) { fail calls.invalid("The season has ended.") }
+  if day < season.today(tx.now) { fail bad_day("That day has already passed.") }
+  if day > season.terms.ends_on { fail bad_day("That's after the season ends.") }
+
+  load = Load { season: db.season_number, bales, due_on: day, note, status: :waiting }
+  add(edit db, edit tx, owner_id, load)
+}
+
+export mutation cancel(edit db: State, edit tx: Tx, seen: Seen<Ticket>) {
+  load = seen_load(db, tx, seen, :order_loads)
+  check_waiting(load)
+  status: Status = if seen.value.owner_id == tx.user_id { :canceled } else { :canceled_by_farm }
+  set_status(edit db, tx, seen, load, status)
+}
+
+// ## For the farm
+
+export mutation collect(edit db: State, edit tx: Tx, seen: Seen<Ticket>, pickup: Pickup) {
+  load = seen_load(db, tx, seen, :collect)
+  check_waiting(load)
+  check_pickup_day(pickup.day, db.season().today(tx.now))
+  set_status(edit db, tx, seen, load, :collected(pickup))
+}
+
+// Makes a load that was marked collected by mistake wait again.
+export mutation undo(edit db: State, edit tx: Tx, seen: Seen<Ticket>) {
+  load = seen_load(db, tx, seen, :collect)
+  if load.pickup() is none { fail calls.invalid("That load isn't marked collected.") }
+  set_status(edit db, tx, seen, load, :waiting)
+}
+
+// Records a load for an owner who came without requesting one.
+export mutation record(edit db: State, edit tx: Tx, owner_id: Text, pickup: Pickup) {
+  access.writer(tx).permit(:collect, owner_id)
+  Pickup { day, bales } = pickup
+  check_pickup_day(day, db.season().today(tx.now))
+
+  load = Load { season: db.season_number, bales, due_on: day, note: "", status: :collected(pickup) }
+  add(edit db, edit tx, owner_id, load)
+}
+
+// ## Checks
+
+fn seen_load(db: State, tx: Tx, seen: Seen<Ticket>, action: Action) -> Load {
+  access.load(db, access.writer(tx), seen.value.owner_id, seen.value.id, action)
+}
+
+fn check_waiting(load: Load) {
+  match load.status {
+    :waiting => {}
+    :collected(_) => fail calls.invalid("That load has already been collected.")
+    :canceled | :canceled_by_farm => fail calls.invalid("That load has been canceled.")
+  }
+}
+
+// This is long enough to copy in a winter's paper records, and still catches a mistyped year.
+const max_months_ago = 6
+
+fn check_pickup_day(day: Date, today: Date) {
+  if day > today { fail bad_day("That day hasn't come yet.") }
+  if today.plus_months(-max_months_ago) is some(earliest) and day < earliest {
+    fail bad_day("That's more than {max_months_ago} months ago.")
+  }
+}
+
+fn bad_day(message: Str) -> calls.CallError { calls.invalid(message, field: "day") }
+
+// ## Saving a load, along with its reservation's totals
+
+fn add(edit db: State, edit tx: Tx, owner_id: Str, load: Load) {
+  draw(edit db, tx, owner_id, load.requested(), load.collected())
+  db.loads.insert((db.season_number, owner_id, tx.new_id()), Private(owner_id, load))
+}
+
+fn set_status(edit db: State, tx: Tx, seen: Seen<Ticket>, load: Load, status: Status) {
+  Ticket { owner_id, id, .. } = seen.value
+  seen.check_unchanged(Ticket(owner_id, id, load))
+
+  changed = Load { ..load, status, revision: load.revision + 1 }
+  requested = changed.requested() - load.requested()
+  collected = changed.collected() - load.collected()
+  draw(edit db, tx, owner_id, requested, collected)
+  db.loads.put((db.season_number, owner_id, id), Private(owner_id, changed))
+}
+
+fn draw(edit db: State, tx: Tx, owner_id: Str, requested: Int, collected: Int) {
+  var reservation = access.reservation(db, access.writer(tx), owner_id, :order_loads)
+  reservation.draw(requested, collected)
+  db.reservations.put((db.season_number, owner_id), Private(owner_id, reservation))
+}

@@ -1,0 +1,161 @@
+import calls { ExportCall }
+import tasks
+import server/scenarios { TestClient, wait }
+import ./account { joined }
+import ./barn
+import ./main { play }
+import ./people { invited }
+import ./records { Terms }
+import ./reservations { owner_with, releasing, statement_of }
+import ./seasons { day, open_farm, overview, refusal }
+
+with scenarios
+
+fn id_of(owner: TestClient) -> Text { owner.send(Server.account.me()).id }
+
+pub fn newest_load(owner: TestClient) -> Ticket {
+  statement_of(owner).loads.last() else panic("they have no loads")
+}
+
+pub fn requesting(
+  owner: TestClient,
+  bales: Int,
+  on: Str = "2027-03-06",
+  note: Str = "",
+) -> ExportCall<()> {
+  Server.loads.request(id_of(owner), bales, day(on), note)
+}
+
+// Collects the owner's newest load today.
+pub fn collecting(owner: TestClient, bales: Int? = none) -> ExportCall<()> {
+  load = newest_load(owner)
+  pickup = Pickup { day: overview(owner).today, bales: bales else load.bales }
+  Server.loads.collect(Seen.of(load), pickup)
+}
+
+pub fn recording(owner: TestClient, bales: Int, on: Str) -> ExportCall<()> {
+  Server.loads.record(id_of(owner), Pickup { day: day(on), bales })
+}
+
+fn canceling(owner: TestClient) -> ExportCall<()> {
+  Server.loads.cancel(Seen.of(newest_load(owner)))
+}
+
+fn undoing(owner: TestClient) -> ExportCall<()> { Server.loads.undo(Seen.of(newest_load(owner))) }
+
+// The bales that are collected, waiting, and left to request.
+fn totals(owner: TestClient) -> (Int, Int, Int) {
+  statement = statement_of(owner)
+  (statement.collected, statement.requested, statement.unrequested)
+}
+
+test "collected and requested loads never exceed the reservation, and can't be released" {
+  play(() => {
+    (farmer, ann) = (open_farm(100), owner_with("ann", 50))
+    farmer.send(recording(ann, 20, "2027-03-01"))
+    ann.send(requesting(ann, 25))
+    too_many = "That's 1 bale more than the reservation has left."
+    expect refusal(ann, requesting(ann, 6)) == too_many
+    expect refusal(farmer, recording(ann, 6, "2027-03-01")) == too_many
+    expect refusal(farmer, collecting(ann, bales: 31)) == too_many
+    expect refusal(ann, releasing(ann, 6)).ends_with("That leaves 5.")
+    expect refusal(farmer, releasing(ann, 6)).ends_with("That leaves 5.")
+
+    ann.send(canceling(ann))
+    ann.send(releasing(ann, 30))
+    expect totals(ann) == (20, 0, 0)
+  })
+}
+
+test "a collection takes what was really loaded from the barn, and can be undone" {
+  play(() => {
+    (farmer, ann) = (open_farm(100), owner_with("ann", 60))
+    ann.send(requesting(ann, 20))
+    farmer.send(collecting(ann, bales: 18))
+    summary = farmer.send(Server.barn.summary())
+    expect totals(ann) == (18, 0, 42)
+    expect (summary.in_barn, summary.uncollected, overview(ann).free) == (82, 42, 40)
+
+    farmer.send(undoing(ann))
+    expect totals(ann) == (0, 20, 40) and farmer.send(Server.barn.summary()).in_barn == 100
+  })
+}
+
+test "a screen that's out of date can't change a load" {
+  play(() => {
+    (farmer, ann) = (open_farm(100), owner_with("ann", 50))
+    ann.send(requesting(ann, 20))
+    (collect_it, cancel_it) = (collecting(ann), canceling(ann))
+    farmer.send(collect_it)
+    expect refusal(farmer, collect_it) == "That load has already been collected."
+    expect refusal(ann, cancel_it) == "That load has already been collected."
+
+    farmer.send(undoing(ann))
+    expect farmer.send(collect_it) fails e and e.code == "changed_elsewhere"
+    ann.send(canceling(ann))
+    expect refusal(farmer, collect_it) == "That load has been canceled."
+    expect refusal(farmer, undoing(ann)) == "That load isn't marked collected."
+  })
+}
+
+test "of a request and a release that race for the same bales, just one gets them" {
+  play(() => {
+    simulate(only: [], () => {
+      (farmer, ann) = (open_farm(100), owner_with("ann", 30))
+      racers = [ann.new_call(requesting(ann, 20)), farmer.new_call(releasing(ann, 20))]
+      replies = tasks.map_index(2, i => racers[i].send())
+      expect replies.count(reply => reply.status() == 200) == 1
+      expect replies.all(reply => reply.status() < 500) and totals(ann).2 == 10
+    })
+  })
+}
+
+test "an owner can't touch another's loads or collect their own, but a farmhand can" {
+  play(() => {
+    _ = open_farm(100)
+    (ann, bo, (hal, _)) = (owner_with("ann", 50), joined("bo"), invited("hal", :farmhand))
+    hal.send(requesting(ann, 5))
+    expect refusal(bo, requesting(ann, 5)) == "That isn't your hay."
+    expect refusal(bo, canceling(ann)) == "That isn't your hay."
+    as_his_own = Seen.of(Ticket { ..newest_load(ann), owner_id: id_of(bo) })
+    expect bo.send(Server.loads.cancel(as_his_own)) fails e and e.kind is :not_found
+    for call in [collecting(ann), undoing(ann), recording(ann, 5, "2027-03-01")] {
+      expect refusal(ann, call) == "Only the farm can say what was collected."
+    }
+
+    hal.send(canceling(ann))
+    expect newest_load(ann).status is :canceled_by_farm
+  })
+}
+
+test "a load is requested within the season, and collected on a day that has come" {
+  play(() => {
+    (farmer, ann) = (open_farm(100), owner_with("ann", 50))
+    expect refusal(ann, requesting(ann, 5, "2027-02-28")) == "That day has already passed."
+    expect refusal(ann, requesting(ann, 5, "2027-05-01")) == "That's after the season ends."
+    for on in ["2027-03-01", "2027-04-30"] { ann.send(requesting(ann, 5, on)) }
+
+    tomorrow = Pickup { day: day("2027-03-02"), bales: 5 }
+    early = Server.loads.collect(Seen.of(newest_load(ann)), tomorrow)
+    expect refusal(farmer, early) == "That day hasn't come yet."
+    expect refusal(farmer, recording(ann, 5, "2026-08-31")) == "That's more than 6 months ago."
+    farmer.send(recording(ann, 5, "2026-09-01"))
+  })
+}
+
+test "a load that's waiting when the season ends is settled before the next one opens" {
+  play(() => {
+    (farmer, ann) = (open_farm(100, "2027-03-01"), owner_with("ann", 50))
+    ann.send(requesting(ann, 5, "2027-03-01"))
+    wait(24h)
+    expect refusal(ann, requesting(ann, 5)) == "The season has ended."
+    next = Server.seasons.open("UTC", 80, Terms { ends_on: day("2028-04-30"), notice: "" })
+    expect refusal(farmer, next).starts_with("Some loads are still waiting.")
+
+    farmer.send(collecting(ann))
+    undo_it = undoing(ann)
+    farmer.send(next)
+    expect refusal(farmer, undo_it) == "That load isn't in this season's book."
+    expect statement_of(ann).loads.is_empty() and farmer.send(Server.barn.summary()).in_barn == 80
+  })
+}
