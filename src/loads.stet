@@ -12,7 +12,7 @@ import ./state { State }
 pub data Ticket {
   key id: Text,
   owner_id: Text,
-  bales: Int,
+  bales: Bales,
   due_on: Date,
   note: Text,
   status: Status,

@@ -1,6 +1,7 @@
 import calls { ExportCall }
 import tasks
-import server/scenarios { TestClient, wait }
+import test_tabs { BrowserTab, css, in_row }
+import server/scenarios { TestClient, kill, start, wait }
 import ./account { joined }
 import ./barn
 import ./main { play }
@@ -157,5 +158,76 @@ test "a load that's waiting when the season ends is settled before the next one 
     farmer.send(next)
     expect refusal(farmer, undo_it) == "That load isn't in this season's book."
     expect statement_of(ann).loads.is_empty() and farmer.send(Server.barn.summary()).in_barn == 80
+  })
+}
+
+// ## Through the page
+
+fn fill_in_request(tab: BrowserTab, bales: Str, on: Str) {
+  tab.click("Request a load")
+  tab.type("Bales", bales)
+  tab.type("Pickup day", on)
+}
+
+test "an owner requests loads, is told when one is too big, and cancels one" with test_tabs {
+  play(() => {
+    (farmer, ann) = (open_farm(100), owner_with("ann", 50))
+    farmer.send(recording(ann, 8, "2027-02-20"))
+    tab = ann.open_tab("/")
+    fill_in_request(tab, "45", "2027-03-13")
+    tab.type("Note", "Blue trailer")
+    tab.click("Request")
+    expect tab.is_visible("That's 3 bales more than the reservation has left.")
+    tab.type("Bales", "15")
+    tab.click("Request")
+
+    tab.click("Request a load")
+    expect tab.value("Bales") == "15"
+    tab.type("Pickup day", "2027-03-01")
+    tab.click("Request")
+    expect tab.texts(css(".stats dd")) == ["50", "8", "30", "12"]
+    expect tab.texts(css("#loads li")) == [
+      "Mon Mar 1 15 bales Today Cancel",
+      "Sat Mar 13 15 bales Waiting Blue trailer Cancel",
+      "Sat Feb 20 8 bales Collected",
+    ]
+
+    tab.click(in_row("Mar 13", "Cancel"))
+    tab.click("Cancel the load")
+    expect tab.texts(css(".stats dd")) == ["50", "8", "15", "27"]
+    expect tab.texts(css("#loads .badge")) == ["Today", "Canceled", "Collected"]
+    widths = ["collected", "requested", "reserved"].map(
+      share => tab.attribute(css(".bar .{share}"), "style") else ""
+    )
+    expect widths == ["flex-grow: 8;", "flex-grow: 15;", "flex-grow: 27;"]
+  })
+}
+
+test "a load is requested once whatever the network does, and survives a restart" with test_tabs {
+  play(() => {
+    (_, ann) = (open_farm(100), owner_with("ann", 50))
+    tab = ann.open_tab("/")
+    fill_in_request(tab, "20", "2027-03-06")
+    tab.set_network(each(:lost_request(1), :lost_reply(1), :repeat(5s)))
+    tab.click("Request")
+    wait(45s)
+    expect tab.count(css("dialog")) == 0
+    kill()
+    start([])
+    expect totals(ann) == (0, 20, 30)
+  })
+}
+
+test "a farmhand records a pickup on an owner's screen, but can't release there" with test_tabs {
+  play(() => {
+    (_, ann) = (open_farm(100), owner_with("ann", 50))
+    tab = invited("hal", :farmhand).0.open_tab("/people")
+    tab.click("ann")
+    expect tab.is_visible("ann's hay") and not tab.is_visible("Release some")
+    tab.click("Record a pickup")
+    tab.type("Bales", "12")
+    tab.click("Record")
+    expect tab.texts(css("#loads li")) == ["Mon Mar 1 12 bales Collected Undo"]
+    expect totals(ann) == (12, 0, 38)
   })
 }

@@ -1,10 +1,13 @@
 // One owner's hay. They see it as their first screen, and the farm opens it from its lists.
 import icons { Icon }
+import time { Date }
 import ../../src/account
 import ../../src/reservations { Statement }
 import ../../src/seasons { Overview }
 import ./breakdown { Breakdown, Share }
 import ./layout { Shell }
+import ./load_forms { RecordButton, RequestButton }
+import ./load_rows { LoadRow }
 import ./reservation_forms { FirstReservation, ReservationPanel }
 import ./season_forms { NoSeason }
 import ./words
@@ -28,6 +31,12 @@ pub view Hay(title: Str, statement: Statement, season: Overview) {
       <h1>{title}</h1>
       <p>{words.season_end(season)}</p>
     </hgroup>
+    if statement.unrequested > 0 {
+      if statement.may_collect {
+        <RecordButton statement={statement} today={season.today}/>
+      }
+      if not season.has_ended { <RequestButton statement={statement} season={season}/> }
+    }
   </header>
   if not season.terms.notice.is_blank() {
     <p class="notice" aria-label="From the farm">
@@ -40,6 +49,7 @@ pub view Hay(title: Str, statement: Statement, season: Overview) {
   } else {
     <ReservationFigures statement={statement}/>
     <div class="columns">
+      <Loads statement={statement} today={season.today}/>
       <ReservationPanel statement={statement} season={season}/>
     </div>
   }
@@ -55,4 +65,21 @@ view ReservationFigures(statement: Statement) {
       Share { label: "Left to request", count: statement.unrequested, color: :reserved },
     ]}
   />
+}
+
+// The next pickup comes first. After the loads that are waiting, the latest comes first.
+view Loads(statement: Statement, today: Date) {
+  live by_day = statement.loads.sorted_by(load => load_rows.shown(load).day)
+  live listed = @by_day.filter(load => load.status is :waiting)
+    + @by_day.filter(load => load.status is not :waiting).reversed()
+
+  <section class="wide" id="loads">
+    <h2>"Loads"</h2>
+    if @listed.is_empty() { <p class="empty">"No loads have been requested yet."</p> }
+    <ul class="list">
+      for load in @listed {
+        <LoadRow load={load} today={today} may_collect={statement.may_collect}/>
+      }
+    </ul>
+  </section>
 }

@@ -1,0 +1,112 @@
+// A load in a list, with the buttons that this person may use on it.
+import calls
+import icons { Icon }
+import locale
+import time { Date }
+import widgets/dialog
+import widgets/menus
+import widgets/toasts
+import ../../share/counts { Bales }
+import ../../src/loads { Ticket }
+import ../../src/records { Pickup }
+import ./load_forms { PickupFields }
+import ./parts { DialogButtons, FormDialog }
+import ./words
+
+// The day and the count to show: what was collected, or else what was requested.
+pub fn shown(load: Ticket) -> Pickup {
+  if load.status is :collected(pickup) { return pickup }
+  Pickup { day: load.due_on, bales: load.bales }
+}
+
+// `owner` is for a list that has several owners' loads.
+pub view LoadRow(load: Ticket, today: Date, may_collect: Bool, owner: Str? = none) {
+  Pickup { day, bales } = shown(load)
+
+  <li class.waiting={load.status is :waiting} tabindex="-1">
+    <time class="leaf" datetime="{day}">
+      <span>{locale.date(day, :short_weekday)}</span>
+      <b>{words.day(day)}</b>
+    </time>
+    <div>
+      <p>
+        <strong>{words.bales(bales)}</strong>
+        if owner is some(name) { " for " <a href="/owners/{load.owner_id}">{name}</a> }
+        <StatusBadge load={load} today={today}/>
+      </p>
+      if bales != load.bales { <small>"{words.bales(load.bales)} requested"</small> }
+      if not load.note.is_blank() { <small class="written">{load.note}</small> }
+    </div>
+    <LoadButtons load={load} today={today} may_collect={may_collect}/>
+  </li>
+}
+
+view StatusBadge(load: Ticket, today: Date) {
+  " "
+  match load.status {
+    :waiting if load.due_on < today => <span class="badge danger">"Overdue"</span>
+    :waiting if load.due_on == today => <span class="badge waiting">"Today"</span>
+    :waiting => <span class="badge waiting">"Waiting"</span>
+    :collected(_) => <span class="badge">"Collected"</span>
+    :canceled => <span class="badge">"Canceled"</span>
+    :canceled_by_farm => <span class="badge warning">"Canceled by the farm"</span>
+  }
+}
+
+view LoadButtons(load: Ticket, today: Date, may_collect: Bool) {
+  live decision = calls.deciding_on(load)
+  var is_adjusting = false
+
+  action collect(day: Date, bales: Bales) {
+    skip if running
+
+    await Server.loads.collect(@decision.seen, Pickup { day, bales })
+    @is_adjusting = false
+    toasts.show("Marked {words.bales(bales)} collected.", kind: :success)
+  }
+
+  action cancel() {
+    skip if running
+
+    is_sure = await dialog.confirm(
+      "Cancel this load of {words.bales(load.bales)}?",
+      detail: "The hay stays reserved, and can be requested again.",
+      accept: "Cancel the load",
+      decline: "Keep it",
+      is_destructive: true,
+    )
+
+    if is_sure { await Server.loads.cancel(@decision.seen) }
+  }
+
+  <span class="row buttons">
+    match load.status {
+      :waiting if may_collect => {
+        <button on.click={collect(today, load.bales)}>
+          <Icon name={icons.check}/>"Mark collected"
+        </button>
+        <menus.Menu class="ghost icon" aria-label="More">
+          view label() { <Icon name={icons.ellipsis}/> }
+          <menus.MenuItem on.click={@is_adjusting = true}>"Different count or day…"</menus.MenuItem>
+          <menus.MenuItem on.click={cancel()}>"Cancel load…"</menus.MenuItem>
+        </menus.Menu>
+      }
+      :waiting => <button class="ghost" on.click={cancel()}>"Cancel"</button>
+      :collected(_) if may_collect => <button
+        class="ghost"
+        on.click={await Server.loads.undo(@decision.seen)}
+      >
+        "Undo"
+      </button>
+      else => {}
+    }
+  </span>
+  if @is_adjusting {
+    <FormDialog title="What was collected?" on.close={@is_adjusting = false}>
+      <form key={load.id} on.submit={collect(form)}>
+        <PickupFields today={today} suggested={load.bales}/>
+        <DialogButtons accept="Save" on.close={@is_adjusting = false}/>
+      </form>
+    </FormDialog>
+  }
+}
