@@ -9,19 +9,31 @@ import ./records { Load, Note, Pickup, Status }
 import ./state { State }
 
 // A load as the page shows it. A decision passes this back, and is refused if it's out of date.
+// `day` and `bales` are what was collected, or until then what was requested.
 pub data Ticket {
   key id: Text,
   owner_id: Text,
+  day: Date,
   bales: Bales,
-  due_on: Date,
+  requested_bales: Bales,
   note: Text,
   status: Status,
   revision: Int,
 }
 
 fn Ticket.new(owner_id: Str, id: Str, load: Load) -> Ticket {
-  Load { bales, due_on, note, status, revision, .. } = load
-  Ticket { id, owner_id, bales, due_on, note, status, revision }
+  Load { due_on, note, status, revision, .. } = load
+  shown = load.pickup() else Pickup { day: due_on, bales: load.bales }
+  Ticket {
+    id,
+    owner_id,
+    day: shown.day,
+    bales: shown.bales,
+    requested_bales: load.bales,
+    note,
+    status,
+    revision,
+  }
 }
 
 pub fn tickets(db: State, caller: Caller, owner_id: Str) -> List<Ticket> {

@@ -5,6 +5,7 @@ import ./account
 import ./account_mail
 import ./barn
 import ./loads
+import ./order_book
 import ./people
 import ./reservations
 import ./reset
@@ -23,6 +24,7 @@ pub fn add(edit router: backend.Router) {
   account.add_routes(edit router)
   barn.add_routes(edit router)
   loads.add_routes(edit router)
+  order_book.add_routes(edit router)
   people.add_routes(edit router)
   reservations.add_routes(edit router)
   reset.add_routes(edit router)

@@ -8,6 +8,7 @@ import ./barn_screen
 import ./hay_screen
 import ./home_screen
 import ./people_screen
+import ./pickups_screen
 import ./reset_screens
 import ./sign_in { SignInForm }
 

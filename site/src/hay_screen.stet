@@ -69,7 +69,7 @@ view ReservationFigures(statement: Statement) {
 
 // The next pickup comes first. After the loads that are waiting, the latest comes first.
 view Loads(statement: Statement, today: Date) {
-  live by_day = statement.loads.sorted_by(load => load_rows.shown(load).day)
+  live by_day = statement.loads.sorted_by(load => load.day)
   live listed = @by_day.filter(load => load.status is :waiting)
     + @by_day.filter(load => load.status is not :waiting).reversed()
 

@@ -47,16 +47,17 @@ pub view Shell(children: view()) in Layout {
 }
 
 view FarmLinks() {
-  live section = router.segments().first() else ""
-
   <nav>
-    <a href="/barn" aria-current={if @section == "barn" { "page" }}>
-      <Icon name={icons.warehouse}/>"Barn"
-    </a>
-    <a href="/people" aria-current={if @section == "people" { "page" }}>
-      <Icon name={icons.users}/>"People"
-    </a>
+    <NavLink section="pickups"><Icon name={icons.truck}/>"Pickups"</NavLink>
+    <NavLink section="barn"><Icon name={icons.warehouse}/>"Barn"</NavLink>
+    <NavLink section="people"><Icon name={icons.users}/>"People"</NavLink>
   </nav>
+}
+
+view NavLink(section: Str, children: view()) {
+  <a href="/{section}" aria-current={if router.segments().first() == section { "page" }}>
+    children()
+  </a>
 }
 
 // An input and its label. If what's typed is refused, Stet puts the reason after the label, inside

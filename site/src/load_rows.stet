@@ -13,15 +13,9 @@ import ./load_forms { PickupFields }
 import ./parts { DialogButtons, FormDialog }
 import ./words
 
-// The day and the count to show: what was collected, or else what was requested.
-pub fn shown(load: Ticket) -> Pickup {
-  if load.status is :collected(pickup) { return pickup }
-  Pickup { day: load.due_on, bales: load.bales }
-}
-
 // `owner` is for a list that has several owners' loads.
 pub view LoadRow(load: Ticket, today: Date, may_collect: Bool, owner: Str? = none) {
-  Pickup { day, bales } = shown(load)
+  Ticket { day, bales, requested_bales, .. } = load
 
   <li class.waiting={load.status is :waiting} tabindex="-1">
     <time class="leaf" datetime="{day}">
@@ -34,7 +28,7 @@ pub view LoadRow(load: Ticket, today: Date, may_collect: Bool, owner: Str? = non
         if owner is some(name) { " for " <a href="/owners/{load.owner_id}">{name}</a> }
         <StatusBadge load={load} today={today}/>
       </p>
-      if bales != load.bales { <small>"{words.bales(load.bales)} requested"</small> }
+      if bales != requested_bales { <small>"{words.bales(requested_bales)} requested"</small> }
       if not load.note.is_blank() { <small class="written">{load.note}</small> }
     </div>
     <LoadButtons load={load} today={today} may_collect={may_collect}/>
@@ -44,8 +38,8 @@ pub view LoadRow(load: Ticket, today: Date, may_collect: Bool, owner: Str? = non
 view StatusBadge(load: Ticket, today: Date) {
   " "
   match load.status {
-    :waiting if load.due_on < today => <span class="badge danger">"Overdue"</span>
-    :waiting if load.due_on == today => <span class="badge waiting">"Today"</span>
+    :waiting if load.day < today => <span class="badge danger">"Overdue"</span>
+    :waiting if load.day == today => <span class="badge waiting">"Today"</span>
     :waiting => <span class="badge waiting">"Waiting"</span>
     :collected(_) => <span class="badge">"Collected"</span>
     :canceled => <span class="badge">"Canceled"</span>

@@ -1,0 +1,72 @@
+// The farm's list of loads to get ready, and of those that have just gone.
+import locale
+import time { Date }
+import ../../src/account
+import ../../src/order_book { OwnersLoad }
+import ../../src/seasons
+import ./layout { Shell }
+import ./load_rows { LoadRow }
+import ./season_forms { NoSeason }
+import ./words
+
+view PickupsScreen() at "/pickups" in Shell {
+  live me = await Server.account.me()
+  live season = await Server.seasons.current()
+  live pickups = await Server.order_book.pickups()
+
+  <title>"Pickups"</title>
+  if @season is some(season) {
+    today = season.today
+    <hgroup>
+      <h1>"Pickups"</h1>
+      <p>{locale.date(today, :full)}</p>
+    </hgroup>
+    <div class="columns pickups">
+      <div class="stack">
+        <Waiting
+          id="due"
+          title="Due now"
+          loads={@pickups.waiting.filter(it => it.load.day <= today)}
+          today={today}
+        />
+        <Waiting
+          id="coming"
+          title="Coming up"
+          loads={@pickups.waiting.filter(it => it.load.day > today)}
+          today={today}
+        />
+      </div>
+      <section id="collected">
+        <h2>"Latest collected"</h2>
+        if @pickups.collected.is_empty() { <p class="muted">"No hay has left the barn yet."</p> }
+        <LoadList loads={@pickups.collected} today={today}/>
+      </section>
+    </div>
+  } else {
+    <NoSeason is_farmer={@me.is_farmer}/>
+  }
+}
+
+view Waiting(title: Str, loads: [OwnersLoad], today: Date, ...div) {
+  <div class="card stack" ...>
+    <hgroup>
+      <h2>{title}</h2>
+      <p>
+        if loads.is_empty() {
+          "No loads to get ready."
+        } else {
+          "{words.bales(loads.sum(it => it.load.bales))} in {loads.size.with_noun("load", "loads")}"
+        }
+      </p>
+    </hgroup>
+    if not loads.is_empty() { <LoadList loads={loads} today={today}/> }
+  </div>
+}
+
+view LoadList(loads: [OwnersLoad], today: Date) {
+  <ul class="list">
+    for listed in loads key listed.load.id {
+      <LoadRow load={listed.load} owner={listed.owner} today={today} may_collect={true}/>
+    }
+  </ul>
+}

@@ -1,0 +1,68 @@
+import test_tabs { css, in_row }
+import server/scenarios { wait }
+import ./loads { recording, requesting }
+import ./main { play }
+import ./reservations { owner_with }
+import ./seasons { open_farm, refusal }
+
+with scenarios
+
+test "the farm sees what's due, and marks it collected as the owner watches" with test_tabs {
+  play(() => {
+    (farmer, ann, bo) = (open_farm(200), owner_with("ann", 60), owner_with("bo", 50))
+    ann.send(requesting(ann, 10, "2027-03-09"))
+    ann.send(requesting(ann, 20, "2027-03-02", note: "At noon"))
+    bo.send(requesting(bo, 15, "2027-03-01"))
+    wait(24h)
+    (tab, anns_tab) = (farmer.open_tab("/"), ann.open_tab("/"))
+    expect tab.address() == "/pickups"
+    expect tab.texts(css(".card hgroup p")) == ["35 bales in 2 loads", "10 bales in 1 load"]
+    expect tab.texts(css("#due li p")) == ["15 bales for bo Overdue", "20 bales for ann Today"]
+
+    tab.click(in_row("At noon", "Mark collected"))
+    tab.click(in_row("bo", "More"))
+    tab.click("Different count or day…")
+    tab.type("Bales", "14")
+    tab.type("Collected on", "2027-03-01")
+    tab.click("Save")
+    expect tab.texts(css("#collected li")) == [
+      "Tue Mar 2 20 bales for ann Collected At noon Undo",
+      "Mon Mar 1 14 bales for bo Collected 15 bales requested Undo",
+    ]
+    wait(3s)
+    expect anns_tab.texts(css(".stats dd")) == ["60", "20", "10", "30"]
+
+    tab.click(in_row("At noon", "Undo"))
+    expect tab.texts(css("#due li p")) == ["20 bales for ann Today"]
+    tab.click("Barn")
+    expect tab.texts(css(".stats dd")) == ["186", "96", "90"]
+  })
+}
+
+test "an owner who cancels just as their load is collected is told so" with test_tabs {
+  play(() => {
+    (farmer, ann) = (open_farm(200), owner_with("ann", 60))
+    ann.send(requesting(ann, 20))
+    (barn_tab, tab) = (farmer.open_tab("/pickups"), ann.open_tab("/"))
+    tab.click("Cancel")
+    tab.set_network(:late_request(2s))
+    tab.click("Cancel the load")
+    barn_tab.click("Mark collected")
+    wait(5s)
+    expect tab.has_text(css("body"), "That load has already been collected.")
+    expect tab.texts(css(".stats dd")) == ["60", "20", "0", "40"]
+  })
+}
+
+test "only the latest collected loads are listed, and only to the farm" {
+  play(() => {
+    (farmer, ann) = (open_farm(500), owner_with("ann", 500))
+    for bales in reverse 1..=17 {
+      farmer.send(recording(ann, bales, "2027-02-{bales.zero_pad(2)}"))
+    }
+
+    listed = farmer.send(Server.order_book.pickups()).collected
+    expect listed.size == 15 and listed[0].load.bales == 17 and listed[14].load.bales == 3
+    expect refusal(ann, Server.order_book.pickups()) == "Only the farm can see that."
+  })
+}
