@@ -1,11 +1,12 @@
 // Reserving a winter's bales, and releasing them for others.
 import calls { Seen }
 import time { Date }
-import server/backend { Tx, User }
+import server/backend { Now, Tx, User }
 import server/private_rows { Private }
 import ../share/counts { Bales }
-import ./access
+import ./access { Caller }
 import ./account
+import ./forecast { Forecast }
 import ./loads { Ticket }
 import ./records { Adjustment, Reservation, Season }
 import ./state { State }
@@ -29,12 +30,13 @@ pub data Statement {
   unrequested: Int,
   history: List<HistoryEntry>,
   loads: List<Ticket>,
+  forecast: Forecast?,
   may_change: Bool,
   may_collect: Bool,
 }
 
 // Gives the user's own statement if `owner_id` is none.
-export query statement(user: User, db: State, owner_id: Text?) -> Statement {
+export query statement(user: User, db: State, now: Now, owner_id: Text?) -> Statement {
   (caller, id) = (access.viewer(user), owner_id else user.id)
   reservation = access.reservation(db, caller, id, :see_hay)
   history = access.history(db, caller, id).map(entry => HistoryEntry {
@@ -51,9 +53,17 @@ export query statement(user: User, db: State, owner_id: Text?) -> Statement {
     unrequested: reservation.unrequested(),
     history,
     loads: loads.tickets(db, caller, id),
+    forecast: forecast_for(db, caller, id, now),
     may_change: caller.may(:change_reservation, id),
     may_collect: caller.may(:collect, id),
   }
+}
+
+pub fn forecast_for(db: State, caller: Caller, owner_id: Str, now: Moment) -> Forecast? {
+  season = try db.seasons.get(db.season_number)
+  reservation = access.reservation(db, caller, owner_id, :see_hay)
+  pickups = access.loads(db, caller, owner_id).values().filter_map(load => load.pickup())
+  forecast.project(reservation.reserved, pickups, season.today(now), season.terms.ends_on)
 }
 
 // Changes take effect one at a time, so of two owners who claim the same bales, the second is told

@@ -1,0 +1,82 @@
+// Whether a reservation will last the season, at its owner's pace so far.
+//
+// The farm only sees hay leave the barn, and not how fast it's fed. But people come back when they
+// run low, so what they had collected before their latest haul is about what they had fed by then.
+import time { Date }
+import ../share/counts { Bales, Count }
+import ./records { Pickup }
+
+// No two dates are further apart than this.
+pub type Days = Int where 1 <= it <= 4_000_000
+
+// This stays a fraction, so that nothing is rounded before the answer is.
+pub data Pace { bales: Bales, days: Days }
+
+// `on` is the first day for which there isn't a full day's hay.
+pub type Outlook = lasts(spare: Int) | runs_out(on: Date, short: Int)
+
+// `since` is the day of the first load.
+pub data Forecast { since: Date, pace: Pace, outlook: Outlook }
+
+// Gives none if it's too early to tell, or if the season has ended. The pickups may be in any
+// order.
+pub fn project(reserved: Count, pickups: [Pickup], today: Date, ends_on: Date) -> Forecast? {
+  if today > ends_on { return none }
+
+  since = try pickups.map(pickup => pickup.day).min()
+  collected = try Bales.of(pickups.sum(pickup => pickup.bales))
+  days_so_far = try Days.of(time.days_between(since, today))
+  pace = limited_to(try pace_between_hauls(pickups, since), collected, days_so_far)
+
+  needed = bales_needed(pace, time.days_between(since, ends_on) + 1)
+  if needed <= reserved {
+    return Forecast { since, pace, outlook: :lasts(reserved - needed) }
+  }
+
+  on = since.plus_days(days_covered(pace, reserved)) else panic("it runs out within the season")
+  Forecast { since, pace, outlook: :runs_out(on, needed - reserved) }
+}
+
+// A big order may take a long weekend to move, and its loads count as one haul.
+const haul_days = 3
+
+// Over less than this, one early load would throw the pace far off.
+const min_days = 7
+
+fn pace_between_hauls(pickups: [Pickup], since: Date) -> Pace? {
+  days = pickups.map(pickup => pickup.day)
+  latest = try days.max()
+  haul_start = try days.filter(day => time.days_between(day, latest) < haul_days).min()
+  elapsed = time.days_between(since, haul_start)
+  if elapsed < min_days { return none }
+
+  fed = pickups.filter(pickup => pickup.day < haul_start).sum(pickup => pickup.bales)
+  Pace { bales: fed, days: elapsed }
+}
+
+// Nobody has fed more than they've collected, so the pace of someone who stays away slows down.
+fn limited_to(pace: Pace, collected: Bales, days: Days) -> Pace {
+  claim result.bales * days <= collected * result.days
+
+  if pace.bales * days > collected * pace.days { Pace { bales: collected, days } } else { pace }
+}
+
+fn bales_needed(pace: Pace, days: Days) -> Int {
+  // That many are enough, and one fewer isn't.
+  claim (result - 1) * pace.days < pace.bales * days <= result * pace.days
+
+  (pace.bales * days).ceil_div(pace.days)
+}
+
+fn days_covered(pace: Pace, bales: Count) -> Int {
+  // There's hay for that many days, and not for one more.
+  claim result * pace.bales <= bales * pace.days < (result + 1) * pace.bales
+
+  bales * pace.days / pace.bales
+}
+
+// An owner who releases their spare bales, or reserves what they're short, is left with what's
+// needed. That much lasts to the end, and any less doesn't.
+pub proof fn needed_bales_last(pace: Pace, days: Days, reserved: Count) {
+  claim (reserved >= bales_needed(pace, days)) == (days_covered(pace, reserved) >= days)
+}
