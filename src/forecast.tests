@@ -1,4 +1,9 @@
-import ./seasons { day }
+import test_tabs { BrowserTab, css }
+import server/scenarios { TestClient }
+import ./loads { recording, requesting }
+import ./main { play }
+import ./reservations { owner_with }
+import ./seasons { day, open_farm }
 
 // Each season here ends on March 31, 2027.
 fn on(today: Str, reserved: Count, loads: [(Str, Int)]) -> Forecast? {
@@ -86,4 +91,69 @@ test "a forecast agrees with feeding day by day, and following it leaves just en
 
   expect first_hungry_day(forecast, advised, ends_on) is none
   expect first_hungry_day(forecast, advised - 1, ends_on) is not none
+}
+
+// ## Through the page
+// There are 100 days from January 21 through April 30, and today is 39 days after the first.
+
+// Returns an owner who has collected 60 bales and feeds one a day, and so needs 100.
+pub fn feeding_one_a_day(farmer: TestClient, name: Str, reserved: Int) -> TestClient {
+  owner = owner_with(name, reserved)
+  farmer.send(recording(owner, 40, "2027-02-10"))
+  farmer.send(recording(owner, 20, "2027-01-21"))
+  owner
+}
+
+fn drawn(tab: BrowserTab, selector: Str, attribute: Str) -> Text {
+  tab.attribute(css(selector), attribute) else panic("it has no such attribute")
+}
+
+test "an owner sees their surplus, and releases as much as they can" with scenarios, test_tabs {
+  play(() => {
+    ann = feeding_one_a_day(open_farm(500), "ann", 200)
+    ann.send(requesting(ann, 50))
+    tab = ann.open_tab("/")
+    expect tab.is_visible("100 bales to spare")
+    expect tab.is_visible("At 7 bales a week, the reservation lasts through Apr 30.")
+    expect drawn(tab, ".in-barn", "d") == "M0 100 V0 H0 V10 H20 V30 H39 V100 Z"
+    expect drawn(tab, ".today", "x1") == "39%"
+    expect drawn(tab, ".pace", "x2") == "100%" and drawn(tab, ".pace", "y2") == "50%"
+    expect tab.texts(css(".plot text"))
+      == ["0", "100", "200", "Jan 21", "Mar", "Apr", "Apr 30", "Today"]
+
+    tab.click("Release 90 bales")
+    tab.click("Release")
+    expect tab.is_visible("10 bales to spare") and tab.count(css("#forecast button")) == 0
+  })
+}
+
+test "an owner sees the day that they'll run out, and reserves enough" with scenarios, test_tabs {
+  play(() => {
+    tab = feeding_one_a_day(open_farm(500), "ann", 80).open_tab("/")
+    expect tab.is_visible("Runs out on Apr 11")
+    expect tab.has_text(css("#forecast"), "it would take another 20 bales to get through Apr 30.")
+    expect drawn(tab, ".pace", "x2") == "80%" and drawn(tab, ".pace", "y2") == "100%"
+    expect drawn(tab, ".gap", "width") == "20%"
+
+    tab.click("Reserve 20 bales")
+    tab.click("Reserve")
+    expect tab.is_visible("Just enough") and tab.count(css(".gap")) == 0
+  })
+}
+
+test "an owner who is short is offered only what the barn has free" with scenarios, test_tabs {
+  play(() => {
+    tab = feeding_one_a_day(open_farm(85), "ann", 80).open_tab("/")
+    expect tab.is_visible("The barn has 5 bales free. Other owners may release more.")
+    expect tab.texts(css("#forecast button")) == ["Reserve 5 bales"]
+  })
+}
+
+test "a load that's only been requested doesn't start a forecast" with scenarios, test_tabs {
+  play(() => {
+    (farmer, ann) = (open_farm(500), owner_with("ann", 80))
+    farmer.send(recording(ann, 20, "2027-01-21"))
+    ann.send(requesting(ann, 20, "2027-03-01"))
+    expect ann.open_tab("/").is_visible("Too early to tell")
+  })
 }

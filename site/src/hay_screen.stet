@@ -5,6 +5,7 @@ import ../../src/account
 import ../../src/reservations { Statement }
 import ../../src/seasons { Overview }
 import ./breakdown { Breakdown, Share }
+import ./forecast_card { ForecastCard }
 import ./layout { Shell }
 import ./load_forms { RecordButton, RequestButton }
 import ./load_rows { LoadRow }
@@ -47,6 +48,9 @@ pub view Hay(title: Str, statement: Statement, season: Overview) {
   if statement.history.is_empty() {
     <FirstReservation statement={statement} season={season}/>
   } else {
+    if not season.has_ended and statement.holding.reserved > 0 {
+      <ForecastCard statement={statement} season={season}/>
+    }
     <ReservationFigures statement={statement}/>
     <div class="columns">
       <Loads statement={statement} today={season.today}/>

@@ -1,6 +1,7 @@
 // How the screens word their counts and dates.
 import locale
 import time { Date }
+import ../../src/forecast { Pace }
 import ../../src/seasons { Overview }
 
 pub fn bales(count: Int) -> Text { count.with_noun("bale", "bales") }
@@ -25,4 +26,11 @@ pub fn free(season: Overview) -> Text {
   } else {
     "The barn has {bales(season.free)} free."
   }
+}
+
+pub fn per_week(rate: Pace) -> F64 { 7.0 * F64(rate.bales) / F64(rate.days) }
+
+pub fn pace(rate: Pace) -> Text {
+  count = locale.number(per_week(rate), max_decimals: 1)
+  if count == "1" { "1 bale a week" } else { "{count} bales a week" }
 }

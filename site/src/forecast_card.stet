@@ -1,0 +1,88 @@
+// Whether an owner's hay will last, and what they can do about it.
+import icons { Icon }
+import ../../src/forecast { Forecast }
+import ../../src/reservations { Statement }
+import ../../src/seasons { Overview }
+import ./forecast_chart { ForecastChart }
+import ./reservation_forms { ChangeButton }
+import ./words
+
+pub view ForecastCard(statement: Statement, season: Overview) {
+  <div class="card forecast" id="forecast">
+    if statement.forecast is some(forecast) {
+      <div class="stack verdict">
+        <Verdict forecast={forecast} season={season}/>
+        if statement.may_change {
+          <Remedy forecast={forecast} statement={statement} season={season}/>
+        }
+      </div>
+      <ForecastChart forecast={forecast} statement={statement} season={season}/>
+    } else {
+      <div class="stack verdict alone">
+        <p class="topic muted"><Icon name={icons.hourglass}/>"Will it last?"</p>
+        <h2>"Too early to tell"</h2>
+        <p class="muted">
+          "The forecast starts once a load is collected a week or more after the first."
+        </p>
+      </div>
+    }
+  </div>
+}
+
+view Verdict(forecast: Forecast, season: Overview) {
+  (pace, last_day) = (words.pace(forecast.pace), words.day(season.terms.ends_on))
+
+  match forecast.outlook {
+    :lasts(spare) => {
+      <p class="topic success"><Icon name={icons.sprout}/>"Lasts until spring"</p>
+      <h2>
+        if spare == 0 { "Just enough" } else { "{words.bales(spare)} to spare" }
+      </h2>
+      <p class="muted">"At {pace}, the reservation lasts through {last_day}."</p>
+    }
+    :runs_out(on, short) => {
+      <p class="topic danger"><Icon name={icons.snowflake}/>"Won't last the season"</p>
+      <h2>
+        if on == season.today { "Runs out about now" } else { "Runs out on {words.day(on)}" }
+      </h2>
+      <p class="muted">
+        "At {pace}, it would take another {words.bales(short)} to get through {last_day}."
+      </p>
+    }
+  }
+}
+
+view Remedy(forecast: Forecast, statement: Statement, season: Overview) {
+  match forecast.outlook {
+    :lasts(spare) => {
+      count = min(spare, statement.unrequested)
+      if count < spare {
+        <p class="muted">"Bales that have been requested or collected can't be released."</p>
+      }
+      if count > 0 {
+        <ChangeButton
+          change={:release}
+          statement={statement}
+          season={season}
+          label="Release {words.bales(count)}"
+          suggested={count}
+        />
+      }
+    }
+    :runs_out(_, short) => {
+      count = min(short, season.free)
+      if count < short {
+        <p class="muted">"{words.free(season)} Other owners may release more."</p>
+      }
+      if count > 0 {
+        <ChangeButton
+          change={:reserve}
+          statement={statement}
+          season={season}
+          label="Reserve {words.bales(count)}"
+          suggested={count}
+        />
+      }
+    }
+  }
+}
