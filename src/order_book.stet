@@ -1,9 +1,34 @@
 // What the farm sees of all its owners at once.
-import server/backend { User }
+import server/backend { Now, User }
 import ./access
 import ./account
+import ./forecast { Forecast }
 import ./loads { Ticket }
+import ./reservations
 import ./state { State }
+
+pub data Entry {
+  id: Text,
+  owner: Text,
+  reserved: Int,
+  collected: Int,
+  requested: Int,
+  unrequested: Int,
+  forecast: Forecast?,
+}
+
+export query entries(user: User, db: State, now: Now) -> List<Entry> {
+  caller = access.viewer(user)
+  access.all_reservations(db, caller).map((id, reservation) => Entry {
+    id,
+    owner: account.name_of(db, id),
+    reserved: reservation.reserved,
+    collected: reservation.collected,
+    requested: reservation.requested,
+    unrequested: reservation.unrequested(),
+    forecast: reservations.forecast_for(db, caller, id, now),
+  })
+}
 
 pub data OwnersLoad { owner: Text, load: Ticket }
 

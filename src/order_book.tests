@@ -1,5 +1,6 @@
 import test_tabs { css, in_row }
 import server/scenarios { wait }
+import ./forecast { feeding_one_a_day }
 import ./loads { recording, requesting }
 import ./main { play }
 import ./reservations { owner_with }
@@ -64,5 +65,30 @@ test "only the latest collected loads are listed, and only to the farm" {
     listed = farmer.send(Server.order_book.pickups()).collected
     expect listed.size == 15 and listed[0].load.bales == 17 and listed[14].load.bales == 3
     expect refusal(ann, Server.order_book.pickups()) == "Only the farm can see that."
+  })
+}
+
+test "the order book puts those who are short first, and only the farm sees it" with test_tabs {
+  play(() => {
+    farmer = open_farm(500)
+    expect farmer.open_tab("/owners").is_visible("Nobody has reserved hay yet.")
+    ann = feeding_one_a_day(farmer, "ann", 130)
+    ann.send(requesting(ann, 25))
+    _ = (feeding_one_a_day(farmer, "bo", 95), feeding_one_a_day(farmer, "cy", 80))
+    _ = owner_with("di", 40)
+
+    tab = farmer.open_tab("/owners")
+    expect tab.texts(css(".stats dd")) == ["25", "2 owners", "30", "1 owner", "155"]
+    expect tab.texts(css("tbody tr")) == [
+      "cy 80 60 0 20 7.0 20 short Apr 11",
+      "bo 95 60 0 35 7.0 5 short Apr 26",
+      "ann 130 60 25 45 7.0 30 to spare",
+      "di 40 0 0 40",
+    ]
+    tab.click("cy")
+    expect tab.is_visible("cy's hay") and tab.is_visible("Runs out on Apr 11")
+    for address in ["/owners", tab.address()] {
+      expect ann.open_tab(address).is_visible("Only the farm can see that.")
+    }
   })
 }

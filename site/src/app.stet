@@ -7,6 +7,7 @@ import ./account_screen
 import ./barn_screen
 import ./hay_screen
 import ./home_screen
+import ./owners_screen
 import ./people_screen
 import ./pickups_screen
 import ./reset_screens

@@ -49,6 +49,7 @@ pub view Shell(children: view()) in Layout {
 view FarmLinks() {
   <nav>
     <NavLink section="pickups"><Icon name={icons.truck}/>"Pickups"</NavLink>
+    <NavLink section="owners"><Icon name={icons.book_open}/>"Order book"</NavLink>
     <NavLink section="barn"><Icon name={icons.warehouse}/>"Barn"</NavLink>
     <NavLink section="people"><Icon name={icons.users}/>"People"</NavLink>
   </nav>

@@ -1,0 +1,119 @@
+// The order book: every owner's reservation, and who will run short.
+import fields
+import time { Date }
+import extra/data_table { DataTable }
+import ../../src/forecast { Outlook }
+import ../../src/order_book { Entry }
+import ../../src/seasons
+import ./layout { Shell }
+import ./words
+
+view OwnersScreen() at "/owners" in Shell {
+  live season = await Server.seasons.current()
+  live entries = await Server.order_book.entries()
+  live rows = @entries.map(entry => Row(entry))
+
+  <title>"Order book"</title>
+  <header>
+    <hgroup>
+      <h1>"Order book"</h1>
+      if @season is some(season) { <p>{words.season_end(season)}</p> }
+    </hgroup>
+  </header>
+  if @season is some(season) and not season.has_ended { <Balance rows={@rows} free={season.free}/> }
+  <OwnersTable rows={@rows}/>
+}
+
+// `spare` is negative for an owner who will be short, so sorting by it puts them first.
+data Row {
+  id: Text,
+  owner: Text,
+  reserved: Int,
+  collected: Int,
+  requested: Int,
+  unrequested: Int,
+  per_week: F64?,
+  spare: Int?,
+  runs_out_on: Date?,
+}
+
+Row is fields.Fields
+
+fn Row.new(entry: Entry) -> Row {
+  Entry { id, owner, reserved, collected, requested, unrequested, .. } = entry
+  outlook = entry.forecast?.outlook
+  Row {
+    id,
+    owner,
+    reserved,
+    collected,
+    requested,
+    unrequested,
+    per_week: entry.forecast.map(it => words.per_week(it.pace)),
+    spare: outlook.map(spare_bales),
+    runs_out_on: if outlook is some(:runs_out(on, _)) { on } else { none },
+  }
+}
+
+fn spare_bales(outlook: Outlook) -> Int {
+  match outlook {
+    :lasts(spare) => spare
+    :runs_out(_, short) => -short
+  }
+}
+
+// Whether the hay that's free or spare would cover everyone who is short.
+view Balance(rows: [Row], free: Int) {
+  live short = rows.filter_map(row => row.spare).filter(spare => spare < 0)
+  live spare = rows.filter_map(row => row.spare).filter(bales => bales > 0)
+
+  <dl class="stats">
+    <div>
+      <dt>"Bales short"</dt>
+      <dd>{@short.sum().abs().with_commas()}</dd>
+      <dd>{@short.size.with_noun("owner", "owners")}</dd>
+    </div>
+    <div>
+      <dt>"Bales to spare"</dt>
+      <dd>{@spare.sum().with_commas()}</dd>
+      <dd>{@spare.size.with_noun("owner", "owners")}</dd>
+    </div>
+    <div><dt>"Free to reserve"</dt><dd>{free.with_commas()}</dd></div>
+  </dl>
+}
+
+view OwnersTable(rows: List<Row>) {
+  live columns = [
+    data_table.column("owner", "Owner"),
+    data_table.column("reserved", "Reserved"),
+    data_table.column("collected", "Collected"),
+    data_table.column("requested", "Waiting"),
+    data_table.column("unrequested", "Left to request"),
+    data_table.column("per_week", "Bales a week"),
+    data_table.column("spare", "By spring", cell_class: "card-top"),
+    data_table.column("runs_out_on", "Runs out"),
+  ]
+  live table = data_table.table(rows, row => row.id, @columns, default_sort: "spare")
+
+  <DataTable table={@table} label="Owners" empty="Nobody has reserved hay yet.">
+    view cell(row, field) {
+      match field {
+        "owner" => <a class="row-link" href="/owners/{row.id}">{row.owner}</a>
+        "per_week" => if row.per_week is some(bales) { {bales.to_fixed(1)} }
+        "spare" => if row.spare is some(spare) { <OutlookBadge spare={spare}/> }
+        "runs_out_on" => if row.runs_out_on is some(day) { {words.day(day)} }
+        else => "{@table.cell_text(row, field)}"
+      }
+    }
+  </DataTable>
+}
+
+view OutlookBadge(spare: Int) {
+  if spare < 0 {
+    <span class="badge danger">"{spare.abs().with_commas()} short"</span>
+  } else if spare == 0 {
+    <span class="badge">"Just enough"</span>
+  } else {
+    <span class="badge success">"{spare.with_commas()} to spare"</span>
+  }
+}
