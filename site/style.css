@@ -4,6 +4,7 @@
 @palette { color: #96620f; gray: warm }
 
 :root {
+  --font-size: 0.9375rem;
   --font-heading: "Iowan Old Style", Charter, Georgia, serif;
 
   /* Bales have the same color on every screen, by where they are. */
@@ -27,5 +28,10 @@ fieldset[name=code] { display: contents }
 .written { white-space: pre-line; overflow-wrap: anywhere }
 .pair { display: grid; grid-template-columns: 1fr 1fr; gap: 1rem; align-items: start }
 .first-reservation { align-items: stretch }
-.notice { display: flex; gap: 0.75rem; padding: 0.75rem 1rem; border-radius: var(--radius); background: var(--selected) }
+.notice { display: flex; max-width: none; gap: 0.75rem; padding: 0.75rem 1rem; border-radius: var(--radius); background: var(--selected) }
 .notice > svg { flex: none; margin-top: 0.15em; color: var(--primary-text) }
+.balance { margin-bottom: 1.5rem }
+
+/* Two columns, of which the first matters more. */
+.uneven { --column-width: 20rem }
+.uneven > :first-child { flex-grow: 3 }

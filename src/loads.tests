@@ -196,10 +196,9 @@ test "an owner requests loads, is told when one is too big, and cancels one" wit
     tab.click("Cancel the load")
     expect tab.texts(css(".stats dd")) == ["50", "8", "15", "27"]
     expect tab.texts(css("#loads .badge")) == ["Today", "Canceled", "Collected"]
-    widths = ["collected", "requested", "reserved"].map(
-      share => tab.attribute(css(".bar .{share}"), "style") else ""
-    )
-    expect widths == ["flex-grow: 8;", "flex-grow: 15;", "flex-grow: 27;"]
+    expect tab.attribute(css(".bar"), "viewBox") == "0 0 50 1"
+    expect tab.attribute(css(".bar .reserved"), "x") == "23"
+    expect tab.attribute(css(".bar .reserved"), "width") == "27"
   })
 }
 

@@ -21,6 +21,7 @@ test "the farm sees what's due, and marks it collected as the owner watches" wit
     expect tab.texts(css("#due li p")) == ["15 bales for bo Overdue", "20 bales for ann Today"]
 
     tab.click(in_row("At noon", "Mark collected"))
+    expect tab.has_text(css(".toasts"), "Marked 20 bales collected.")
     tab.click(in_row("bo", "More"))
     tab.click("Different count or day…")
     tab.type("Bales", "14")
@@ -34,6 +35,7 @@ test "the farm sees what's due, and marks it collected as the owner watches" wit
     expect anns_tab.texts(css(".stats dd")) == ["60", "20", "10", "30"]
 
     tab.click(in_row("At noon", "Undo"))
+    tab.click("Undo the pickup")
     expect tab.texts(css("#due li p")) == ["20 bales for ann Today"]
     tab.click("Barn")
     expect tab.texts(css(".stats dd")) == ["186", "96", "90"]

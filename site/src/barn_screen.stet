@@ -28,7 +28,7 @@ view BarnScreen() at "/barn" in Shell {
       }
     </header>
     <BarnFigures summary={@summary} free={season.free}/>
-    <div class="columns">
+    <div class="columns uneven">
       <StockLog log={@summary.log}/>
       <SeasonTerms season={season} is_farmer={@me.is_farmer}/>
     </div>
@@ -52,7 +52,7 @@ view BarnFigures(summary: Summary, free: Int) {
 }
 
 view StockLog(log: [LogEntry]) {
-  <section class="wide" id="stock-log">
+  <section id="stock-log">
     <h2>"Put in and taken out"</h2>
     <ul class="list">
       for entry in log {

@@ -1,10 +1,18 @@
-.breakdown { display: grid; gap: 1rem }
-.bar { display: flex; gap: 2px; height: 0.875rem; border-radius: 0.3rem; overflow: hidden; background: var(--muted) }
-.bar > span { min-width: 3px }
-.swatch { display: inline-block; width: 0.65em; height: 0.65em; margin-inline-end: 0.45em; border-radius: 2px }
-.bar, .swatch { print-color-adjust: exact }
+.breakdown { display: grid; gap: 0.5rem; margin-top: 2rem }
+.bar { width: 100%; height: 0.875rem; border-radius: 0.3rem; background: var(--secondary) }
+.bar > rect { fill: currentColor }
 
-.collected { background: var(--bales-collected) }
-.requested { background: var(--bales-requested) }
-.reserved { background: var(--bales-reserved) }
-.free { background: var(--bales-free) }
+.swatch {
+  display: inline-block;
+  width: 0.65em;
+  height: 0.65em;
+  margin-inline-end: 0.45em;
+  border-radius: 2px;
+  background: currentColor;
+  print-color-adjust: exact;
+}
+
+.collected { color: var(--bales-collected) }
+.requested { color: var(--bales-requested) }
+.reserved { color: var(--bales-reserved) }
+.free { color: var(--bales-free) }

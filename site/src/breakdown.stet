@@ -14,10 +14,11 @@ pub view Breakdown(label: Str, total: Int, shares: [Share]) {
         </div>
       }
     </dl>
-    <div class="bar" aria-hidden="true">
-      for share in shares if share.count > 0 {
-        <span class={share.color.name} style.flex-grow="{share.count}"></span>
+    <svg class="bar" aria-hidden="true" viewBox="0 0 {max(total, 1)} 1" preserveAspectRatio="none">
+      for i, share in shares {
+        start = shares[..i].sum(earlier => earlier.count)
+        <rect class={share.color.name} x="{start}" width="{share.count}" height="1"/>
       }
-    </div>
+    </svg>
   </div>
 }

@@ -58,6 +58,8 @@ view Remedy(forecast: Forecast, statement: Statement, season: Overview) {
       count = min(spare, statement.unrequested)
       if count < spare {
         <p class="muted">"Bales that have been requested or collected can't be released."</p>
+      } else if count > 0 {
+        <p class="muted">"Keep a few in case of a late cold snap."</p>
       }
       if count > 0 {
         <ChangeButton

@@ -83,17 +83,18 @@ view Axes(scale: Scale) {
   }
   <text x="0" y="100%" dy="22">{words.day(scale.since)}</text>
   for i, first in labeled_months(scale) key i {
-    <text x="{scale.x(first)}%" y="100%" dy="22" text-anchor="middle">
+    x = scale.x(first)
+    <text class.wide-only={x < 22.0 or x > 78.0} x="{x}%" y="100%" dy="22" text-anchor="middle">
       {locale.date(first, :short_month)}
     </text>
   }
   <text x="100%" y="100%" dy="22" text-anchor="end">{words.day(scale.ends_on)}</text>
 }
 
-// The first days of the months whose names fit between the two dates, even on a phone.
+// The first days of the months whose names fit between the two dates on a wide screen.
 fn labeled_months(scale: Scale) -> List<Date> {
   months = scale.since.year_month().through(scale.ends_on.year_month())
   step = months.size.ceil_div(7)
   firsts = months.map(month => month.first_day())
-  firsts.filter(first => Int(first.month) % step == 0 and 22.0 < scale.x(first) < 78.0)
+  firsts.filter(first => Int(first.month) % step == 0 and 12.0 < scale.x(first) < 88.0)
 }

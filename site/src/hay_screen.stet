@@ -52,7 +52,7 @@ pub view Hay(title: Str, statement: Statement, season: Overview) {
       <ForecastCard statement={statement} season={season}/>
     }
     <ReservationFigures statement={statement}/>
-    <div class="columns">
+    <div class="columns uneven">
       <Loads statement={statement} today={season.today}/>
       <ReservationPanel statement={statement} season={season}/>
     </div>
@@ -77,7 +77,7 @@ view Loads(statement: Statement, today: Date) {
   live listed = @by_day.filter(load => load.status is :waiting)
     + @by_day.filter(load => load.status is not :waiting).reversed()
 
-  <section class="wide" id="loads">
+  <section id="loads">
     <h2>"Loads"</h2>
     if @listed.is_empty() { <p class="empty">"No loads have been requested yet."</p> }
     <ul class="list">

@@ -32,6 +32,7 @@ pub view RequestButton(statement: Statement, season: Overview) {
       hint={left_to_request(statement)}
       on.close={@is_open = false}
     >
+      // allow(unchecked-edit): This adds a load, and its count is only a suggestion.
       <form
         key={@owner_id}
         on.submit={
@@ -64,6 +65,7 @@ pub view RecordButton(statement: Statement, today: Date) {
   <button on.click={@is_open = true}>"Record a pickup"</button>
   if @is_open {
     <FormDialog title="Record a pickup" hint={@hint} on.close={@is_open = false}>
+      // allow(unchecked-edit): This adds a load, and its count is only a suggestion.
       <form
         key={@owner_id}
         on.submit={

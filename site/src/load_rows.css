@@ -1,3 +1,7 @@
+/* On a phone, wide buttons drop below the words and don't squeeze them. */
+li { flex-wrap: wrap; align-items: center }
+li > div { flex: 1 1 9rem }
+
 /* The day is drawn as a leaf from a tear-off calendar. */
 .leaf {
   flex: none;

@@ -73,6 +73,19 @@ view LoadButtons(load: Ticket, today: Date, may_collect: Bool) {
     if is_sure { await Server.loads.cancel(@decision.seen) }
   }
 
+  action undo() {
+    skip if running
+
+    is_sure = await dialog.confirm(
+      "Undo the pickup of {words.bales(load.bales)} on {words.day(load.day)}?",
+      detail: "The hay counts as in the barn again, and the load goes back to waiting.",
+      accept: "Undo the pickup",
+      decline: "Keep it",
+    )
+
+    if is_sure { await Server.loads.undo(@decision.seen) }
+  }
+
   <span class="row buttons">
     match load.status {
       :waiting if may_collect => {
@@ -86,12 +99,7 @@ view LoadButtons(load: Ticket, today: Date, may_collect: Bool) {
         </menus.Menu>
       }
       :waiting => <button class="ghost" on.click={cancel()}>"Cancel"</button>
-      :collected(_) if may_collect => <button
-        class="ghost"
-        on.click={await Server.loads.undo(@decision.seen)}
-      >
-        "Undo"
-      </button>
+      :collected(_) if may_collect => <button class="ghost" on.click={undo()}>"Undo"</button>
       else => {}
     }
   </span>

@@ -67,7 +67,7 @@ view Balance(rows: [Row], free: Int) {
   live short = rows.filter_map(row => row.spare).filter(spare => spare < 0)
   live spare = rows.filter_map(row => row.spare).filter(bales => bales > 0)
 
-  <dl class="stats">
+  <dl class="stats balance">
     <div>
       <dt>"Bales short"</dt>
       <dd>{@short.sum().abs().with_commas()}</dd>

@@ -129,7 +129,7 @@ pub view ChangeButton(
   <button on.click={@is_open = true}>{label}</button>
   if @is_open {
     <FormDialog title="{change.verb} bales" hint={@hint} on.close={@is_open = false}>
-      <form key={label} on.submit={send(form)}>
+      <form key={change} on.submit={send(form)}>
         <BalesField suggested={suggested}/>
         <DialogButtons accept={change.verb} on.close={@is_open = false}/>
       </form>
