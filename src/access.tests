@@ -45,6 +45,7 @@ test "only staff can tell what a member's email address is" with scenarios {
 }
 
 const only_for_the_farm: List<Text> = [
+  "/loads.csv",
   "/_calls/barn/*", "/_calls/loads/collect", "/_calls/loads/record", "/_calls/loads/undo",
   "/_calls/order_book/*",
   "/_calls/people/*", "/_calls/seasons/open", "/_calls/seasons/set_terms",

@@ -1,6 +1,6 @@
 // What the farm sees of all its owners at once.
 import server/backend { Now, User }
-import ./access
+import ./access { Caller }
 import ./account
 import ./forecast { Forecast }
 import ./loads { Ticket }
@@ -32,26 +32,27 @@ export query entries(user: User, db: State, now: Now) -> List<Entry> {
 
 pub data OwnersLoad { owner: Text, load: Ticket }
 
+// Everyone's loads this season, from the earliest day to the latest.
+pub fn all_loads(db: State, caller: Caller) -> List<OwnersLoad> {
+  var found = List<OwnersLoad>()
+  for owner_id, _ in access.all_reservations(db, caller) {
+    owner = account.name_of(db, owner_id)
+    for load in loads.tickets(db, caller, owner_id) { found.push(OwnersLoad { owner, load }) }
+  }
+
+  found.sort_by(it => (it.load.day, it.load.id[..]))
+  found
+}
+
 // `waiting` has the soonest first, and `collected` has the latest first.
-pub data Pickups { waiting: List<OwnersLoad> = [], collected: List<OwnersLoad> = [] }
+pub data Pickups { waiting: List<OwnersLoad>, collected: List<OwnersLoad> }
 
 // Older loads are on each owner's screen.
 const max_collected = 15
 
 export query pickups(user: User, db: State) -> Pickups {
-  caller = access.viewer(user)
-  var found = Pickups {}
-  for owner_id, _ in access.all_reservations(db, caller) {
-    owner = account.name_of(db, owner_id)
-    for load in loads.tickets(db, caller, owner_id) {
-      if load.status is :waiting { found.waiting.push(OwnersLoad { owner, load }) }
-      if load.status is :collected(_) { found.collected.push(OwnersLoad { owner, load }) }
-    }
-  }
-
-  found.waiting.sort_by(it => (it.load.day, it.load.id[..]))
-  found.collected.sort_by(it => (it.load.day, it.load.id[..]))
-  found.collected.reverse()
-  found.collected.truncate(max_collected)
-  found
+  listed = all_loads(db, access.viewer(user))
+  var collected = listed.filter(it => it.load.status is :collected(_)).reversed()
+  collected.truncate(max_collected)
+  Pickups { waiting: listed.filter(it => it.load.status is :waiting), collected }
 }

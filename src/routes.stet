@@ -1,9 +1,11 @@
 // The server's routes.
 import server/backend
 import server/http
+import server/verbs { Verbs }
 import ./account
 import ./account_mail
 import ./barn
+import ./load_sheet
 import ./loads
 import ./order_book
 import ./people
@@ -29,6 +31,7 @@ pub fn add(edit router: backend.Router) {
   reservations.add_routes(edit router)
   reset.add_routes(edit router)
   seasons.add_routes(edit router)
+  router.read("GET /loads.csv", load_sheet.download)
   backend.add_sign_out(edit router, database)
   router.background(() => account_mail.send_codes(database))
   router.background(() => account_mail.send_links(database))

@@ -1,5 +1,6 @@
 // The order book: every owner's reservation, and who will run short.
 import fields
+import icons { Icon }
 import time { Date }
 import extra/data_table { DataTable }
 import ../../src/forecast { Outlook }
@@ -19,6 +20,9 @@ view OwnersScreen() at "/owners" in Shell {
       <h1>"Order book"</h1>
       if @season is some(season) { <p>{words.season_end(season)}</p> }
     </hgroup>
+    <a class="button" href="/loads.csv" download="">
+      <Icon name={icons.download}/>"Download collected loads"
+    </a>
   </header>
   if @season is some(season) and not season.has_ended { <Balance rows={@rows} free={season.free}/> }
   <OwnersTable rows={@rows}/>
