@@ -1,5 +1,5 @@
 // Joining, signing in, and a user's own account.
-import calls
+import calls { Edit }
 import server/backend { Password, Session, User }
 import ../share/joining { anyone_may_join }
 import ./access
@@ -11,16 +11,26 @@ pub type UserName = records.UserName
 
 pub fn name_of(db: State, user_id: Str) -> Text { db.names.get(user_id) else "" }
 
-pub data Profile { id: Text, name: Text, is_farm: Bool, is_farmer: Bool }
+pub data Profile { id: Text, name: UserName, is_farm: Bool, is_farmer: Bool }
 
 export query me(user: User, db: State) -> Profile {
   caller = access.viewer(user)
   Profile {
     id: user.id,
-    name: name_of(db, user.id),
+    name: own_name(db, user),
     is_farm: caller.may(:see_book),
     is_farmer: caller.may(:run_barn),
   }
+}
+
+fn own_name(db: State, user: User) -> UserName {
+  db.names.get(user.id) else panic("every account is saved with a name")
+}
+
+export mutation rename(user: User, edit db: State, change: Edit<UserName>) -> UserName {
+  name = change.over(own_name(db, user))
+  db.names.put(user.id, name)
+  name
 }
 
 // The page calls this twice: the first call mails a code, and the second brings it. Without that, a

@@ -1,5 +1,5 @@
-// What staff and admins do to other people's accounts. Each can change those of a lower rank, and
-// admins can also demote or disable each other. Nobody can change their own, so an admin is always
+// What the farm does to other people's accounts. Each role can change those of a lower rank, and
+// farmers can also demote or disable each other. Nobody can change their own, so a farmer is always
 // left.
 //
 // Nothing here sets a password or an address, since whoever can do that can sign in as anyone, and
@@ -15,15 +15,15 @@ import ./roles
 import ./roles { Role }
 import ./state { database, State }
 
-// If the role went to whoever joined first, a stranger could take over a new server. If no admin
+// If the role went to whoever joined first, a stranger could take over a new server. If no farmer
 // can sign in, a new ADMIN_EMAIL adds another, who can then disable the old ones.
-pub fn add_first_admin() {
+pub fn add_first_farmer() {
   members.add_admin_from_env_with(
     "ADMIN_EMAIL",
     "ADMIN_PASSWORD",
     database,
     Role.farmer.rank(),
-    (draft, admin) => { draft.state.names.insert(admin.id, "Farmer") },
+    (draft, farmer) => { draft.state.names.insert(farmer.id, "Farmer") },
   )
 }
 
