@@ -35,3 +35,6 @@ fieldset[name=code] { display: contents }
 /* Two columns, of which the first matters more. */
 .uneven { --column-width: 20rem }
 .uneven > :first-child { flex-grow: 3 }
+.pickups { --column-width: 26rem }
+
+.people > li { gap: 0.75rem; align-items: center }

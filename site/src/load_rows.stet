@@ -13,7 +13,7 @@ import ./load_forms { PickupFields }
 import ./parts { DialogButtons, FormDialog }
 import ./words
 
-// `owner` is for a list that has several owners' loads.
+// `owner` is for the farm's lists, where collected loads are under a heading and need no badge.
 pub view LoadRow(load: Ticket, today: Date, may_collect: Bool, owner: Str? = none) {
   Ticket { day, bales, requested_bales, .. } = load
 
@@ -26,7 +26,7 @@ pub view LoadRow(load: Ticket, today: Date, may_collect: Bool, owner: Str? = non
       <p>
         <strong>{words.bales(bales)}</strong>
         if owner is some(name) { " for " <a href="/owners/{load.owner_id}">{name}</a> }
-        <StatusBadge load={load} today={today}/>
+        if owner is none or load.status is :waiting { <StatusBadge load={load} today={today}/> }
       </p>
       if bales != requested_bales { <small>"{words.bales(requested_bales)} requested"</small> }
       if not load.note.is_blank() { <small class="written">{load.note}</small> }

@@ -19,7 +19,7 @@ view PeopleScreen() at "/people" in Shell {
     </hgroup>
   </header>
   <div class="columns uneven">
-    <ul class="list">
+    <ul class="list people">
       for person in @everyone { <PersonRow person={person} is_farmer={@me.is_farmer}/> }
     </ul>
     <InviteForm is_farmer={@me.is_farmer}/>

@@ -21,7 +21,7 @@ view PickupsScreen() at "/pickups" in Shell {
       <h1>"Pickups"</h1>
       <p>{locale.date(today, :full)}</p>
     </hgroup>
-    <div class="columns uneven">
+    <div class="columns uneven pickups">
       <div class="stack">
         <Waiting
           id="due"
