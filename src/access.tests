@@ -1,12 +1,13 @@
 import calls { Seen }
 import server/access_test { Customer }
-import server/scenarios { anonymous }
+import server/request_search
+import server/scenarios { Reply, TestClient, anonymous }
 import server/two_worlds
 import ./account { joined, signed_in }
-import ./loads { collecting, newest_load, requesting }
+import ./loads { collecting, newest_load, recording, requesting }
 import ./main { play }
 import ./people { invited }
-import ./reservations { releasing, reserving }
+import ./reservations { owner_with, releasing, reserving }
 import ./seasons { open_farm }
 
 fn with_open_farm(scene: fn()) {
@@ -28,10 +29,33 @@ test "each route keeps users apart" with scenarios {
   ])
 }
 
-// The test above lets a `:shared` route send anything. This one plays a scene twice, changing only
-// a secret, and fails if any route then sends an outsider something different. Copy it for each
-// thing that your app hides, such as a private title or a bid.
-test "only staff can tell what a member's email address is" with scenarios {
+// The next two play a scene twice, changing only a secret, and fail if any route then sends an
+// outsider something different.
+test "an owner can't tell how the others have shared the hay, or what they've requested"
+    with scenarios {
+  set_time_limit(5m)
+  two_worlds.run(with_open_farm, worlds => {
+    (ann, bo, cy) = (joined("ann"), joined("bo"), owner_with("cy", 10))
+    _ = worlds.secretly_either(
+      owner: ann,
+      outsiders: [copy cy, anonymous()],
+      () => share_fifty(ann, bo, 20),
+      () => share_fifty(ann, bo, 40),
+    )
+
+    // These would fit one of Ann's reservations, and not the other.
+    _ = cy.post_call(requesting(ann, 15))
+    _ = cy.post_call(recording(ann, 15, "2027-03-01"))
+  })
+}
+
+fn share_fifty(ann: TestClient, bo: TestClient, anns_share: Int) -> Reply {
+  ann.send(reserving(ann, anns_share))
+  bo.send(reserving(bo, 50 - anns_share))
+  ann.post_call(requesting(ann, anns_share / 2, note: "Gate code {anns_share}"))
+}
+
+test "only the farm can tell what an owner's email address is" with scenarios {
   set_time_limit(5m)
   two_worlds.run(play, worlds => {
     (farmer, (bo, _)) = (signed_in("farmer"), invited("bo"))
@@ -42,6 +66,13 @@ test "only staff can tell what a member's email address is" with scenarios {
       () => farmer.post_call(Server.people.invite("Ann", "amy@example.com", :owner)),
     )
   })
+}
+
+// This sends thousands of generated requests, moving the clock and restarting the server as it
+// goes.
+test "no request breaks a rule or gets a server error" (seed: request_search.Seed) with scenarios {
+  set_time_limit(15m)
+  request_search.run(with_open_farm, seed, set_up_users)
 }
 
 const only_for_the_farm: List<Text> = [
