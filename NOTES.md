@@ -43,7 +43,7 @@ The brief leaves these open. Each says what the app does until the owner decides
 - A pickup is requested for a day from today to the season's end. One that's overdue keeps its bales until it's collected or canceled.
 - The farm can record a different count than was requested, if the reservation covers it, and any day in the last six months.
 - The farm can record a load that nobody requested, for an owner who just turned up.
-- Taking back a collection makes the load wait again, as it was requested.
+- Taking back a collection makes the load wait again, for the bales that were requested, or as many as the reservation still has.
 
 ### Forecasts
 - Only collected loads count toward a pace.

@@ -64,7 +64,7 @@ export mutation cancel(edit db: State, edit tx: Tx, seen: Seen<Ticket>) {
   load = seen_load(db, tx, seen, :order_loads)
   check_waiting(load)
   status: Status = if seen.value.owner_id == tx.user_id { :canceled } else { :canceled_by_farm }
-  set_status(edit db, tx, seen, load, status)
+  update(edit db, tx, seen, load, Load { ..load, status })
 }
 
 // ## For the farm
@@ -73,14 +73,17 @@ export mutation collect(edit db: State, edit tx: Tx, seen: Seen<Ticket>, pickup:
   load = seen_load(db, tx, seen, :collect)
   check_waiting(load)
   check_pickup_day(pickup.day, db.season().today(tx.now))
-  set_status(edit db, tx, seen, load, :collected(pickup))
+  update(edit db, tx, seen, load, Load { ..load, status: :collected(pickup) })
 }
 
-// Makes a load that was marked collected by mistake wait again.
+// Makes a load that was marked collected by mistake wait again. If it was marked as smaller than
+// requested, its owner may have used the difference since, so it takes only what still fits.
 export mutation undo(edit db: State, edit tx: Tx, seen: Seen<Ticket>) {
   load = seen_load(db, tx, seen, :collect)
-  if load.pickup() is none { fail calls.invalid("That load isn't marked collected.") }
-  set_status(edit db, tx, seen, load, :waiting)
+  pickup = load.pickup() else fail calls.invalid("That load isn't marked collected.")
+  reservation = access.reservation(db, access.writer(tx), seen.value.owner_id, :collect)
+  bales = min(load.bales, pickup.bales + reservation.unrequested())
+  update(edit db, tx, seen, load, Load { ..load, bales, status: :waiting })
 }
 
 // Records a load for an owner who came without requesting one.
@@ -126,11 +129,11 @@ fn add(edit db: State, edit tx: Tx, owner_id: Str, load: Load) {
   db.loads.insert((db.season_number, owner_id, tx.new_id()), Private(owner_id, load))
 }
 
-fn set_status(edit db: State, tx: Tx, seen: Seen<Ticket>, load: Load, status: Status) {
+fn update(edit db: State, tx: Tx, seen: Seen<Ticket>, load: Load, take changed: Load) {
   Ticket { owner_id, id, .. } = seen.value
   seen.check_unchanged(Ticket(owner_id, id, load))
 
-  changed = Load { ..load, status, revision: load.revision + 1 }
+  changed.revision += 1
   requested = changed.requested() - load.requested()
   collected = changed.collected() - load.collected()
   draw(edit db, tx, owner_id, requested, collected)

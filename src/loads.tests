@@ -82,6 +82,17 @@ test "a collection takes what was really loaded from the barn, and can be undone
   })
 }
 
+test "a short load can be undone even after the difference has been released" {
+  play(() => {
+    (farmer, ann) = (open_farm(100), owner_with("ann", 20))
+    ann.send(requesting(ann, 20))
+    farmer.send(collecting(ann, bales: 15))
+    ann.send(releasing(ann, 3))
+    farmer.send(undoing(ann))
+    expect totals(ann) == (0, 17, 0)
+  })
+}
+
 test "a screen that's out of date can't change a load" {
   play(() => {
     (farmer, ann) = (open_farm(100), owner_with("ann", 50))
