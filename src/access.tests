@@ -68,9 +68,12 @@ test "only the farm can tell what an owner's email address is" with scenarios {
   })
 }
 
+// Each seed takes about ten seconds.
+type Seed = u8 where it < 16
+
 // This sends thousands of generated requests, moving the clock and restarting the server as it
 // goes.
-test "no request breaks a rule or gets a server error" (seed: request_search.Seed) with scenarios {
+test "no request breaks a rule or gets a server error" (seed: Seed) with scenarios {
   set_time_limit(15m)
   request_search.run(with_open_farm, seed, set_up_users)
 }

@@ -112,13 +112,11 @@ test "a screen that's out of date can't change a load" {
 
 test "of a request and a release that race for the same bales, just one gets them" {
   play(() => {
-    simulate(only: [], () => {
-      (farmer, ann) = (open_farm(100), owner_with("ann", 30))
-      racers = [ann.new_call(requesting(ann, 20)), farmer.new_call(releasing(ann, 20))]
-      replies = tasks.map_index(2, i => racers[i].send())
-      expect replies.count(reply => reply.status() == 200) == 1
-      expect replies.all(reply => reply.status() < 500) and totals(ann).2 == 10
-    })
+    (farmer, ann) = (open_farm(100), owner_with("ann", 30))
+    racers = [ann.new_call(requesting(ann, 20)), farmer.new_call(releasing(ann, 20))]
+    replies = simulate(only: [], () => tasks.map_index(2, i => racers[i].send()))
+    expect replies.count(reply => reply.status() == 200) == 1
+    expect replies.all(reply => reply.status() < 500) and totals(ann).2 == 10
   })
 }
 

@@ -46,17 +46,15 @@ test "owners reserve up to what the barn holds, and released bales are free agai
 
 test "four owners and the farmer race for 25 released bales, and two of them get 10" {
   play(() => {
-    simulate(only: [], () => {
-      (farmer, ann) = (open_farm(100), owner_with("ann", 100))
-      owners = ["bo", "cy", "di", "ed"].map(name => joined(name))
-      var claims = owners.map(owner => owner.new_call(reserving(owner, 10)))
-      claims.push(farmer.new_call(Server.barn.take_out(10, "")))
-      ann.send(releasing(ann, 25))
+    (farmer, ann) = (open_farm(100), owner_with("ann", 100))
+    owners = ["bo", "cy", "di", "ed"].map(name => joined(name))
+    var claims = owners.map(owner => owner.new_call(reserving(owner, 10)))
+    claims.push(farmer.new_call(Server.barn.take_out(10, "")))
+    ann.send(releasing(ann, 25))
 
-      replies = tasks.map_index(claims.size, i => claims[i].send())
-      expect replies.count(reply => reply.status() == 200) == 2
-      expect replies.all(reply => reply.status() < 500) and overview(ann).free == 5
-    })
+    replies = simulate(only: [], () => tasks.map_index(claims.size, i => claims[i].send()))
+    expect replies.count(reply => reply.status() == 200) == 2
+    expect replies.all(reply => reply.status() < 500) and overview(ann).free == 5
   })
 }
 
