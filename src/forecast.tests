@@ -157,3 +157,14 @@ test "a load that's only been requested doesn't start a forecast" with scenarios
     expect ann.open_tab("/").is_visible("Too early to tell")
   })
 }
+
+test "an owner who has fed all their hay is told that it's running out now"
+    with scenarios, test_tabs {
+  play(() => {
+    (farmer, ann) = (open_farm(500), owner_with("ann", 30))
+    farmer.send(recording(ann, 20, "2027-01-21"))
+    farmer.send(recording(ann, 10, "2027-02-10"))
+    tab = ann.open_tab("/")
+    expect tab.is_visible("Runs out about now") and not tab.is_visible("Request a load")
+  })
+}

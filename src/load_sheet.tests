@@ -1,3 +1,4 @@
+import test_tabs
 import server/scenarios { anonymous }
 import ./loads { collecting, recording, requesting }
 import ./main { play }
@@ -15,5 +16,14 @@ test "the farm downloads what was collected, and nobody else can" with scenarios
     expect farmer.get("/loads.csv").body.replace("\"", "").lines()
       == ["Collected on,Owner,Bales,Note", "2027-02-01,bo,5,", "2027-03-01,ann,18,'=1+1"]
     expect ann.get("/loads.csv").status() == 403 and anonymous().get("/loads.csv").status() == 401
+  })
+}
+
+test "the order book links to the download" with scenarios, test_tabs {
+  play(() => {
+    // A test's tab doesn't follow a link to a file on the server, so this fetches it.
+    farmer = open_farm(200)
+    link = farmer.open_tab("/owners").attribute("Download collected loads", "href") else never
+    expect farmer.get(link).header("content-disposition").contains("collected-loads.csv")
   })
 }

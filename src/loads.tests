@@ -201,6 +201,10 @@ test "an owner requests loads, is told when one is too big, and cancels one" wit
       "Sat Feb 20 8 bales Collected",
     ]
 
+    tab.click("Request a load")
+    expect tab.value("Bales") == "12"
+    tab.press("escape")
+
     tab.click(in_row("Mar 13", "Cancel"))
     tab.click("Cancel the load")
     expect tab.texts(css(".stats dd")) == ["50", "8", "15", "27"]

@@ -178,3 +178,17 @@ test "of two owners who see the same released bales, the slower is told that the
     expect (bo.texts(css(".stats dd"))[0], cy.texts(css(".stats dd"))[0]) == ("20", "10")
   })
 }
+
+test "after the season an owner can only release, and sees what the farmer released"
+    with test_tabs {
+  play(() => {
+    (farmer, ann) = (open_farm(100, "2027-03-01"), owner_with("ann", 50))
+    wait(24h)
+    farmer.send(releasing(ann, 20))
+    tab = ann.open_tab("/")
+    expect tab.texts(css("main button")) == ["Release some"] and tab.count(css("#forecast")) == 0
+    expect tab.texts(css("#reservation li"))
+      == ["Released by Farmer Mar 2 −20", "Reserved Mar 1 +50"]
+    expect joined("bo").open_tab("/").is_visible("No hay has been reserved this season.")
+  })
+}

@@ -94,3 +94,16 @@ test "an owner waits for the farmer to open the season" with scenarios, test_tab
     expect ann.is_visible("The season ends on Apr 30, 2027, in 60 days.")
   })
 }
+
+test "the farm's time zone is that of the farmer's device" with scenarios, test_tabs {
+  play(() => {
+    tab = test_tabs.open_blank_tab()
+    tab.set_time_zone("Pacific/Honolulu")
+    tab.visit("/")
+    account.sign_in_by_form(tab, "farmer", "a-password")
+    tab.type("Bales in the barn", "500")
+    tab.type("Season ends on", "2027-04-30")
+    tab.click("Open the season")
+    expect tab.is_visible("Sunday, February 28, 2027")
+  })
+}
