@@ -28,7 +28,7 @@ The brief leaves these open. Each says what the app does until the owner decides
 | See a reservation, its loads and its forecast | no | their own | all | all |
 | Reserve and release | no | their own | their own | all |
 | Request and cancel loads | no | their own | all | all |
-| Mark loads collected, and see the barn's count and log | no | no | yes | yes |
+| Mark loads collected, download them, and see the barn's count and log | no | no | yes | yes |
 | Invite and disable owners | no | no | yes | yes |
 | Open a season, change the count, give roles | no | no | no | yes |
 
@@ -37,17 +37,23 @@ The brief leaves these open. Each says what the app does until the owner decides
 - A season ends today at the earliest, and within 18 months. Its last day counts as part of it.
 - Days are counted in the time zone of the device on which the farmer opened the season.
 - After its last day, nobody can reserve or request. Loads can still be collected or canceled, bales can be released, and the farmer can move the end later.
-- The next season can be opened once this one has ended and no load is waiting.
+- The next season can be opened once this one has ended and no load is waiting. Earlier seasons stay saved, but no screen or download shows them.
+- A season's stock is at most 1,000,000 bales, and a note or a notice at most 500 characters.
+
+### Reservations
+- Released bales go to whoever reserves them first. There's no waiting list.
+- An invitation can't be withdrawn once that person is in this season's order book. Their account can be disabled, which leaves their hay reserved.
 
 ### Loads
 - A pickup is requested for a day from today to the season's end. One that's overdue keeps its bales until it's collected or canceled.
 - The farm can record a different count than was requested, if the reservation covers it, and any day in the last six months.
 - The farm can record a load that nobody requested, for an owner who just turned up.
 - Taking back a collection makes the load wait again, for the bales that were requested, or as many as the reservation still has.
+- The Pickups screen lists the latest 15 collected loads. Each owner's screen and the download have them all.
 
 ### Forecasts
 - Only collected loads count toward a pace.
 - Loads collected up to two days before the latest one belong to the same haul, since a big order may take a weekend to move.
 - There's no forecast until the latest haul is at least a week after the first load, or once the season has ended.
-- An owner can't have fed more than they've collected. So if they stay away for longer than their hay should have lasted, their pace slows to all that they've collected over the days until today.
+- An owner can't have fed more than they've collected. So if they stay away for longer than their hay should have lasted, their pace slows to all that they've collected over the days until today. The day that they run out is therefore never in the past.
 - Bales to spare are rounded down, and bales short are rounded up.
