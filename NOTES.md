@@ -16,7 +16,7 @@ The brief leaves these open. Each says what the app does until the owner decides
 4. Only I or the farmer can change my reservation, and every change stays in its history.
 5. Only I or the farm can request or cancel my loads.
 6. Only the farm can mark a load collected, or take that back.
-7. Only the farmer can open a season, change its terms or change the barn's count, and every change to the count stays in the barn's log.
+7. Only the farmer can open a season, change its terms, or add or take out stock, and every change to the stock stays in the barn's log.
 8. Once a new season is opened, nothing in an earlier one changes.
 9. Other owners can't see my reservation or my loads. They only see how many bales are free.
 
