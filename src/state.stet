@@ -103,7 +103,7 @@ pub State is saved_state.Stored {
 
   // These keep each total equal to the rows that it adds up. They're proved too.
   //
-  // A row can always be read as its own owner, so no `else 0` here is ever taken. The reads are
+  // A row can always be read as its own owner, so no `else` here is ever taken. The reads are
   // written out, since the prover doesn't follow a total through a helper that makes a Reader.
   fn invariants(before: State, after: State, edit checks: saved_state.Checks) {
     State { seasons, stock_log, reservations, adjustments, loads, .. } = after
@@ -144,7 +144,11 @@ pub State is saved_state.Stored {
     requested_adds_up = loads.totals_match(
       before.loads,
       key: row => (row.read(read_as(row.owner))?.season else 0, row.owner),
-      amount: row => row.read(read_as(row.owner))?.requested() else 0,
+      amount: row => if row.read(read_as(row.owner)) is some(load) {
+        bales_waiting(load)
+      } else {
+        0
+      },
       totals: reservations,
       totals_before: before.reservations,
       total: row => row.read(read_as(row.owner))?.requested else 0,
@@ -155,7 +159,7 @@ pub State is saved_state.Stored {
     collected_adds_up = loads.totals_match(
       before.loads,
       key: row => (row.read(read_as(row.owner))?.season else 0, row.owner),
-      amount: row => row.read(read_as(row.owner))?.collected() else 0,
+      amount: row => if row.read(read_as(row.owner)) is some(load) { bales_gone(load) } else { 0 },
       totals: reservations,
       totals_before: before.reservations,
       total: row => row.read(read_as(row.owner))?.collected else 0,
@@ -166,8 +170,26 @@ pub State is saved_state.Stored {
   }
 }
 
+// ## What a load counts for
+// The mutations go by `Load.requested`, `Load.collected` and `Load.pickup`. The rules mustn't call
+// those, or one slip there would change both the code and what it's held to.
+
+fn bales_waiting(load: Load) -> Int {
+  match load.status {
+    :waiting => load.bales
+    :collected(_) | :canceled | :canceled_by_farm => 0
+  }
+}
+
+fn bales_gone(load: Load) -> Int {
+  match load.status {
+    :collected(pickup) => pickup.bales
+    :waiting | :canceled | :canceled_by_farm => 0
+  }
+}
+
 fn pickup_in(row: Private<Load>?) -> Pickup? {
   stored = try row
   load = try stored.read(read_as(stored.owner))
-  load.pickup()
+  if load.status is :collected(pickup) { pickup } else { none }
 }

@@ -147,3 +147,25 @@ test "a reservation counts its loads" {
   expect broken("fay", :farmer, db => put_load(edit db, ten_collected()))
     == "a reservation counts its collected loads"
 }
+
+// Saves a load that was requested as ten bales, and counts it as given.
+fn count_as(edit db: State, status: Status, requested: Int, collected: Int) {
+  put_load(edit db, status)
+  edit_anns_reservation(edit db, reservation => {
+    reservation.requested = requested
+    reservation.collected = collected
+  })
+}
+
+test "a short load counts for what left the barn, and a canceled one for nothing" {
+  waiting_rule = "a reservation counts its waiting loads"
+  collected_rule = "a reservation counts its collected loads"
+  short = Status.collected(Pickup { day: day("2027-03-01"), bales: 7 })
+  expect broken("fay", :farmer, db => count_as(edit db, short, 0, 7)) == ""
+  expect broken("fay", :farmer, db => count_as(edit db, short, 3, 7)) == waiting_rule
+  expect broken("fay", :farmer, db => count_as(edit db, short, 0, 10)) == collected_rule
+
+  expect broken("fay", :farmer, db => count_as(edit db, :canceled_by_farm, 0, 0)) == ""
+  expect broken("fay", :farmer, db => count_as(edit db, :canceled_by_farm, 10, 0)) == waiting_rule
+  expect broken("fay", :farmer, db => count_as(edit db, :canceled_by_farm, 0, 10)) == collected_rule
+}
