@@ -19,6 +19,8 @@ The brief leaves these open. Each says what the app does until the owner decides
 7. Only the farmer can open a season, change its terms, or add or take out stock, and every change to the stock stays in the barn's log.
 8. Once a new season is opened, nothing in an earlier one changes.
 9. Other owners can't see my reservation or my loads. They only see how many bales are free.
+10. A load is never removed. Once it's canceled it never changes, and it says truly whether I canceled it or the farm did.
+11. Each line of my history, or of the barn's log, names whoever really made the change.
 
 "The farm" is the farmer and any farmhands.
 

@@ -5,7 +5,7 @@ import server/members
 import server/private_rows { Private, read_as }
 import server/saved_state
 import server/store
-import ./records { Adjustment, Load, Pickup, Reservation, Season, StockEntry, UserName }
+import ./records { Adjustment, Load, Pickup, Reservation, Season, Status, StockEntry, UserName }
 import ./roles { Role }
 
 pub type State {
@@ -99,6 +99,34 @@ pub State is saved_state.Stored {
       and adjustments.all_old_rows(before.adjustments, _ => false)
     kept_history = tx.keeps_rule("history is never rewritten", only_added)
     proved require kept_history
+
+    signed_truly = stock_log.all_new_values(
+      before.stock_log,
+      entry => entry.author_id,
+      id => id == tx.user_id,
+    ) and adjustments.all_changes(before.adjustments, (_, _, row) => is_by(row, tx.user_id))
+    kept_authors = tx.keeps_rule("a line of history names whoever made the change", signed_truly)
+    proved require kept_authors
+
+    none_removed = loads.all_changes(before.loads, (_, _, new_row) => new_row is not none)
+    kept_every_load = tx.keeps_rule("a load is never removed", none_removed)
+    proved require kept_every_load
+
+    none_revived = loads.all_changes(before.loads, (_, old_row, _) => {
+      status_in(old_row) is not some(:canceled | :canceled_by_farm)
+    })
+
+    kept_canceled = tx.keeps_rule("a canceled load never changes", none_revived)
+    proved require kept_canceled
+
+    canceled_truly = loads.all_changes(before.loads, (key, _, row) => match status_in(row) {
+      some(:canceled) => key.1 == tx.user_id
+      some(:canceled_by_farm) => key.1 != tx.user_id
+      else => true
+    })
+
+    kept_canceler = tx.keeps_rule("a load says whether its owner canceled it", canceled_truly)
+    proved require kept_canceler
   }
 
   // These keep each total equal to the rows that it adds up. They're proved too.
@@ -170,6 +198,15 @@ pub State is saved_state.Stored {
   }
 }
 
+fn is_by(row: Private<Adjustment>?, user_id: Str) -> Bool {
+  row is some(stored) and stored.read(read_as(stored.owner))?.author_id == user_id
+}
+
+fn status_in(row: Private<Load>?) -> Status? {
+  stored = try row
+  stored.read(read_as(stored.owner))?.status
+}
+
 // ## What a load counts for
 // The mutations go by `Load.requested`, `Load.collected` and `Load.pickup`. The rules mustn't call
 // those, or one slip there would change both the code and what it's held to.
@@ -189,7 +226,5 @@ fn bales_gone(load: Load) -> Int {
 }
 
 fn pickup_in(row: Private<Load>?) -> Pickup? {
-  stored = try row
-  load = try stored.read(read_as(stored.owner))
-  if load.status is :collected(pickup) { pickup } else { none }
+  if status_in(row) is some(:collected(pickup)) { pickup } else { none }
 }

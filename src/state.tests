@@ -14,7 +14,7 @@ fn sample() -> State {
   db.seasons.insert(2, season_until("2027-04-30"))
   add_stock(edit db, "first", 100)
   adjust(edit db, "first", 40)
-  put_load(edit db, :canceled)
+  put_load(edit db, :canceled, id: "first")
   db
 }
 
@@ -39,15 +39,18 @@ fn add_to_history(edit db: State, id: Str, change: Int, author_id: Str = "ann") 
   db.adjustments.put((2, "ann", id), Private("ann", adjustment))
 }
 
-fn adjust(edit db: State, id: Str, change: Int) {
-  add_to_history(edit db, id, change)
+fn adjust(edit db: State, id: Str, change: Int, author_id: Str = "ann") {
+  add_to_history(edit db, id, change, author_id)
   edit_anns_reservation(edit db, reservation => { reservation.reserved += change })
   _ = db.seasons.update(2, season => { season.reserved += change })
 }
 
 // Returns the name of the rule that this edit of the sample breaks, or "" if it breaks none.
 fn broken(user_id: Str, role: Role, make_edit: fn(edit State)) -> Text {
-  before = sample()
+  broken_from(sample(), user_id, role, make_edit)
+}
+
+fn broken_from(before: State, user_id: Str, role: Role, make_edit: fn(edit State)) -> Text {
   var after = copy before, tx = saved_state.fake_tx(user_id, Moment.epoch(), role.rank())
   make_edit(edit after)
   saved_state.run_rules(before, after, edit tx)
@@ -86,6 +89,13 @@ test "history is never rewritten" {
   expect broken("fay", :farmer, db => add_to_history(edit db, "first", 40, "fay")) == rule
 }
 
+test "a line of history names whoever made the change" {
+  rule = "a line of history names whoever made the change"
+  expect broken("flo", :farmer, db => add_stock(edit db, "more", 5)) == rule  // It names Fay.
+  expect broken("fay", :farmer, db => adjust(edit db, "more", -5, author_id: "ann")) == rule
+  expect broken("ann", :owner, db => adjust(edit db, "more", -5, author_id: "fay")) == rule
+}
+
 test "the barn's stock is the sum of its log" {
   rule = "the barn's stock is the sum of its log"
   expect broken("fay", :farmer, db => add_stock(edit db, "more", 5)) == ""
@@ -96,8 +106,8 @@ test "only its owner or the farmer changes a reservation" {
   rule = "only its owner or the farmer changes a reservation"
   change = each(5, -5)
   expect broken("ann", :owner, db => adjust(edit db, "more", change)) == ""
-  expect broken("fay", :farmer, db => adjust(edit db, "more", change)) == ""
-  expect broken("bo", each(:owner, :farmhand), db => adjust(edit db, "more", change)) == rule
+  expect broken("fay", :farmer, db => adjust(edit db, "more", change, "fay")) == ""
+  expect broken("bo", each(:owner, :farmhand), db => adjust(edit db, "more", change, "bo")) == rule
 }
 
 test "the barn counts every reservation" {
@@ -112,9 +122,9 @@ test "a reservation is the sum of its history" {
 }
 
 // Saves a load of ten bales for Ann, without counting it.
-fn put_load(edit db: State, status: Status) {
+fn put_load(edit db: State, status: Status, id: Str = "load") {
   load = Load { season: 2, bales: 10, due_on: day("2027-03-06"), note: "", status }
-  db.loads.put((2, "ann", "load"), Private("ann", load))
+  db.loads.put((2, "ann", id), Private("ann", load))
 }
 
 fn request_ten(edit db: State) {
@@ -133,7 +143,7 @@ test "only its owner or the farm changes a load" {
   rule = "only its owner or the farm changes a load"
   expect broken("ann", :owner, request_ten) == "" and broken("hal", :farmhand, request_ten) == ""
   expect broken("bo", :owner, request_ten) == rule
-  expect broken("bo", :owner, db => db.loads.remove((2, "ann", "load"))) == rule
+  expect broken("bo", :owner, db => db.loads.remove((2, "ann", "first"))) == rule
 }
 
 test "only the farm says what was collected" {
@@ -168,4 +178,65 @@ test "a short load counts for what left the barn, and a canceled one for nothing
   expect broken("fay", :farmer, db => count_as(edit db, :canceled_by_farm, 0, 0)) == ""
   expect broken("fay", :farmer, db => count_as(edit db, :canceled_by_farm, 10, 0)) == waiting_rule
   expect broken("fay", :farmer, db => count_as(edit db, :canceled_by_farm, 0, 10)) == collected_rule
+}
+
+fn sample_with(status: Status, requested: Int = 0, collected: Int = 0) -> State {
+  var db = sample()
+  count_as(edit db, status, requested, collected)
+  db
+}
+
+test "an owner can't take back a collection, or change its count or its day" {
+  before = sample_with(ten_collected(), collected: 10)
+  fewer = Pickup { day: day("2027-03-01"), bales: 7 }
+  earlier = Pickup { day: day("2027-02-01"), bales: 10 }
+  (status, requested, collected) =
+    each((Status.waiting, 10, 0), (:collected(fewer), 0, 7), (:collected(earlier), 0, 10))
+  expect broken_from(
+    before,
+    "hal",
+    :farmhand,
+    db => count_as(edit db, status, requested, collected),
+  ) == ""
+  expect broken_from(before, "ann", :owner, db => count_as(edit db, status, requested, collected))
+    == "only the farm says what was collected"
+}
+
+// This leaves the totals right, so that no other rule objects.
+fn remove_load(edit db: State) {
+  count_as(edit db, :canceled, 0, 0)
+  db.loads.remove((2, "ann", "load"))
+}
+
+test "a load is never removed" {
+  rule = "a load is never removed"
+  (waiting, canceled) = (sample_with(:waiting, requested: 10), sample_with(:canceled))
+  for before in [copy waiting, copy canceled] {
+    expect broken_from(before, "ann", :owner, remove_load) == rule
+  }
+
+  for before in [waiting, canceled, sample_with(ten_collected(), collected: 10)] {
+    expect broken_from(before, "fay", :farmer, remove_load) == rule
+  }
+}
+
+test "a canceled load never changes" {
+  rule = "a canceled load never changes"
+  (status, other) = each((Status.canceled, Status.canceled_by_farm), (:canceled_by_farm, :canceled))
+  before = sample_with(status)
+  expect broken_from(before, "ann", :owner, request_ten) == rule
+  expect broken_from(before, "fay", :farmer, request_ten) == rule
+  expect broken_from(before, "fay", :farmer, collect_ten) == rule
+  expect broken_from(before, "fay", :farmer, db => put_load(edit db, other)) == rule
+}
+
+test "a load says whether its owner canceled it" {
+  (rule, before) =
+    ("a load says whether its owner canceled it", sample_with(:waiting, requested: 10))
+  expect broken_from(before, "ann", :owner, db => count_as(edit db, :canceled, 0, 0)) == ""
+  expect broken_from(before, "hal", :farmhand, db => count_as(edit db, :canceled, 0, 0)) == rule
+
+  by_farm = Status.canceled_by_farm
+  expect broken_from(before, "hal", :farmhand, db => count_as(edit db, by_farm, 0, 0)) == ""
+  expect broken_from(before, "ann", :owner, db => count_as(edit db, by_farm, 0, 0)) == rule
 }
