@@ -82,6 +82,57 @@ test "an earlier season never changes" {
   expect broken("fay", :farmer, db => { db.season_number = 1 }) == rule
 }
 
+fn open_third_season(edit db: State) {
+  db.season_number = 3
+  db.seasons.insert(3, season_until("2028-04-30"))
+}
+
+type Book = stock_log | reservations | adjustments | loads
+
+// Each of these edits one table of the second season and keeps its totals, so that no other part of
+// a rule can object in place of the one about that table.
+fn edit_only(edit db: State, book: Book) {
+  match book {
+    :stock_log => {
+      db.stock_log.insert((2, "in"), stock_entry(5))
+      db.stock_log.insert((2, "out"), stock_entry(-5))
+    }
+    :reservations => db.reservations.insert((2, "bo"), Private("bo", Reservation { season: 2 }))
+    :adjustments => {
+      add_to_history(edit db, "more", 5, "fay")
+      add_to_history(edit db, "fewer", -5, "fay")
+    }
+    :loads => put_load(edit db, :collected(Pickup { day: day("2027-02-01"), bales: 10 }))
+  }
+}
+
+test "an earlier season's log, reservations, histories and loads never change" {
+  rule = "an earlier season never changes"
+  book = each(Book.stock_log, :reservations, :adjustments, :loads)
+  var before = sample_with(ten_collected(), collected: 10)
+  expect broken_from(before, "fay", :farmer, db => edit_only(edit db, book)) == ""
+  expect broken_from(before, "fay", :farmer, open_third_season) == ""
+
+  while_opening = broken_from(before, "fay", :farmer, db => {
+    edit_only(edit db, book)
+    open_third_season(edit db)
+  })
+
+  expect while_opening == rule
+
+  open_third_season(edit before)
+  expect broken_from(before, "fay", :farmer, db => edit_only(edit db, book)) == rule
+}
+
+test "an earlier season's rows aren't cleared away, even if they're empty" {
+  rule = "an earlier season never changes"
+  expect broken("fay", :farmer, db => db.seasons.remove(1)) == rule
+
+  var before = sample()
+  before.reservations.insert((1, "bo"), Private("bo", Reservation { season: 1 }))
+  expect broken_from(before, "fay", :farmer, db => db.reservations.remove((1, "bo"))) == rule
+}
+
 test "history is never rewritten" {
   rule = "history is never rewritten"
   reworded = StockEntry { ..stock_entry(100), note: "Something else" }
