@@ -129,7 +129,8 @@ pub State is saved_state.Stored {
     proved require kept_canceler
   }
 
-  // These keep each total equal to the rows that it adds up. They're proved too.
+  // These keep each row in its place, and each total equal to the rows that it adds up. They're
+  // proved too.
   //
   // A row can always be read as its own owner, so no `else` here is ever taken. The reads are
   // written out, since the prover doesn't follow a total through a helper that makes a Reader.
@@ -195,7 +196,34 @@ pub State is saved_state.Stored {
     kept_collected =
       checks.keeps_rule("a reservation counts its collected loads", collected_adds_up)
     proved require kept_collected
+
+    // Queries find a row by its key, while the totals and who may read it go by the row itself.
+    log_filed = stock_log.all_changes(before.stock_log, (key, _, row) => {
+      row is none or row?.season == key.0
+    })
+
+    reservations_filed = reservations.all_changes(before.reservations, (key, _, row) => {
+      is_filed(row, key.0, key.1, reservation => reservation.season)
+    })
+
+    history_filed = adjustments.all_changes(before.adjustments, (key, _, row) => {
+      is_filed(row, key.0, key.1, adjustment => adjustment.season)
+    })
+
+    loads_filed = loads.all_changes(before.loads, (key, _, row) => {
+      is_filed(row, key.0, key.1, load => load.season)
+    })
+
+    well_filed = log_filed and reservations_filed and history_filed and loads_filed
+    kept_filing = checks.keeps_rule("a row is filed under its own season and owner", well_filed)
+    proved require kept_filing
   }
+}
+
+// A row that has been removed isn't misfiled.
+fn is_filed<T>(row: Private<T>?, season: Int, owner: Str, season_of: fn(T) -> Int) -> Bool {
+  stored = row else return true
+  stored.read(read_as(owner)) is some(found) and season_of(found) == season
 }
 
 fn is_by(row: Private<Adjustment>?, user_id: Str) -> Bool {

@@ -291,3 +291,28 @@ test "a load says whether its owner canceled it" {
   expect broken_from(before, "hal", :farmhand, db => count_as(edit db, by_farm, 0, 0)) == ""
   expect broken_from(before, "ann", :owner, db => count_as(edit db, by_farm, 0, 0)) == rule
 }
+
+// Each of these keeps the totals, which go by what's in a row and not by its key.
+test "a row is filed under its own season and owner" {
+  rule = "a row is filed under its own season and owner"
+  entry = StockEntry { ..stock_entry(0), season: 1 }
+  expect broken("fay", :farmer, db => db.stock_log.insert((2, "more"), entry)) == rule
+
+  (season, owner) = each((1, "bo"), (2, "cy"))
+  reservation = Private(owner, Reservation { season })
+  expect broken("fay", :farmer, db => db.reservations.insert((2, "bo"), reservation)) == rule
+
+  today = day("2027-03-01")
+  line = Private(owner, Adjustment { season, day: today, change: 0, author_id: "fay" })
+  expect broken("fay", :farmer, db => db.adjustments.insert((2, "bo", "more"), line)) == rule
+
+  load =
+    Private(owner, Load { season, bales: 5, due_on: today, note: "", status: :canceled_by_farm })
+  expect broken("fay", :farmer, db => db.loads.insert((2, "bo", "more"), load)) == rule
+}
+
+test "an owner can't make another's reservation theirs to read" {
+  relabeled = Private("bo", Reservation { season: 2, reserved: 40 })
+  expect broken("bo", :owner, db => db.reservations.put((2, "ann"), relabeled))
+    == "a row is filed under its own season and owner"
+}
