@@ -49,6 +49,12 @@ pub fn read<T: Copy + Owned>(caller: Caller, stored: Private<T>) -> T {
   stored.read(private_rows.read_as(stored.owner)) else never
 }
 
+// What a row holds, whoever owns it. Only a claim can call this.
+pub spec fn inside<T: Copy>(row: Private<T>?) -> T? {
+  stored = try row
+  stored.read(private_rows.read_as(stored.owner))
+}
+
 // Someone who hasn't reserved this season has a reservation of no bales.
 pub fn reservation(db: State, caller: Caller, owner_id: Str, action: Action) -> Reservation {
   caller.permit(action, owner_id)
@@ -63,9 +69,16 @@ pub fn reservation(db: State, caller: Caller, owner_id: Str, action: Action) -> 
 
 // Everyone's reservation for this season, by owner.
 pub fn all_reservations(db: State, caller: Caller) -> Map<Text, Reservation> {
+  claim succeeds == (caller.role is :farmhand | :farmer)
+  claim if succeeds {
+    every owner: Text {
+      result.get(owner) == inside(db.reservations.row((db.season_number, owner)))
+    }
+  }
+
   caller.permit(:see_book)
-  rows = db.reservations.all().under(db.season_number).values()
-  Map.of(rows, stored => (stored.owner, read(caller, stored)))
+  rows = db.reservations.all().under(db.season_number).to_list()
+  Map.of(rows, ((key, stored)) => (key.1, read(caller, stored)))
 }
 
 // The newest change comes first.

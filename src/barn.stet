@@ -1,10 +1,12 @@
 // The barn's count, and the log of how it came to be.
 import time { Date }
 import server/backend { Tx, User }
+import server/private_rows { Private }
 import ../share/counts { Bales }
 import ./access
 import ./account
-import ./records { Note, StockEntry }
+import ./records { Note, Reservation, StockEntry }
+import ./roles { Role }
 import ./state { State }
 
 pub data LogEntry { key id: Text, day: Date, change: Int, note: Text, author: Text }
@@ -13,14 +15,29 @@ pub data LogEntry { key id: Text, day: Date, change: Int, note: Text, author: Te
 pub data Summary { in_barn: Int = 0, uncollected: Int = 0, log: List<LogEntry> = [] }
 
 export query summary(user: User, db: State) -> Summary {
-  reservations = access.all_reservations(db, access.viewer(user)).values()
+  spec latest = db.seasons.row(db.season_number)
+  spec gone = collected_in(db.reservations.contents(), db.season_number)
+  claim succeeds == (user.role >= Role.farmhand.rank())
+  claim if succeeds {
+    result.in_barn == (if latest is some(it) { it.stocked - gone } else { 0 })
+  }
+
+  claim if succeeds {
+    result.uncollected == (if latest is some(it) { it.reserved - gone } else { 0 })
+  }
+
+  // The farm is never shown that it owes more hay than it has.
+  claim if succeeds { result.uncollected <= result.in_barn }
+
+  reservations = access.all_reservations(db, access.viewer(user))
   season = db.seasons.get(db.season_number) else return Summary {}
   log = db.stock_log.all().under(db.season_number).reversed().map(row => {
     StockEntry { day, change, note, author_id, .. } = row.value()
     LogEntry { id: row.key().1, day, change, note, author: account.name_of(db, author_id) }
   })
 
-  collected = reservations.sum(reservation => reservation.collected)
+  collected = reservations.values().sum(reservation => reservation.collected)
+  proof counts_each_once(SpecMap.of(reservations), db.reservations.contents(), db.season_number)
   Summary { in_barn: season.stocked - collected, uncollected: season.reserved - collected, log }
 }
 
@@ -41,4 +58,29 @@ pub fn restock(edit db: State, edit tx: Tx, change: Int, note: Note) {
   entry = StockEntry { season: number, day, change, note, author_id: tx.user_id }
   db.stock_log.insert((number, tx.new_id()), entry)
   db.seasons.put(number, season)
+}
+
+// ## For the claims on `summary`
+
+spec fn collected_in(rows: SpecMap<(Int, Text), Private<Reservation>>, season: Int) -> Int {
+  rows.entry_list()
+    .sum(row => if row.key.0 == season { access.inside(row.value)?.collected else 0 } else { 0 })
+}
+
+// Adding up a season's reservations by owner misses no row, and counts none twice.
+proof fn counts_each_once(
+  by_owner: SpecMap<Text, Reservation>,
+  rows: SpecMap<(Int, Text), Private<Reservation>>,
+  season: Int,
+) {
+  require every owner: Text {
+    by_owner.get(owner) == access.inside(rows.get((season, owner)))
+  }
+
+  decreases by_owner.size()
+  claim by_owner.entry_list().sum(entry => entry.value.collected) == collected_in(rows, season)
+
+  if by_owner.entry_list().first() is some(first) {
+    counts_each_once(by_owner.without(first.key), rows.without((season, first.key)), season)
+  }
 }
