@@ -2,8 +2,10 @@
 //
 // The farm only sees hay leave the barn, and not how fast it's fed. But people come back when they
 // run low, so what they had collected before their latest haul is about what they had fed by then.
+part forecast_spec
+
 import time { Date }
-import ../share/counts { Bales, Count }
+import ../share/counts { Bales, Count, max_bales }
 import ./records { Pickup }
 
 // No two dates are further apart than this.
@@ -21,6 +23,28 @@ pub data Forecast { since: Date, pace: Pace, outlook: Outlook }
 // Gives none if it's too early to tell, or if the season has ended. The pickups may be in any
 // order.
 pub fn project(reserved: Count, pickups: [Pickup], today: Date, ends_on: Date) -> Forecast? {
+  claim never panics except [prelude.Slice.sum]  // Only trillions of loads could overflow that.
+
+  // There's a forecast just when the season is still on, and it isn't too early to tell.
+  claim if today > ends_on or is_too_early(pickups) { result is none }
+  claim if today <= ends_on
+      and not is_too_early(pickups)
+      and are_possible(pickups, reserved, today) {
+    result is not none
+  }
+
+  claim if result is some(forecast) { is_first_day(forecast.since, pickups) }
+  claim if result is some(forecast) {
+    is_pace_so_far(forecast.pace, pickups, forecast.since, today)
+  }
+
+  claim if result is some(forecast) { is_true_verdict(forecast, reserved, ends_on) }
+
+  // Nobody is told that they ran out in the past, or to buy hay for after the season.
+  claim if result?.outlook is some(:runs_out(on, _)) and are_possible(pickups, reserved, today) {
+    today <= on <= ends_on
+  }
+
   if today > ends_on { return none }
 
   since = try pickups.map(pickup => pickup.day).min()
@@ -33,7 +57,13 @@ pub fn project(reserved: Count, pickups: [Pickup], today: Date, ends_on: Date) -
     return Forecast { since, pace, outlook: :lasts(reserved - needed) }
   }
 
+  proof needed_bales_last(pace, days_from(since, ends_on) + 1, reserved)
+  prove 0 <= days_covered(pace, reserved) <= days_from(since, ends_on)
+  prove if collected <= reserved { days_covered(pace, reserved) >= days_so_far }
   on = since.plus_days(days_covered(pace, reserved)) else panic("it runs out within the season")
+  prove days_from(since, on) == days_covered(pace, reserved)
+  proof time.epoch_day_is_monotonic(on, today)
+  proof time.epoch_day_is_monotonic(ends_on, on)
   Forecast { since, pace, outlook: :runs_out(on, needed - reserved) }
 }
 
@@ -44,19 +74,49 @@ const haul_days = 3
 const min_days = 7
 
 fn pace_between_hauls(pickups: [Pickup], since: Date) -> Pace? {
+  proved require is_first_day(since, pickups) and total(pickups) <= max_bales
+  claim never panics except [prelude.Slice.sum]
+  claim (result is none) == is_too_early(pickups)
+  claim if result is some(pace) { pace.bales == before_latest_haul(pickups) }
+  claim if result is some(pace) {
+    any start in pickups {
+      starts_latest_haul(start, pickups) and pace.days == days_from(since, start.day)
+    }
+  }
+
   days = pickups.map(pickup => pickup.day)
   latest = try days.max()
   haul_start = try days.filter(day => time.days_between(day, latest) < haul_days).min()
+  prove every pickup in pickups {
+    is_in_latest_haul(pickup, pickups) == (days_from(haul_start, pickup.day) >= 0)
+  }
+
+  prove every pickup in pickups {
+    is_in_latest_haul(pickup, pickups) != (pickup.day < haul_start)
+  } by {
+    time.epoch_day_is_monotonic(pickup.day, haul_start)
+  }
+
+  prove any start in pickups {
+    start.day == haul_start and starts_latest_haul(start, pickups)
+  }
+
   elapsed = time.days_between(since, haul_start)
   if elapsed < min_days { return none }
 
   fed = pickups.filter(pickup => pickup.day < haul_start).sum(pickup => pickup.bales)
+  proof filter_sum(pickups, pickup => pickup.day < haul_start, pickup => pickup.bales)
+  prove fed == before_latest_haul(pickups)
+  prove 1 <= fed <= total(pickups)
+  proof time.epoch_day_round_trip(since)
+  proof time.epoch_day_round_trip(haul_start)
   Pace { bales: fed, days: elapsed }
 }
 
 // Nobody has fed more than they've collected, so the pace of someone who stays away slows down.
 fn limited_to(pace: Pace, collected: Bales, days: Days) -> Pace {
   claim result.bales * days <= collected * result.days
+  claim is_slower_of(result, (pace.bales, pace.days), (collected, days))
 
   if pace.bales * days > collected * pace.days { Pace { bales: collected, days } } else { pace }
 }
