@@ -49,15 +49,48 @@ test "the pace slows once the last haul should have been eaten" {
   expect on("02-06", 200, steady)?.pace == Pace { bales: 70, days: 36 }
 }
 
+test "someone who comes every day still gets a pace, though each load is close to the last" {
+  days = day("2027-01-01").through(day("2027-01-10"))
+  pickups = days.map(date => Pickup { day: date, bales: 2 })
+  expect project(180, pickups, days[9], day("2027-03-31"))?.pace == Pace { bales: 14, days: 7 }
+  expect project(180, pickups[..9], days[9], day("2027-03-31")) is none
+}
+
+test "the largest reservation can be forecast over the whole calendar" {
+  (first, last) = (day("0000-01-01"), day("9999-12-31"))
+  pickups = [Pickup { day: day("0000-01-08"), bales: 1 }, Pickup { day: first, bales: 999_999 }]
+  expect project(max_bales, pickups, last, last)?.outlook == Outlook.runs_out(last, 1)
+}
+
 type Offset = Int where 0 <= it <= 120
 type Truckload = Int where 1 <= it <= 60
 data Visit { days_ago: Offset, bales: Truckload }
 
+data Feeding { since: Date, bales: Int, days: Int }
+
+// Reads the pace off a wall calendar, which has the bales that were collected on each day. It takes
+// nothing from `project` or its helpers, so that it can disagree with them.
+fn feeding_by_calendar(pickups: [Pickup], today: Date) -> Feeding? {
+  since = (try pickups.min_by(pickup => pickup.day)).day
+  calendar =
+    since.through(today).map(date => pickups.sum(it => if it.day == date { it.bales } else { 0 }))
+  latest = calendar.find_last_where(bales => bales > 0) else never
+  var haul_start = max(latest - 2, 0)
+  while calendar[haul_start] == 0 { haul_start += 1 }
+  if haul_start < 7 { return none }
+
+  between_hauls = Feeding { since, bales: calendar[..haul_start].sum(), days: haul_start }
+  all_eaten = Feeding { since, bales: calendar.sum(), days: calendar.size - 1 }
+  yesterday = today.plus_days(-1) else never
+  has_lasted = first_hungry_day(between_hauls, calendar.sum(), yesterday) is none
+  if has_lasted { between_hauls } else { all_eaten }
+}
+
 // Feeds a day at a time, and gives the first day without enough. It counts in parts of a bale.
-fn first_hungry_day(forecast: Forecast, reserved: Int, ends_on: Date) -> Date? {
-  var left = reserved * forecast.pace.days
-  for date in forecast.since.through(ends_on) {
-    left -= forecast.pace.bales
+fn first_hungry_day(feeding: Feeding, reserved: Int, ends_on: Date) -> Date? {
+  var left = reserved * feeding.days
+  for date in feeding.since.through(ends_on) {
+    left -= feeding.bales
     if left < 0 { return date }
   }
 
@@ -74,10 +107,18 @@ test "a forecast agrees with feeding day by day, and following it leaves just en
   pickups =
     visits.map(it => Pickup { day: today.plus_days(-it.days_ago) else never, bales: it.bales })
   reserved = visits.sum(it => it.bales) + Int(uncollected)
-  forecast = project(reserved, pickups, today, ends_on) else return
+  projected = project(reserved, pickups, today, ends_on)
+  feeding = feeding_by_calendar(pickups, today) else {
+    expect projected is none
+    return
+  }
+
+  forecast = projected else panic("there should be a forecast")
+  expect Feeding { since: forecast.since, bales: forecast.pace.bales, days: forecast.pace.days }
+    == feeding
   expect project(reserved, pickups.reversed(), today, ends_on) == forecast
 
-  hungry_day = first_hungry_day(forecast, reserved, ends_on)
+  hungry_day = first_hungry_day(feeding, reserved, ends_on)
   advised = match forecast.outlook {
     :lasts(spare) => {
       expect hungry_day is none
@@ -89,8 +130,8 @@ test "a forecast agrees with feeding day by day, and following it leaves just en
     }
   }
 
-  expect first_hungry_day(forecast, advised, ends_on) is none
-  expect first_hungry_day(forecast, advised - 1, ends_on) is not none
+  expect first_hungry_day(feeding, advised, ends_on) is none
+  expect first_hungry_day(feeding, advised - 1, ends_on) is not none
 }
 
 // ## Through the page
