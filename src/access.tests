@@ -1,13 +1,12 @@
-import calls { Seen }
 import server/access_test { Customer }
 import server/request_search
 import server/scenarios { Reply, TestClient, anonymous }
 import server/two_worlds
 import ./account { joined, signed_in }
-import ./loads { collecting, newest_load, recording, requesting }
+import ./loads { canceling, collecting, id_of, recording, requesting, undoing }
 import ./main { play }
 import ./people { invited }
-import ./reservations { owner_with, releasing, reserving }
+import ./reservations { owner_with, releasing, reserving, statement_of }
 import ./seasons { open_farm }
 
 fn with_open_farm(scene: fn()) {
@@ -27,6 +26,55 @@ test "each route keeps users apart" with scenarios {
     :shared_reply("/_calls/seasons/current"),
     :shared_table("seasons"),  // Any reservation changes how many bales are free.
   ])
+}
+
+// The test above has leavers try only reads on most records, so this one tries each write.
+test "a farmer who is demoted or disabled can't use what was on their screen" with scenarios {
+  play(() => {
+    (farmer, ann, (flo, flo_id)) = (open_farm(100), owner_with("ann", 50), invited("flo", :farmer))
+    flo.send(recording(ann, 5, "2027-03-01"))
+    undo_it = undoing(ann)
+    flo.send(requesting(ann, 5))
+    before = statement_of(ann)
+    old_calls = [
+      flo.new_call(Server.reservations.statement(id_of(ann))),
+      flo.new_call(reserving(ann, 1)),
+      flo.new_call(releasing(ann, 1)),
+      flo.new_call(requesting(ann, 1)),
+      flo.new_call(canceling(ann)),
+      flo.new_call(collecting(ann)),
+      flo.new_call(recording(ann, 1, "2027-03-01")),
+      flo.new_call(undo_it),
+      flo.new_request("GET", "/loads.csv", ""),
+    ]
+
+    (removal, status) = each(
+      (Server.people.set_role(flo_id, :owner), 403),
+      (Server.people.set_disabled(flo_id, true), 401),
+    )
+    farmer.send(removal)
+    for call in old_calls { expect call.send().status() == status }
+    expect statement_of(ann) == before
+  })
+}
+
+test "a disabled owner can't reach their own hay, which stays reserved" with scenarios {
+  play(() => {
+    (farmer, ann) = (open_farm(100), owner_with("ann", 50))
+    ann.send(requesting(ann, 5))
+    (id, before) = (id_of(ann), statement_of(ann))
+    old_calls = [
+      ann.new_call(Server.reservations.statement(id)),
+      ann.new_call(releasing(ann, 1)),
+      ann.new_call(requesting(ann, 1)),
+      ann.new_call(canceling(ann)),
+    ]
+
+    farmer.send(Server.people.set_disabled(id, true))
+    for call in old_calls { expect call.send().status() == 401 }
+    kept = farmer.send(Server.reservations.statement(id))
+    expect kept.holding == before.holding and kept.loads == before.loads
+  })
 }
 
 // The next two play a scene twice, changing only a secret, and fail if any route then sends an
@@ -99,11 +147,19 @@ fn set_up_users(name: Str) -> Customer {
   expect signed_out.post("/_calls/sign_out", "").status() == 204
   ((clerk, _), (leaver, leaver_id)) =
     (invited("clerk-{name}", :farmhand), invited("left-{name}", :farmhand))
+  (demoted, demoted_id) = invited("demoted-{name}", :farmhand)
   user.send(reserving(user, 10))
   user.send(releasing(user, 1))
   user.send(requesting(user, 2, note: "{name}'s trailer"))
-  user.send(Server.loads.cancel(Seen.of(newest_load(user))))
+  user.send(canceling(user))
   user.send(requesting(user, 2))
+
+  // These two use the user's id while they still may, so that the test tries it afterward.
+  for farmhand in [copy leaver, copy demoted] {
+    _ = farmhand.send(Server.reservations.statement(id_of(user)))
+    farmhand.send(requesting(user, 1))
+  }
+
   user.send(requesting(user, 2, note: "{name}'s truck"))
   clerk.send(collecting(user))
   Customer {
@@ -111,6 +167,9 @@ fn set_up_users(name: Str) -> Customer {
     staff: [copy farmer, copy clerk],  // They may see every user's data.
     staff_only: only_for_the_farm,
     refused: [(signed_out, "/_calls/account/me"), (clerk, only_for_farmers)],
-    leavers: [(leaver, farmer.new_call(Server.people.set_disabled(leaver_id, true)))],
+    leavers: [
+      (leaver, farmer.new_call(Server.people.set_disabled(leaver_id, true))),
+      (demoted, farmer.new_call(Server.people.set_role(demoted_id, :owner))),
+    ],
   }
 }

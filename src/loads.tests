@@ -12,7 +12,7 @@ import ./seasons { day, open_farm, overview, refusal }
 
 with scenarios
 
-fn id_of(owner: TestClient) -> Text { owner.send(Server.account.me()).id }
+pub fn id_of(owner: TestClient) -> Text { owner.send(Server.account.me()).id }
 
 pub fn newest_load(owner: TestClient) -> Ticket {
   statement_of(owner).loads.last() else panic("they have no loads")
@@ -38,11 +38,11 @@ pub fn recording(owner: TestClient, bales: Int, on: Str) -> ExportCall<()> {
   Server.loads.record(id_of(owner), Pickup { day: day(on), bales })
 }
 
-fn canceling(owner: TestClient) -> ExportCall<()> {
+pub fn canceling(owner: TestClient) -> ExportCall<()> {
   Server.loads.cancel(Seen.of(newest_load(owner)))
 }
 
-fn undoing(owner: TestClient) -> ExportCall<()> { Server.loads.undo(Seen.of(newest_load(owner))) }
+pub fn undoing(owner: TestClient) -> ExportCall<()> { Server.loads.undo(Seen.of(newest_load(owner))) }
 
 // The bales that are collected, waiting, and left to request.
 fn totals(owner: TestClient) -> (Int, Int, Int) {
