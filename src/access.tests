@@ -1,3 +1,4 @@
+import calls { Edit }
 import server/access_test { Customer }
 import server/request_search
 import server/scenarios { Reply, TestClient, anonymous }
@@ -6,8 +7,9 @@ import ./account { joined, signed_in }
 import ./loads { canceling, collecting, id_of, recording, requesting, undoing }
 import ./main { play }
 import ./people { invited }
+import ./records { Terms }
 import ./reservations { owner_with, releasing, reserving, statement_of }
-import ./seasons { open_farm }
+import ./seasons { open_farm, overview }
 
 fn with_open_farm(scene: fn()) {
   play(() => {
@@ -34,7 +36,7 @@ test "a farmer who is demoted or disabled can't use what was on their screen" wi
     (farmer, ann, (flo, flo_id)) = (open_farm(100), owner_with("ann", 50), invited("flo", :farmer))
     flo.send(recording(ann, 5, "2027-03-01"))
     undo_it = undoing(ann)
-    flo.send(requesting(ann, 5))
+    _ = flo.send(requesting(ann, 5))
     before = statement_of(ann)
     old_calls = [
       flo.new_call(Server.reservations.statement(id_of(ann))),
@@ -61,7 +63,7 @@ test "a farmer who is demoted or disabled can't use what was on their screen" wi
 test "a disabled owner can't reach their own hay, which stays reserved" with scenarios {
   play(() => {
     (farmer, ann) = (open_farm(100), owner_with("ann", 50))
-    ann.send(requesting(ann, 5))
+    _ = ann.send(requesting(ann, 5))
     (id, before) = (id_of(ann), statement_of(ann))
     old_calls = [
       ann.new_call(Server.reservations.statement(id)),
@@ -126,6 +128,37 @@ test "no request breaks a rule or gets a server error" (seed: Seed) with scenari
   request_search.run(with_open_farm, seed, set_up_users)
 }
 
+// That search spends much of its time on accounts. This one's set-up has few, and a barn that's
+// small enough for a few requests to reach a limit.
+test "no request about hay breaks a rule or gets a server error" (seed: Seed) with scenarios {
+  set_time_limit(15m)
+  request_search.run(with_small_farm, seed, set_up_hay)
+}
+
+fn with_small_farm(scene: fn()) {
+  play(() => {
+    _ = open_farm(16)
+    scene()
+  })
+}
+
+// Takes a reservation and its loads through every step, for the search to replay in other orders.
+fn set_up_hay(name: Str) -> Customer {
+  (owner, farmer) = (owner_with(name, 6), signed_in("farmer"))
+  owner.send(releasing(owner, 1))
+  owner.send(reserving(owner, 1))
+  _ = owner.send(requesting(owner, 2))
+  owner.send(canceling(owner))
+  _ = owner.send(requesting(owner, 2))
+  farmer.send(collecting(owner, bales: 1))
+  farmer.send(undoing(owner))
+  farmer.send(recording(owner, 1, "2027-02-20"))
+
+  terms = overview(owner).terms
+  _ = farmer.send(Server.seasons.set_terms(1, Edit.of(terms, Terms { ..terms, notice: name })))
+  Customer { people: [owner], staff: [farmer], staff_only: only_for_the_farm }
+}
+
 const only_for_the_farm: List<Text> = [
   "/loads.csv",
   "/_calls/barn/*", "/_calls/loads/collect", "/_calls/loads/record", "/_calls/loads/undo",
@@ -150,17 +183,17 @@ fn set_up_users(name: Str) -> Customer {
   (demoted, demoted_id) = invited("demoted-{name}", :farmhand)
   user.send(reserving(user, 10))
   user.send(releasing(user, 1))
-  user.send(requesting(user, 2, note: "{name}'s trailer"))
+  _ = user.send(requesting(user, 2, note: "{name}'s trailer"))
   user.send(canceling(user))
-  user.send(requesting(user, 2))
+  _ = user.send(requesting(user, 2))
 
   // These two use the user's id while they still may, so that the test tries it afterward.
   for farmhand in [copy leaver, copy demoted] {
     _ = farmhand.send(Server.reservations.statement(id_of(user)))
-    farmhand.send(requesting(user, 1))
+    _ = farmhand.send(requesting(user, 1))
   }
 
-  user.send(requesting(user, 2, note: "{name}'s truck"))
+  _ = user.send(requesting(user, 2, note: "{name}'s truck"))
   clerk.send(collecting(user))
   Customer {
     people: [user],

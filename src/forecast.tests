@@ -152,7 +152,7 @@ fn drawn(tab: BrowserTab, selector: Str, attribute: Str) -> Text {
 test "an owner sees their surplus, and releases as much as they can" with scenarios, test_tabs {
   play(() => {
     ann = feeding_one_a_day(open_farm(500), "ann", 200)
-    ann.send(requesting(ann, 50))
+    _ = ann.send(requesting(ann, 50))
     tab = ann.open_tab("/")
     expect tab.is_visible("100 bales to spare")
     expect tab.is_visible("At 7 bales a week, the reservation lasts through Apr 30.")
@@ -194,7 +194,7 @@ test "a load that's only been requested doesn't start a forecast" with scenarios
   play(() => {
     (farmer, ann) = (open_farm(500), owner_with("ann", 80))
     farmer.send(recording(ann, 20, "2027-01-21"))
-    ann.send(requesting(ann, 20, "2027-03-01"))
+    _ = ann.send(requesting(ann, 20, "2027-03-01"))
     expect ann.open_tab("/").is_visible("Too early to tell")
   })
 }

@@ -8,10 +8,10 @@ import ./seasons { open_farm }
 test "the farm downloads what was collected, and nobody else can" with scenarios {
   play(() => {
     (farmer, ann, bo) = (open_farm(200), owner_with("ann", 60), owner_with("bo", 50))
-    ann.send(requesting(ann, 20, note: "=1+1"))
+    _ = ann.send(requesting(ann, 20, note: "=1+1"))
     farmer.send(collecting(ann, bales: 18))
     farmer.send(recording(bo, 5, "2027-02-01"))
-    bo.send(requesting(bo, 7))
+    _ = bo.send(requesting(bo, 7))
 
     expect farmer.get("/loads.csv").body.replace("\"", "").lines()
       == ["Collected on,Owner,Bales,Note", "2027-02-01,bo,5,", "2027-03-01,ann,18,'=1+1"]

@@ -42,6 +42,7 @@ pub fn tickets(db: State, caller: Caller, owner_id: Str) -> List<Ticket> {
 
 // ## For an owner, or the farm on their behalf
 
+// Returns the load's id.
 export mutation request(
   edit db: State,
   edit tx: Tx,
@@ -49,7 +50,7 @@ export mutation request(
   bales: Bales,
   day: Date,
   note: Note,
-) {
+) -> Text {
   access.writer(tx).permit(:order_loads, owner_id)
   season = db.season()
   if season.has_ended(tx.now) { fail calls.invalid("The season has ended.") }
@@ -93,7 +94,7 @@ export mutation record(edit db: State, edit tx: Tx, owner_id: Text, pickup: Pick
   check_pickup_day(day, db.season().today(tx.now))
 
   load = Load { season: db.season_number, bales, due_on: day, note: "", status: :collected(pickup) }
-  add(edit db, edit tx, owner_id, load)
+  _ = add(edit db, edit tx, owner_id, load)
 }
 
 // ## Checks
@@ -124,9 +125,11 @@ fn bad_day(message: Str) -> calls.CallError { calls.invalid(message, field: "day
 
 // ## Saving a load, along with its reservation's totals
 
-fn add(edit db: State, edit tx: Tx, owner_id: Str, load: Load) {
+fn add(edit db: State, edit tx: Tx, owner_id: Str, load: Load) -> Text {
   draw(edit db, tx, owner_id, load.requested(), load.collected())
-  db.loads.insert((db.season_number, owner_id, tx.new_id()), Private(owner_id, load))
+  id = tx.new_id()
+  db.loads.insert((db.season_number, owner_id, id), Private(owner_id, load))
+  id
 }
 
 fn update(edit db: State, tx: Tx, seen: Seen<Ticket>, load: Load, take changed: Load) {

@@ -23,7 +23,7 @@ pub fn requesting(
   bales: Int,
   on: Str = "2027-03-06",
   note: Str = "",
-) -> ExportCall<()> {
+) -> ExportCall<Text> {
   Server.loads.request(id_of(owner), bales, day(on), note)
 }
 
@@ -42,7 +42,9 @@ pub fn canceling(owner: TestClient) -> ExportCall<()> {
   Server.loads.cancel(Seen.of(newest_load(owner)))
 }
 
-pub fn undoing(owner: TestClient) -> ExportCall<()> { Server.loads.undo(Seen.of(newest_load(owner))) }
+pub fn undoing(owner: TestClient) -> ExportCall<()> {
+  Server.loads.undo(Seen.of(newest_load(owner)))
+}
 
 // The bales that are collected, waiting, and left to request.
 fn totals(owner: TestClient) -> (Int, Int, Int) {
@@ -54,7 +56,7 @@ test "collected and requested loads never exceed the reservation, and can't be r
   play(() => {
     (farmer, ann) = (open_farm(100), owner_with("ann", 50))
     farmer.send(recording(ann, 20, "2027-03-01"))
-    ann.send(requesting(ann, 25))
+    _ = ann.send(requesting(ann, 25))
     too_many = "That's 1 bale more than the reservation has left."
     expect refusal(ann, requesting(ann, 6)) == too_many
     expect refusal(farmer, recording(ann, 6, "2027-03-01")) == too_many
@@ -71,7 +73,7 @@ test "collected and requested loads never exceed the reservation, and can't be r
 test "a collection takes what was really loaded from the barn, and can be undone" {
   play(() => {
     (farmer, ann) = (open_farm(100), owner_with("ann", 60))
-    ann.send(requesting(ann, 20))
+    _ = ann.send(requesting(ann, 20))
     farmer.send(collecting(ann, bales: 18))
     summary = farmer.send(Server.barn.summary())
     expect totals(ann) == (18, 0, 42)
@@ -85,7 +87,7 @@ test "a collection takes what was really loaded from the barn, and can be undone
 test "a short load can be undone even after the difference has been released" {
   play(() => {
     (farmer, ann) = (open_farm(100), owner_with("ann", 20))
-    ann.send(requesting(ann, 20))
+    _ = ann.send(requesting(ann, 20))
     farmer.send(collecting(ann, bales: 15))
     ann.send(releasing(ann, 3))
     farmer.send(undoing(ann))
@@ -96,7 +98,7 @@ test "a short load can be undone even after the difference has been released" {
 test "a screen that's out of date can't change a load" {
   play(() => {
     (farmer, ann) = (open_farm(100), owner_with("ann", 50))
-    ann.send(requesting(ann, 20))
+    _ = ann.send(requesting(ann, 20))
     (collect_it, cancel_it) = (collecting(ann), canceling(ann))
     farmer.send(collect_it)
     expect refusal(farmer, collect_it) == "That load has already been collected."
@@ -124,7 +126,7 @@ test "an owner can't touch another's loads or collect their own, but a farmhand 
   play(() => {
     _ = open_farm(100)
     (ann, bo, (hal, _)) = (owner_with("ann", 50), joined("bo"), invited("hal", :farmhand))
-    hal.send(requesting(ann, 5))
+    _ = hal.send(requesting(ann, 5))
     expect refusal(bo, requesting(ann, 5)) == "That isn't your hay."
     expect refusal(bo, canceling(ann)) == "That isn't your hay."
     as_his_own = Seen.of(Ticket { ..newest_load(ann), owner_id: id_of(bo) })
@@ -143,7 +145,7 @@ test "a load is requested within the season, and collected on a day that has com
     (farmer, ann) = (open_farm(100), owner_with("ann", 50))
     expect refusal(ann, requesting(ann, 5, "2027-02-28")) == "That day has already passed."
     expect refusal(ann, requesting(ann, 5, "2027-05-01")) == "That's after the season ends."
-    for on in ["2027-03-01", "2027-04-30"] { ann.send(requesting(ann, 5, on)) }
+    for on in ["2027-03-01", "2027-04-30"] { _ = ann.send(requesting(ann, 5, on)) }
 
     tomorrow = Pickup { day: day("2027-03-02"), bales: 5 }
     early = Server.loads.collect(Seen.of(newest_load(ann)), tomorrow)
@@ -156,7 +158,7 @@ test "a load is requested within the season, and collected on a day that has com
 test "a load that's waiting when the season ends is settled before the next one opens" {
   play(() => {
     (farmer, ann) = (open_farm(100, "2027-03-01"), owner_with("ann", 50))
-    ann.send(requesting(ann, 5, "2027-03-01"))
+    _ = ann.send(requesting(ann, 5, "2027-03-01"))
     wait(24h)
     expect refusal(ann, requesting(ann, 5)) == "The season has ended."
     next = Server.seasons.open("UTC", 80, Terms { ends_on: day("2028-04-30"), notice: "" })

@@ -11,9 +11,9 @@ with scenarios
 test "the farm sees what's due, and marks it collected as the owner watches" with test_tabs {
   play(() => {
     (farmer, ann, bo) = (open_farm(200), owner_with("ann", 60), owner_with("bo", 50))
-    ann.send(requesting(ann, 10, "2027-03-09"))
-    ann.send(requesting(ann, 20, "2027-03-02", note: "At noon"))
-    bo.send(requesting(bo, 15, "2027-03-01"))
+    _ = ann.send(requesting(ann, 10, "2027-03-09"))
+    _ = ann.send(requesting(ann, 20, "2027-03-02", note: "At noon"))
+    _ = bo.send(requesting(bo, 15, "2027-03-01"))
     wait(24h)
     (tab, anns_tab) = (farmer.open_tab("/"), ann.open_tab("/"))
     expect tab.address() == "/pickups"
@@ -45,7 +45,7 @@ test "the farm sees what's due, and marks it collected as the owner watches" wit
 test "an owner who cancels just as their load is collected is told so" with test_tabs {
   play(() => {
     (farmer, ann) = (open_farm(200), owner_with("ann", 60))
-    ann.send(requesting(ann, 20))
+    _ = ann.send(requesting(ann, 20))
     (barn_tab, tab) = (farmer.open_tab("/pickups"), ann.open_tab("/"))
     tab.click("Cancel")
     tab.set_network(:late_request(2s))
@@ -75,7 +75,7 @@ test "the order book puts those who are short first, and only the farm sees it" 
     farmer = open_farm(500)
     expect farmer.open_tab("/owners").is_visible("Nobody has reserved hay yet.")
     ann = feeding_one_a_day(farmer, "ann", 130)
-    ann.send(requesting(ann, 25))
+    _ = ann.send(requesting(ann, 25))
     _ = (feeding_one_a_day(farmer, "bo", 95), feeding_one_a_day(farmer, "cy", 80))
     _ = owner_with("di", 40)
 

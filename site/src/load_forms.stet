@@ -36,7 +36,7 @@ pub view RequestButton(statement: Statement, season: Overview) {
       <form
         key={@owner_id}
         on.submit={
-          await Server.loads.request(@owner_id, form)
+          _ = await Server.loads.request(@owner_id, form)
           @is_open = false
           toasts.show("The load is on the farm's list.", kind: :success)
         }
