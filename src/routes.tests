@@ -1,106 +1,215 @@
 // Plays generated winters against the real server, and against a tally that a farmer might chalk on
 // the barn door. The two have to agree on what's refused, and on every count.
 import calls { Seen }
-import server/scenarios { TestClient }
+import time { Date }
+import server/scenarios { Reply, TestClient, wait }
 import ./account { joined }
-import ./loads { Ticket, requesting }
+import ./loads { Ticket, recording, requesting }
 import ./main { play }
-import ./records { Pickup }
+import ./records { Pickup, Terms }
 import ./reservations { releasing, reserving, statement_of }
 import ./seasons { day, open_farm, overview }
 
 // The numbers are small, so that a few steps reach a limit.
 type Few = Int where 1 <= it <= 6
 type Owner = Int where 0 <= it <= 1
-type Move = put_in | take_out | reserve | release | request | cancel | collect
-data Step { move: Move, owner: Owner, bales: Few }
+type Move = put_in | take_out | reserve | release | request | cancel | collect | undo | record
 
-data Account { unrequested: Int = 0, waiting: List<Int> = [], collected: Int = 0 }
-data Tally { in_barn: Int, accounts: List<Account> }
+// `pick` chooses among the loads that the move could apply to. `is_by_farmer` only matters to a
+// move that an owner can make too.
+data Step { move: Move, owner: Owner, bales: Few, pick: Few = 1, is_by_farmer: Bool = false }
 
-fn Tally.owed(self) -> Int { @accounts.sum(it => it.unrequested + it.waiting.sum()) }
+// ## The tally
+
+type Stage = waiting | gone | canceled | canceled_by_farm
+data Slip { stage: Stage, asked: Int, taken: Int = 0 }
+
+// Each line of `history` is a change, and whether the farmer made it.
+data Account { unrequested: Int = 0, slips: List<Slip> = [], history: List<(Int, Bool)> = [] }
+
+data Tally { in_barn: Int, log: List<Int>, accounts: List<Account>, has_ended: Bool = false }
+
+fn Tally.new(bales: Int) -> Tally {
+  Tally { in_barn: bales, log: [bales], accounts: [Account {}, Account {}] }
+}
+
+fn Account.waiting(self) -> Int {
+  @slips.filter(it => it.stage is :waiting).sum(it => it.asked)
+}
+
+fn Tally.owed(self) -> Int { @accounts.sum(it => it.unrequested + it.waiting()) }
 
 fn Tally.is_sound(self) -> Bool {
   @owed() <= @in_barn and @accounts.all(it => it.unrequested >= 0)
 }
 
-// Makes the step whether or not it's allowed. Canceling and collecting take the newest waiting
-// load.
+// Gives the position of the load that a step would cancel, collect or undo.
+fn Account.chosen(self, step: Step) -> Int? {
+  wanted: Stage = if step.move is :undo { :gone } else { :waiting }
+  places = List.filled_by(@slips.size, i => Int(i)).filter(i => @slips[i].stage == wanted)
+  if places.is_empty() { none } else { places[step.pick % places.size] }
+}
+
+// Makes the step whether or not it's allowed.
 fn Tally.apply(edit self, step: Step) {
   var own = copy @accounts[step.owner]
-  if step.move is :cancel | :collect { own.unrequested += own.waiting.pop() else never }
   match step.move {
-    :put_in => @in_barn += step.bales
-    :take_out => @in_barn -= step.bales
-    :reserve => own.unrequested += step.bales
-    :release => own.unrequested -= step.bales
-    :cancel => {}
+    :put_in | :take_out => {
+      change = if step.move is :put_in { step.bales } else { -step.bales }
+      @in_barn += change
+      @log.push(change)
+    }
+    :reserve | :release => {
+      change = if step.move is :reserve { step.bales } else { -step.bales }
+      own.unrequested += change
+      own.history.push((change, step.is_by_farmer))
+    }
     :request => {
       own.unrequested -= step.bales
-      own.waiting.push(step.bales)
+      own.slips.push(Slip { stage: :waiting, asked: step.bales })
+    }
+    :record => {
+      own.unrequested -= step.bales
+      @in_barn -= step.bales
+      own.slips.push(Slip { stage: :gone, asked: step.bales, taken: step.bales })
+    }
+    :cancel => {
+      at = own.chosen(step) else never
+      own.unrequested += own.slips[at].asked
+      own.slips[at].stage = if step.is_by_farmer { :canceled_by_farm } else { :canceled }
     }
     :collect => {
-      own.unrequested -= step.bales
-      own.collected += step.bales
+      at = own.chosen(step) else never
+      own.unrequested += own.slips[at].asked - step.bales
       @in_barn -= step.bales
+      own.slips[at] = Slip { stage: :gone, asked: own.slips[at].asked, taken: step.bales }
+    }
+    :undo => {
+      at = own.chosen(step) else never
+      own.unrequested += own.slips[at].taken
+      @in_barn += own.slips[at].taken
+      asked = min(own.slips[at].asked, own.unrequested)
+      own.unrequested -= asked
+      own.slips[at] = Slip { stage: :waiting, asked }
     }
   }
 
   @accounts[step.owner] = own
 }
 
-fn newest_waiting(owner: TestClient) -> Seen<Ticket> {
-  Seen.of(statement_of(owner).loads.last_where(load => load.status is :waiting) else never)
-}
+// ## The server
 
-fn is_accepted(farmer: TestClient, owner: TestClient, step: Step) -> Bool {
-  bales = step.bales
-  reply = match step.move {
-    :put_in => farmer.post_call(Server.barn.put_in(bales, ""))
-    :take_out => farmer.post_call(Server.barn.take_out(bales, ""))
-    :reserve => owner.post_call(reserving(owner, bales))
-    :release => owner.post_call(releasing(owner, bales))
-    :request => owner.post_call(requesting(owner, bales))
-    :cancel => owner.post_call(Server.loads.cancel(newest_waiting(owner)))
-    :collect => farmer.post_call(Server.loads.collect(newest_waiting(owner), Pickup {
-      day: day("2027-03-01"),
-      bales,
-    }))
-  }
+data Farm { farmer: TestClient, owners: List<TestClient>, today: Date }
 
-  expect reply.status() < 500
+fn is_accepted(reply: Reply) -> Bool {
+  expect reply.status() is 200 | 400
   reply.status() == 200
 }
 
+// `at` is the position of the load to change, for a step that changes one.
+fn Farm.send(self, step: Step, at: Int?) -> Reply {
+  (owner, bales) = (@owners[step.owner], step.bales)
+  sender = if step.is_by_farmer { @farmer } else { owner }
+  pickup = Pickup { day: @today, bales }
+  match step.move {
+    :put_in => @farmer.post_call(Server.barn.put_in(bales, ""))
+    :take_out => @farmer.post_call(Server.barn.take_out(bales, ""))
+    :reserve => sender.post_call(reserving(owner, bales))
+    :release => sender.post_call(releasing(owner, bales))
+    :request => sender.post_call(requesting(owner, bales, "{@today}"))
+    :record => @farmer.post_call(recording(owner, bales, "{@today}"))
+    :cancel => sender.post_call(Server.loads.cancel(load_at(owner, at)))
+    :collect => @farmer.post_call(Server.loads.collect(load_at(owner, at), pickup))
+    :undo => @farmer.post_call(Server.loads.undo(load_at(owner, at)))
+  }
+}
+
+fn load_at(owner: TestClient, at: Int?) -> Seen<Ticket> {
+  Seen.of(statement_of(owner).loads[at else never])
+}
+
+fn slip_for(load: Ticket) -> Slip {
+  asked = load.requested_bales
+  match load.status {
+    :waiting => Slip { stage: :waiting, asked }
+    :collected(_) => Slip { stage: :gone, asked, taken: load.bales }
+    :canceled => Slip { stage: :canceled, asked }
+    :canceled_by_farm => Slip { stage: :canceled_by_farm, asked }
+  }
+}
+
+// ## Comparing them
+
+fn Farm.expect_to_show(self, tally: Tally) {
+  summary = @farmer.send(Server.barn.summary())
+  expect (summary.in_barn, summary.uncollected) == (tally.in_barn, tally.owed())
+  expect summary.log.map(entry => entry.change).reversed() == tally.log
+  expect overview(@farmer).free == tally.in_barn - tally.owed()
+  for i, own in tally.accounts {
+    shown = statement_of(@owners[i])
+    expect (shown.unrequested, shown.requested, shown.collected)
+      == (own.unrequested, own.waiting(), own.slips.sum(slip => slip.taken))
+    expect shown.loads.map(slip_for) == own.slips
+    expect shown.history.map(line => (line.change, line.farmer is not none)).reversed()
+      == own.history
+  }
+}
+
+fn Farm.take_steps(self, edit tally: Tally, steps: [Step]) {
+  for step in steps {
+    at = tally.accounts[step.owner].chosen(step)
+    if step.move is :cancel | :collect | :undo and at is none { continue }
+
+    var next = copy tally
+    next.apply(step)
+    is_allowed = next.is_sound() and not (tally.has_ended and step.move is :reserve | :request)
+    expect is_accepted(@send(step, at)) == is_allowed
+    if is_allowed { tally = next }
+  }
+
+  @expect_to_show(tally)
+}
+
+// Opening is refused for as long as any load is waiting, so this cancels them one at a time.
+fn Farm.open_next_season(self, edit tally: Tally, bales: Int) {
+  opening = Server.seasons.open("UTC", bales, Terms { ends_on: @today, notice: "" })
+  while tally.accounts.find_where(own => own.waiting() > 0) is some(owner) {
+    expect not is_accepted(@farmer.post_call(opening))
+    @take_steps(edit tally, [Step { move: :cancel, owner, bales: 1 }])
+  }
+
+  @farmer.send(opening)
+  tally = Tally(bales)
+}
+
+// These leave a load to cancel or collect, and a short one to undo whose difference has been used.
 const first_steps: List<Step> = [
   Step { move: :reserve, owner: 0, bales: 6 },
   Step { move: :reserve, owner: 1, bales: 4 },
   Step { move: :request, owner: 0, bales: 3 },
+  Step { move: :request, owner: 1, bales: 4 },
+  Step { move: :collect, owner: 1, bales: 1 },
+  Step { move: :release, owner: 1, bales: 1 },
 ]
 
-test "the server agrees with a plain tally" (steps: List<Step>) with scenarios {
+test "the server agrees with a plain tally, through a season, after its end and in the next" (
+  in_season: List<Step>,
+  after_its_end: List<Step>,
+  next_season: List<Step>,
+) with scenarios {
   set_time_limit(10m)
   play(() => {
-    (farmer, owners) = (open_farm(12), [joined("ann"), joined("bo")])
-    var tally = Tally { in_barn: 12, accounts: [Account {}, Account {}] }
-    for step in first_steps + steps {
-      if step.move is :cancel | :collect and tally.accounts[step.owner].waiting.is_empty() {
-        continue
-      }
+    farmer = open_farm(12, "2027-03-01")
+    var farm = Farm { farmer, owners: [joined("ann"), joined("bo")], today: day("2027-03-01") }
+    var tally = Tally(12)
+    farm.take_steps(edit tally, first_steps + in_season)
 
-      var next = copy tally
-      next.apply(step)
-      expect is_accepted(farmer, owners[step.owner], step) == next.is_sound()
-      if next.is_sound() { tally = next }
-    }
+    wait(24h)
+    farm.today = day("2027-03-02")
+    tally.has_ended = true
+    farm.take_steps(edit tally, after_its_end)
 
-    summary = farmer.send(Server.barn.summary())
-    expect (summary.in_barn, summary.uncollected) == (tally.in_barn, tally.owed())
-    expect overview(farmer).free == tally.in_barn - tally.owed()
-    for i, own in tally.accounts {
-      shown = statement_of(owners[i])
-      expect (shown.unrequested, shown.requested, shown.collected)
-        == (own.unrequested, own.waiting.sum(), own.collected)
-    }
+    farm.open_next_season(edit tally, 14)
+    farm.take_steps(edit tally, first_steps + next_season)
   })
 }
