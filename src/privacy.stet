@@ -1,0 +1,47 @@
+// Proves that an owner who asks about other people's hay is refused, in a way that tells them
+// nothing. Nothing calls this code. Add a case to `Question` for each new query that shows owners'
+// hay.
+import calls { CallError }
+import server/backend { Now, User }
+import ./barn
+import ./order_book
+import ./reservations
+import ./roles { Role }
+import ./state { State }
+
+pub type Question = statement(owner_id: Text) | order_book | pickups | barn_summary
+
+fn ask(user: User, db: State, now: Now, question: Question) {
+  match question {
+    :statement(owner_id) => _ = reservations.statement(user, db, now, owner_id)
+    :order_book => _ = order_book.entries(user, db, now)
+    :pickups => _ = order_book.pickups(user, db)
+    :barn_summary => _ = barn.summary(user, db)
+  }
+}
+
+fn refusal(user: User, db: State, now: Now, question: Question) -> CallError? {
+  ask(user, db, now, question) catch failure {
+    return if failure is CallError(refused) { refused } else { none }
+  }
+
+  none
+}
+
+// The refusal is the same for any two states of the store, so it can't depend on what's saved. This
+// doesn't ask access.stet who the user is, or a slip there would change the claim too.
+pub fn prying_tells_nothing(
+  user: User,
+  one: State,
+  other: State,
+  now: Now,
+  question: Question,
+) -> ProofOnly<Bool> fails nothing {
+  claim result
+
+  is_own = question is :statement(owner_id) and owner_id == user.id
+  if is_own or user.role >= Role.farmhand.rank() { return proof_only(true) }
+
+  (first, second) = (refusal(user, one, now, question), refusal(user, other, now, question))
+  proof_only(first is not none and identical(first, second))
+}
