@@ -1,8 +1,9 @@
+import calls { Seen }
 import test_tabs { BrowserTab, css }
 import server/scenarios { TestClient }
-import ./loads { recording, requesting }
+import ./loads { canceling, newest_load, recording, requesting, undoing }
 import ./main { play }
-import ./reservations { owner_with }
+import ./reservations { owner_with, statement_of }
 import ./seasons { day, open_farm }
 
 // Each season here ends on March 31, 2027.
@@ -132,6 +133,31 @@ test "a forecast agrees with feeding day by day, and following it leaves just en
 
   expect first_hungry_day(feeding, advised, ends_on) is none
   expect first_hungry_day(feeding, advised - 1, ends_on) is not none
+}
+
+// ## What the server passes to `project`, which its claims don't cover
+
+test "a forecast goes by what really left the barn for that owner, and when" with scenarios {
+  play(() => {
+    (farmer, ann, bo) = (open_farm(500), owner_with("ann", 200), owner_with("bo", 50))
+    farmer.send(recording(bo, 30, "2027-01-05"))
+    _ = ann.send(requesting(ann, 35))
+    really = Pickup { day: day("2027-01-21"), bales: 20 }
+    farmer.send(Server.loads.collect(Seen.of(newest_load(ann)), really))
+    farmer.send(recording(ann, 40, "2027-02-10"))
+    farmer.send(recording(ann, 15, "2027-01-10"))
+    farmer.send(undoing(ann))
+
+    expected = Forecast {
+      since: really.day,
+      pace: Pace { bales: 20, days: 20 },
+      outlook: :lasts(100),
+    }
+
+    expect statement_of(ann).forecast == expected
+    ann.send(canceling(ann))
+    expect statement_of(ann).forecast == expected
+  })
 }
 
 // ## Through the page
