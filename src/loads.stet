@@ -115,6 +115,10 @@ fn check_waiting(load: Load) {
 const max_months_ago = 6
 
 fn check_pickup_day(day: Date, today: Date) {
+  // Without a claim here, a fresh search doesn't find the proof that `collect` keeps the
+  // invariants.
+  claim if succeeds { day <= today }
+
   if day > today { fail bad_day("That day hasn't come yet.") }
   if today.plus_months(-max_months_ago) is some(earliest) and day < earliest {
     fail bad_day("That's more than {max_months_ago} months ago.")
