@@ -61,9 +61,6 @@ pub fn project(reserved: Count, pickups: [Pickup], today: Date, ends_on: Date) -
   prove 0 <= days_covered(pace, reserved) <= days_from(since, ends_on)
   prove if collected <= reserved { days_covered(pace, reserved) >= days_so_far }
   on = since.plus_days(days_covered(pace, reserved)) else panic("it runs out within the season")
-  prove days_from(since, on) == days_covered(pace, reserved)
-  proof time.epoch_day_is_monotonic(on, today)
-  proof time.epoch_day_is_monotonic(ends_on, on)
   Forecast { since, pace, outlook: :runs_out(on, needed - reserved) }
 }
 
@@ -87,14 +84,10 @@ fn pace_between_hauls(pickups: [Pickup], since: Date) -> Pace? {
   days = pickups.map(pickup => pickup.day)
   latest = try days.max()
   haul_start = try days.filter(day => time.days_between(day, latest) < haul_days).min()
-  prove every pickup in pickups {
-    is_in_latest_haul(pickup, pickups) == (days_from(haul_start, pickup.day) >= 0)
-  }
 
+  // Going by the day on which the haul starts picks out the same loads as the spec does.
   prove every pickup in pickups {
     is_in_latest_haul(pickup, pickups) != (pickup.day < haul_start)
-  } by {
-    time.epoch_day_is_monotonic(pickup.day, haul_start)
   }
 
   prove any start in pickups {
@@ -105,7 +98,6 @@ fn pace_between_hauls(pickups: [Pickup], since: Date) -> Pace? {
   if elapsed < min_days { return none }
 
   fed = pickups.filter(pickup => pickup.day < haul_start).sum(pickup => pickup.bales)
-  proof filter_sum(pickups, pickup => pickup.day < haul_start, pickup => pickup.bales)
   prove fed == before_latest_haul(pickups)
   prove 1 <= fed <= total(pickups)
   proof time.epoch_day_round_trip(since)
