@@ -19,17 +19,22 @@ Open http://127.0.0.1:8081, sign in with those as the farmer, and open a season.
 ## What's proved, and what's only tested
 | Rule | How it's held |
 |-|-|
-| An owner's collected and requested loads never exceed their reservation, and only bales not yet requested can be released | The limit is part of a reservation's type, so it's checked on every change. It's proved that every mutation keeps a reservation's totals equal to its loads, and that the functions which decide refuse just the counts that don't fit. Which loads count as requested or collected is only tested |
-| Uncollected reservations never add up to more than the barn holds | Likewise, the limit is checked on every change. It's proved that the season's totals equal its reservations and the barn's log, and that the functions which decide refuse just the counts that don't fit. Stet's store makes one change at a time, and races for the same bales are tested |
+| An owner's collected and requested loads never exceed their reservation, and only bales not yet requested can be released | The limit is part of a reservation's type, so it's checked on every change. It's proved that every mutation keeps a reservation's totals equal to its loads, which the rules count for themselves, and that the functions which decide refuse just the counts that don't fit |
+| Uncollected reservations never add up to more than the barn holds | Likewise, the limit is checked on every change. It's proved that every mutation keeps the season's totals equal to its reservations and the barn's log, and that the functions which decide refuse just the counts that don't fit. Stet's store makes one change at a time, and races for the same bales are tested |
+| The Barn screen is sent the right figures | It's proved that "In the barn" and "Reserved, not collected" are the season's stock and its reserved bales, each less all that this season's reservations have collected, and that the second is never more than the first. That proof stops at the saved totals, which the two rows above cover. The log that's shown is only tested |
 | Only its owner or the farmer changes a reservation's size. Only its owner or the farm changes a load. Only the farm says what was collected. Only the farmer changes the season or the stock | Proved for every mutation |
-| Nothing in an earlier season changes, and no line of a log or a history is rewritten | Proved for every mutation |
-| Owners can't see each other's hay | Queries can only open those rows through one function, which is proved to refuse all but their owner and the farm. That it's given the real caller and role, and that no reply hints at the rows, is tested |
-| A forecast is right | It's proved that, at a given pace, the bales worked out as needed last the given days, and that any fewer don't. Finding the pace, counting the days and giving the verdict are only tested, against answers worked by hand and against feeding day by day |
+| Nothing in an earlier season changes. No line of a log or a history is rewritten, and each names whoever made the change | Proved for every mutation. A line's date is only tested |
+| A load is never removed. A canceled one never changes, and says truly whether its owner canceled it | Proved for every mutation |
+| Only the farm sets someone else's name | Checked on every change, and not proved |
+| Owners can't see each other's hay | It's proved that an owner who asks for another's statement, the order book, the pickups or the barn's count is refused, in the same way whatever is saved. Queries can only open those rows through one function, which is proved to refuse all but their owner and the farm, and no mutation can file a row under another owner. That the download is refused, and that an owner's own statement and the replies to mutations give no hint, is only tested |
+| A forecast is right | For any collected loads, in any order, it's proved that there's a forecast just when NOTES.md says, with the pace that it describes. Releasing the spare bales, or reserving the shortfall, leaves just enough at that pace. The day that hay runs out is the first without a full day's hay, and is neither in the past nor after the season. This takes it that the loads fit their reservation and none is dated after today. Finding an owner's loads, and today's date at the farm, are only tested |
 
-Everything else is only tested, including the dates that are allowed, the download, and all that the screens show. The tests also try stale screens, lost replies and crashes. The proofs take Stet's store on trust.
+Everything else is only tested, including the other limits on dates, signing people out, the download, and all that the screens show. So is that a valid request is accepted, and saves the count that was asked for: generated runs of two seasons are compared with a plain tally. The tests also break each rule on purpose, and try generated requests, stale screens, lost replies, crashes and people who have left.
+
+The proofs take Stet's store and its sign-in on trust, and are about this build's changes. Of rows that another build saved, the totals and the filing are checked when the server first starts.
 
 ## Finding your way
-- src/records.stet has the saved rows and their limits, src/state.stet the rules for every change, and src/access.stet who may do what. src/forecast.stet works out a forecast. Most other files in src/ export what the page calls.
+- src/records.stet has the saved rows and their limits, src/state.stet the rules for every change, and src/access.stet who may do what. src/forecast.stet works out a forecast. src/forecast_spec.stet and src/privacy.stet are only for proofs. Most other files in src/ export what the page calls.
 - site/src/ is the page, which starts in app.stet.
 - Each .tests file tests the file beside it, through the page too. test/ has scripts that run the built server.
 
