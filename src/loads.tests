@@ -172,6 +172,23 @@ test "a load that's waiting when the season ends is settled before the next one 
   })
 }
 
+test "an owner requests up to 1,000 loads a season, and the farm can add more for them" {
+  set_time_limit(5m)
+  play(() => {
+    (farmer, ann, bo) = (open_farm(1_020), owner_with("ann", 1_010), owner_with("bo", 10))
+    one_more = requesting(ann, 1)
+    for _ in 0..999 { _ = ann.send(one_more) }
+    racers = List.filled_by(3, _ => ann.new_call(one_more))
+    expect tasks.map_index(3, i => racers[i].send().status()).sorted() == [200, 400, 400]
+
+    _ = farmer.send(one_more)
+    ann.send(canceling(ann))
+    expect refusal(ann, one_more)
+      == "You've reached this season's limit of 1,000 loads. Ask the farm to add it for you."
+    _ = bo.send(requesting(bo, 1))
+  })
+}
+
 // ## Through the page
 
 fn fill_in_request(tab: BrowserTab, bales: Str, on: Str) {

@@ -132,6 +132,31 @@ test "bales are reserved once, even if the server crashes or its disk fails" {
   })
 }
 
+test "an owner makes up to 1,000 changes a season, and the farmer can make more for them" {
+  set_time_limit(5m)
+  play(() => {
+    (farmer, ann) = (open_farm(100, "2027-03-01"), owner_with("ann", 10))
+    grow = reserving(ann, 1)
+    ann.send(grow)
+    shrink = releasing(ann, 1)
+    for _ in 0..499 {
+      ann.send(shrink)
+      ann.send(grow)
+    }
+
+    for call in [reserving(ann, 1), releasing(ann, 1)] {
+      expect refusal(ann, call)
+        == "You've reached this season's limit of 1,000 changes. Ask the farmer to make it for you."
+    }
+
+    farmer.send(releasing(ann, 11))
+    _ = owner_with("bo", 1)
+    wait(24h)
+    _ = open_farm(100)
+    ann.send(reserving(ann, 1))
+  })
+}
+
 // ## Through the page
 
 test "an owner works out a winter's hay, reserves it, and releases some" with test_tabs {

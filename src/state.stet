@@ -30,6 +30,10 @@ pub fn State.season(self) -> Season {
   @seasons.get(@season_number) else fail calls.invalid("The farmer hasn't opened a season yet.")
 }
 
+// Anyone can join, and loads and history are never removed, so this limits how many of each an
+// owner can add in a season. It allows for a load on every day of the longest one.
+pub const max_own_rows = 1_000
+
 pub const database = saved_state.Database<State>.new()
 
 // Users sign in with an email address that they've shown is theirs. Their session is in a cookie.
@@ -127,6 +131,16 @@ pub State is saved_state.Stored {
 
     kept_canceler = tx.keeps_rule("a load says whether its owner canceled it", canceled_truly)
     proved require kept_canceler
+
+    few_loads = loads.all_changes(before.loads, (key, old_row, _) => {
+      old_row is not none or loads.count_under((key.0, key.1)) <= max_own_rows
+    })
+
+    short_history = adjustments.all_changes(before.adjustments, (key, _, _) => {
+      adjustments.count_under((key.0, key.1)) <= max_own_rows
+    })
+
+    tx.guard_rule("an owner can't fill the order book", is_farm or (few_loads and short_history))
   }
 
   // These keep each row in its place, and each total equal to the rows that it adds up. They're

@@ -316,3 +316,27 @@ test "an owner can't make another's reservation theirs to read" {
   expect broken("bo", :owner, db => db.reservations.put((2, "ann"), relabeled))
     == "a row is filed under its own season and owner"
 }
+
+// Ann has this many loads, and this many lines of history. The sample has one of each.
+fn crowded_sample(rows: Int) -> State {
+  var db = sample()
+  for n in 1..rows {
+    put_load(edit db, :canceled, id: "{n}")
+    add_to_history(edit db, "{n}", 0)
+  }
+
+  db
+}
+
+fn reserve_five(edit db: State) { adjust(edit db, "more", 5) }
+
+test "an owner can't fill the order book, but the farm can add to theirs" {
+  (nearly_full, full) = (crowded_sample(999), crowded_sample(1_000))
+  rule = "an owner can't fill the order book"
+  expect broken_from(nearly_full, "ann", :owner, request_ten) == ""
+  expect broken_from(nearly_full, "ann", :owner, reserve_five) == ""
+  expect broken_from(full, "ann", :owner, request_ten) == rule
+  expect broken_from(full, "ann", :owner, reserve_five) == rule
+  expect broken_from(full, "hal", :farmhand, request_ten) == ""
+  expect broken_from(full, "fay", :farmer, db => adjust(edit db, "more", -5, "fay")) == ""
+}
