@@ -21,6 +21,7 @@ The brief leaves these open. Each says what the app does until the owner decides
 9. Other owners can't see my reservation or my loads. They only see how many bales are free.
 10. A load is never removed. Once it's canceled it never changes, and it says truly whether I canceled it or the farm did.
 11. Each line of my history, or of the barn's log, names whoever really made the change.
+12. I can't fill the order book. Once I have 1,000 loads in a season, counting canceled ones, only the farm can add more. Once my history has 1,000 lines, only the farmer can change my reservation.
 
 "The farm" is the farmer and any farmhands.
 

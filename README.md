@@ -14,6 +14,7 @@ Open http://127.0.0.1:8081, sign in with those as the farmer, and open a season.
 
     stet prove --thorough             # proves the claims
     stet test --thorough --scripts    # runs the tests, which need Node 22.15 or later, and Python 3
+    stet build && PROGRAM=tmp/main PORT=8090 URL=http://127.0.0.1:8090 slow/flood.py  # takes minutes
     stet accept                       # records the saved types, after they change
 
 ## What's proved, and what's only tested
@@ -36,7 +37,7 @@ The proofs take Stet's store and its sign-in on trust, and are about this build'
 ## Finding your way
 - src/records.stet has the saved rows and their limits, src/state.stet the rules for every change, and src/access.stet who may do what. src/forecast.stet works out a forecast. src/forecast_spec.stet and src/privacy.stet are only for proofs. Most other files in src/ export what the page calls.
 - site/src/ is the page, which starts in app.stet.
-- Each .tests file tests the file beside it, through the page too. test/ has scripts that run the built server.
+- Each .tests file tests the file beside it, through the page too. test/ and slow/ have scripts that run the built server.
 
 The page uses Stet's look, data table, dialogs, menus, toasts, avatars and icons. Stet has no part for charts here, so those are SVG. Loads, logs and people are the look's lists and not data tables, since each is a line or two of words in a fixed order.
 

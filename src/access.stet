@@ -4,7 +4,7 @@ import server/backend { Tx, User }
 import server/private_rows { Private }
 import ./records { Adjustment, Load, Reservation }
 import ./roles { Role }
-import ./state { State }
+import ./state { max_own_rows, State }
 
 // Who is asking. Only this module can make one, so nobody can ask as someone else.
 pub check Caller { pub readonly id: Text, role: Role }
@@ -38,6 +38,25 @@ pub fn Caller.permit(self, action: Action, owner_id: Str? = none) {
   if refusal(action, @role, is_own: owner_id == @id) is some(reason) {
     fail calls.forbidden(reason)
   }
+}
+
+// ## How much an owner may add
+
+pub fn Caller.check_room_for_load(self, db: State, owner_id: Str) {
+  if @role is :owner and db.loads.count_under((db.season_number, owner_id)) >= max_own_rows {
+    fail at_limit("loads", "Ask the farm to add it for you.")
+  }
+}
+
+pub fn Caller.check_room_in_history(self, db: State, owner_id: Str) {
+  if @role is :owner and db.adjustments.count_under((db.season_number, owner_id)) >= max_own_rows {
+    fail at_limit("changes", "Ask the farmer to make it for you.")
+  }
+}
+
+fn at_limit(things: Str, advice: Str) -> calls.CallError {
+  limit = max_own_rows.with_commas()
+  calls.invalid("You've reached this season's limit of {limit} {things}. {advice}")
 }
 
 // ## Private rows

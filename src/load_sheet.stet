@@ -11,7 +11,7 @@ import ./state { database }
 pub fn download(user: User, request: Request) -> http.Response {
   database.read(request, db => {
     // This only fails if the user may not see the book.
-    everyones = order_book.all_loads(db, access.viewer(user)) catch _ {
+    everyones = order_book.standing_loads(db, access.viewer(user)) catch _ {
       fail error.forbidden(code: "farm_only")
     }
 

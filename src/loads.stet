@@ -130,6 +130,7 @@ fn bad_day(message: Str) -> calls.CallError { calls.invalid(message, field: "day
 // ## Saving a load, along with its reservation's totals
 
 fn add(edit db: State, edit tx: Tx, owner_id: Str, load: Load) -> Text {
+  access.writer(tx).check_room_for_load(db, owner_id)
   draw(edit db, tx, owner_id, load.requested(), load.collected())
   id = tx.new_id()
   db.loads.insert((db.season_number, owner_id, id), Private(owner_id, load))

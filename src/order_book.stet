@@ -32,12 +32,15 @@ export query entries(user: User, db: State, now: Now) -> List<Entry> {
 
 pub data OwnersLoad { owner: Text, load: Ticket }
 
-// Everyone's loads this season, from the earliest day to the latest.
-pub fn all_loads(db: State, caller: Caller) -> List<OwnersLoad> {
+// Everyone's waiting and collected loads this season, from the earliest day to the latest. Canceled
+// ones take no hay, so with enough accounts there could be more of them than a request can hold.
+pub fn standing_loads(db: State, caller: Caller) -> List<OwnersLoad> {
   var found = List<OwnersLoad>()
   for owner_id, _ in access.all_reservations(db, caller) {
     owner = account.name_of(db, owner_id)
-    for load in loads.tickets(db, caller, owner_id) { found.push(OwnersLoad { owner, load }) }
+    for load in loads.tickets(db, caller, owner_id) {
+      if load.status is :waiting | :collected(_) { found.push(OwnersLoad { owner, load }) }
+    }
   }
 
   found.sort_by(it => (it.load.day, it.load.id[..]))
@@ -51,7 +54,7 @@ pub data Pickups { waiting: List<OwnersLoad>, collected: List<OwnersLoad> }
 const max_collected = 15
 
 export query pickups(user: User, db: State) -> Pickups {
-  listed = all_loads(db, access.viewer(user))
+  listed = standing_loads(db, access.viewer(user))
   var collected = listed.filter(it => it.load.status is :collected(_)).reversed()
   collected.truncate(max_collected)
   Pickups { waiting: listed.filter(it => it.load.status is :waiting), collected }
