@@ -140,7 +140,9 @@ pub State is saved_state.Stored {
       adjustments.count_under((key.0, key.1)) <= max_own_rows
     })
 
-    tx.guard_rule("an owner can't fill the order book", is_farm or (few_loads and short_history))
+    kept_room =
+      tx.keeps_rule("an owner can't fill the order book", is_farm or (few_loads and short_history))
+    proved require kept_room
   }
 
   // These keep each row in its place, and each total equal to the rows that it adds up. They're
