@@ -110,14 +110,25 @@ test "nobody reserves before a season, after it, or from last season's screen" {
   })
 }
 
+fn invite_without_accepting(farmer: TestClient, name: Str) -> Text {
+  farmer.send(Server.people.invite(name, "{name}@example.com", :owner))
+  copy farmer.send(Server.people.list()).filter(person => person.name == name)[0].id
+}
+
 test "an invitation can't be withdrawn once the farmer has reserved for that person" {
   play(() => {
-    farmer = open_farm(100)
-    farmer.send(Server.people.invite("Ann", "ann@example.com", :owner))
-    id = farmer.send(Server.people.list()).filter(person => person.is_invited)[0].id
+    farmer = open_farm(100, "2027-03-01")
+    (id, unused_id) =
+      (invite_without_accepting(farmer, "ann"), invite_without_accepting(farmer, "bo"))
     holding = farmer.send(Server.reservations.statement(id)).holding
     farmer.send(Server.reservations.reserve(Seen.of(holding), 10))
-    expect refusal(farmer, Server.people.withdraw(id)).contains("in this season's order book")
+    expect refusal(farmer, Server.people.withdraw(id)).contains("order book")
+
+    wait(24h)
+    _ = open_farm(100)
+    expect refusal(farmer, Server.people.withdraw(id)).contains("order book")
+    farmer.send(Server.people.withdraw(unused_id))
+    expect farmer.send(Server.people.list()).map(person => person.name) == ["Farmer", "ann"]
   })
 }
 
