@@ -30,6 +30,19 @@ pub fn State.season(self) -> Season {
   @seasons.get(@season_number) else fail calls.invalid("The farmer hasn't opened a season yet.")
 }
 
+// Whether they have a reservation in any season up to the latest.
+pub fn is_in_a_book(
+  reservations: store.Table<(Int, Text), Private<Reservation>>,
+  latest: Int,
+  member_id: Str,
+) -> Bool {
+  for number in 1..=latest {
+    if reservations.has((number, member_id)) { return true }
+  }
+
+  false
+}
+
 // Anyone can join, and loads and history are never removed, so this limits how many of each an
 // owner can add in a season. It allows for a load on every day of the longest one.
 pub const max_own_rows = 1_000
@@ -143,6 +156,13 @@ pub State is saved_state.Stored {
     kept_room =
       tx.keeps_rule("an owner can't fill the order book", is_farm or (few_loads and short_history))
     proved require kept_room
+
+    still_named = names.all_changes(before.names, (member_id, _, name) => {
+      name is not none or not is_in_a_book(reservations, season_number, member_id)
+    })
+
+    kept_named = tx.keeps_rule("someone in any season's order book keeps their name", still_named)
+    proved require kept_named
   }
 
   // These keep each row in its place, and each total equal to the rows that it adds up. They're

@@ -64,6 +64,17 @@ test "only the farm can set someone else's name" {
   expect broken("bo", :owner, db => db.names.put("ann", "Ann")) == rule
 }
 
+test "someone in any season's order book keeps their name" {
+  var before = sample()
+  before.reservations.insert((1, "bo"), Private("bo", Reservation { season: 1 }))
+  for id in ["ann", "bo", "cy"] { before.names.insert(id, id) }
+
+  rule = "someone in any season's order book keeps their name"
+  expect broken_from(before, "fay", :farmer, db => db.names.remove(each("ann", "bo"))) == rule
+  expect broken_from(before, "fay", :farmer, db => db.names.remove("cy")) == ""
+  expect broken_from(before, "bo", :owner, db => db.names.put("bo", "Bo")) == ""
+}
+
 fn extend_season(edit db: State, number: Int) {
   _ = db.seasons.update(number, season => { season.terms.ends_on = day("2027-05-15") })
 }
