@@ -45,7 +45,7 @@ The brief leaves these open. Each says what the app does until the owner decides
 
 ### Reservations
 - Released bales go to whoever reserves them first. There's no waiting list.
-- An invitation can't be withdrawn once that person is in this season's order book. Their account can be disabled, which leaves their hay reserved.
+- An invitation can't be withdrawn once that person has been in any season's order book. Their account can be disabled, which leaves their hay reserved.
 
 ### Loads
 - A pickup is requested for a day from today to the season's end. One that's overdue keeps its bales until it's collected or canceled.

@@ -13,7 +13,7 @@ import ./account { UserName }
 import ./account_mail
 import ./roles
 import ./roles { Role }
-import ./state { database, State }
+import ./state { database, is_in_a_book, State }
 
 // If the role went to whoever joined first, a stranger could take over a new server. If no farmer
 // can sign in, a new ADMIN_EMAIL adds another, who can then disable the old ones.
@@ -71,8 +71,8 @@ Invitation is backend.Change {
 
 // Removes someone who hasn't accepted, which ends their link and frees their address.
 export mutation withdraw(staff: Staff, edit db: State, edit tx: Tx, id: Text) {
-  if db.reservations.has((db.season_number, id)) {
-    fail calls.invalid("They're in this season's order book, so disable their account instead.")
+  if is_in_a_book(db.reservations, db.season_number, id) {
+    fail calls.invalid("They've been in the order book, so disable their account instead.")
   }
 
   members.withdraw_invitation(edit tx, id, members.as_staff(staff), database)
