@@ -1,4 +1,5 @@
 import calls { Edit }
+import csv
 import test_tabs
 import server/scenarios { anonymous }
 import ./loads { collecting, recording, requesting }
@@ -38,5 +39,50 @@ test "the download tells apart two owners who have the same name" with scenarios
 
     lines = farmer.get("/loads.csv").body.lines()
     expect lines.size == 3 and lines[1] != lines[2]
+  })
+}
+
+// Each of these tries to pass for someone else, or to break out of its cell.
+const aliases: [Str] = ["ann", "bo", "Farmer", "ann@example.com", "=A1", "bo\",\"ann", "bo\nann"]
+
+type Alias = Int where 0 <= it < aliases.size
+type Truckload = Int where 1 <= it <= 9
+type Event = collect(Truckload) | rename(Alias)
+
+fn billed_to(address: Str, sheet: Str) -> Int {
+  var rows = csv.named_reader(sheet.strip_prefix("\u{feff}") else sheet, ','), bales = 0
+  while rows.next() {
+    if rows.get("Email") == address { bales += rows.get("Bales")?.to_int() else never }
+  }
+
+  bales
+}
+
+test "whatever owners call themselves, each is billed for just what they collected" (
+  events: List<(Bool, Event)>,
+) with scenarios {
+  set_time_limit(5m)
+  play(() => {
+    (farmer, names) = (open_farm(20_000), ["ann", "bo"])
+    owners = names.map(name => owner_with(name, 10_000))
+    var collected = [0, 0]
+    for (is_ann, event) in events {
+      who = if is_ann { 0 } else { 1 }
+      match event {
+        :collect(bales) => {
+          farmer.send(recording(owners[who], bales, "2027-03-01"))
+          collected[who] += bales
+        }
+        :rename(alias) => {
+          name = owners[who].send(Server.account.me()).name
+          _ = owners[who].send(Server.account.rename(Edit.of(name, aliases[alias])))
+        }
+      }
+    }
+
+    sheet = farmer.get("/loads.csv").body
+    for who, name in names {
+      expect billed_to("{name}@example.com", sheet) == collected[who]
+    }
   })
 }
