@@ -53,6 +53,7 @@ The brief leaves these open. Each says what the app does until the owner decides
 - The farm can record a load that nobody requested, for an owner who just turned up.
 - Taking back a collection makes the load wait again, for the bales that were requested, or as many as the reservation still has.
 - The Pickups screen lists the latest 15 collected loads. Each owner's screen and the download have them all.
+- The download gives each owner's email address, to bill by. Owners choose their own names, and two may have the same one.
 
 ### Forecasts
 - Only collected loads count toward a pace.

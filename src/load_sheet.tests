@@ -16,8 +16,11 @@ test "the farm downloads what was collected, and nobody else can" with scenarios
     farmer.send(recording(bo, 5, "2027-02-01"))
     _ = bo.send(requesting(bo, 7))
 
-    expect farmer.get("/loads.csv").body.replace("\"", "").lines()
-      == ["Collected on,Owner,Bales,Note", "2027-02-01,bo,5,", "2027-03-01,ann,18,'=1+1"]
+    expect farmer.get("/loads.csv").body.replace("\"", "").lines() == [
+      "Collected on,Owner,Bales,Note,Email",
+      "2027-02-01,bo,5,,bo@example.com",
+      "2027-03-01,ann,18,'=1+1,ann@example.com",
+    ]
     expect ann.get("/loads.csv").status() == 403 and anonymous().get("/loads.csv").status() == 401
   })
 }
