@@ -225,6 +225,20 @@ test "a load that's only been requested doesn't start a forecast" with scenarios
   })
 }
 
+test "an owner whose haul straddles the first week is told why there's no forecast yet"
+    with scenarios, test_tabs {
+  play(() => {
+    (farmer, ann) = (open_farm(500), owner_with("ann", 80))
+    for date in ["2027-02-20", "2027-02-26", "2027-02-28"] { farmer.send(recording(ann, 5, date)) }
+    tab = ann.open_tab("/")
+    expect tab.is_visible("Too early to tell")
+    expect tab.has_text(css("#forecast"), "it can take two days longer")
+
+    farmer.send(recording(ann, 5, "2027-03-01"))
+    expect statement_of(ann).forecast is not none
+  })
+}
+
 test "an owner who has fed all their hay is told that it's running out now"
     with scenarios, test_tabs {
   play(() => {
