@@ -22,7 +22,7 @@ pub view ForecastCard(statement: Statement, season: Overview) {
         <p class="topic muted"><Icon name={icons.hourglass}/>"Will it last?"</p>
         <h2>"Too early to tell"</h2>
         <p class="muted">
-          "The forecast starts once a load is collected a week or more after the first."
+          "The forecast starts once a load is collected a week or more after the first. If loads are only a day or two apart, it can take two days longer."
         </p>
       </div>
     }
