@@ -17,6 +17,11 @@ pub fn with_rank(rank: Int) -> Role {
   if rank >= Role.farmhand.rank() { :farmhand } else { :owner }
 }
 
+// The rules and the other claims go by these ranks too, so a slip in one would leave them all true.
+// Someone who joins has rank 0.
+claim with_rank(0) is :owner
+claim every role: Role { with_rank(role.rank()) == role }
+
 pub fn check_at_least(rank: Int, least: Role) {
   if rank < least.rank() { fail calls.forbidden("You aren't allowed to do that.") }
 }
