@@ -5,8 +5,14 @@ The brief leaves these open. Each says what the app does until the owner decides
 
 - **What if hay spoils after it has all been reserved?** The barn may never hold less than is owed, so the farmer can only take out bales that nobody has reserved. To take out more, the farmer first releases some of an owner's bales, and that owner sees who did it.
 - **What is an owner's "pace so far"?** It's the bales that they had collected before their latest haul, over the days from their first load to that haul. The latest haul is left out, since it's still being eaten. The details are under Forecasts.
+- **Should the pace slow while an owner stays away?** It does, even if they had no hay left to collect. Someone who took 20 bales on January 1 and 20 on January 11 was feeding 14 a week, and by March 1 is shown 4.7. If that was their whole reservation, they're told that 42 more will last through April, where the earlier pace would need 122. If they had reserved 120, they're offered 38 to release.
+- **Should the order book's "Bales to spare" count hay that has left the barn?** It adds up every owner's surplus, including bales that are requested or collected and so can't be released. It can therefore seem to cover those who are short when it doesn't.
 - **What happens to hay that's never collected?** It stays reserved until the farmer opens the next season, which starts from a fresh count with no reservations.
-- **May anyone reserve?** Anyone with an email address can join and reserve. The farmer can release their bales and disable their account.
+- **Should an earlier season's loads be downloadable?** They aren't, so a farmer who opens the next season before downloading can't get the sheet to bill from. The form warns of that, and opening can't be undone.
+- **Should the book say who marked a load collected, or took that back?** It doesn't. A farmhand can undo any pickup, even their own, and cancel the load, which takes it off the bill and counts its hay as in the barn.
+- **May a pickup be dated before the season was opened?** It may, by up to six months, so that paper records can be copied in. A mistyped month is accepted too, and skews that owner's pace until it's undone.
+- **May anyone reserve?** Anyone with an email address can join and reserve every free bale. The farmer can release their bales and disable their account, but their waiting loads, up to 1,000 for each account, have to be canceled one at a time. Very many accounts could still slow the farm's screens or fill the server. share/joining.stet can make joining by invitation only.
+- **Must owners' names differ?** They needn't, and a name can even be an invisible character. Only the People screen and the download show an address, so two owners with one name look alike on the Pickups screen and in the order book.
 - **Is money involved?** The app keeps no prices or payments.
 
 ## Rules that always hold
@@ -40,6 +46,7 @@ The brief leaves these open. Each says what the app does until the owner decides
 - A season ends today at the earliest, and within 18 months. Its last day counts as part of it.
 - Days are counted in the time zone of the device on which the farmer opened the season.
 - After its last day, nobody can reserve or request. Loads can still be collected or canceled, bales can be released, and the farmer can move the end later.
+- Moving the end earlier leaves waiting loads on their days, even those after the new end.
 - The next season can be opened once this one has ended and no load is waiting. Earlier seasons stay saved, but no screen or download shows them.
 - A season's stock is at most 1,000,000 bales, and a note or a notice at most 500 characters.
 

@@ -34,7 +34,7 @@ Open http://127.0.0.1:8081, sign in with those as the farmer, and open a season.
 
 Everything else is only tested, including the other limits on dates, signing people out, the download, and all that the screens show. So is that a valid request is accepted, and saves the count that was asked for: generated runs of two seasons are compared with a plain tally. The tests also break each rule on purpose, and try generated requests, stale screens, lost replies, crashes and people who have left.
 
-The proofs take Stet's store and its sign-in on trust, and are about this build's changes. Of rows that another build saved, the totals and the filing are checked when the server first starts.
+It's also proved that an account with the rank that joining gives is an owner's, and that no two roles share a rank. The proofs take Stet's store and its sign-in on trust, and are about this build's changes. Of rows that another build saved, the totals and the filing are checked when the server first starts.
 
 ## Finding your way
 - src/records.stet has the saved rows and their limits, src/state.stet the rules for every change, and src/access.stet who may do what. src/forecast.stet works out a forecast. src/forecast_spec.stet and src/privacy.stet are only for proofs. Most other files in src/ export what the page calls.
