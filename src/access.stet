@@ -42,21 +42,19 @@ pub fn Caller.permit(self, action: Action, owner_id: Str? = none) {
 
 // ## How much an owner may add
 
-pub fn Caller.check_room_for_load(self, db: State, owner_id: Str) {
-  if @role is :owner and db.loads.count_under((db.season_number, owner_id)) >= max_own_rows {
-    fail at_limit("loads", "Ask the farm to add it for you.")
-  }
-}
+pub type Addition = load | change
 
-pub fn Caller.check_room_in_history(self, db: State, owner_id: Str) {
-  if @role is :owner and db.adjustments.count_under((db.season_number, owner_id)) >= max_own_rows {
-    fail at_limit("changes", "Ask the farmer to make it for you.")
-  }
-}
+// `saved` is how many of that kind the owner already has this season.
+pub fn Caller.check_room(self, addition: Addition, saved: Int) {
+  claim succeeds == (@role is not :owner or saved < max_own_rows)
 
-fn at_limit(things: Str, advice: Str) -> calls.CallError {
-  limit = max_own_rows.with_commas()
-  calls.invalid("You've reached this season's limit of {limit} {things}. {advice}")
+  if @role is not :owner or saved < max_own_rows { return }
+
+  at_limit = "You've reached this season's limit of {max_own_rows.with_commas()}"
+  fail calls.invalid(match addition {
+    :load => "{at_limit} loads. Ask the farm to add it for you."
+    :change => "{at_limit} changes. Ask the farmer to make it for you."
+  })
 }
 
 // ## Private rows

@@ -53,9 +53,7 @@ export mutation request(
 ) -> Text {
   access.writer(tx).permit(:order_loads, owner_id)
   season = db.season()
-  if season.has_ended(tx.now) { fail calls.invalid("The season has ended.") }
-  if day < season.today(tx.now) { fail bad_day("That day has already passed.") }
-  if day > season.terms.ends_on { fail bad_day("That's after the season ends.") }
+  check_request_day(day, season.today(tx.now), season.terms.ends_on)
 
   load = Load { season: db.season_number, bales, due_on: day, note, status: :waiting }
   add(edit db, edit tx, owner_id, load)
@@ -111,6 +109,14 @@ fn check_waiting(load: Load) {
   }
 }
 
+fn check_request_day(day: Date, today: Date, ends_on: Date) {
+  claim succeeds == (today <= day <= ends_on)
+
+  if today > ends_on { fail calls.invalid("The season has ended.") }
+  if day < today { fail bad_day("That day has already passed.") }
+  if day > ends_on { fail bad_day("That's after the season ends.") }
+}
+
 // This is long enough to copy in a winter's paper records, and still catches a mistyped year.
 const max_months_ago = 6
 
@@ -130,7 +136,7 @@ fn bad_day(message: Str) -> calls.CallError { calls.invalid(message, field: "day
 // ## Saving a load, along with its reservation's totals
 
 fn add(edit db: State, edit tx: Tx, owner_id: Str, load: Load) -> Text {
-  access.writer(tx).check_room_for_load(db, owner_id)
+  access.writer(tx).check_room(:load, db.loads.count_under((db.season_number, owner_id)))
   draw(edit db, tx, owner_id, load.requested(), load.collected())
   id = tx.new_id()
   db.loads.insert((db.season_number, owner_id, id), Private(owner_id, load))

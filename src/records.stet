@@ -24,6 +24,9 @@ pub fn Season.free(self) -> Count { @stocked - @reserved }
 
 // The date at the farm, which in the evening is often not the date in UTC.
 pub fn Season.today(self, now: Moment) -> Date {
+  // A caller's proof goes by this claim, and so doesn't spend its search on time zones.
+  claim tzdata.load(@zone) is not none
+
   farm_zone = tzdata.load(@zone) else panic("the zone was checked when the season was opened")
   farm_zone.to_local(now).date
 }

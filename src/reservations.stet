@@ -99,7 +99,7 @@ fn save(
   reservation: Reservation,
   change: Int,
 ) {
-  access.writer(tx).check_room_in_history(db, owner_id)
+  access.writer(tx).check_room(:change, db.adjustments.count_under((db.season_number, owner_id)))
   (number, day) = (db.season_number, season.today(tx.now))
   adjustment = Adjustment { season: number, day, change, author_id: tx.user_id }
   db.adjustments.insert((number, owner_id, tx.new_id()), Private(owner_id, adjustment))
