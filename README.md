@@ -27,7 +27,7 @@ Open http://127.0.0.1:8081, sign in with those as the farmer, and open a season.
 | Nothing in an earlier season changes. No line of a log or a history is rewritten, and each names whoever made the change | Proved for every mutation. A line's date is only tested |
 | A load is never removed. A canceled one never changes, and says truly whether its owner canceled it | Proved for every mutation |
 | Someone who has been in any season's order book keeps a name | Proved for every mutation. Finding them in those books is only tested |
-| An owner can't add more than 1,000 loads, or 1,000 lines of history, in a season | Proved for every mutation. That the farm's screens still open after a flood of canceled loads is only tested |
+| An owner can't add more than 1,000 loads, or 1,000 lines of history, in a season | The limit is proved for every mutation. That it's 1,000, and that the farm's screens still open after a flood of canceled loads, is only tested |
 | Only the farm sets someone else's name | Checked on every change, and not proved |
 | Owners can't see each other's hay | It's proved that an owner who asks for another's statement, the order book, the pickups or the barn's count is refused, in the same way whatever is saved. Queries can only open those rows through one function, which is proved to refuse all but their owner and the farm, and no mutation can file a row under another owner. That the download is refused, and that an owner's own statement and the replies to mutations give no hint, is only tested |
 | A forecast is right | For any collected loads, in any order, it's proved that there's a forecast just when NOTES.md says, with the pace that it describes. Releasing the spare bales, or reserving the shortfall, leaves just enough at that pace. The day that hay runs out is the first without a full day's hay, and is neither in the past nor after the season. This takes it that the loads fit their reservation and none is dated after today. Finding an owner's loads, and today's date at the farm, are only tested |
