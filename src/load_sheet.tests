@@ -1,10 +1,11 @@
 import calls { Edit }
 import csv
-import test_tabs
-import server/scenarios { anonymous }
-import ./loads { collecting, recording, requesting }
+import test_tabs { BrowserTab, css }
+import server/scenarios { anonymous, wait }
+import ./loads { canceling, collecting, recording, requesting }
 import ./main { play }
-import ./reservations { owner_with }
+import ./people { invited }
+import ./reservations { owner_with, reserving }
 import ./seasons { open_farm }
 import ./account
 
@@ -86,6 +87,44 @@ test "whatever owners call themselves, each is billed for just what they collect
     sheet = farmer.get("/loads.csv").body
     for who, name in names {
       expect billed_to("{name}@example.com", sheet) == collected[who]
+    }
+  })
+}
+
+// ## Earlier seasons
+
+// The name and the address of each earlier season's download, as the order book lists them.
+fn earlier_downloads(tab: BrowserTab) -> List<(Text, Text)> {
+  if not tab.is_visible("Earlier seasons") { return [] }
+  tab.click("Earlier seasons")
+  tab.texts(css("[role=menuitem]")).map(name => (name, tab.attribute(name, "href") else never))
+}
+
+fn rows_of(sheet: Str) -> List<Text> { sheet.replace("\"", "").lines().map(line => Text(line)) }
+
+test "the farm can still download a season that it has put away" with scenarios, test_tabs {
+  play(() => {
+    farmer = open_farm(1_000, "2027-03-01")
+    (ann, bo, (hal, _)) = (owner_with("ann", 20), owner_with("bo", 7), invited("hal", :farmhand))
+    farmer.send(recording(ann, 20, "2027-03-01"))
+    _ = bo.send(requesting(bo, 7, "2027-03-01"))
+    bo.send(canceling(bo))
+    wait(24h)
+    _ = open_farm(1_000)
+    bo.send(reserving(bo, 5))
+    farmer.send(recording(bo, 5, "2027-03-02"))
+
+    offered = earlier_downloads(hal.open_tab("/owners"))
+    expect offered.map(it => it.0) == ["Ended on Mar 1, 2027"]
+    (heading, link) = ("Collected on,Owner,Bales,Note,Email", offered[0].1)
+    for staff in [copy farmer, copy hal] {
+      expect rows_of(staff.get("/loads.csv").body) == [heading, "2027-03-02,bo,5,,bo@example.com"]
+      expect rows_of(staff.get(link).body) == [heading, "2027-03-01,ann,20,,ann@example.com"]
+    }
+
+    expect hal.get(link).header("content-disposition").contains("collected-loads-2027-03-01.csv")
+    for path in ["/loads.csv", link] {
+      expect ann.get(path).status() == 403 and anonymous().get(path).status() == 401
     }
   })
 }
