@@ -7,7 +7,7 @@ import ./main { play }
 import ./people { invited }
 import ./reservations { owner_with, reserving }
 import ./seasons { open_farm }
-import ./account
+import ./account { joined }
 
 test "the farm downloads what was collected, and nobody else can" with scenarios {
   play(() => {
@@ -126,5 +126,30 @@ test "the farm can still download a season that it has put away" with scenarios,
     for path in ["/loads.csv", link] {
       expect ann.get(path).status() == 403 and anonymous().get(path).status() == 401
     }
+  })
+}
+
+type Winters = List<List<(Bool, Truckload)>> where it.size <= 4
+
+test "each season's download stays as it was when the next one opened" (winters: Winters)
+    with scenarios, test_tabs {
+  set_time_limit(5m)
+  play(() => {
+    (farmer, owners) = (open_farm(1_000_000, "2027-03-01"), [joined("ann"), joined("bo")])
+    var put_away = List<(Text, Text)>()
+    for number, loads in winters {
+      for (is_ann, bales) in loads {
+        owner = owners[if is_ann { 0 } else { 1 }]
+        owner.send(reserving(owner, bales))
+        farmer.send(recording(owner, bales, "2027-02-0{bales}"))
+      }
+
+      put_away.push(("Ended on Mar {number + 1}, 2027", farmer.get("/loads.csv").body))
+      wait(24h)
+      _ = open_farm(1_000_000, "2027-03-0{number + 2}")
+    }
+
+    offered = earlier_downloads(farmer.open_tab("/owners"))
+    expect offered.map(((name, link)) => (name, farmer.get(link).body)) == put_away.reversed()
   })
 }
