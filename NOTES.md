@@ -8,7 +8,6 @@ The brief leaves these open. Each says what the app does until the owner decides
 - **Should the pace slow while an owner stays away?** It does, even if they had no hay left to collect. Someone who took 20 bales on January 1 and 20 on January 11 was feeding 14 a week, and by March 1 is shown 4.7. If that was their whole reservation, they're told that 42 more will last through April, where the earlier pace would need 122. If they had reserved 120, they're offered 38 to release.
 - **Should the order book's "Bales to spare" count hay that has left the barn?** It adds up every owner's surplus, including bales that are requested or collected and so can't be released. It can therefore seem to cover those who are short when it doesn't.
 - **What happens to hay that's never collected?** It stays reserved until the farmer opens the next season, which starts from a fresh count with no reservations.
-- **Should an earlier season's loads be downloadable?** They aren't, so a farmer who opens the next season before downloading can't get the sheet to bill from. The form warns of that, and opening can't be undone.
 - **Should the book say who marked a load collected, or took that back?** It doesn't. A farmhand can undo any pickup, even their own, and cancel the load, which takes it off the bill and counts its hay as in the barn.
 - **May a pickup be dated before the season was opened?** It may, by up to six months, so that paper records can be copied in. A mistyped month is accepted too, and skews that owner's pace until it's undone.
 - **May anyone reserve?** Anyone with an email address can join and reserve every free bale. The farmer can release their bales and disable their account, but their waiting loads, up to 1,000 for each account, have to be canceled one at a time. Very many accounts could still slow the farm's screens or fill the server. share/joining.stet can make joining by invitation only.
@@ -28,6 +27,7 @@ The brief leaves these open. Each says what the app does until the owner decides
 10. A load is never removed. Once it's canceled it never changes, and it says truly whether I canceled it or the farm did.
 11. Each line of my history, or of the barn's log, names whoever really made the change.
 12. I can't fill the order book. Once I have 1,000 loads in a season, counting canceled ones, only the farm can add more. Once my history has 1,000 lines, only the farmer can change my reservation.
+13. Only the farm can download any season's loads.
 
 "The farm" is the farmer and any farmhands.
 
@@ -47,7 +47,8 @@ The brief leaves these open. Each says what the app does until the owner decides
 - Days are counted in the time zone of the device on which the farmer opened the season.
 - After its last day, nobody can reserve or request. Loads can still be collected or canceled, bales can be released, and the farmer can move the end later.
 - Moving the end earlier leaves waiting loads on their days, even those after the new end.
-- The next season can be opened once this one has ended and no load is waiting. Earlier seasons stay saved, but no screen or download shows them.
+- The next season can be opened once this one has ended and no load is waiting. Opening can't be undone.
+- The order book offers each earlier season's download, newest first, named by its last day. It has the same columns and order as this season's, with the names that owners have today. No screen shows an earlier season.
 - A season's stock is at most 1,000,000 bales, and a note or a notice at most 500 characters.
 
 ### Reservations

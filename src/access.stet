@@ -84,17 +84,17 @@ pub fn reservation(db: State, caller: Caller, owner_id: Str, action: Action) -> 
   found
 }
 
-// Everyone's reservation for this season, by owner.
-pub fn all_reservations(db: State, caller: Caller) -> Map<Text, Reservation> {
+// Everyone's reservation for a season, by owner.
+pub fn all_reservations(db: State, caller: Caller, season: Int) -> Map<Text, Reservation> {
   claim succeeds == (caller.role is :farmhand | :farmer)
   claim if succeeds {
     every owner: Text {
-      result.get(owner) == inside(db.reservations.row((db.season_number, owner)))
+      result.get(owner) == inside(db.reservations.row((season, owner)))
     }
   }
 
   caller.permit(:see_book)
-  rows = db.reservations.all().under(db.season_number).to_list()
+  rows = db.reservations.all().under(season).to_list()
   Map.of(rows, ((key, stored)) => (key.1, read(caller, stored)))
 }
 
@@ -118,9 +118,9 @@ pub fn load(db: State, caller: Caller, owner_id: Str, id: Str, action: Action) -
   found
 }
 
-// An owner's loads this season, by id, in the order that they were entered.
-pub fn loads(db: State, caller: Caller, owner_id: Str) -> Map<Text, Load> {
+// An owner's loads in a season, by id, in the order that they were entered.
+pub fn loads(db: State, caller: Caller, season: Int, owner_id: Str) -> Map<Text, Load> {
   caller.permit(:see_hay, owner_id)
-  rows = db.loads.all().under((db.season_number, owner_id)).to_list()
+  rows = db.loads.all().under((season, owner_id)).to_list()
   Map.of(rows, ((key, stored)) => (key.2, read(caller, stored)))
 }

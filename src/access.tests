@@ -48,6 +48,7 @@ test "a farmer who is demoted or disabled can't use what was on their screen" wi
       flo.new_call(recording(ann, 1, "2027-03-01")),
       flo.new_call(undo_it),
       flo.new_request("GET", "/loads.csv", ""),
+      flo.new_request("GET", "/seasons/1/loads.csv", ""),
     ]
 
     (removal, status) = each(
@@ -160,7 +161,7 @@ fn set_up_hay(name: Str) -> Customer {
 }
 
 const only_for_the_farm: List<Text> = [
-  "/loads.csv",
+  "/loads.csv", "/seasons/*",
   "/_calls/barn/*", "/_calls/loads/collect", "/_calls/loads/record", "/_calls/loads/undo",
   "/_calls/order_book/*",
   "/_calls/people/*", "/_calls/seasons/open", "/_calls/seasons/set_terms",

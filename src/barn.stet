@@ -29,7 +29,7 @@ export query summary(user: User, db: State) -> Summary {
   // The farm is never shown that it owes more hay than it has.
   claim if succeeds { result.uncollected <= result.in_barn }
 
-  reservations = access.all_reservations(db, access.viewer(user))
+  reservations = access.all_reservations(db, access.viewer(user), db.season_number)
   season = db.seasons.get(db.season_number) else return Summary {}
   log = db.stock_log.all().under(db.season_number).reversed().map(row => {
     StockEntry { day, change, note, author_id, .. } = row.value()

@@ -67,6 +67,9 @@ test "the farmer extends a season that has ended, and later opens the next"
 
     wait(24h)
     next = farmer.open_tab("/barn")
+    expect next.is_visible(
+      "Opening it puts this season's order book away. Uncollected reservations lapse."
+    )
     next.type("Bales in the barn", "700")
     next.type("Season ends on", "2028-04-30")
     next.click("Open the season")

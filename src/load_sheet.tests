@@ -129,6 +129,16 @@ test "the farm can still download a season that it has put away" with scenarios,
   })
 }
 
+test "a season that doesn't exist has no download, and an owner can't tell that" with scenarios {
+  play(() => {
+    (farmer, ann) = (open_farm(1_000), joined("ann"))
+    for number in ["0", "2", "-1", "9223372036854775807"] {
+      path = "/seasons/{number}/loads.csv"
+      expect farmer.get(path).status() == 404 and ann.get(path).status() == 403
+    }
+  })
+}
+
 type Winters = List<List<(Bool, Truckload)>> where it.size <= 4
 
 test "each season's download stays as it was when the next one opened" (winters: Winters)

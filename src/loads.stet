@@ -36,8 +36,8 @@ fn Ticket.new(owner_id: Str, id: Str, load: Load) -> Ticket {
   }
 }
 
-pub fn tickets(db: State, caller: Caller, owner_id: Str) -> List<Ticket> {
-  access.loads(db, caller, owner_id).map((id, load) => Ticket(owner_id, id, load))
+pub fn tickets(db: State, caller: Caller, season: Int, owner_id: Str) -> List<Ticket> {
+  access.loads(db, caller, season, owner_id).map((id, load) => Ticket(owner_id, id, load))
 }
 
 // ## For an owner, or the farm on their behalf

@@ -1,4 +1,5 @@
 // What the farm sees of all its owners at once.
+import time { Date }
 import server/backend { Now, User }
 import ./access { Caller }
 import ./account
@@ -19,7 +20,7 @@ pub data Entry {
 
 export query entries(user: User, db: State, now: Now) -> List<Entry> {
   caller = access.viewer(user)
-  access.all_reservations(db, caller).map((id, reservation) => Entry {
+  access.all_reservations(db, caller, db.season_number).map((id, reservation) => Entry {
     id,
     owner: account.name_of(db, id),
     reserved: reservation.reserved,
@@ -30,15 +31,25 @@ export query entries(user: User, db: State, now: Now) -> List<Entry> {
   })
 }
 
+pub data EarlierSeason { key number: Int, ends_on: Date }
+
+// The newest comes first.
+export query earlier_seasons(user: User, db: State) -> List<EarlierSeason> {
+  access.viewer(user).permit(:see_book)
+  db.seasons.all().before(db.season_number).reversed().map(row => {
+    EarlierSeason { number: row.key(), ends_on: row.value().terms.ends_on }
+  })
+}
+
 pub data OwnersLoad { owner: Text, load: Ticket }
 
-// Everyone's waiting and collected loads this season, from the earliest day to the latest. Canceled
+// Everyone's waiting and collected loads in a season, from the earliest day to the latest. Canceled
 // ones take no hay, so with enough accounts there could be more of them than a request can hold.
-pub fn standing_loads(db: State, caller: Caller) -> List<OwnersLoad> {
+pub fn standing_loads(db: State, caller: Caller, season: Int) -> List<OwnersLoad> {
   var found = List<OwnersLoad>()
-  for owner_id, _ in access.all_reservations(db, caller) {
+  for owner_id, _ in access.all_reservations(db, caller, season) {
     owner = account.name_of(db, owner_id)
-    for load in loads.tickets(db, caller, owner_id) {
+    for load in loads.tickets(db, caller, season, owner_id) {
       if load.status is :waiting | :collected(_) { found.push(OwnersLoad { owner, load }) }
     }
   }
@@ -54,7 +65,7 @@ pub data Pickups { waiting: List<OwnersLoad>, collected: List<OwnersLoad> }
 const max_collected = 15
 
 export query pickups(user: User, db: State) -> Pickups {
-  listed = standing_loads(db, access.viewer(user))
+  listed = standing_loads(db, access.viewer(user), db.season_number)
   var collected = listed.filter(it => it.load.status is :collected(_)).reversed()
   collected.truncate(max_collected)
   Pickups { waiting: listed.filter(it => it.load.status is :waiting), collected }

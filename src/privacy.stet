@@ -4,12 +4,13 @@
 import calls { CallError }
 import server/backend { Now, User }
 import ./barn
+import ./load_sheet
 import ./order_book
 import ./reservations
 import ./roles { Role }
 import ./state { State }
 
-pub type Question = statement(owner_id: Text) | order_book | pickups | barn_summary
+pub type Question = statement(owner_id: Text) | order_book | pickups | barn_summary | sheet(season: Int?)
 
 fn ask(user: User, db: State, now: Now, question: Question) {
   match question {
@@ -17,6 +18,7 @@ fn ask(user: User, db: State, now: Now, question: Question) {
     :order_book => _ = order_book.entries(user, db, now)
     :pickups => _ = order_book.pickups(user, db)
     :barn_summary => _ = barn.summary(user, db)
+    :sheet(season) => _ = load_sheet.contents(user, db, season)
   }
 }
 

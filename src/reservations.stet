@@ -52,7 +52,7 @@ export query statement(user: User, db: State, now: Now, owner_id: Text?) -> Stat
     requested: reservation.requested,
     unrequested: reservation.unrequested(),
     history,
-    loads: loads.tickets(db, caller, id),
+    loads: loads.tickets(db, caller, db.season_number, id),
     forecast: forecast_for(db, caller, id, now),
     may_change: caller.may(:change_reservation, id),
     may_collect: caller.may(:collect, id),
@@ -62,7 +62,8 @@ export query statement(user: User, db: State, now: Now, owner_id: Text?) -> Stat
 pub fn forecast_for(db: State, caller: Caller, owner_id: Str, now: Moment) -> Forecast? {
   season = try db.seasons.get(db.season_number)
   reservation = access.reservation(db, caller, owner_id, :see_hay)
-  pickups = access.loads(db, caller, owner_id).values().filter_map(load => load.pickup())
+  own_loads = access.loads(db, caller, db.season_number, owner_id)
+  pickups = own_loads.values().filter_map(load => load.pickup())
   forecast.project(reservation.reserved, pickups, season.today(now), season.terms.ends_on)
 }
 

@@ -30,7 +30,8 @@ pub fn add(edit router: backend.Router) {
   reservations.add_routes(edit router)
   reset.add_routes(edit router)
   seasons.add_routes(edit router)
-  router.read("GET /loads.csv", load_sheet.download)
+  router.read("GET /loads.csv", load_sheet.download_latest)
+  router.read("GET /seasons/:number/loads.csv", load_sheet.download_season)
   backend.add_sign_out(edit router, database)
   router.background(() => account_mail.send_codes(database))
   router.background(() => account_mail.send_links(database))

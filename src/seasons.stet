@@ -33,7 +33,8 @@ export mutation open(edit db: State, edit tx: Tx, zone: Text, bales: Bales, term
     fail calls.invalid("A season is already open.")
   }
 
-  if access.all_reservations(db, access.writer(tx)).any((_, last) => last.requested > 0) {
+  reservations = access.all_reservations(db, access.writer(tx), db.season_number)
+  if reservations.any((_, last) => last.requested > 0) {
     fail calls.invalid("Some loads are still waiting. Mark them collected or cancel them first.")
   }
 

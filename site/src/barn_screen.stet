@@ -90,7 +90,7 @@ view SeasonTerms(season: Overview, is_farmer: Bool) {
     if is_farmer and season.has_ended {
       <h2>"Next season"</h2>
       <p class="muted">
-        "Opening it puts this season's order book away, so download its loads first. Uncollected reservations lapse."
+        "Opening it puts this season's order book away. Uncollected reservations lapse."
       </p>
       <OpenSeasonForm/>
     }

@@ -1,10 +1,12 @@
 // The order book: every owner's reservation, and who will run short.
 import fields
 import icons { Icon }
+import locale
 import time { Date }
+import widgets/menus
 import extra/data_table { DataTable }
 import ../../src/forecast { Outlook }
-import ../../src/order_book { Entry }
+import ../../src/order_book { EarlierSeason, Entry }
 import ../../src/seasons
 import ./layout { Shell }
 import ./words
@@ -12,6 +14,7 @@ import ./words
 view OwnersScreen() at "/owners" in Shell {
   live season = await Server.seasons.current()
   live entries = await Server.order_book.entries()
+  live earlier = await Server.order_book.earlier_seasons()
   live rows = @entries.map(entry => Row(entry))
 
   <title>"Order book"</title>
@@ -23,9 +26,21 @@ view OwnersScreen() at "/owners" in Shell {
     <a class="button" href="/loads.csv" download="">
       <Icon name={icons.download}/>"Download collected loads"
     </a>
+    if not @earlier.is_empty() { <EarlierDownloads earlier={@earlier}/> }
   </header>
   if @season is some(season) and not season.has_ended { <Balance rows={@rows} free={season.free}/> }
   <OwnersTable rows={@rows}/>
+}
+
+view EarlierDownloads(earlier: [EarlierSeason]) {
+  <menus.Menu>
+    view label() { "Earlier seasons" <Icon name={icons.chevron_down}/> }
+    for season in earlier {
+      <menus.MenuLink href="/seasons/{season.number}/loads.csv" download="">
+        <Icon name={icons.download}/>"Ended on {locale.date(season.ends_on)}"
+      </menus.MenuLink>
+    }
+  </menus.Menu>
 }
 
 // `spare` is negative for an owner who will be short, so sorting by it puts them first.
