@@ -7,7 +7,7 @@ import ./barn
 import ./main { play }
 import ./people { invited }
 import ./records { Terms }
-import ./reservations { owner_with, releasing, statement_of }
+import ./reservations { owner_with, releasing, reserving, statement_of }
 import ./seasons { day, open_farm, overview, refusal }
 
 with scenarios
@@ -260,5 +260,59 @@ test "a farmhand records a pickup on an owner's screen, but can't release there"
     tab.click("Record")
     expect tab.texts(css("#loads li")) == ["Mon Mar 1 12 bales Collected Undo"]
     expect totals(ann) == (12, 0, 38)
+  })
+}
+
+// ## What the book remembers of a pickup
+
+test "a farmhand who undoes and cancels their own pickup leaves a record of it" with test_tabs {
+  play(() => {
+    (farmer, (hal, hal_id)) = (open_farm(1_000), invited("hal", :farmhand))
+    hal.send(reserving(hal, 50))
+    hal.send(recording(hal, 30, "2027-02-27"))
+    tab = hal.open_tab("/owners/{hal_id}")
+    expect tab.texts(css("#loads li")) == ["Sat Feb 27 30 bales Collected Marked by hal Undo"]
+    tab.close()
+    hal.send(undoing(hal))
+    hal.send(canceling(hal))
+    if each(false, true) {
+      kill()
+      start([])
+    }
+
+    record = "On Mar 1, hal undid a pickup of 30 bales on Feb 27, which hal had marked."
+    expect hal.open_tab("/owners/{hal_id}").texts(css("#loads li"))
+      == ["Sat Feb 27 30 bales Canceled {record}"]
+    expect farmer.open_tab("/pickups").texts(css("#undone li")) == ["Load for hal {record}"]
+    expect farmer.get("/loads.csv").body.lines().size == 1
+    expect farmer.send(Server.barn.summary()).in_barn == 1_000
+  })
+}
+
+test "a load keeps each of its undos, which only its owner and the farm see" with test_tabs {
+  play(() => {
+    (farmer, (hal, _)) = (open_farm(1_000), invited("hal", :farmhand))
+    (ann, bo) = (owner_with("ann", 40), owner_with("bo", 10))
+    _ = ann.send(requesting(ann, 20))
+    hal.send(collecting(ann, bales: 18))
+    stale_undo = undoing(ann)
+    farmer.send(stale_undo)
+    expect refusal(hal, stale_undo) == "That load isn't marked collected."
+    farmer.send(collecting(ann, bales: 20))
+    hal.send(undoing(ann))
+    hal.send(collecting(ann, bales: 19))
+    expect farmer.send(stale_undo) fails e and e.code == "changed_elsewhere"
+
+    hals = "On Mar 1, hal undid a pickup of 20 bales on Mar 1, which Farmer had marked."
+    farmers = "On Mar 1, Farmer undid a pickup of 18 bales on Mar 1, which hal had marked."
+    (anns_tab, bos_tab) = (ann.open_tab("/"), bo.open_tab("/"))
+    expect anns_tab.texts(css("#loads li"))
+      == ["Mon Mar 1 19 bales Collected 20 bales requested Marked by hal {hals} {farmers}"]
+    expect farmer.open_tab("/pickups").texts(css("#undone li"))
+      == ["Load for ann {hals}", "Load for ann {farmers}"]
+    expect farmer.get("/loads.csv").body.replace("\"", "").lines()[1..]
+      == ["2027-03-01,ann,19,,ann@example.com"]
+    expect bos_tab.is_visible("No loads have been requested yet.")
+    expect not bos_tab.screen().contains("undid")
   })
 }
