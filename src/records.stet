@@ -118,6 +118,8 @@ pub data Pickup { day: Date, bales: Bales }
 pub type Status = waiting | collected(Pickup) | canceled | canceled_by_farm
 
 // `revision` counts its changes, so that a late "Collected" can't cancel out a newer "Undo".
+// `marked_by` is the id of whoever marked it collected. It's none unless the load is collected, and
+// for a pickup that was marked before the book kept this.
 pub data Load {
   season: Int,
   bales: Bales,
@@ -125,6 +127,7 @@ pub data Load {
   note: Note,
   status: Status,
   revision: Int = 0,
+  marked_by: Text? = none,
 }
 
 pub fn Load.requested(self) -> Count {
@@ -138,5 +141,8 @@ pub fn Load.pickup(self) -> Pickup? {
 pub fn Load.collected(self) -> Count {
   if @status is :collected(pickup) { pickup.bales } else { 0 }
 }
+
+// A pickup that was taken back, by `author_id` on `day`. A later undo's id sorts after this one's.
+pub data Undo { id: Text, day: Date, author_id: Text, pickup: Pickup, marked_by: Text? }
 
 fn bad_count(message: Str) -> calls.CallError { calls.invalid(message, field: "bales") }

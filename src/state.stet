@@ -5,7 +5,9 @@ import server/members
 import server/private_rows { Private, read_as }
 import server/saved_state
 import server/store
-import ./records { Adjustment, Load, Pickup, Reservation, Season, Status, StockEntry, UserName }
+import ./records {
+  Adjustment, Load, Pickup, Reservation, Season, Status, StockEntry, Undo, UserName,
+}
 import ./roles { Role }
 
 pub type State {
@@ -21,6 +23,9 @@ pub type State {
   pub reservations: store.Table<(Int, Text), Private<Reservation>> = store.Table(),
   pub adjustments: store.Table<(Int, Text, Text), Private<Adjustment>> = store.Table(),
   pub loads: store.Table<(Int, Text, Text), Private<Load>> = store.Table(),
+
+  // By the load's key, and then the revision of it that was undone.
+  pub undos: store.Table<(Int, Text, Text, Int), Private<Undo>> = store.Table(),
 }
 
 pub State is store.Tables
@@ -65,7 +70,8 @@ pub State is saved_state.Stored {
 
   // These say who may change what. They're tested at every change, and proved of every mutation.
   fn rules(before: State, after: State, edit tx: saved_state.Tx) {
-    State { names, season_number, seasons, stock_log, reservations, adjustments, loads } = after
+    State { names, season_number, seasons, stock_log, reservations, adjustments, loads, undos } =
+      after
     is_farm = tx.role >= Role.farmhand.rank()
     is_farmer = tx.role >= Role.farmer.rank()
 
@@ -97,7 +103,7 @@ pub State is saved_state.Stored {
     proved require kept_loads
 
     same_pickups = loads.all_changes(before.loads, (_, old_row, new_row) => {
-      pickup_in(old_row) == pickup_in(new_row)
+      marking_in(old_row) == marking_in(new_row)
     })
 
     kept_pickups = tx.keeps_rule("only the farm says what was collected", is_farm or same_pickups)
@@ -163,6 +169,40 @@ pub State is saved_state.Stored {
 
     kept_named = tx.keeps_rule("someone in any season's order book keeps their name", still_named)
     proved require kept_named
+
+    marked_truly = loads.all_changes(before.loads, (_, old_row, new_row) => {
+      marking = marking_in(new_row)
+      marking is none or marking == marking_in(old_row) or marking?.by == tx.user_id
+    })
+
+    kept_marker = tx.keeps_rule("a collected load names whoever marked it", marked_truly)
+    proved require kept_marker
+
+    none_vanish = loads.all_changes(before.loads, (key, old_row, new_row) => {
+      undo_key = (key.0, key.1, key.2, revision_in(old_row))
+      marking_in(old_row) is none
+        or marking_in(new_row) == marking_in(old_row)
+        or (undos.has(undo_key) and not before.undos.has(undo_key))
+    })
+
+    kept_pickup = tx.keeps_rule("a pickup only leaves the bill with a record", none_vanish)
+    proved require kept_pickup
+
+    undos_fixed = undos.all_old_rows(before.undos, _ => false)
+    kept_undos = tx.keeps_rule("the record of an undo is never changed or removed", undos_fixed)
+    proved require kept_undos
+
+    // Such a load has changed, so the rules above keep its undos to the farm and the latest season.
+    undone_truly = undos.all_changes(before.undos, (key, _, row) => {
+      load_key = (key.0, key.1, key.2)
+      old_load = before.loads.get(load_key)
+      is_undo_of(row, marking_in(old_load), key.1, tx.user_id)
+        and revision_in(old_load) == key.3
+        and marking_in(loads.get(load_key)) is none
+    })
+
+    kept_undoer = tx.keeps_rule("an undo says truly what was undone, and by whom", undone_truly)
+    proved require kept_undoer
   }
 
   // These keep each row in its place, and each total equal to the rows that it adds up. They're
@@ -271,6 +311,18 @@ fn status_in(row: Private<Load>?) -> Status? {
   stored.read(read_as(stored.owner))?.status
 }
 
+fn revision_in(row: Private<Load>?) -> Int {
+  stored = row else return 0
+  stored.read(read_as(stored.owner))?.revision else 0
+}
+
+// The record also has to be the load's owner's to read, and so no other owner's.
+fn is_undo_of(row: Private<Undo>?, undone: Marking?, owner: Str, user_id: Str) -> Bool {
+  stored = row else return false
+  undo = stored.read(read_as(owner)) else return false
+  undo.author_id == user_id and undone == Marking { pickup: undo.pickup, by: undo.marked_by }
+}
+
 // ## What a load counts for
 // The mutations go by `Load.requested`, `Load.collected` and `Load.pickup`. The rules mustn't call
 // those, or one slip there would change both the code and what it's held to.
@@ -289,6 +341,10 @@ fn bales_gone(load: Load) -> Int {
   }
 }
 
-fn pickup_in(row: Private<Load>?) -> Pickup? {
-  if status_in(row) is some(:collected(pickup)) { pickup } else { none }
+data Marking { pickup: Pickup, by: Text? }
+
+fn marking_in(row: Private<Load>?) -> Marking? {
+  stored = try row
+  load = try stored.read(read_as(stored.owner))
+  if load.status is :collected(pickup) { Marking { pickup, by: load.marked_by } } else { none }
 }

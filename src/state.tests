@@ -113,7 +113,7 @@ fn edit_only(edit db: State, book: Book) {
       add_to_history(edit db, "more", 5, "fay")
       add_to_history(edit db, "fewer", -5, "fay")
     }
-    :loads => put_load(edit db, :collected(Pickup { day: day("2027-02-01"), bales: 10 }))
+    :loads => put_load(edit db, :canceled_by_farm, id: "more")
   }
 }
 
@@ -183,9 +183,10 @@ test "a reservation is the sum of its history" {
     == "a reservation is the sum of its history"
 }
 
-// Saves a load of ten bales for Ann, without counting it.
-fn put_load(edit db: State, status: Status, id: Str = "load") {
-  load = Load { season: 2, bales: 10, due_on: day("2027-03-06"), note: "", status }
+// Saves a load of ten bales for Ann, without counting it. `by` marked it, if it's collected.
+fn put_load(edit db: State, status: Status, id: Str = "load", by: Text? = "fay") {
+  marked_by = if status is :collected(_) { by } else { none }
+  load = Load { season: 2, bales: 10, due_on: day("2027-03-06"), note: "", status, marked_by }
   db.loads.put((2, "ann", id), Private("ann", load))
 }
 
@@ -209,7 +210,7 @@ test "only its owner or the farm changes a load" {
 }
 
 test "only the farm says what was collected" {
-  expect broken("hal", :farmhand, collect_ten) == ""
+  expect broken("fay", :farmhand, collect_ten) == ""
   expect broken("ann", :owner, collect_ten) == "only the farm says what was collected"
 }
 
@@ -254,12 +255,14 @@ test "an owner can't take back a collection, or change its count or its day" {
   earlier = Pickup { day: day("2027-02-01"), bales: 10 }
   (status, requested, collected) =
     each((Status.waiting, 10, 0), (:collected(fewer), 0, 7), (:collected(earlier), 0, 10))
+
+  // The farm passes this rule, and is only stopped by a later one, for leaving no record.
   expect broken_from(
     before,
-    "hal",
+    "fay",
     :farmhand,
     db => count_as(edit db, status, requested, collected),
-  ) == ""
+  ) == "a pickup only leaves the bill with a record"
   expect broken_from(before, "ann", :owner, db => count_as(edit db, status, requested, collected))
     == "only the farm says what was collected"
 }
@@ -350,4 +353,89 @@ test "an owner can't fill the order book, but the farm can add to theirs" {
   expect broken_from(full, "ann", :owner, reserve_five) == rule
   expect broken_from(full, "hal", :farmhand, request_ten) == ""
   expect broken_from(full, "fay", :farmer, db => adjust(edit db, "more", -5, "fay")) == ""
+}
+
+test "a collected load names whoever marked it" {
+  rule = "a collected load names whoever marked it"
+  expect broken("fay", :farmhand, collect_ten) == ""
+  expect broken("hal", :farmhand, collect_ten) == rule  // It names Fay.
+
+  unsigned = broken("hal", :farmhand, db => {
+    collect_ten(edit db)
+    put_load(edit db, ten_collected(), by: none)
+  })
+
+  expect unsigned == rule
+
+  before = sample_with(ten_collected(), collected: 10)
+  expect broken_from(before, "hal", :farmhand, db => put_load(edit db, ten_collected(), by: "flo"))
+    == rule
+  expect broken_from(before, "ann", :owner, db => put_load(edit db, ten_collected(), by: "ann"))
+    == "only the farm says what was collected"
+}
+
+// Hal's record of undoing the ten bales that Fay had marked.
+fn hals_undo() -> Undo {
+  today = day("2027-03-01")
+  pickup = Pickup { day: today, bales: 10 }
+  Undo { id: "undo", day: today, author_id: "hal", pickup, marked_by: "fay" }
+}
+
+fn put_undo(edit db: State, undo: Undo, owner: Str = "ann") {
+  db.undos.put((2, "ann", "load", 0), Private(owner, undo))
+}
+
+fn undo_ten(edit db: State, undo: Undo, owner: Str = "ann") {
+  count_as(edit db, :waiting, 10, 0)
+  put_undo(edit db, undo, owner)
+}
+
+test "a pickup only leaves the bill with a record" {
+  rule = "a pickup only leaves the bill with a record"
+  var before = sample_with(ten_collected(), collected: 10)
+  expect broken_from(before, "hal", :farmhand, db => undo_ten(edit db, hals_undo())) == ""
+  expect broken_from(before, "hal", :farmhand, db => count_as(edit db, :waiting, 10, 0)) == rule
+  expect broken_from(before, "hal", :farmhand, db => count_as(edit db, :canceled_by_farm, 0, 0))
+    == rule
+  expect broken_from(before, "hal", :farmhand, db => put_load(edit db, ten_collected(), by: "hal"))
+    == rule
+
+  put_undo(edit before, hals_undo())  // An earlier undo's record won't do.
+  expect broken_from(before, "hal", :farmhand, db => count_as(edit db, :waiting, 10, 0)) == rule
+}
+
+test "the record of an undo is never changed or removed" {
+  rule = "the record of an undo is never changed or removed"
+  var before = sample_with(ten_collected(), collected: 10)
+  undo_ten(edit before, hals_undo())
+  redated = Undo { ..hals_undo(), day: day("2027-02-01") }
+  expect broken_from(before, "hal", :farmer, db => put_undo(edit db, redated)) == rule
+  expect broken_from(before, "hal", :farmer, db => db.undos.remove((2, "ann", "load", 0))) == rule
+}
+
+test "an undo says truly what was undone, and by whom" {
+  rule = "an undo says truly what was undone, and by whom"
+  (before, honest) = (sample_with(ten_collected(), collected: 10), hals_undo())
+  for untrue in [
+    Undo { ..honest, author_id: "fay" },
+    Undo { ..honest, marked_by: "hal" },
+    Undo { ..honest, marked_by: none },
+    Undo { ..honest, pickup: Pickup { ..honest.pickup, bales: 1 } },
+    Undo { ..honest, pickup: Pickup { ..honest.pickup, day: day("2027-02-01") } },
+  ] {
+    expect broken_from(before, "hal", :farmhand, db => undo_ten(edit db, untrue)) == rule
+  }
+
+  expect broken_from(before, "hal", :farmhand, db => undo_ten(edit db, honest, owner: "bo")) == rule
+
+  twice = broken_from(before, "hal", :farmhand, db => {
+    undo_ten(edit db, honest)
+    db.undos.put((2, "ann", "load", 1), Private("ann", honest))
+  })
+
+  expect twice == rule
+
+  // Nothing is undone in either of these.
+  expect broken_from(before, "hal", :farmhand, db => put_undo(edit db, honest)) == rule
+  expect broken("hal", :farmhand, db => put_undo(edit db, honest)) == rule
 }
