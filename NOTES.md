@@ -8,7 +8,6 @@ The brief leaves these open. Each says what the app does until the owner decides
 - **Should the pace slow while an owner stays away?** It does, even if they had no hay left to collect. Someone who took 20 bales on January 1 and 20 on January 11 was feeding 14 a week, and by March 1 is shown 4.7. If that was their whole reservation, they're told that 42 more will last through April, where the earlier pace would need 122. If they had reserved 120, they're offered 38 to release.
 - **Should the order book's "Bales to spare" count hay that has left the barn?** It adds up every owner's surplus, including bales that are requested or collected and so can't be released. It can therefore seem to cover those who are short when it doesn't.
 - **What happens to hay that's never collected?** It stays reserved until the farmer opens the next season, which starts from a fresh count with no reservations.
-- **Should the book say who marked a load collected, or took that back?** It doesn't. A farmhand can undo any pickup, even their own, and cancel the load, which takes it off the bill and counts its hay as in the barn.
 - **May a pickup be dated before the season was opened?** It may, by up to six months, so that paper records can be copied in. A mistyped month is accepted too, and skews that owner's pace until it's undone.
 - **May anyone reserve?** Anyone with an email address can join and reserve every free bale. The farmer can release their bales and disable their account, but their waiting loads, up to 1,000 for each account, have to be canceled one at a time. Very many accounts could still slow the farm's screens or fill the server. share/joining.stet can make joining by invitation only.
 - **Must owners' names differ?** They needn't, and a name can even be an invisible character. Only the People screen and the download show an address, so two owners with one name look alike on the Pickups screen and in the order book.
@@ -23,11 +22,13 @@ The brief leaves these open. Each says what the app does until the owner decides
 6. Only the farm can mark a load collected, or take that back.
 7. Only the farmer can open a season, change its terms, or add or take out stock, and every change to the stock stays in the barn's log.
 8. Once a new season is opened, nothing in an earlier one changes.
-9. Other owners can't see my reservation or my loads. They only see how many bales are free.
+9. Other owners can't see my reservation, my loads or my undone pickups. They only see how many bales are free.
 10. A load is never removed. Once it's canceled it never changes, and it says truly whether I canceled it or the farm did.
 11. Each line of my history, or of the barn's log, names whoever really made the change.
 12. I can't fill the order book. Once I have 1,000 loads in a season, counting canceled ones, only the farm can add more. Once my history has 1,000 lines, only the farmer can change my reservation.
 13. Only the farm can download any season's loads.
+14. A collected load names whoever really marked it. Pickups that were marked before the book kept this name nobody.
+15. A pickup only leaves the bill with a record, which names whoever really undid it, and is never changed or removed.
 
 "The farm" is the farmer and any farmhands.
 
@@ -60,7 +61,8 @@ The brief leaves these open. Each says what the app does until the owner decides
 - The farm can record a different count than was requested, if the reservation covers it, and any day in the last six months.
 - The farm can record a load that nobody requested, for an owner who just turned up.
 - Taking back a collection makes the load wait again, for the bales that were requested, or as many as the reservation still has.
-- The Pickups screen lists the latest 15 collected loads. Each owner's screen and the download have them all.
+- Anyone at the farm may undo any pickup, even their own, and then cancel the load. The record has who undid it and on what day, the pickup's bales and day, and who had marked it. It shows with its load on the owner's screen, whatever becomes of the load, and gives the names that people have today.
+- The Pickups screen lists the latest 15 collected loads. Each owner's screen and the download have them all. It also lists all of this season's undone pickups, latest undo first, with whose load each was.
 - The download gives each owner's email address, to bill by. Owners choose their own names, and two may have the same one.
 
 ### Forecasts

@@ -26,6 +26,7 @@ Open http://127.0.0.1:8081, sign in with those as the farmer, and open a season.
 | Only its owner or the farmer changes a reservation's size. Only its owner or the farm changes a load. Only the farm says what was collected. Only the farmer changes the season or the stock | Proved for every mutation |
 | Nothing in an earlier season changes. No line of a log or a history is rewritten, and each names whoever made the change | Proved for every mutation. A line's date is only tested |
 | A load is never removed. A canceled one never changes, and says truly whether its owner canceled it | Proved for every mutation |
+| A load that's marked collected saves who marked it. A pickup only leaves the bill with a record of its bales, its day, who had marked it and who undid it, and that record is never changed or removed | Proved for every mutation. The undo's own date, and that the screens show the records with the right names and in order, are only tested |
 | Someone who has been in any season's order book keeps a name | Proved for every mutation. Finding them in those books is only tested |
 | An owner can't add more than 1,000 loads, or 1,000 lines of history, in a season | The limit is proved for every mutation. That it's 1,000, and that the farm's screens still open after a flood of canceled loads, is only tested |
 | Only the farm sets someone else's name | Checked on every change, and not proved |

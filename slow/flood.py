@@ -66,7 +66,7 @@ with tempfile.TemporaryDirectory() as folder:
                 break
         print(f"It took {accounts} accounts to save {saved} loads.")
 
-        assert farmer.call("order_book/pickups") == {"waiting": [], "collected": []}
+        assert farmer.call("order_book/pickups") == {"waiting": [], "collected": [], "undone": []}
         assert len(farmer.get("/loads.csv").splitlines()) == 1
         entries = farmer.call("order_book/entries")
         assert len(entries) == accounts

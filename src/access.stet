@@ -2,7 +2,7 @@
 import calls
 import server/backend { Tx, User }
 import server/private_rows { Private }
-import ./records { Adjustment, Load, Reservation }
+import ./records { Adjustment, Load, Reservation, Undo }
 import ./roles { Role }
 import ./state { max_own_rows, State }
 
@@ -123,4 +123,18 @@ pub fn loads(db: State, caller: Caller, season: Int, owner_id: Str) -> Map<Text,
   caller.permit(:see_hay, owner_id)
   rows = db.loads.all().under((season, owner_id)).to_list()
   Map.of(rows, ((key, stored)) => (key.2, read(caller, stored)))
+}
+
+// The undos of one of this season's loads, with the latest first.
+pub fn undos(db: State, caller: Caller, owner_id: Str, load_id: Str) -> List<Undo> {
+  caller.permit(:see_hay, owner_id)
+  rows = db.undos.all().under((db.season_number, owner_id, load_id)).reversed().values()
+  rows.map(stored => read(caller, stored))
+}
+
+// All of this season's undos, each with its load's owner, and with the latest first.
+pub fn all_undos(db: State, caller: Caller) -> List<(Text, Undo)> {
+  caller.permit(:see_book)
+  rows = db.undos.all().under(db.season_number).values()
+  rows.map(stored => (stored.owner, read(caller, stored))).sorted_by(it => it.1.id[..]).reversed()
 }

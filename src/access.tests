@@ -82,7 +82,7 @@ test "a disabled owner can't reach their own hay, which stays reserved" with sce
 
 // The next two play a scene twice, changing only a secret, and fail if any route then sends an
 // outsider something different.
-test "an owner can't tell how the others have shared the hay, or what they've requested"
+test "an owner can't tell how the others have shared the hay, or what they've requested or had undone"
     with scenarios {
   set_time_limit(5m)
   two_worlds.run(with_open_farm, worlds => {
@@ -103,6 +103,9 @@ test "an owner can't tell how the others have shared the hay, or what they've re
 fn share_fifty(ann: TestClient, bo: TestClient, anns_share: Int) -> Reply {
   ann.send(reserving(ann, anns_share))
   bo.send(reserving(bo, 50 - anns_share))
+  farmer = signed_in("farmer")
+  farmer.send(recording(ann, anns_share / 4, "2027-02-27"))
+  farmer.send(undoing(ann))
   ann.post_call(requesting(ann, anns_share / 2, note: "Gate code {anns_share}"))
 }
 

@@ -5,7 +5,8 @@ import server/backend { Tx }
 import server/private_rows { Private }
 import ../share/counts { Bales }
 import ./access { Action, Caller }
-import ./records { Load, Note, Pickup, Status }
+import ./account
+import ./records { Load, Note, Pickup, Reservation, Status, Undo }
 import ./state { State }
 
 // A load as the page shows it. A decision passes this back, and is refused if it's out of date.
@@ -40,6 +41,26 @@ pub fn tickets(db: State, caller: Caller, season: Int, owner_id: Str) -> List<Ti
   access.loads(db, caller, season, owner_id).map((id, load) => Ticket(owner_id, id, load))
 }
 
+pub data UndonePickup { key id: Text, day: Date, author: Text, pickup: Pickup, marked_by: Text? }
+
+pub fn UndonePickup.new(db: State, undone: Undo) -> UndonePickup {
+  Undo { id, day, author_id, pickup, .. } = undone
+  marked_by = undone.marked_by.map(marker_id => account.name_of(db, marker_id))
+  UndonePickup { id, day, author: account.name_of(db, author_id), pickup, marked_by }
+}
+
+// Who has handled a load. In a Ticket, a change of name would put decisions out of date.
+pub data Trail { marked_by: Text? = none, undos: List<UndonePickup> = [] }
+
+pub fn trail(db: State, caller: Caller, ticket: Ticket) -> Trail {
+  Ticket { owner_id, id, .. } = ticket
+  load = access.load(db, caller, owner_id, id, :see_hay)
+  Trail {
+    marked_by: load.marked_by.map(marker_id => account.name_of(db, marker_id)),
+    undos: access.undos(db, caller, owner_id, id).map(undone => UndonePickup(db, undone)),
+  }
+}
+
 // ## For an owner, or the farm on their behalf
 
 // Returns the load's id.
@@ -72,7 +93,11 @@ export mutation collect(edit db: State, edit tx: Tx, seen: Seen<Ticket>, pickup:
   load = seen_load(db, tx, seen, :collect)
   check_waiting(load)
   check_pickup_day(pickup.day, db.season().today(tx.now))
-  update(edit db, tx, seen, load, Load { ..load, status: :collected(pickup) })
+  update(edit db, tx, seen, load, Load {
+    ..load,
+    status: :collected(pickup),
+    marked_by: tx.user_id,
+  })
 }
 
 // Makes a load that was marked collected by mistake wait again. If it was marked as smaller than
@@ -80,9 +105,14 @@ export mutation collect(edit db: State, edit tx: Tx, seen: Seen<Ticket>, pickup:
 export mutation undo(edit db: State, edit tx: Tx, seen: Seen<Ticket>) {
   load = seen_load(db, tx, seen, :collect)
   pickup = load.pickup() else fail calls.invalid("That load isn't marked collected.")
-  reservation = access.reservation(db, access.writer(tx), seen.value.owner_id, :collect)
+  Ticket { owner_id, id, .. } = seen.value
+  reservation = access.reservation(db, access.writer(tx), owner_id, :collect)
   bales = min(load.bales, pickup.bales + reservation.unrequested())
-  update(edit db, tx, seen, load, Load { ..load, bales, status: :waiting })
+  update(edit db, tx, seen, load, Load { ..load, bales, status: :waiting, marked_by: none })
+
+  day = db.season().today(tx.now)
+  undone = Undo { id: tx.new_id(), day, author_id: tx.user_id, pickup, marked_by: load.marked_by }
+  db.undos.insert((db.season_number, owner_id, id, load.revision), Private(owner_id, undone))
 }
 
 // Records a load for an owner who came without requesting one.
@@ -91,7 +121,15 @@ export mutation record(edit db: State, edit tx: Tx, owner_id: Text, pickup: Pick
   Pickup { day, bales } = pickup
   check_pickup_day(day, db.season().today(tx.now))
 
-  load = Load { season: db.season_number, bales, due_on: day, note: "", status: :collected(pickup) }
+  load = Load {
+    season: db.season_number,
+    bales,
+    due_on: day,
+    note: "",
+    status: :collected(pickup),
+    marked_by: tx.user_id,
+  }
+
   _ = add(edit db, edit tx, owner_id, load)
 }
 
@@ -155,6 +193,23 @@ fn update(edit db: State, tx: Tx, seen: Seen<Ticket>, load: Load, take changed: 
 }
 
 fn draw(edit db: State, tx: Tx, owner_id: Str, requested: Int, collected: Int) {
+  // The proofs of the totals go by these claims, and without them the search gives up on `undo`.
+  spec key = ((old db).season_number, Text(owner_id))
+  spec was = access.inside((old db).reservations.row(key)) else Reservation { season: key.0 }
+  claim identical(db, State { ..old db, reservations: db.reservations })
+  claim db.reservations.differs_only_at((old db).reservations, key)
+  claim if succeeds {
+    was.season == key.0 and db.reservations.row(key)?.owner == owner_id
+  }
+
+  claim if succeeds {
+    access.inside(db.reservations.row(key)) is some(saved)
+      and saved.season == was.season
+      and saved.reserved == was.reserved
+      and saved.requested == was.requested + requested
+      and saved.collected == was.collected + collected
+  }
+
   var reservation = access.reservation(db, access.writer(tx), owner_id, :order_loads)
   reservation.draw(requested, collected)
   db.reservations.put((db.season_number, owner_id), Private(owner_id, reservation))

@@ -1,14 +1,17 @@
 import calls { ExportCall }
 import tasks
 import test_tabs { BrowserTab, css, in_row }
+import server/saved_state
 import server/scenarios { TestClient, kill, start, wait }
 import ./account { joined }
 import ./barn
 import ./main { play }
 import ./people { invited }
-import ./records { Terms }
+import ./records { Reservation, Season, Terms }
 import ./reservations { owner_with, releasing, reserving, statement_of }
+import ./roles { Role }
 import ./seasons { day, open_farm, overview, refusal }
+import ./order_book
 
 with scenarios
 
@@ -217,7 +220,7 @@ test "an owner requests loads, is told when one is too big, and cancels one" wit
     expect tab.texts(css("#loads li")) == [
       "Mon Mar 1 15 bales Today Cancel",
       "Sat Mar 13 15 bales Waiting Blue trailer Cancel",
-      "Sat Feb 20 8 bales Collected",
+      "Sat Feb 20 8 bales Collected Marked by Farmer",
     ]
 
     tab.click("Request a load")
@@ -258,7 +261,7 @@ test "a farmhand records a pickup on an owner's screen, but can't release there"
     tab.click("Record a pickup")
     tab.type("Bales", "12")
     tab.click("Record")
-    expect tab.texts(css("#loads li")) == ["Mon Mar 1 12 bales Collected Undo"]
+    expect tab.texts(css("#loads li")) == ["Mon Mar 1 12 bales Collected Marked by hal Undo"]
     expect totals(ann) == (12, 0, 38)
   })
 }
@@ -315,4 +318,54 @@ test "a load keeps each of its undos, which only its owner and the farm see" wit
     expect bos_tab.is_visible("No loads have been requested yet.")
     expect not bos_tab.screen().contains("undid")
   })
+}
+
+test "of three people who undo one pickup at once, just one does, and the record names them" {
+  play(() => {
+    (farmer, ann) = (open_farm(100), owner_with("ann", 40))
+    farmer.send(recording(ann, 20, "2027-03-01"))
+    names = ["hal", "ida", "jo"]
+    racers = names.map(name => invited(name, :farmhand).0.new_call(undoing(ann)))
+    statuses = simulate(only: [], () => tasks.map_index(3, i => racers[i].send().status()))
+    expect statuses.sorted() == [200, 400, 400]
+    expect farmer.send(Server.order_book.pickups()).undone.map(it => it.undo.author)
+      == [names[statuses.find(200) else never]]
+  })
+}
+
+test "a load can be undone from a screen that has its marker's old name" {
+  play(() => {
+    (farmer, ann) = (open_farm(100), owner_with("ann", 40))
+    farmer.send(recording(ann, 20, "2027-03-01"))
+    undo_it = undoing(ann)
+    _ = farmer.send(Server.account.rename(calls.Edit.of("Farmer", "Fay")))
+    farmer.send(undo_it)
+  })
+}
+
+// No mutation can save such a load now, so this starts from the rows that an earlier build left.
+test "a pickup that was marked before the book kept who did names nobody, and can be undone" {
+  pickup = Pickup { day: day("2027-02-27"), bales: 30 }
+  load = Load { season: 1, bales: 30, due_on: pickup.day, note: "", status: :collected(pickup) }
+  var db = State { season_number: 1 }
+  var tx = saved_state.fake_tx("hal", Clock.now(), Role.farmhand.rank())
+  db.seasons.insert(1, Season {
+    terms: Terms { ends_on: day("2027-04-30"), notice: "" },
+    zone: "UTC",
+  })
+
+  for id in ["ann", "hal"] { db.names.insert(id, id) }
+  db.reservations.insert((1, "ann"), Private("ann", Reservation {
+    season: 1,
+    reserved: 30,
+    collected: 30,
+  }))
+
+  db.loads.insert((1, "ann", "old"), Private("ann", load))
+
+  (hal, ticket) = (access.writer(tx), Ticket("ann", "old", load))
+  expect trail(db, hal, ticket) == Trail {}
+  undo(edit db, edit tx, Seen.of(ticket))
+  [undone] = trail(db, hal, ticket).undos else panic("there should be one undo")
+  expect (undone.author, undone.pickup) == ("hal", pickup) and undone.marked_by is none
 }

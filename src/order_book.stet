@@ -4,7 +4,7 @@ import server/backend { Now, User }
 import ./access { Caller }
 import ./account
 import ./forecast { Forecast }
-import ./loads { Ticket }
+import ./loads { Ticket, UndonePickup }
 import ./reservations
 import ./state { State }
 
@@ -58,15 +58,33 @@ pub fn standing_loads(db: State, caller: Caller, season: Int) -> List<OwnersLoad
   found
 }
 
-// `waiting` has the soonest first, and `collected` has the latest first.
-pub data Pickups { waiting: List<OwnersLoad>, collected: List<OwnersLoad> }
+pub data CollectedLoad { owner: Text, load: Ticket, marked_by: Text? }
+pub data OwnersUndo { owner_id: Text, owner: Text, undo: UndonePickup }
+
+// `waiting` has the soonest first, and the others have the latest first.
+pub data Pickups {
+  waiting: List<OwnersLoad>,
+  collected: List<CollectedLoad>,
+  undone: List<OwnersUndo>,
+}
 
 // Older loads are on each owner's screen.
 const max_collected = 15
 
 export query pickups(user: User, db: State) -> Pickups {
-  listed = standing_loads(db, access.viewer(user), db.season_number)
-  var collected = listed.filter(it => it.load.status is :collected(_)).reversed()
-  collected.truncate(max_collected)
-  Pickups { waiting: listed.filter(it => it.load.status is :waiting), collected }
+  caller = access.viewer(user)
+  listed = standing_loads(db, caller, db.season_number)
+  var latest = listed.filter(it => it.load.status is :collected(_)).reversed()
+  latest.truncate(max_collected)
+  collected = latest.map(it => CollectedLoad {
+    owner: it.owner,
+    load: it.load,
+    marked_by: loads.trail(db, caller, it.load).marked_by,
+  })
+
+  undone = access.all_undos(db, caller).map(((owner_id, undo)) => {
+    OwnersUndo { owner_id, owner: account.name_of(db, owner_id), undo: UndonePickup(db, undo) }
+  })
+
+  Pickups { waiting: listed.filter(it => it.load.status is :waiting), collected, undone }
 }

@@ -28,12 +28,13 @@ test "the farm sees what's due, and marks it collected as the owner watches" wit
     tab.type("Collected on", "2027-03-01")
     tab.click("Save")
     expect tab.texts(css("#collected li")) == [
-      "Tue Mar 2 20 bales for ann At noon Undo",
-      "Mon Mar 1 14 bales for bo 15 bales requested Undo",
+      "Tue Mar 2 20 bales for ann At noon Marked by Farmer Undo",
+      "Mon Mar 1 14 bales for bo 15 bales requested Marked by Farmer Undo",
     ]
     wait(3s)
     expect anns_tab.texts(css(".stats dd")) == ["60", "20", "10", "30"]
 
+    expect tab.is_visible("No pickup has been undone this season.")
     tab.click(in_row("At noon", "Undo"))
     tab.click("Undo the pickup")
     expect tab.texts(css("#due li p")) == ["20 bales for ann Today"]

@@ -10,7 +10,12 @@ import ./reservations
 import ./roles { Role }
 import ./state { State }
 
-pub type Question = statement(owner_id: Text) | order_book | pickups | barn_summary | sheet(season: Int?)
+pub type Question =
+  | statement(owner_id: Text)
+  | order_book
+  | pickups
+  | barn_summary
+  | sheet(season: Int?)
 
 fn ask(user: User, db: State, now: Now, question: Question) {
   match question {

@@ -7,7 +7,7 @@ import ../share/counts { Bales }
 import ./access { Caller }
 import ./account
 import ./forecast { Forecast }
-import ./loads { Ticket }
+import ./loads { Ticket, Trail }
 import ./records { Adjustment, Reservation, Season }
 import ./state { State }
 
@@ -30,6 +30,7 @@ pub data Statement {
   unrequested: Int,
   history: List<HistoryEntry>,
   loads: List<Ticket>,
+  trails: Map<Text, Trail>,  // by load id
   forecast: Forecast?,
   may_change: Bool,
   may_collect: Bool,
@@ -45,6 +46,7 @@ export query statement(user: User, db: State, now: Now, owner_id: Text?) -> Stat
     farmer: if entry.author_id == id { none } else { account.name_of(db, entry.author_id) },
   })
 
+  tickets = loads.tickets(db, caller, db.season_number, id)
   Statement {
     holding: Holding(id, reservation),
     owner: account.name_of(db, id),
@@ -52,7 +54,8 @@ export query statement(user: User, db: State, now: Now, owner_id: Text?) -> Stat
     requested: reservation.requested,
     unrequested: reservation.unrequested(),
     history,
-    loads: loads.tickets(db, caller, db.season_number, id),
+    loads: tickets,
+    trails: Map.of(tickets, ticket => (ticket.id, loads.trail(db, caller, ticket))),
     forecast: forecast_for(db, caller, id, now),
     may_change: caller.may(:change_reservation, id),
     may_collect: caller.may(:collect, id),

@@ -4,8 +4,9 @@ import calls { Seen }
 import time { Date }
 import server/scenarios { Reply, TestClient, wait }
 import ./account { joined }
-import ./loads { Ticket, recording, requesting }
+import ./loads { Ticket, UndonePickup, recording, requesting }
 import ./main { play }
+import ./people { invited }
 import ./records { Pickup, Terms }
 import ./reservations { releasing, reserving, statement_of }
 import ./seasons { day, open_farm, overview }
@@ -15,19 +16,28 @@ type Few = Int where 1 <= it <= 6
 type Owner = Int where 0 <= it <= 1
 type Move = put_in | take_out | reserve | release | request | cancel | collect | undo | record
 
-// `pick` chooses among the loads that the move could apply to. `is_by_farmer` only matters to a
-// move that an owner can make too.
+// `pick` chooses among the loads that the move could apply to. Unless `is_by_farmer`, a move
+// is made by the owner if they may make it, and otherwise by Hal if a farmhand may.
 data Step { move: Move, owner: Owner, bales: Few, pick: Few = 1, is_by_farmer: Bool = false }
 
 // ## The tally
 
 type Stage = waiting | gone | canceled | canceled_by_farm
-data Slip { stage: Stage, asked: Int, taken: Int = 0 }
+data Slip { stage: Stage, asked: Int, taken: Int = 0, marker: Text? = none }
 
 // Each line of `history` is a change, and whether the farmer made it.
 data Account { unrequested: Int = 0, slips: List<Slip> = [], history: List<(Int, Bool)> = [] }
 
-data Tally { in_barn: Int, log: List<Int>, accounts: List<Account>, has_ended: Bool = false }
+// `slip` is the load's position in its owner's account.
+data Undone { owner: Int, slip: Int, bales: Int, marker: Text?, undoer: Text }
+
+data Tally {
+  in_barn: Int,
+  log: List<Int>,
+  accounts: List<Account>,
+  undone: List<Undone> = [],
+  has_ended: Bool = false,
+}
 
 fn Tally.new(bales: Int) -> Tally {
   Tally { in_barn: bales, log: [bales], accounts: [Account {}, Account {}] }
@@ -53,6 +63,7 @@ fn Account.chosen(self, step: Step) -> Int? {
 // Makes the step whether or not it's allowed.
 fn Tally.apply(edit self, step: Step) {
   var own = copy @accounts[step.owner]
+  handler: Text = if step.is_by_farmer { "Farmer" } else { "hal" }
   match step.move {
     :put_in | :take_out => {
       change = if step.move is :put_in { step.bales } else { -step.bales }
@@ -71,7 +82,7 @@ fn Tally.apply(edit self, step: Step) {
     :record => {
       own.unrequested -= step.bales
       @in_barn -= step.bales
-      own.slips.push(Slip { stage: :gone, asked: step.bales, taken: step.bales })
+      own.slips.push(Slip { stage: :gone, asked: step.bales, taken: step.bales, marker: handler })
     }
     :cancel => {
       at = own.chosen(step) else never
@@ -82,10 +93,17 @@ fn Tally.apply(edit self, step: Step) {
       at = own.chosen(step) else never
       own.unrequested += own.slips[at].asked - step.bales
       @in_barn -= step.bales
-      own.slips[at] = Slip { stage: :gone, asked: own.slips[at].asked, taken: step.bales }
+      own.slips[at] = Slip {
+        stage: :gone,
+        asked: own.slips[at].asked,
+        taken: step.bales,
+        marker: handler,
+      }
     }
     :undo => {
       at = own.chosen(step) else never
+      Slip { taken, marker, .. } = own.slips[at]
+      @undone.push(Undone { owner: step.owner, slip: at, bales: taken, marker, undoer: handler })
       own.unrequested += own.slips[at].taken
       @in_barn += own.slips[at].taken
       asked = min(own.slips[at].asked, own.unrequested)
@@ -99,7 +117,9 @@ fn Tally.apply(edit self, step: Step) {
 
 // ## The server
 
-data Farm { farmer: TestClient, owners: List<TestClient>, today: Date }
+const owner_names: List<Text> = ["ann", "bo"]
+
+data Farm { farmer: TestClient, hal: TestClient, owners: List<TestClient>, today: Date }
 
 fn is_accepted(reply: Reply) -> Bool {
   expect reply.status() is 200 | 400
@@ -110,6 +130,7 @@ fn is_accepted(reply: Reply) -> Bool {
 fn Farm.send(self, step: Step, at: Int?) -> Reply {
   (owner, bales) = (@owners[step.owner], step.bales)
   sender = if step.is_by_farmer { @farmer } else { owner }
+  handler = if step.is_by_farmer { @farmer } else { @hal }
   pickup = Pickup { day: @today, bales }
   match step.move {
     :put_in => @farmer.post_call(Server.barn.put_in(bales, ""))
@@ -117,10 +138,10 @@ fn Farm.send(self, step: Step, at: Int?) -> Reply {
     :reserve => sender.post_call(reserving(owner, bales))
     :release => sender.post_call(releasing(owner, bales))
     :request => sender.post_call(requesting(owner, bales, "{@today}"))
-    :record => @farmer.post_call(recording(owner, bales, "{@today}"))
+    :record => handler.post_call(recording(owner, bales, "{@today}"))
     :cancel => sender.post_call(Server.loads.cancel(load_at(owner, at)))
-    :collect => @farmer.post_call(Server.loads.collect(load_at(owner, at), pickup))
-    :undo => @farmer.post_call(Server.loads.undo(load_at(owner, at)))
+    :collect => handler.post_call(Server.loads.collect(load_at(owner, at), pickup))
+    :undo => handler.post_call(Server.loads.undo(load_at(owner, at)))
   }
 }
 
@@ -128,14 +149,19 @@ fn load_at(owner: TestClient, at: Int?) -> Seen<Ticket> {
   Seen.of(statement_of(owner).loads[at else never])
 }
 
-fn slip_for(load: Ticket) -> Slip {
+fn slip_for(load: Ticket, marker: Text?) -> Slip {
   asked = load.requested_bales
   match load.status {
-    :waiting => Slip { stage: :waiting, asked }
-    :collected(_) => Slip { stage: :gone, asked, taken: load.bales }
-    :canceled => Slip { stage: :canceled, asked }
-    :canceled_by_farm => Slip { stage: :canceled_by_farm, asked }
+    :waiting => Slip { stage: :waiting, asked, marker }
+    :collected(_) => Slip { stage: :gone, asked, taken: load.bales, marker }
+    :canceled => Slip { stage: :canceled, asked, marker }
+    :canceled_by_farm => Slip { stage: :canceled_by_farm, asked, marker }
   }
+}
+
+fn is_record_of(shown: UndonePickup, undone: Undone) -> Bool {
+  (shown.pickup.bales, shown.marked_by, shown.author)
+    == (undone.bales, undone.marker, undone.undoer)
 }
 
 // ## Comparing them
@@ -145,11 +171,25 @@ fn Farm.expect_to_show(self, tally: Tally) {
   expect (summary.in_barn, summary.uncollected) == (tally.in_barn, tally.owed())
   expect summary.log.map(entry => entry.change).reversed() == tally.log
   expect overview(@farmer).free == tally.in_barn - tally.owed()
+
+  (listed, latest_first) =
+    (@farmer.send(Server.order_book.pickups()).undone, tally.undone.reversed())
+  expect listed.map(it => it.owner) == latest_first.map(it => owner_names[it.owner])
+  for n, record in listed { expect is_record_of(record.undo, latest_first[n]) }
+
   for i, own in tally.accounts {
     shown = statement_of(@owners[i])
     expect (shown.unrequested, shown.requested, shown.collected)
       == (own.unrequested, own.waiting(), own.slips.sum(slip => slip.taken))
-    expect shown.loads.map(slip_for) == own.slips
+    expect shown.loads.size == own.slips.size
+    for at, load in shown.loads {
+      trail = shown.trails.get(load.id) else never
+      undone = latest_first.filter(it => it.owner == i and it.slip == at)
+      expect slip_for(load, trail.marked_by) == own.slips[at]
+      expect trail.undos.size == undone.size
+      for n, record in trail.undos { expect is_record_of(record, undone[n]) }
+    }
+
     expect shown.history.map(line => (line.change, line.farmer is not none)).reversed()
       == own.history
   }
@@ -200,7 +240,8 @@ test "the server agrees with a plain tally, through a season, after its end and 
   set_time_limit(10m)
   play(() => {
     farmer = open_farm(12, "2027-03-01")
-    var farm = Farm { farmer, owners: [joined("ann"), joined("bo")], today: day("2027-03-01") }
+    (hal, owners) = (invited("hal", :farmhand).0, owner_names.map(name => joined(name)))
+    var farm = Farm { farmer, hal, owners, today: day("2027-03-01") }
     var tally = Tally(12)
     farm.take_steps(edit tally, first_steps + in_season)
 

@@ -82,7 +82,8 @@ view Loads(statement: Statement, today: Date) {
     if @listed.is_empty() { <p class="empty">"No loads have been requested yet."</p> }
     <ul class="list">
       for load in @listed {
-        <LoadRow load={load} today={today} may_collect={statement.may_collect}/>
+        trail = statement.trails.get(load.id) else panic("every load has a trail")
+        <LoadRow load={load} trail={trail} today={today} may_collect={statement.may_collect}/>
       }
     </ul>
   </section>

@@ -20,6 +20,9 @@ li > div { flex: 1 1 9rem }
 .leaf > span { background: var(--secondary); font-size: 0.6875rem; letter-spacing: 0.06em; text-transform: uppercase }
 .waiting .leaf > span, .badge.waiting { background: light-dark(#dcebf6, #203a4d); color: light-dark(#1f5073, #b5d6ee) }
 .badge { margin-inline-start: 0.25rem }
+
+/* The rule sets the book's own words apart from a note, in which an owner can write anything. */
+.undo { margin-top: 0.25rem; padding-inline-start: 0.5rem; border-inline-start: 2px solid var(--bales-reserved) }
 .buttons { --gap: 0.25rem; margin-inline-start: auto }
 
 @media print { .buttons { display: none } }

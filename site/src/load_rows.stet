@@ -7,14 +7,20 @@ import widgets/dialog
 import widgets/menus
 import widgets/toasts
 import ../../share/counts { Bales }
-import ../../src/loads { Ticket }
+import ../../src/loads { Ticket, Trail }
 import ../../src/records { Pickup }
 import ./load_forms { PickupFields }
 import ./parts { DialogButtons, FormDialog }
 import ./words
 
 // `owner` is for the farm's lists, where collected loads are under a heading and need no badge.
-pub view LoadRow(load: Ticket, today: Date, may_collect: Bool, owner: Str? = none) {
+pub view LoadRow(
+  load: Ticket,
+  today: Date,
+  may_collect: Bool,
+  owner: Str? = none,
+  trail: Trail = Trail {},
+) {
   Ticket { day, bales, requested_bales, .. } = load
 
   <li class.waiting={load.status is :waiting} tabindex="-1">
@@ -30,6 +36,8 @@ pub view LoadRow(load: Ticket, today: Date, may_collect: Bool, owner: Str? = non
       </p>
       if bales != requested_bales { <small>"{words.bales(requested_bales)} requested"</small> }
       if not load.note.is_blank() { <small class="written">{load.note}</small> }
+      if trail.marked_by is some(name) { <small>"Marked by {name}"</small> }
+      for undone in trail.undos { <small class="undo">{words.undo(undone)}</small> }
     </div>
     <LoadButtons load={load} today={today} may_collect={may_collect}/>
   </li>
@@ -78,7 +86,7 @@ view LoadButtons(load: Ticket, today: Date, may_collect: Bool) {
 
     is_sure = await dialog.confirm(
       "Undo the pickup of {words.bales(load.bales)} on {words.day(load.day)}?",
-      detail: "The hay counts as in the barn again, and the load goes back to waiting.",
+      detail: "The hay counts as in the barn again, and the load goes back to waiting. The book keeps a record of this.",
       accept: "Undo the pickup",
       decline: "Keep it",
     )

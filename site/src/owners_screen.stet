@@ -3,8 +3,8 @@ import fields
 import icons { Icon }
 import locale
 import time { Date }
-import widgets/menus
 import extra/data_table { DataTable }
+import widgets/menus
 import ../../src/forecast { Outlook }
 import ../../src/order_book { EarlierSeason, Entry }
 import ../../src/seasons

@@ -2,7 +2,8 @@
 import locale
 import time { Date }
 import ../../src/account
-import ../../src/order_book { OwnersLoad }
+import ../../src/loads { Trail }
+import ../../src/order_book { CollectedLoad, OwnersLoad, OwnersUndo }
 import ../../src/seasons
 import ./layout { Shell }
 import ./load_rows { LoadRow }
@@ -36,12 +37,9 @@ view PickupsScreen() at "/pickups" in Shell {
           today={today}
         />
       </div>
-      <section id="collected">
-        <h2>"Latest collected"</h2>
-        if @pickups.collected.is_empty() { <p class="muted">"No hay has left the barn yet."</p> }
-        <LoadList loads={@pickups.collected} today={today}/>
-      </section>
+      <Collected loads={@pickups.collected} today={today}/>
     </div>
+    <Undone undos={@pickups.undone}/>
   } else {
     <NoSeason is_farmer={@me.is_farmer}/>
   }
@@ -69,4 +67,42 @@ view LoadList(loads: [OwnersLoad], today: Date) {
       <LoadRow load={listed.load} owner={listed.owner} today={today} may_collect={true}/>
     }
   </ul>
+}
+
+view Collected(loads: [CollectedLoad], today: Date) {
+  <section id="collected">
+    <h2>"Latest collected"</h2>
+    if loads.is_empty() { <p class="muted">"No hay has left the barn yet."</p> }
+    <ul class="list">
+      for listed in loads key listed.load.id {
+        trail = Trail { marked_by: listed.marked_by }
+        <LoadRow
+          load={listed.load}
+          owner={listed.owner}
+          trail={trail}
+          today={today}
+          may_collect={true}
+        />
+      }
+    </ul>
+  </section>
+}
+
+view Undone(undos: [OwnersUndo]) {
+  <section id="undone">
+    <h2>"Undone pickups"</h2>
+    if undos.is_empty() {
+      <p class="muted">"No pickup has been undone this season."</p>
+    }
+    <ul class="list">
+      for listed in undos key listed.undo.id {
+        <li>
+          <div>
+            <p>"Load for " <a href="/owners/{listed.owner_id}">{listed.owner}</a></p>
+            <small>{words.undo(listed.undo)}</small>
+          </div>
+        </li>
+      }
+    </ul>
+  </section>
 }
