@@ -249,3 +249,58 @@ test "an owner who has fed all their hay is told that it's running out now"
     expect tab.is_visible("Runs out about now") and not tab.is_visible("Request a load")
   })
 }
+
+// ## When staying away has slowed the pace
+
+// Returns an owner who was feeding 14 bales a week, and hasn't come since January 11.
+pub fn staying_away(farmer: TestClient, name: Str, reserved: Int) -> TestClient {
+  owner = owner_with(name, reserved)
+  for date in ["2027-01-01", "2027-01-11"] { farmer.send(recording(owner, 20, date)) }
+  owner
+}
+
+// Returns an owner who has collected 150 of 160 bales, and only needs 45.
+pub fn overstocked(farmer: TestClient, name: Str) -> TestClient {
+  owner = owner_with(name, 160)
+  farmer.send(recording(owner, 10, "2027-02-01"))
+  farmer.send(recording(owner, 140, "2027-02-21"))
+  owner
+}
+
+fn warning_of(bales: Str) -> Text {
+  "No hay has been collected for a while. At the earlier pace of 14 bales a week, it would take another {bales}."
+}
+
+test "an owner whose hay ran out is told what their earlier pace needs" with scenarios, test_tabs {
+  play(() => {
+    tab = staying_away(open_farm(1_000), "ann", 40).open_tab("/")
+    expect tab.is_visible("Runs out about now")
+    expect tab.is_visible(
+      "At 4.7 bales a week, it would take another 42 bales to get through Apr 30."
+    )
+    expect tab.texts(css("#forecast button")) == ["Reserve 42 bales"]
+    expect tab.texts(css("#earlier-pace")) == [warning_of("122 bales")]
+  })
+}
+
+test "uncollected bales count toward the earlier pace, waiting or not" with scenarios, test_tabs {
+  play(() => {
+    bo = staying_away(open_farm(1_000), "bo", 120)
+    if each(false, true) { _ = bo.send(requesting(bo, 30)) }
+    tab = bo.open_tab("/")
+    expect tab.is_visible("38 bales to spare")
+    expect tab.texts(css("#earlier-pace")) == [warning_of("42 bales")]
+  })
+}
+
+test "the earlier pace isn't given if it's covered, or hasn't slowed" with scenarios, test_tabs {
+  play(() => {
+    farmer = open_farm(1_000)
+    expect staying_away(farmer, "bo", 161).open_tab("/").texts(css("#earlier-pace"))
+      == [warning_of("1 bale")]
+    for owner in [staying_away(farmer, "di", 162), overstocked(farmer, "cy")] {
+      tab = owner.open_tab("/")
+      expect tab.is_visible("Lasts until spring") and tab.count(css("#earlier-pace")) == 0
+    }
+  })
+}
