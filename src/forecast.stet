@@ -17,8 +17,12 @@ pub data Pace { bales: Bales, days: Days }
 // `on` is the first day for which there isn't a full day's hay.
 pub type Outlook = lasts(spare: Int) | runs_out(on: Date, short: Int)
 
-// `since` is the day of the first load.
-pub data Forecast { since: Date, pace: Pace, outlook: Outlook }
+// The rest of the season at `pace` takes `short` more bales than are left to collect.
+pub data Shortfall { pace: Pace, short: Int }
+
+// `since` is the day of the first load. `at_earlier_pace` is for an owner whose pace has slowed
+// while they stayed away, since the loads can't tell whether they fed less or bought elsewhere.
+pub data Forecast { since: Date, pace: Pace, outlook: Outlook, at_earlier_pace: Shortfall? = none }
 
 // Gives none if it's too early to tell, or if the season has ended. The pickups may be in any
 // order.
@@ -39,6 +43,9 @@ pub fn project(reserved: Count, pickups: [Pickup], today: Date, ends_on: Date) -
   }
 
   claim if result is some(forecast) { is_true_verdict(forecast, reserved, ends_on) }
+
+  // A slowed pace never hides what the earlier one would need.
+  claim if result is some(forecast) { is_true_warning(forecast, pickups, reserved, today, ends_on) }
 
   // Nobody is told that they ran out in the past, or to buy hay for after the season.
   claim if result?.outlook is some(:runs_out(on, _)) and are_possible(pickups, reserved, today) {

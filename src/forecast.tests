@@ -69,9 +69,10 @@ data Visit { days_ago: Offset, bales: Truckload }
 
 data Feeding { since: Date, bales: Int, days: Int }
 
-// Reads the pace off a wall calendar, which has the bales that were collected on each day. It takes
-// nothing from `project` or its helpers, so that it can disagree with them.
-fn feeding_by_calendar(pickups: [Pickup], today: Date) -> Feeding? {
+// Reads the pace off a wall calendar, which has the bales that were collected on each day. If it
+// has slowed, the earlier one comes with it. This takes nothing from `project` or its helpers, so
+// that it can disagree with them.
+fn feeding_by_calendar(pickups: [Pickup], today: Date) -> (Feeding, Feeding?)? {
   since = (try pickups.min_by(pickup => pickup.day)).day
   calendar =
     since.through(today).map(date => pickups.sum(it => if it.day == date { it.bales } else { 0 }))
@@ -84,7 +85,7 @@ fn feeding_by_calendar(pickups: [Pickup], today: Date) -> Feeding? {
   all_eaten = Feeding { since, bales: calendar.sum(), days: calendar.size - 1 }
   yesterday = today.plus_days(-1) else never
   has_lasted = first_hungry_day(between_hauls, calendar.sum(), yesterday) is none
-  if has_lasted { between_hauls } else { all_eaten }
+  if has_lasted { (between_hauls, none) } else { (all_eaten, some(between_hauls)) }
 }
 
 // Feeds a day at a time, and gives the first day without enough. It counts in parts of a bale.
@@ -109,7 +110,7 @@ test "a forecast agrees with feeding day by day, and following it leaves just en
     visits.map(it => Pickup { day: today.plus_days(-it.days_ago) else never, bales: it.bales })
   reserved = visits.sum(it => it.bales) + Int(uncollected)
   projected = project(reserved, pickups, today, ends_on)
-  feeding = feeding_by_calendar(pickups, today) else {
+  (feeding, earlier) = feeding_by_calendar(pickups, today) else {
     expect projected is none
     return
   }
@@ -133,6 +134,19 @@ test "a forecast agrees with feeding day by day, and following it leaves just en
 
   expect first_hungry_day(feeding, advised, ends_on) is none
   expect first_hungry_day(feeding, advised - 1, ends_on) is not none
+
+  // From today on, add a bale at a time until the earlier pace leaves no hungry day.
+  var warning: Shortfall? = none
+  if earlier is some(pace) {
+    var short = 0
+    from_today = Feeding { ..pace, since: today }
+    while first_hungry_day(from_today, Int(uncollected) + short, ends_on) is not none { short += 1 }
+    if short > 0 {
+      warning = Shortfall { pace: Pace { bales: pace.bales, days: pace.days }, short }
+    }
+  }
+
+  expect forecast.at_earlier_pace == warning
 }
 
 // ## What the server passes to `project`, which its claims don't cover

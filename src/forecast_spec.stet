@@ -84,3 +84,41 @@ spec fn is_true_verdict(forecast: Forecast, reserved: Int, ends_on: Date) -> Boo
       and not feeds_through(forecast, reserved, on)
   }
 }
+
+// ## The earlier pace
+
+spec fn is_true_warning(
+  forecast: Forecast,
+  pickups: [Pickup],
+  reserved: Int,
+  today: Date,
+  ends_on: Date,
+) -> Bool {
+  any start in pickups {
+    starts_latest_haul(start, pickups)
+      and is_warning_for(
+        forecast,
+        (before_latest_haul(pickups), days_from(forecast.since, start.day)),
+        reserved - total(pickups),
+        days_from(today, ends_on) + 1,
+      )
+  }
+}
+
+// `earlier` is a number of bales and the days that they take, and `days` are still to come.
+spec fn is_warning_for(
+  forecast: Forecast,
+  earlier: (Int, Int),
+  uncollected: Int,
+  days: Int,
+) -> Bool {
+  has_slowed = forecast.pace.bales * earlier.1 < earlier.0 * forecast.pace.days
+  match forecast.at_earlier_pace {
+    none => not has_slowed or earlier.0 * days <= uncollected * earlier.1
+    some(warning) => has_slowed
+      and (warning.pace.bales, warning.pace.days) == earlier
+      and warning.short > 0
+      and feeds_for(warning.pace, uncollected + warning.short, days)
+      and not feeds_for(warning.pace, uncollected + warning.short - 1, days)
+  }
+}
