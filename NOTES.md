@@ -4,8 +4,6 @@
 The brief leaves these open. Each says what the app does until the owner decides otherwise.
 
 - **What if hay spoils after it has all been reserved?** The barn may never hold less than is owed, so the farmer can only take out bales that nobody has reserved. To take out more, the farmer first releases some of an owner's bales, and that owner sees who did it.
-- **What is an owner's "pace so far"?** It's the bales that they had collected before their latest haul, over the days from their first load to that haul. The latest haul is left out, since it's still being eaten. The details are under Forecasts.
-- **Should the pace slow while an owner stays away?** It does, even if they had no hay left to collect. Someone who took 20 bales on January 1 and 20 on January 11 was feeding 14 a week, and by March 1 is shown 4.7. If that was their whole reservation, they're told that 42 more will last through April, where the earlier pace would need 122. If they had reserved 120, they're offered 38 to release.
 - **Should the order book's "Bales to spare" count hay that has left the barn?** It adds up every owner's surplus, including bales that are requested or collected and so can't be released. It can therefore seem to cover those who are short when it doesn't.
 - **What happens to hay that's never collected?** It stays reserved until the farmer opens the next season, which starts from a fresh count with no reservations.
 - **May a pickup be dated before the season was opened?** It may, by up to six months, so that paper records can be copied in. A mistyped month is accepted too, and skews that owner's pace until it's undone.
@@ -66,8 +64,10 @@ The brief leaves these open. Each says what the app does until the owner decides
 - The download gives each owner's email address, to bill by. Owners choose their own names, and two may have the same one.
 
 ### Forecasts
+- An owner's pace is the bales that they had collected before their latest haul, over the days from their first load to that haul. The latest haul is left out, since it's still being eaten.
 - Only collected loads count toward a pace.
 - Loads collected up to two days before the latest one belong to the same haul, since a big order may take a weekend to move.
 - There's no forecast until the latest haul is at least a week after the first load, or once the season has ended.
 - An owner can't have fed more than they've collected. So if they stay away for longer than their hay should have lasted, their pace slows to all that they've collected over the days until today. The day that they run out is therefore never in the past.
+- Whenever the pace has slowed like that, the forecast also works out what the earlier pace needs from today through the last day, rounded up, less the owner's uncollected bales, waiting or not. If that's above zero, it says so. The verdict, its button and the order book still go by the slowed pace.
 - Bales to spare are rounded down, and bales short are rounded up.

@@ -5,6 +5,8 @@ A hay seller's order book, written in Stet.
 - **Horse owners** reserve a winter's bales and request them a load at a time. From their pace so far, they see the day that they'll run out or the bales that they'll have left, and can reserve more or release a surplus.
 - **The farmer** opens the season, keeps the barn's count, and sees who will run short. They and their **farmhands** mark loads collected, and can download any season's to bill from.
 
+A forecast only knows when hay left the barn. If an owner stays away, the loads can't tell whether they fed less or bought elsewhere. The forecast and its button take it that they fed less, so they may offer too few bales to reserve, or too many to release. A line under the forecast then says how many more the earlier pace would take.
+
 NOTES.md has the rules, who may do what, and the questions that the brief leaves open.
 
 ## Starting it
@@ -31,7 +33,7 @@ Open http://127.0.0.1:8081, sign in with those as the farmer, and open a season.
 | An owner can't add more than 1,000 loads, or 1,000 lines of history, in a season | The limit is proved for every mutation. That it's 1,000, and that the farm's screens still open after a flood of canceled loads, is only tested |
 | Only the farm sets someone else's name | Checked on every change, and not proved |
 | Owners can't see each other's hay | It's proved that an owner who asks for another's statement, the order book, the pickups, the barn's count or what goes in any season's download is refused, in the same way whatever is saved. Queries can only open those rows through one function, which is proved to refuse all but their owner and the farm, and no mutation can file a row under another owner. That the download passes that refusal on, and that an owner's own statement and the replies to mutations give no hint, is only tested |
-| A forecast is right | For any collected loads, in any order, it's proved that there's a forecast just when NOTES.md says, with the pace that it describes. Releasing the spare bales, or reserving the shortfall, leaves just enough at that pace. The day that hay runs out is the first without a full day's hay, and is neither in the past nor after the season. This takes it that the loads fit their reservation and none is dated after today. Finding an owner's loads, and today's date at the farm, are only tested |
+| A forecast is right | For any collected loads, in any order, it's proved that there's a forecast just when NOTES.md says, with the pace that it describes. Releasing the spare bales, or reserving the shortfall, leaves just enough at that pace. The day that hay runs out is the first without a full day's hay, and is neither in the past nor after the season. If the pace has slowed, the earlier one is given just when the uncollected bales won't cover it, with a count that's just enough. This takes it that the loads fit their reservation and none is dated after today. Finding an owner's loads, and today's date at the farm, are only tested |
 
 Everything else is only tested, including the other limits on dates, signing people out, the download, and all that the screens show. So is that a valid request is accepted, and saves the count that was asked for: generated runs of two seasons are compared with a plain tally. The tests also break each rule on purpose, and try generated requests, stale screens, lost replies, crashes and people who have left.
 

@@ -5,7 +5,7 @@
 part forecast_spec
 
 import time { Date }
-import ../share/counts { Bales, Count, max_bales }
+import ../share/counts { Bales, Count, Difference, max_bales }
 import ./records { Pickup }
 
 // No two dates are further apart than this.
@@ -22,7 +22,7 @@ pub data Shortfall { pace: Pace, short: Int }
 
 // `since` is the day of the first load. `at_earlier_pace` is for an owner whose pace has slowed
 // while they stayed away, since the loads can't tell whether they fed less or bought elsewhere.
-pub data Forecast { since: Date, pace: Pace, outlook: Outlook, at_earlier_pace: Shortfall? = none }
+pub data Forecast { since: Date, pace: Pace, outlook: Outlook, at_earlier_pace: Shortfall? }
 
 // Gives none if it's too early to tell, or if the season has ended. The pickups may be in any
 // order.
@@ -57,18 +57,21 @@ pub fn project(reserved: Count, pickups: [Pickup], today: Date, ends_on: Date) -
   since = try pickups.map(pickup => pickup.day).min()
   collected = try Bales.of(pickups.sum(pickup => pickup.bales))
   days_so_far = try Days.of(time.days_between(since, today))
-  pace = limited_to(try pace_between_hauls(pickups, since), collected, days_so_far)
+  earlier = try pace_between_hauls(pickups, since)
+  pace = limited_to(earlier, collected, days_so_far)
+  days_left = time.days_between(today, ends_on) + 1
+  at_earlier_pace = shortfall(earlier, pace, reserved - collected, days_left)
 
   needed = bales_needed(pace, time.days_between(since, ends_on) + 1)
   if needed <= reserved {
-    return Forecast { since, pace, outlook: :lasts(reserved - needed) }
+    return Forecast { since, pace, outlook: :lasts(reserved - needed), at_earlier_pace }
   }
 
   proof needed_bales_last(pace, days_from(since, ends_on) + 1, reserved)
   prove 0 <= days_covered(pace, reserved) <= days_from(since, ends_on)
   prove if collected <= reserved { days_covered(pace, reserved) >= days_so_far }
   on = since.plus_days(days_covered(pace, reserved)) else panic("it runs out within the season")
-  Forecast { since, pace, outlook: :runs_out(on, needed - reserved) }
+  Forecast { since, pace, outlook: :runs_out(on, needed - reserved), at_earlier_pace }
 }
 
 // A big order may take a long weekend to move, and its loads count as one haul.
@@ -118,6 +121,15 @@ fn limited_to(pace: Pace, collected: Bales, days: Days) -> Pace {
   claim is_slower_of(result, (pace.bales, pace.days), (collected, days))
 
   if pace.bales * days > collected * pace.days { Pace { bales: collected, days } } else { pace }
+}
+
+fn shortfall(earlier: Pace, pace: Pace, uncollected: Difference, days_left: Days) -> Shortfall? {
+  claim never panics
+  claim is_warning_for(result, pace, (earlier.bales, earlier.days), uncollected, days_left)
+
+  has_slowed = pace.bales * earlier.days < earlier.bales * pace.days
+  short = bales_needed(earlier, days_left) - uncollected
+  if has_slowed and short > 0 { Shortfall { pace: earlier, short } } else { none }
 }
 
 fn bales_needed(pace: Pace, days: Days) -> Int {

@@ -166,6 +166,7 @@ test "a forecast goes by what really left the barn for that owner, and when" wit
       since: really.day,
       pace: Pace { bales: 20, days: 20 },
       outlook: :lasts(100),
+      at_earlier_pace: none,
     }
 
     expect statement_of(ann).forecast == expected

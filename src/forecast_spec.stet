@@ -97,7 +97,8 @@ spec fn is_true_warning(
   any start in pickups {
     starts_latest_haul(start, pickups)
       and is_warning_for(
-        forecast,
+        forecast.at_earlier_pace,
+        forecast.pace,
         (before_latest_haul(pickups), days_from(forecast.since, start.day)),
         reserved - total(pickups),
         days_from(today, ends_on) + 1,
@@ -107,13 +108,14 @@ spec fn is_true_warning(
 
 // `earlier` is a number of bales and the days that they take, and `days` are still to come.
 spec fn is_warning_for(
-  forecast: Forecast,
+  given: Shortfall?,
+  pace: Pace,
   earlier: (Int, Int),
   uncollected: Int,
   days: Int,
 ) -> Bool {
-  has_slowed = forecast.pace.bales * earlier.1 < earlier.0 * forecast.pace.days
-  match forecast.at_earlier_pace {
+  has_slowed = pace.bales * earlier.1 < earlier.0 * pace.days
+  match given {
     none => not has_slowed or earlier.0 * days <= uncollected * earlier.1
     some(warning) => has_slowed
       and (warning.pace.bales, warning.pace.days) == earlier

@@ -1,6 +1,6 @@
 // Whether an owner's hay will last, and what they can do about it.
 import icons { Icon }
-import ../../src/forecast { Forecast }
+import ../../src/forecast { Forecast, Shortfall }
 import ../../src/reservations { Statement }
 import ../../src/seasons { Overview }
 import ./forecast_chart { ForecastChart }
@@ -12,6 +12,7 @@ pub view ForecastCard(statement: Statement, season: Overview) {
     if statement.forecast is some(forecast) {
       <div class="stack verdict">
         <Verdict forecast={forecast} season={season}/>
+        if forecast.at_earlier_pace is some(earlier) { <EarlierPace shortfall={earlier}/> }
         if statement.may_change {
           <Remedy forecast={forecast} statement={statement} season={season}/>
         }
@@ -50,6 +51,14 @@ view Verdict(forecast: Forecast, season: Overview) {
       </p>
     }
   }
+}
+
+view EarlierPace(shortfall: Shortfall) {
+  (pace, bales) = (words.pace(shortfall.pace), words.bales(shortfall.short))
+
+  <p class="warning" id="earlier-pace">
+    "No hay has been collected for a while. At the earlier pace of {pace}, it would take another {bales}."
+  </p>
 }
 
 view Remedy(forecast: Forecast, statement: Statement, season: Overview) {
