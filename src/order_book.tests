@@ -1,6 +1,6 @@
 import test_tabs { css, in_row }
 import server/scenarios { wait }
-import ./forecast { feeding_one_a_day }
+import ./forecast { feeding_one_a_day, overstocked, staying_away }
 import ./loads { recording, requesting }
 import ./main { play }
 import ./reservations { owner_with }
@@ -93,5 +93,20 @@ test "the order book puts those who are short first, and only the farm sees it" 
     for address in ["/owners", tab.address()] {
       expect ann.open_tab(address).is_visible("Only the farm can see that.")
     }
+  })
+}
+
+test "the bales to spare leave out any that can't be released" with test_tabs {
+  play(() => {
+    farmer = open_farm(1_000)
+    _ = (staying_away(farmer, "ann", 40), staying_away(farmer, "bo", 120))
+    (cy, tab) = (overstocked(farmer, "cy"), farmer.open_tab("/owners"))
+    expect tab.texts(css(".stats dd")) == ["42", "1 owner", "48", "2 owners", "680"]
+    expect tab.texts(css("tbody .badge")) == ["42 short", "38 to spare", "115 to spare"]
+
+    _ = cy.send(requesting(cy, 10))
+    wait(3s)
+    expect tab.texts(css(".stats dd")) == ["42", "1 owner", "38", "1 owner", "680"]
+    expect tab.texts(css("tbody .badge")) == ["42 short", "38 to spare", "115 to spare"]
   })
 }
