@@ -1,9 +1,9 @@
 import test_tabs { css, in_row }
-import server/scenarios { wait }
+import server/scenarios { TestClient, wait }
 import ./forecast { feeding_one_a_day, overstocked, staying_away }
 import ./loads { recording, requesting }
 import ./main { play }
-import ./reservations { owner_with }
+import ./reservations { owner_with, releasing, statement_of }
 import ./seasons { open_farm, refusal }
 
 with scenarios
@@ -108,5 +108,47 @@ test "the bales to spare leave out any that can't be released" with test_tabs {
     wait(3s)
     expect tab.texts(css(".stats dd")) == ["42", "1 owner", "38", "1 owner", "680"]
     expect tab.texts(css("tbody .badge")) == ["42 short", "38 to spare", "115 to spare"]
+  })
+}
+
+// The first load lasts 20 days, so the season takes five times as much.
+type FirstLoad = Int where 1 <= it <= 2
+type Few = Int where 0 <= it <= 9
+data Stable { first: FirstLoad, second: Few, waiting: Few, unrequested: Few }
+type Stables = List<Stable> where it.size <= 3
+
+fn owner_of(farmer: TestClient, name: Str, stable: Stable) -> TestClient {
+  Stable { first, second, waiting, unrequested } = stable
+  owner = owner_with(name, first + second + waiting + unrequested)
+  farmer.send(recording(owner, first, "2027-01-21"))
+  if second > 0 { farmer.send(recording(owner, second, "2027-02-10")) }
+  if waiting > 0 { _ = owner.send(requesting(owner, waiting)) }
+  owner
+}
+
+// Releases a bale at a time, until the server refuses or the owner has none to spare.
+fn release_surplus(owner: TestClient) -> Int {
+  var released = 0
+  while statement_of(owner).forecast?.outlook is some(:lasts(spare)) and spare > 0 {
+    if owner.post_call(releasing(owner, 1)).status() != 200 { break }
+    released += 1
+  }
+
+  released
+}
+
+test "the bales to spare are just those that owners can then give up" (stables: Stables)
+    with test_tabs {
+  set_time_limit(5m)
+  play(() => {
+    farmer = open_farm(1_000)
+    owners = List.filled_by(stables.size, i => owner_of(farmer, "owner{i}", stables[i]))
+    tab = farmer.open_tab("/owners")
+    shown = tab.texts(css(".stats dd"))
+    tab.close()
+
+    released = owners.map(release_surplus)
+    givers = released.count(bales => bales > 0).with_noun("owner", "owners")
+    expect (shown[2], shown[3]) == ("{released.sum()}", givers)
   })
 }
