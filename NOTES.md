@@ -4,7 +4,6 @@
 The brief leaves these open. Each says what the app does until the owner decides otherwise.
 
 - **What if hay spoils after it has all been reserved?** The barn may never hold less than is owed, so the farmer can only take out bales that nobody has reserved. To take out more, the farmer first releases some of an owner's bales, and that owner sees who did it.
-- **Should the order book's "Bales to spare" count hay that has left the barn?** It adds up every owner's surplus, including bales that are requested or collected and so can't be released. It can therefore seem to cover those who are short when it doesn't.
 - **What happens to hay that's never collected?** It stays reserved until the farmer opens the next season, which starts from a fresh count with no reservations.
 - **May a pickup be dated before the season was opened?** It may, by up to six months, so that paper records can be copied in. A mistyped month is accepted too, and skews that owner's pace until it's undone.
 - **May anyone reserve?** Anyone with an email address can join and reserve every free bale. The farmer can release their bales and disable their account, but their waiting loads, up to 1,000 for each account, have to be canceled one at a time. Very many accounts could still slow the farm's screens or fill the server. share/joining.stet can make joining by invitation only.
@@ -71,3 +70,4 @@ The brief leaves these open. Each says what the app does until the owner decides
 - An owner can't have fed more than they've collected. So if they stay away for longer than their hay should have lasted, their pace slows to all that they've collected over the days until today. The day that they run out is therefore never in the past.
 - Whenever the pace has slowed like that, the forecast also works out what the earlier pace needs from today through the last day, rounded up, less the owner's uncollected bales, waiting or not. If that's above zero, it says so. The verdict, its button and the order book still go by the slowed pace.
 - Bales to spare are rounded down, and bales short are rounded up.
+- The order book's "Bales to spare" counts, for each owner, the smaller of their surplus and their bales left to request. The number of owners under it counts only those who add something. Each row keeps its own forecast.

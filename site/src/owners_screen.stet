@@ -81,10 +81,12 @@ fn spare_bales(outlook: Outlook) -> Int {
   }
 }
 
-// Whether the hay that's free or spare would cover everyone who is short.
+// Whether the hay that's free or spare would cover everyone who is short. A surplus only counts as
+// far as it can still be released.
 view Balance(rows: [Row], free: Int) {
   live short = rows.filter_map(row => row.spare).filter(spare => spare < 0)
-  live spare = rows.filter_map(row => row.spare).filter(bales => bales > 0)
+  live releasable = rows.filter_map(row => row.spare.map(bales => min(bales, row.unrequested)))
+  live spare = @releasable.filter(bales => bales > 0)
 
   <dl class="stats balance">
     <div>
