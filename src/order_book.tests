@@ -1,5 +1,7 @@
-import test_tabs { css, in_row }
+import calls { Edit }
+import test_tabs { BrowserTab, css, in_row }
 import server/scenarios { TestClient, wait }
+import ./account
 import ./forecast { feeding_one_a_day, overstocked, staying_away }
 import ./loads { recording, requesting }
 import ./main { play }
@@ -150,5 +152,48 @@ test "the bales to spare are just those that owners can then give up" (stables: 
     released = owners.map(release_surplus)
     givers = released.count(bales => bales > 0).with_noun("owner", "owners")
     expect (shown[2], shown[3]) == ("{released.sum()}", givers)
+  })
+}
+
+// ## Telling owners apart
+
+fn rename(person: TestClient, name: Str) {
+  _ = person.send(Server.account.rename(Edit.of(person.send(Server.account.me()).name, name)))
+}
+
+test "the farm tells two owners with one name apart by their addresses" with test_tabs {
+  play(() => {
+    (farmer, ann, cy) = (open_farm(1_000), owner_with("ann", 40), owner_with("cy", 160))
+    _ = (ann.send(requesting(ann, 20)), cy.send(requesting(cy, 10)))
+    rename(cy, "ann")
+
+    tab = farmer.open_tab("/pickups")
+    expect tab.texts(css("#coming li > div"))
+      == ["20 bales for ann Waiting ann@example.com", "10 bales for ann Waiting cy@example.com"]
+    tab.click("Order book")
+    expect tab.texts(css("tbody tr")).sorted()
+      == ["ann ann@example.com 40 0 20 20", "ann cy@example.com 160 0 10 150"]
+    tab.type(css("input[type=search]"), "cy@")
+    wait(1s)
+    expect tab.texts(css("tbody tr")) == ["ann cy@example.com 160 0 10 150"]
+    tab.click("ann")
+    expect tab.texts(css("main > header hgroup > *"))[..2] == ["ann's hay", "cy@example.com"]
+  })
+}
+
+fn expect_every_column_in_view(tab: BrowserTab, width: F64) {
+  cells = tab.bounding_boxes(css("tbody td"))
+  expect cells.size >= 8 and cells.all(cell => cell.x + cell.width <= width)
+  expect not tab.overflows_horizontally(css(":has(> table)"))
+}
+
+test "a name of 100 letters leaves every column of the order book in view" with test_tabs {
+  play(() => {
+    farmer = open_farm(1_000)
+    _ = staying_away(farmer, "ann", 40)
+    rename(overstocked(farmer, "cy"), "W".repeat(100))
+    tab = farmer.open_tab("/owners")
+    tab.resize(1280, 800)
+    expect_every_column_in_view(tab, 1280.0)
   })
 }
