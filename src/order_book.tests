@@ -3,8 +3,9 @@ import test_tabs { BrowserTab, css, in_row }
 import server/scenarios { TestClient, wait }
 import ./account
 import ./forecast { feeding_one_a_day, overstocked, staying_away }
-import ./loads { recording, requesting }
+import ./loads { id_of, recording, requesting, undoing }
 import ./main { play }
+import ./people { invited }
 import ./reservations { owner_with, releasing, statement_of }
 import ./seasons { open_farm, refusal }
 
@@ -195,5 +196,70 @@ test "a name of 100 letters leaves every column of the order book in view" with 
     tab = farmer.open_tab("/owners")
     tab.resize(1280, 800)
     expect_every_column_in_view(tab, 1280.0)
+  })
+}
+
+// Gives the owner a load that's waiting, one that's collected and one that was undone.
+fn handle_loads(handler: TestClient, owner: TestClient) {
+  handler.send(recording(owner, 5, "2027-02-01"))
+  handler.send(recording(owner, 5, "2027-02-20"))
+  handler.send(recording(owner, 5, "2027-03-01"))
+  handler.send(undoing(owner))
+  _ = owner.send(requesting(owner, 5))
+}
+
+// Neither of these is on any screen unless it's someone's name.
+const shared_names: [Str] = ["Maple Ridge", "\u{200b}\u{200b}\u{2800}"]
+
+test "wherever the farm picks out a person, it has their address, which no other owner is sent"
+    with test_tabs {
+  play(() => {
+    (farmer, (hal, _)) = (open_farm(1_000), invited("hal", :farmhand))
+    (ann, cy) = (owner_with("ann", 40), owner_with("cy", 40))
+    name = shared_names[each(0..shared_names.size)]
+    for owner in [copy ann, copy cy] { handle_loads(hal, owner) }
+    for person in [copy ann, copy cy, copy hal] { rename(person, name) }
+
+    for address in ["/pickups", "/owners", "/owners/{id_of(cy)}"] {
+      shown = farmer.open_tab(address).texts(css("main")).join("")
+      names = shown.split_text(name).list().size - 1
+      expect names > 0 and shown.split_text("@example.com").list().size - 1 == names
+    }
+
+    for address in ["/", "/owners/{id_of(cy)}", "/owners/{id_of(ann)}", "/pickups", "/owners"] {
+      received = cy.open_tab(address).received_text()
+      expect received.contains(id_of(cy))
+      expect ["ann", "hal", "farmer"].all(other => not received.contains("{other}@example.com"))
+    }
+  })
+}
+
+test "the longest names and addresses wrap on every screen, on a phone too" with test_tabs {
+  set_time_limit(5m)
+  play(() => {
+    (farmer, (hal, _)) = (open_farm(1_000), invited("h".repeat(64), :farmhand))
+    cy = owner_with("w".repeat(64), 40)
+    handle_loads(hal, cy)
+    farmer.send(releasing(cy, 1))
+    for person in [copy cy, copy hal, copy farmer] { rename(person, "W".repeat(100)) }
+
+    (farms, owners) = (farmer.open_tab("/"), cy.open_tab("/"))
+    for width in [1280, 390] {
+      for tab in [copy farms, copy owners] { tab.resize(width, 800) }
+      expect not owners.overflows_horizontally(css("html"))
+      for address in [
+        "/pickups",
+        "/owners/{id_of(cy)}",
+        "/barn",
+        "/people",
+        "/account",
+        "/owners",
+      ] {
+        farms.visit(address)
+        expect not farms.overflows_horizontally(css("html"))
+      }
+
+      expect_every_column_in_view(farms, F64(width))
+    }
   })
 }
