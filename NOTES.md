@@ -7,7 +7,6 @@ The brief leaves these open. Each says what the app does until the owner decides
 - **What happens to hay that's never collected?** It stays reserved until the farmer opens the next season, which starts from a fresh count with no reservations.
 - **May a pickup be dated before the season was opened?** It may, by up to six months, so that paper records can be copied in. A mistyped month is accepted too, and skews that owner's pace until it's undone.
 - **May anyone reserve?** Anyone with an email address can join and reserve every free bale. The farmer can release their bales and disable their account, but their waiting loads, up to 1,000 for each account, have to be canceled one at a time. Very many accounts could still slow the farm's screens or fill the server. share/joining.stet can make joining by invitation only.
-- **Must owners' names differ?** They needn't, and a name can even be an invisible character. Only the People screen and the download show an address, so two owners with one name look alike on the Pickups screen and in the order book.
 - **Is money involved?** The app keeps no prices or payments.
 
 ## Rules that always hold
@@ -19,7 +18,7 @@ The brief leaves these open. Each says what the app does until the owner decides
 6. Only the farm can mark a load collected, or take that back.
 7. Only the farmer can open a season, change its terms, or add or take out stock, and every change to the stock stays in the barn's log.
 8. Once a new season is opened, nothing in an earlier one changes.
-9. Other owners can't see my reservation, my loads or my undone pickups. They only see how many bales are free.
+9. Other owners can't see my reservation, my loads, my undone pickups or my email address. They only see how many bales are free.
 10. A load is never removed. Once it's canceled it never changes, and it says truly whether I canceled it or the farm did.
 11. Each line of my history, or of the barn's log, names whoever really made the change.
 12. I can't fill the order book. Once I have 1,000 loads in a season, counting canceled ones, only the farm can add more. Once my history has 1,000 lines, only the farmer can change my reservation.
@@ -49,6 +48,12 @@ The brief leaves these open. Each says what the app does until the owner decides
 - The order book offers each earlier season's download, newest first, named by its last day. It has the same columns and order as this season's, with the names that owners have today. No screen shows an earlier season.
 - A season's stock is at most 1,000,000 bales, and a note or a notice at most 500 characters.
 
+### Names
+- People choose their own names. Two may have the same one, and a name can even be invisible.
+- So the farm is shown the email address with each name on Pickups, in the order book's rows and at the head of an owner's screen. That includes whoever marked or undid a pickup. The order book's search finds an address too.
+- An owner is shown nobody else's address, and sees the farm's people by name alone.
+- Long names and addresses wrap, on a phone too. Only one's own name in the top bar is cut short.
+
 ### Reservations
 - Released bales go to whoever reserves them first. There's no waiting list.
 - An invitation can't be withdrawn once that person has been in any season's order book. Their account can be disabled, which leaves their hay reserved.
@@ -60,7 +65,7 @@ The brief leaves these open. Each says what the app does until the owner decides
 - Taking back a collection makes the load wait again, for the bales that were requested, or as many as the reservation still has.
 - Anyone at the farm may undo any pickup, even their own, and then cancel the load. The record has who undid it and on what day, the pickup's bales and day, and who had marked it. It shows with its load on the owner's screen, whatever becomes of the load, and gives the names that people have today.
 - The Pickups screen lists the latest 15 collected loads. Each owner's screen and the download have them all. It also lists all of this season's undone pickups, latest undo first, with whose load each was.
-- The download gives each owner's email address, to bill by. Owners choose their own names, and two may have the same one.
+- The download gives each owner's email address, to bill by.
 
 ### Forecasts
 - An owner's pace is the bales that they had collected before their latest haul, over the days from their first load to that haul. The latest haul is left out, since it's still being eaten.

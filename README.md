@@ -15,7 +15,7 @@ NOTES.md has the rules, who may do what, and the questions that the brief leaves
 Open http://127.0.0.1:8081, sign in with those as the farmer, and open a season. Owners create their own accounts with a mailed code, which `stet run` prints. On the People screen, the farmer invites people and gives roles. Any farmer can demote or disable another.
 
     stet prove --thorough             # proves the claims
-    stet test --thorough --scripts    # runs the tests, which need Node 22.15 or later, and Python 3
+    stet test --thorough --scripts    # runs the tests, which need Node 22.15 or later, Python 3 and Chromium
     stet build && PROGRAM=tmp/main PORT=8090 URL=http://127.0.0.1:8090 slow/flood.py  # takes minutes
     stet accept                       # records the saved types, after they change
 
@@ -32,7 +32,8 @@ Open http://127.0.0.1:8081, sign in with those as the farmer, and open a season.
 | Someone who has been in any season's order book keeps a name | Proved for every mutation. Finding them in those books is only tested |
 | An owner can't add more than 1,000 loads, or 1,000 lines of history, in a season | The limit is proved for every mutation. That it's 1,000, and that the farm's screens still open after a flood of canceled loads, is only tested |
 | Only the farm sets someone else's name | Checked on every change, and not proved |
-| Owners can't see each other's hay | It's proved that an owner who asks for another's statement, the order book, the pickups, the barn's count or what goes in any season's download is refused, in the same way whatever is saved. Queries can only open those rows through one function, which is proved to refuse all but their owner and the farm, and no mutation can file a row under another owner. That the download passes that refusal on, and that an owner's own statement and the replies to mutations give no hint, is only tested |
+| Owners can't see each other's hay | It's proved that an owner who asks for another's statement, the order book, the pickups, the barn's count or what goes in any season's download is refused by the function that reads it, in the same way whatever is saved. Queries can only open those rows through one function, which is proved to refuse all but their owner and the farm, and no mutation can file a row under another owner. That each of those refusals is passed on, and that an owner's own statement and the replies to mutations give no hint, is only tested |
+| An owner is shown nobody else's address | It's proved that the one function which gives addresses to statements, the order book, the pickups and the download gives an owner none. That no reply gets one another way is only tested |
 | A forecast is right | For any collected loads, in any order, it's proved that there's a forecast just when NOTES.md says, with the pace that it describes. Releasing the spare bales, or reserving the shortfall, leaves just enough at that pace. The day that hay runs out is the first without a full day's hay, and is neither in the past nor after the season. If the pace has slowed, the earlier one is given just when the uncollected bales won't cover it, with a count that's just enough. This takes it that the loads fit their reservation and none is dated after today. Finding an owner's loads, and today's date at the farm, are only tested |
 
 Everything else is only tested, including the other limits on dates, signing people out, the download, and all that the screens show. So is that a valid request is accepted, and saves the count that was asked for: generated runs of two seasons are compared with a plain tally. The tests also break each rule on purpose, and try generated requests, stale screens, lost replies, crashes and people who have left.

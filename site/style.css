@@ -14,6 +14,10 @@
   --bales-free: light-dark(#5f9349, #7fb268);
 }
 
+/* A name or an address may be one long word, and the look would cut a list's small print short. */
+h1, hgroup > p, .list > li > div, td.wrap { overflow-wrap: anywhere }
+:where(.list) small { white-space: normal }
+
 .sign-in { width: 100%; max-width: 24rem; margin-inline: auto }
 .signed-out { visibility: hidden }
 .sign-in-again { width: 26rem; border: 0; background: none; box-shadow: none }
@@ -23,9 +27,11 @@
 fieldset[name=code] { display: contents }
 
 .account-link { display: flex; align-items: center; gap: 0.5rem; color: inherit; text-decoration: none }
+.account-link > .wide-only { max-width: 12rem; overflow: hidden; text-overflow: ellipsis }
 .first-season { width: 100%; max-width: 32rem; margin-inline: auto }
 .form-dialog { width: 27rem }
 .written { white-space: pre-line; overflow-wrap: anywhere }
+.address { display: block; color: var(--muted-foreground); font-weight: normal }
 .pair { display: grid; grid-template-columns: 1fr 1fr; gap: 1rem; align-items: start }
 .first-reservation { align-items: stretch }
 .notice { display: flex; max-width: none; gap: 0.75rem; padding: 0.75rem 1rem; border-radius: var(--radius); background: var(--selected) }

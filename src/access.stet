@@ -1,10 +1,11 @@
 // Who may see and do what. Queries and mutations ask here, and don't test the user themselves.
 import calls
 import server/backend { Tx, User }
+import server/members { Members }
 import server/private_rows { Private }
 import ./records { Adjustment, Load, Reservation, Undo }
 import ./roles { Role }
-import ./state { max_own_rows, State }
+import ./state { database, max_own_rows, State }
 
 // Who is asking. Only this module can make one, so nobody can ask as someone else.
 pub check Caller { pub readonly id: Text, role: Role }
@@ -55,6 +56,24 @@ pub fn Caller.check_room(self, addition: Addition, saved: Int) {
     :load => "{at_limit} loads. Ask the farm to add it for you."
     :change => "{at_limit} changes. Ask the farmer to make it for you."
   })
+}
+
+// ## Email addresses
+
+// Those that a caller may see. It takes a port to get them, so a query does that before its read.
+pub type Addresses { accounts: Frozen<Members>? }
+
+pub fn addresses(user: User) -> Addresses {
+  claim (result.accounts is not none) == (user.role >= Role.farmhand.rank())
+
+  Addresses { accounts: if viewer(user).may(:see_book) { database.members() } else { none } }
+}
+
+pub fn Addresses.of(self, user_id: Str) -> Text? {
+  claim if @accounts is none { result is none }
+
+  accounts = try @accounts
+  accounts.get(user_id)?.name
 }
 
 // ## Private rows

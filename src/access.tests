@@ -210,3 +210,5 @@ fn set_up_users(name: Str) -> Customer {
     ],
   }
 }
+
+pub fn no_addresses() -> Addresses { Addresses { accounts: none } }

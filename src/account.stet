@@ -2,7 +2,7 @@
 import calls { Edit }
 import server/backend { Password, Session, User }
 import ../share/joining { anyone_may_join }
-import ./access
+import ./access { Addresses }
 import ./account_mail
 import ./records
 import ./state { database, State }
@@ -10,6 +10,13 @@ import ./state { database, State }
 pub type UserName = records.UserName
 
 pub fn name_of(db: State, user_id: Str) -> Text { db.names.get(user_id) else "" }
+
+// People choose their own names, so only the address says who it is. An owner isn't given that.
+pub data Contact { name: Text, email: Text? }
+
+pub fn Contact.new(db: State, addresses: Addresses, user_id: Str) -> Contact {
+  Contact { name: name_of(db, user_id), email: addresses.of(user_id) }
+}
 
 pub data Profile { id: Text, name: UserName, is_farm: Bool, is_farmer: Bool }
 

@@ -5,7 +5,9 @@ import server/backend { User }
 import server/http { Request }
 import server/sheets
 import ./access
-import ./order_book { OwnersLoad }
+import ./account
+import ./loads { Ticket }
+import ./order_book
 import ./state { database, State }
 
 pub fn download_latest(user: User, request: Request) -> http.Response {
@@ -16,14 +18,19 @@ pub fn download_season(user: User, request: Request, number: Int) -> http.Respon
   download(user, request, number)
 }
 
-pub data Contents { file_name: Text, loads: List<OwnersLoad> }
+// Each load comes with its owner's name.
+pub data Contents { file_name: Text, collected: List<(Text, Ticket)> }
 
 // Gives the latest season's if `number` is none, and none if no season has that number.
 pub fn contents(user: User, db: State, number: Int?) -> Contents? {
-  loads = order_book.standing_loads(db, access.viewer(user), number else db.season_number)
-  asked_for = number else return Contents { file_name: "collected-loads.csv", loads }
+  standing = order_book.standing_loads(db, access.viewer(user), number else db.season_number)
+  collected = standing.filter_map(load => {
+    if load.status is :collected(_) { (account.name_of(db, load.owner_id), load) } else { none }
+  })
+
+  asked_for = number else return Contents { file_name: "collected-loads.csv", collected }
   season = try db.seasons.get(asked_for)
-  Contents { file_name: "collected-loads-{season.terms.ends_on}.csv", loads }
+  Contents { file_name: "collected-loads-{season.terms.ends_on}.csv", collected }
 }
 
 fn download(user: User, request: Request, number: Int?) -> http.Response {
@@ -34,18 +41,15 @@ fn download(user: User, request: Request, number: Int?) -> http.Response {
 
   // Owners choose their own names, so only the address says whom to bill. These are read after the
   // loads, so that they include anyone who has just been invited.
-  accounts = database.members()
+  addresses = access.addresses(user)
 
   var sheet = csv.Writer.for_people(',', [:general, :words, :general, :words, :words])
   sheet.write_row(["Collected on", "Owner", "Bales", "Note", "Email"])
-  for listed in found.loads {
-    load = listed.load
-    if load.status is :collected(_) {
-      // Earlier builds let an invitation be withdrawn once its season was put away, which took the
-      // name and the address with it. That mustn't cost the farm the rest of the sheet.
-      email = accounts.get(load.owner_id)?.name else ""
-      sheet.write_row(["{load.day}", listed.owner, "{load.bales}", load.note, email])
-    }
+  for (owner, load) in found.collected {
+    // Earlier builds let an invitation be withdrawn once its season was put away, which took the
+    // name and the address with it. That mustn't cost the farm the rest of the sheet.
+    email = addresses.of(load.owner_id) else ""
+    sheet.write_row(["{load.day}", owner, "{load.bales}", load.note, email])
   }
 
   sheets.download(found.file_name, sheet)

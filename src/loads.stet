@@ -4,8 +4,8 @@ import time { Date }
 import server/backend { Tx }
 import server/private_rows { Private }
 import ../share/counts { Bales }
-import ./access { Action, Caller }
-import ./account
+import ./access { Action, Addresses, Caller }
+import ./account { Contact }
 import ./records { Load, Note, Pickup, Reservation, Status, Undo }
 import ./state { State }
 
@@ -41,24 +41,34 @@ pub fn tickets(db: State, caller: Caller, season: Int, owner_id: Str) -> List<Ti
   access.loads(db, caller, season, owner_id).map((id, load) => Ticket(owner_id, id, load))
 }
 
-pub data UndonePickup { key id: Text, day: Date, author: Text, pickup: Pickup, marked_by: Text? }
+pub data UndonePickup {
+  key id: Text,
+  day: Date,
+  author: Contact,
+  pickup: Pickup,
+  marked_by: Contact?,
+}
 
-pub fn UndonePickup.new(db: State, undone: Undo) -> UndonePickup {
+pub fn UndonePickup.new(db: State, addresses: Addresses, undone: Undo) -> UndonePickup {
   Undo { id, day, author_id, pickup, .. } = undone
-  marked_by = undone.marked_by.map(marker_id => account.name_of(db, marker_id))
-  UndonePickup { id, day, author: account.name_of(db, author_id), pickup, marked_by }
+  marked_by = undone.marked_by.map(marker_id => Contact(db, addresses, marker_id))
+  UndonePickup { id, day, author: Contact(db, addresses, author_id), pickup, marked_by }
 }
 
 // Who has handled a load. In a Ticket, a change of name would put decisions out of date.
-pub data Trail { marked_by: Text? = none, undos: List<UndonePickup> = [] }
+pub data Trail { marked_by: Contact?, undos: List<UndonePickup> = [] }
 
-pub fn trail(db: State, caller: Caller, ticket: Ticket) -> Trail {
-  Ticket { owner_id, id, .. } = ticket
-  load = access.load(db, caller, owner_id, id, :see_hay)
+pub fn trail(db: State, caller: Caller, addresses: Addresses, ticket: Ticket) -> Trail {
+  undos = access.undos(db, caller, ticket.owner_id, ticket.id)
   Trail {
-    marked_by: load.marked_by.map(marker_id => account.name_of(db, marker_id)),
-    undos: access.undos(db, caller, owner_id, id).map(undone => UndonePickup(db, undone)),
+    marked_by: marker(db, caller, addresses, ticket),
+    undos: undos.map(undone => UndonePickup(db, addresses, undone)),
   }
+}
+
+pub fn marker(db: State, caller: Caller, addresses: Addresses, ticket: Ticket) -> Contact? {
+  load = access.load(db, caller, ticket.owner_id, ticket.id, :see_hay)
+  load.marked_by.map(marker_id => Contact(db, addresses, marker_id))
 }
 
 // ## For an owner, or the farm on their behalf

@@ -194,6 +194,10 @@ test "an owner requests up to 1,000 loads a season, and the farm can add more fo
 
 // ## Through the page
 
+// How the farm is shown those who have handled a load.
+const hal_shown = "hal (hal@example.com)"
+const farmer_shown = "Farmer (farmer@example.com)"
+
 fn fill_in_request(tab: BrowserTab, bales: Str, on: Str) {
   tab.click("Request a load")
   tab.type("Bales", bales)
@@ -261,7 +265,8 @@ test "a farmhand records a pickup on an owner's screen, but can't release there"
     tab.click("Record a pickup")
     tab.type("Bales", "12")
     tab.click("Record")
-    expect tab.texts(css("#loads li")) == ["Mon Mar 1 12 bales Collected Marked by hal Undo"]
+    expect tab.texts(css("#loads li"))
+      == ["Mon Mar 1 12 bales Collected Marked by {hal_shown} Undo"]
     expect totals(ann) == (12, 0, 38)
   })
 }
@@ -274,7 +279,8 @@ test "a farmhand who undoes and cancels their own pickup leaves a record of it" 
     hal.send(reserving(hal, 50))
     hal.send(recording(hal, 30, "2027-02-27"))
     tab = hal.open_tab("/owners/{hal_id}")
-    expect tab.texts(css("#loads li")) == ["Sat Feb 27 30 bales Collected Marked by hal Undo"]
+    expect tab.texts(css("#loads li"))
+      == ["Sat Feb 27 30 bales Collected Marked by {hal_shown} Undo"]
     tab.close()
     hal.send(undoing(hal))
     hal.send(canceling(hal))
@@ -283,10 +289,12 @@ test "a farmhand who undoes and cancels their own pickup leaves a record of it" 
       start([])
     }
 
-    record = "On Mar 1, hal undid a pickup of 30 bales on Feb 27, which hal had marked."
+    record =
+      "On Mar 1, {hal_shown} undid a pickup of 30 bales on Feb 27, which {hal_shown} had marked."
     expect hal.open_tab("/owners/{hal_id}").texts(css("#loads li"))
       == ["Sat Feb 27 30 bales Canceled {record}"]
-    expect farmer.open_tab("/pickups").texts(css("#undone li")) == ["Load for hal {record}"]
+    expect farmer.open_tab("/pickups").texts(css("#undone li"))
+      == ["Load for hal hal@example.com {record}"]
     expect farmer.get("/loads.csv").body.lines().size == 1
     expect farmer.send(Server.barn.summary()).in_barn == 1_000
   })
@@ -311,8 +319,10 @@ test "a load keeps each of its undos, which only its owner and the farm see" wit
     (anns_tab, bos_tab) = (ann.open_tab("/"), bo.open_tab("/"))
     expect anns_tab.texts(css("#loads li"))
       == ["Mon Mar 1 19 bales Collected 20 bales requested Marked by hal {hals} {farmers}"]
-    expect farmer.open_tab("/pickups").texts(css("#undone li"))
-      == ["Load for ann {hals}", "Load for ann {farmers}"]
+    expect farmer.open_tab("/pickups").texts(css("#undone li")) == [
+      "Load for ann ann@example.com On Mar 1, {hal_shown} undid a pickup of 20 bales on Mar 1, which {farmer_shown} had marked.",
+      "Load for ann ann@example.com On Mar 1, {farmer_shown} undid a pickup of 18 bales on Mar 1, which {hal_shown} had marked.",
+    ]
     expect farmer.get("/loads.csv").body.replace("\"", "").lines()[1..]
       == ["2027-03-01,ann,19,,ann@example.com"]
     expect bos_tab.is_visible("No loads have been requested yet.")
@@ -328,7 +338,7 @@ test "of three people who undo one pickup at once, just one does, and the record
     racers = names.map(name => invited(name, :farmhand).0.new_call(undoing(ann)))
     statuses = simulate(only: [], () => tasks.map_index(3, i => racers[i].send().status()))
     expect statuses.sorted() == [200, 400, 400]
-    expect farmer.send(Server.order_book.pickups()).undone.map(it => it.undo.author)
+    expect farmer.send(Server.order_book.pickups()).undone.map(it => it.undo.author.name)
       == [names[statuses.find(200) else never]]
   })
 }
@@ -364,8 +374,9 @@ test "a pickup that was marked before the book kept who did names nobody, and ca
   db.loads.insert((1, "ann", "old"), Private("ann", load))
 
   (hal, ticket) = (access.writer(tx), Ticket("ann", "old", load))
-  expect trail(db, hal, ticket) == Trail {}
+  addresses = access.no_addresses()
+  expect trail(db, hal, addresses, ticket) == Trail { marked_by: none }
   undo(edit db, edit tx, Seen.of(ticket))
-  [undone] = trail(db, hal, ticket).undos else panic("there should be one undo")
-  expect (undone.author, undone.pickup) == ("hal", pickup) and undone.marked_by is none
+  [undone] = trail(db, hal, addresses, ticket).undos else panic("there should be one undo")
+  expect (undone.author.name, undone.pickup) == ("hal", pickup) and undone.marked_by is none
 }

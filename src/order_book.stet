@@ -1,16 +1,17 @@
 // What the farm sees of all its owners at once.
 import time { Date }
 import server/backend { Now, User }
-import ./access { Caller }
-import ./account
+import server/http { Request }
+import ./access { Addresses, Caller }
+import ./account { Contact }
 import ./forecast { Forecast }
 import ./loads { Ticket, UndonePickup }
 import ./reservations
-import ./state { State }
+import ./state { database, State }
 
 pub data Entry {
   id: Text,
-  owner: Text,
+  owner: Contact,
   reserved: Int,
   collected: Int,
   requested: Int,
@@ -18,11 +19,16 @@ pub data Entry {
   forecast: Forecast?,
 }
 
-export query entries(user: User, db: State, now: Now) -> List<Entry> {
+export query entries(user: User, request: Request, now: Now) -> List<Entry> {
+  addresses = access.addresses(user)
+  database.read(request, db => read_entries(user, db, addresses, now))
+}
+
+pub fn read_entries(user: User, db: State, addresses: Addresses, now: Now) -> List<Entry> {
   caller = access.viewer(user)
   access.all_reservations(db, caller, db.season_number).map((id, reservation) => Entry {
     id,
-    owner: account.name_of(db, id),
+    owner: Contact(db, addresses, id),
     reserved: reservation.reserved,
     collected: reservation.collected,
     requested: reservation.requested,
@@ -41,50 +47,58 @@ export query earlier_seasons(user: User, db: State) -> List<EarlierSeason> {
   })
 }
 
-pub data OwnersLoad { owner: Text, load: Ticket }
-
 // Everyone's waiting and collected loads in a season, from the earliest day to the latest. Canceled
 // ones take no hay, so with enough accounts there could be more of them than a request can hold.
-pub fn standing_loads(db: State, caller: Caller, season: Int) -> List<OwnersLoad> {
-  var found = List<OwnersLoad>()
+pub fn standing_loads(db: State, caller: Caller, season: Int) -> List<Ticket> {
+  var found = List<Ticket>()
   for owner_id, _ in access.all_reservations(db, caller, season) {
-    owner = account.name_of(db, owner_id)
     for load in loads.tickets(db, caller, season, owner_id) {
-      if load.status is :waiting | :collected(_) { found.push(OwnersLoad { owner, load }) }
+      if load.status is :waiting | :collected(_) { found.push(load) }
     }
   }
 
-  found.sort_by(it => (it.load.day, it.load.id[..]))
+  found.sort_by(load => (load.day, load.id[..]))
   found
 }
 
-pub data CollectedLoad { owner: Text, load: Ticket, marked_by: Text? }
-pub data OwnersUndo { owner_id: Text, owner: Text, undo: UndonePickup }
+pub data OwnersLoad { owner: Contact, load: Ticket, marked_by: Contact? = none }
+pub data OwnersUndo { owner_id: Text, owner: Contact, undo: UndonePickup }
 
 // `waiting` has the soonest first, and the others have the latest first.
 pub data Pickups {
   waiting: List<OwnersLoad>,
-  collected: List<CollectedLoad>,
+  collected: List<OwnersLoad>,
   undone: List<OwnersUndo>,
 }
 
 // Older loads are on each owner's screen.
 const max_collected = 15
 
-export query pickups(user: User, db: State) -> Pickups {
+export query pickups(user: User, request: Request) -> Pickups {
+  addresses = access.addresses(user)
+  database.read(request, db => read_pickups(user, db, addresses))
+}
+
+pub fn read_pickups(user: User, db: State, addresses: Addresses) -> Pickups {
   caller = access.viewer(user)
   listed = standing_loads(db, caller, db.season_number)
-  var latest = listed.filter(it => it.load.status is :collected(_)).reversed()
+  waiting = listed.filter(load => load.status is :waiting).map(load => {
+    OwnersLoad { owner: Contact(db, addresses, load.owner_id), load }
+  })
+
+  var latest = listed.filter(load => load.status is :collected(_)).reversed()
   latest.truncate(max_collected)
-  collected = latest.map(it => CollectedLoad {
-    owner: it.owner,
-    load: it.load,
-    marked_by: loads.trail(db, caller, it.load).marked_by,
+  collected = latest.map(load => OwnersLoad {
+    owner: Contact(db, addresses, load.owner_id),
+    load,
+    marked_by: loads.marker(db, caller, addresses, load),
   })
 
-  undone = access.all_undos(db, caller).map(((owner_id, undo)) => {
-    OwnersUndo { owner_id, owner: account.name_of(db, owner_id), undo: UndonePickup(db, undo) }
+  undone = access.all_undos(db, caller).map(((owner_id, undo)) => OwnersUndo {
+    owner_id,
+    owner: Contact(db, addresses, owner_id),
+    undo: UndonePickup(db, addresses, undo),
   })
 
-  Pickups { waiting: listed.filter(it => it.load.status is :waiting), collected, undone }
+  Pickups { waiting, collected, undone }
 }

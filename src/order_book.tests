@@ -31,8 +31,8 @@ test "the farm sees what's due, and marks it collected as the owner watches" wit
     tab.type("Collected on", "2027-03-01")
     tab.click("Save")
     expect tab.texts(css("#collected li")) == [
-      "Tue Mar 2 20 bales for ann At noon Marked by Farmer Undo",
-      "Mon Mar 1 14 bales for bo 15 bales requested Marked by Farmer Undo",
+      "Tue Mar 2 20 bales for ann ann@example.com At noon Marked by Farmer (farmer@example.com) Undo",
+      "Mon Mar 1 14 bales for bo bo@example.com 15 bales requested Marked by Farmer (farmer@example.com) Undo",
     ]
     wait(3s)
     expect anns_tab.texts(css(".stats dd")) == ["60", "20", "10", "30"]
@@ -86,10 +86,10 @@ test "the order book puts those who are short first, and only the farm sees it" 
     tab = farmer.open_tab("/owners")
     expect tab.texts(css(".stats dd")) == ["25", "2 owners", "30", "1 owner", "155"]
     expect tab.texts(css("tbody tr")) == [
-      "cy 80 60 0 20 7.0 20 short Apr 11",
-      "bo 95 60 0 35 7.0 5 short Apr 26",
-      "ann 130 60 25 45 7.0 30 to spare",
-      "di 40 0 0 40",
+      "cy cy@example.com 80 60 0 20 7.0 20 short Apr 11",
+      "bo bo@example.com 95 60 0 35 7.0 5 short Apr 26",
+      "ann ann@example.com 130 60 25 45 7.0 30 to spare",
+      "di di@example.com 40 0 0 40",
     ]
     tab.click("cy")
     expect tab.is_visible("cy's hay") and tab.is_visible("Runs out on Apr 11")
@@ -238,7 +238,7 @@ test "the longest names and addresses wrap on every screen, on a phone too" with
   set_time_limit(5m)
   play(() => {
     (farmer, (hal, _)) = (open_farm(1_000), invited("h".repeat(64), :farmhand))
-    cy = owner_with("w".repeat(64), 40)
+    cy = owner_with("w".repeat(64), 21)  // He'll run out, so every column has something.
     handle_loads(hal, cy)
     farmer.send(releasing(cy, 1))
     for person in [copy cy, copy hal, copy farmer] { rename(person, "W".repeat(100)) }
@@ -260,6 +260,16 @@ test "the longest names and addresses wrap on every screen, on a phone too" with
       }
 
       expect_every_column_in_view(farms, F64(width))
+
+      // These would be cut short, and so not widen the page.
+      farms.visit("/pickups")
+      for line in [
+        "#coming .address",
+        "#undone .undo",
+        "#collected li:first-child small:last-child",
+      ] {
+        expect not farms.overflows_horizontally(css(line))
+      }
     }
   })
 }

@@ -3,6 +3,7 @@
 // hay.
 import calls { CallError }
 import server/backend { Now, User }
+import ./access { Addresses }
 import ./barn
 import ./load_sheet
 import ./order_book
@@ -17,18 +18,24 @@ pub type Question =
   | barn_summary
   | sheet(season: Int?)
 
-fn ask(user: User, db: State, now: Now, question: Question) {
+fn ask(user: User, db: State, addresses: Addresses, now: Now, question: Question) {
   match question {
-    :statement(owner_id) => _ = reservations.statement(user, db, now, owner_id)
-    :order_book => _ = order_book.entries(user, db, now)
-    :pickups => _ = order_book.pickups(user, db)
+    :statement(owner_id) => _ = reservations.read_statement(user, db, addresses, now, owner_id)
+    :order_book => _ = order_book.read_entries(user, db, addresses, now)
+    :pickups => _ = order_book.read_pickups(user, db, addresses)
     :barn_summary => _ = barn.summary(user, db)
     :sheet(season) => _ = load_sheet.contents(user, db, season)
   }
 }
 
-fn refusal(user: User, db: State, now: Now, question: Question) -> CallError? {
-  ask(user, db, now, question) catch failure {
+fn refusal(
+  user: User,
+  db: State,
+  addresses: Addresses,
+  now: Now,
+  question: Question,
+) -> CallError? {
+  ask(user, db, addresses, now, question) catch failure {
     return if failure is CallError(refused) { refused } else { none }
   }
 
@@ -41,6 +48,7 @@ pub fn prying_tells_nothing(
   user: User,
   one: State,
   other: State,
+  addresses: Addresses,
   now: Now,
   question: Question,
 ) -> ProofOnly<Bool> fails nothing {
@@ -49,6 +57,7 @@ pub fn prying_tells_nothing(
   is_own = question is :statement(owner_id) and owner_id == user.id
   if is_own or user.role >= Role.farmhand.rank() { return proof_only(true) }
 
-  (first, second) = (refusal(user, one, now, question), refusal(user, other, now, question))
+  (first, second) =
+    (refusal(user, one, addresses, now, question), refusal(user, other, addresses, now, question))
   proof_only(first is not none and identical(first, second))
 }

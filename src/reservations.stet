@@ -2,14 +2,15 @@
 import calls { Seen }
 import time { Date }
 import server/backend { Now, Tx, User }
+import server/http { Request }
 import server/private_rows { Private }
 import ../share/counts { Bales }
-import ./access { Caller }
-import ./account
+import ./access { Addresses, Caller }
+import ./account { Contact }
 import ./forecast { Forecast }
 import ./loads { Ticket, Trail }
 import ./records { Adjustment, Reservation, Season }
-import ./state { State }
+import ./state { database, State }
 
 // A reservation as someone saw it when they chose to change it. If it has changed since, they're
 // refused, so that a surplus isn't released once by its owner and again by the farmer.
@@ -24,7 +25,7 @@ pub data HistoryEntry { day: Date, change: Int, farmer: Text? }
 
 pub data Statement {
   holding: Holding,
-  owner: Text,
+  owner: Contact,
   collected: Int,
   requested: Int,
   unrequested: Int,
@@ -37,7 +38,18 @@ pub data Statement {
 }
 
 // Gives the user's own statement if `owner_id` is none.
-export query statement(user: User, db: State, now: Now, owner_id: Text?) -> Statement {
+export query statement(user: User, request: Request, now: Now, owner_id: Text?) -> Statement {
+  addresses = access.addresses(user)
+  database.read(request, db => read_statement(user, db, addresses, now, owner_id))
+}
+
+pub fn read_statement(
+  user: User,
+  db: State,
+  addresses: Addresses,
+  now: Now,
+  owner_id: Text?,
+) -> Statement {
   (caller, id) = (access.viewer(user), owner_id else user.id)
   reservation = access.reservation(db, caller, id, :see_hay)
   history = access.history(db, caller, id).map(entry => HistoryEntry {
@@ -49,13 +61,13 @@ export query statement(user: User, db: State, now: Now, owner_id: Text?) -> Stat
   tickets = loads.tickets(db, caller, db.season_number, id)
   Statement {
     holding: Holding(id, reservation),
-    owner: account.name_of(db, id),
+    owner: Contact(db, addresses, id),
     collected: reservation.collected,
     requested: reservation.requested,
     unrequested: reservation.unrequested(),
     history,
     loads: tickets,
-    trails: Map.of(tickets, ticket => (ticket.id, loads.trail(db, caller, ticket))),
+    trails: Map.of(tickets, ticket => (ticket.id, loads.trail(db, caller, addresses, ticket))),
     forecast: forecast_for(db, caller, id, now),
     may_change: caller.may(:change_reservation, id),
     may_collect: caller.may(:collect, id),

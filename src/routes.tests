@@ -160,7 +160,7 @@ fn slip_for(load: Ticket, marker: Text?) -> Slip {
 }
 
 fn is_record_of(shown: UndonePickup, undone: Undone) -> Bool {
-  (shown.pickup.bales, shown.marked_by, shown.author)
+  (shown.pickup.bales, shown.marked_by?.name, shown.author.name)
     == (undone.bales, undone.marker, undone.undoer)
 }
 
@@ -174,7 +174,7 @@ fn Farm.expect_to_show(self, tally: Tally) {
 
   (listed, latest_first) =
     (@farmer.send(Server.order_book.pickups()).undone, tally.undone.reversed())
-  expect listed.map(it => it.owner) == latest_first.map(it => owner_names[it.owner])
+  expect listed.map(it => it.owner.name) == latest_first.map(it => owner_names[it.owner])
   for n, record in listed { expect is_record_of(record.undo, latest_first[n]) }
 
   for i, own in tally.accounts {
@@ -185,7 +185,7 @@ fn Farm.expect_to_show(self, tally: Tally) {
     for at, load in shown.loads {
       trail = shown.trails.get(load.id) else never
       undone = latest_first.filter(it => it.owner == i and it.slip == at)
-      expect slip_for(load, trail.marked_by) == own.slips[at]
+      expect slip_for(load, trail.marked_by?.name) == own.slips[at]
       expect trail.undos.size == undone.size
       for n, record in trail.undos { expect is_record_of(record, undone[n]) }
     }

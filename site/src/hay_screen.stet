@@ -19,7 +19,7 @@ view OwnerScreen(id: Text) at "/owners/{id}" in Shell {
   live statement = await Server.reservations.statement(id)
 
   if @season is some(season) {
-    <Hay title="{@statement.owner}'s hay" statement={@statement} season={season}/>
+    <Hay title="{@statement.owner.name}'s hay" statement={@statement} season={season}/>
   } else {
     <NoSeason is_farmer={@me.is_farmer}/>
   }
@@ -30,6 +30,7 @@ pub view Hay(title: Str, statement: Statement, season: Overview) {
   <header>
     <hgroup>
       <h1>{title}</h1>
+      if statement.owner.email is some(email) { <p>{email}</p> }
       <p>{words.season_end(season)}</p>
     </hgroup>
     if statement.unrequested > 0 {

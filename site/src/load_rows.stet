@@ -7,10 +7,11 @@ import widgets/dialog
 import widgets/menus
 import widgets/toasts
 import ../../share/counts { Bales }
-import ../../src/loads { Ticket, Trail }
+import ../../src/account { Contact }
+import ../../src/loads { Ticket, Trail, UndonePickup }
 import ../../src/records { Pickup }
 import ./load_forms { PickupFields }
-import ./parts { DialogButtons, FormDialog }
+import ./parts { Address, DialogButtons, FormDialog }
 import ./words
 
 // `owner` is for the farm's lists, where collected loads are under a heading and need no badge.
@@ -18,8 +19,8 @@ pub view LoadRow(
   load: Ticket,
   today: Date,
   may_collect: Bool,
-  owner: Str? = none,
-  trail: Trail = Trail {},
+  trail: Trail,
+  owner: Contact? = none,
 ) {
   Ticket { day, bales, requested_bales, .. } = load
 
@@ -31,16 +32,37 @@ pub view LoadRow(
     <div>
       <p>
         <strong>{words.bales(bales)}</strong>
-        if owner is some(name) { " for " <a href="/owners/{load.owner_id}">{name}</a> }
+        if owner is some(contact) {
+          " for " <a href="/owners/{load.owner_id}">{contact.name}</a>
+        }
         if owner is none or load.status is :waiting { <StatusBadge load={load} today={today}/> }
       </p>
+      if owner is some(contact) { <Address contact={contact}/> }
       if bales != requested_bales { <small>"{words.bales(requested_bales)} requested"</small> }
       if not load.note.is_blank() { <small class="written">{load.note}</small> }
-      if trail.marked_by is some(name) { <small>"Marked by {name}"</small> }
-      for undone in trail.undos { <small class="undo">{words.undo(undone)}</small> }
+      if trail.marked_by is some(marker) { <small>"Marked by " <Handler contact={marker}/></small> }
+      for undone in trail.undos { <UndoRecord undone={undone}/> }
     </div>
     <LoadButtons load={load} today={today} may_collect={may_collect}/>
   </li>
+}
+
+pub view UndoRecord(undone: UndonePickup) {
+  Pickup { day, bales } = undone.pickup
+
+  <small class="undo">
+    "On {words.day(undone.day)}, "
+    <Handler contact={undone.author}/>
+    " undid a pickup of {words.bales(bales)} on {words.day(day)}"
+    if undone.marked_by is some(marker) { ", which " <Handler contact={marker}/> " had marked" }
+    "."
+  </small>
+}
+
+// Without the bdi, a name could turn the rest of its sentence backward.
+view Handler(contact: Contact) {
+  <bdi>{contact.name}</bdi>
+  if contact.email is some(email) { " ({email})" }
 }
 
 view StatusBadge(load: Ticket, today: Date) {

@@ -47,6 +47,7 @@ view EarlierDownloads(earlier: [EarlierSeason]) {
 data Row {
   id: Text,
   owner: Text,
+  email: Text?,
   reserved: Int,
   collected: Int,
   requested: Int,
@@ -63,7 +64,8 @@ fn Row.new(entry: Entry) -> Row {
   outlook = entry.forecast?.outlook
   Row {
     id,
-    owner,
+    owner: owner.name,
+    email: owner.email,
     reserved,
     collected,
     requested,
@@ -105,7 +107,7 @@ view Balance(rows: [Row], free: Int) {
 
 view OwnersTable(rows: List<Row>) {
   live columns = [
-    data_table.column("owner", "Owner"),
+    data_table.column("owner", "Owner", cell_class: "wrap", also_shows: ["email"]),
     data_table.column("reserved", "Reserved"),
     data_table.column("collected", "Collected"),
     data_table.column("requested", "Waiting"),
@@ -119,7 +121,10 @@ view OwnersTable(rows: List<Row>) {
   <DataTable table={@table} label="Owners" empty="Nobody has reserved hay yet.">
     view cell(row, field) {
       match field {
-        "owner" => <a class="row-link" href="/owners/{row.id}">{row.owner}</a>
+        "owner" => {
+          <a class="row-link" href="/owners/{row.id}">{row.owner}</a>
+          if row.email is some(email) { <small class="address">{email}</small> }
+        }
         "per_week" => if row.per_week is some(bales) { {bales.to_fixed(1)} }
         "spare" => if row.spare is some(spare) { <OutlookBadge spare={spare}/> }
         "runs_out_on" => if row.runs_out_on is some(day) { {words.day(day)} }

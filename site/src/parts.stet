@@ -1,5 +1,6 @@
 // Small pieces that several screens draw.
 import widgets/dialog
+import ../../src/account { Contact }
 import ./layout { Field }
 
 pub view FormDialog(title: Str, hint: Str = "", on.close, children: view()) {
@@ -31,4 +32,9 @@ pub view BalesField(label: Str = "Bales", suggested: Int = 0) {
     value={if suggested > 0 { "{suggested}" } else { "" }}
     required
   />
+}
+
+// Goes under a name.
+pub view Address(contact: Contact) {
+  if contact.email is some(email) { <small class="address">{email}</small> }
 }

@@ -3,10 +3,11 @@ import locale
 import time { Date }
 import ../../src/account
 import ../../src/loads { Trail }
-import ../../src/order_book { CollectedLoad, OwnersLoad, OwnersUndo }
+import ../../src/order_book { OwnersLoad, OwnersUndo }
 import ../../src/seasons
 import ./layout { Shell }
-import ./load_rows { LoadRow }
+import ./load_rows { LoadRow, UndoRecord }
+import ./parts { Address }
 import ./season_forms { NoSeason }
 import ./words
 
@@ -37,7 +38,11 @@ view PickupsScreen() at "/pickups" in Shell {
           today={today}
         />
       </div>
-      <Collected loads={@pickups.collected} today={today}/>
+      <section id="collected">
+        <h2>"Latest collected"</h2>
+        if @pickups.collected.is_empty() { <p class="muted">"No hay has left the barn yet."</p> }
+        <LoadList loads={@pickups.collected} today={today}/>
+      </section>
     </div>
     <Undone undos={@pickups.undone}/>
   } else {
@@ -64,28 +69,16 @@ view Waiting(title: Str, loads: [OwnersLoad], today: Date, ...div) {
 view LoadList(loads: [OwnersLoad], today: Date) {
   <ul class="list">
     for listed in loads key listed.load.id {
-      <LoadRow load={listed.load} owner={listed.owner} today={today} may_collect={true}/>
+      trail = Trail { marked_by: listed.marked_by }
+      <LoadRow
+        load={listed.load}
+        owner={listed.owner}
+        trail={trail}
+        today={today}
+        may_collect={true}
+      />
     }
   </ul>
-}
-
-view Collected(loads: [CollectedLoad], today: Date) {
-  <section id="collected">
-    <h2>"Latest collected"</h2>
-    if loads.is_empty() { <p class="muted">"No hay has left the barn yet."</p> }
-    <ul class="list">
-      for listed in loads key listed.load.id {
-        trail = Trail { marked_by: listed.marked_by }
-        <LoadRow
-          load={listed.load}
-          owner={listed.owner}
-          trail={trail}
-          today={today}
-          may_collect={true}
-        />
-      }
-    </ul>
-  </section>
 }
 
 view Undone(undos: [OwnersUndo]) {
@@ -98,8 +91,9 @@ view Undone(undos: [OwnersUndo]) {
       for listed in undos key listed.undo.id {
         <li>
           <div>
-            <p>"Load for " <a href="/owners/{listed.owner_id}">{listed.owner}</a></p>
-            <small>{words.undo(listed.undo)}</small>
+            <p>"Load for " <a href="/owners/{listed.owner_id}">{listed.owner.name}</a></p>
+            <Address contact={listed.owner}/>
+            <UndoRecord undone={listed.undo}/>
           </div>
         </li>
       }

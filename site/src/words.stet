@@ -2,7 +2,6 @@
 import locale
 import time { Date }
 import ../../src/forecast { Pace }
-import ../../src/loads { UndonePickup }
 import ../../src/seasons { Overview }
 
 pub fn bales(count: Int) -> Text { count.with_noun("bale", "bales") }
@@ -19,12 +18,6 @@ pub fn season_end(season: Overview) -> Text {
   if days < 0 { return "The season ended on {last_day}." }
   if days == 0 { return "The season ends today." }
   "The season ends on {last_day}, in {days.with_noun("day", "days")}."
-}
-
-pub fn undo(undone: UndonePickup) -> Text {
-  pickup = "a pickup of {bales(undone.pickup.bales)} on {day(undone.pickup.day)}"
-  marker = if undone.marked_by is some(name) { ", which {name} had marked" } else { "" }
-  "On {day(undone.day)}, {undone.author} undid {pickup}{marker}."
 }
 
 pub fn free(season: Overview) -> Text {
