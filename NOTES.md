@@ -1,13 +1,7 @@
 # Notes
 
 ## Open questions
-The brief leaves these open. Each says what the app does until the owner decides otherwise.
-
-- **What if hay spoils after it has all been reserved?** The barn may never hold less than is owed, so the farmer can only take out bales that nobody has reserved. To take out more, the farmer first releases some of an owner's bales, and that owner sees who did it.
-- **What happens to hay that's never collected?** It stays reserved until the farmer opens the next season, which starts from a fresh count with no reservations.
-- **May a pickup be dated before the season was opened?** It may, by up to six months, so that paper records can be copied in. A mistyped month is accepted too, and skews that owner's pace until it's undone.
-- **May anyone reserve?** Anyone with an email address can join and reserve every free bale. The farmer can release their bales and disable their account, but their waiting loads, up to 1,000 for each account, have to be canceled one at a time. Very many accounts could still slow the farm's screens or fill the server. share/joining.stet can make joining by invitation only.
-- **Is money involved?** The app keeps no prices or payments.
+There are none.
 
 ## Rules that always hold
 1. My collected and requested loads never add up to more than I've reserved.
@@ -31,10 +25,11 @@ The brief leaves these open. Each says what the app does until the owner decides
 | | Visitor | Owner | Farmhand | Farmer |
 |-|-|-|-|-|
 | See the season's end, the farm's notice and the free bales | no | yes | yes | yes |
-| See a reservation, its loads and its forecast | no | their own | all | all |
+| See a reservation, its loads, their undos and its forecast | no | their own | all | all |
 | Reserve and release | no | their own | their own | all |
 | Request and cancel loads | no | their own | all | all |
-| Mark loads collected, download them, and see the barn's count and log | no | no | yes | yes |
+| Mark loads collected, undo that, download them, and see the barn's count and log | no | no | yes | yes |
+| See other people's email addresses | no | no | yes | yes |
 | Invite and disable owners | no | no | yes | yes |
 | Open a season, change the count, give roles | no | no | no | yes |
 
@@ -46,6 +41,8 @@ The brief leaves these open. Each says what the app does until the owner decides
 - Moving the end earlier leaves waiting loads on their days, even those after the new end.
 - The next season can be opened once this one has ended and no load is waiting. Opening can't be undone.
 - The order book offers each earlier season's download, newest first, named by its last day. It has the same columns and order as this season's, with the names that owners have today. No screen shows an earlier season.
+- Hay that's never collected stays reserved until the next season opens, and then lapses. That season starts from a fresh count.
+- Spoiled hay is released before it's taken out. The farmer can only take out bales that nobody has reserved, so to take out more they first release some of an owner's, and that owner sees who did it.
 - A season's stock is at most 1,000,000 bales, and a note or a notice at most 500 characters.
 
 ### Names
@@ -55,12 +52,15 @@ The brief leaves these open. Each says what the app does until the owner decides
 - Long names and addresses wrap, on a phone too. Only one's own name in the top bar is cut short.
 
 ### Reservations
+- Anyone with an email address may join, and reserve every free bale. The farmer can release their bales and disable their account, and their waiting loads are canceled one at a time. There's no limit on accounts.
+- The app keeps no prices or payments.
 - Released bales go to whoever reserves them first. There's no waiting list.
 - An invitation can't be withdrawn once that person has been in any season's order book. Their account can be disabled, which leaves their hay reserved.
 
 ### Loads
 - A pickup is requested for a day from today to the season's end. One that's overdue keeps its bales until it's collected or canceled.
 - The farm can record a different count than was requested, if the reservation covers it, and any day in the last six months.
+- A pickup may be dated before the season opened, so that paper records can be copied in. A mistyped month is accepted too, and skews that owner's pace until it's undone.
 - The farm can record a load that nobody requested, for an owner who just turned up.
 - Taking back a collection makes the load wait again, for the bales that were requested, or as many as the reservation still has.
 - Anyone at the farm may undo any pickup, even their own, and then cancel the load. The record has who undid it and on what day, the pickup's bales and day, and who had marked it. It shows with its load on the owner's screen, whatever becomes of the load, and gives the names that people have today.

@@ -7,7 +7,7 @@ A hay seller's order book, written in Stet.
 
 A forecast only knows when hay left the barn. If an owner stays away, the loads can't tell whether they fed less or bought elsewhere. The forecast and its button take it that they fed less, so they may offer too few bales to reserve, or too many to release. A line under the forecast then says how many more the earlier pace would take.
 
-NOTES.md has the rules, who may do what, and the questions that the brief leaves open.
+NOTES.md has the rules, and who may do what.
 
 ## Starting it
     ADMIN_EMAIL=you@example.com ADMIN_PASSWORD=choose-a-password stet run --watch
