@@ -24,9 +24,10 @@ pub data Contents { file_name: Text, collected: List<(Text, Ticket)> }
 // Gives the latest season's if `number` is none, and none if no season has that number.
 pub fn contents(user: User, db: State, number: Int?) -> Contents? {
   standing = order_book.standing_loads(db, access.viewer(user), number else db.season_number)
-  collected = standing.filter_map(load => {
-    if load.status is :collected(_) { (account.name_of(db, load.owner_id), load) } else { none }
-  })
+  var collected = List<(Text, Ticket)>()
+  for load in take standing {
+    if load.status is :collected(_) { collected.push((account.name_of(db, load.owner_id), load)) }
+  }
 
   asked_for = number else return Contents { file_name: "collected-loads.csv", collected }
   season = try db.seasons.get(asked_for)

@@ -81,12 +81,16 @@ export query pickups(user: User, request: Request) -> Pickups {
 
 pub fn read_pickups(user: User, db: State, addresses: Addresses) -> Pickups {
   caller = access.viewer(user)
-  listed = standing_loads(db, caller, db.season_number)
-  waiting = listed.filter(load => load.status is :waiting).map(load => {
-    OwnersLoad { owner: Contact(db, addresses, load.owner_id), load }
-  })
+  var waiting = List<OwnersLoad>(), latest = List<Ticket>()
+  for load in take standing_loads(db, caller, db.season_number) {
+    if load.status is :waiting {
+      waiting.push(OwnersLoad { owner: Contact(db, addresses, load.owner_id), load })
+    } else {
+      latest.push(load)
+    }
+  }
 
-  var latest = listed.filter(load => load.status is :collected(_)).reversed()
+  latest.reverse()
   latest.truncate(max_collected)
   collected = latest.map(load => OwnersLoad {
     owner: Contact(db, addresses, load.owner_id),
