@@ -1,7 +1,7 @@
 # Notes
 
 ## Open questions
-There are none.
+- **Should "No hay has been collected for a while" wait for some number of days?** It shows whenever the pace has slowed, and a very small latest haul slows it at once. Someone who took 8 bales eight days ago and 1 yesterday is shown it today.
 
 ## Rules that always hold
 1. My collected and requested loads never add up to more than I've reserved.
@@ -40,7 +40,7 @@ There are none.
 - After its last day, nobody can reserve or request. Loads can still be collected or canceled, bales can be released, and the farmer can move the end later.
 - Moving the end earlier leaves waiting loads on their days, even those after the new end.
 - The next season can be opened once this one has ended and no load is waiting. Opening can't be undone.
-- The order book offers each earlier season's download, newest first, named by its last day. It has the same columns and order as this season's, with the names that owners have today. No screen shows an earlier season.
+- The order book offers each earlier season's download, newest first, named by its last day. It has the same columns and order as this season's, with the names that owners have today. No screen shows an earlier season. If an earlier build let an owner's invitation be withdrawn, their rows have no name or address.
 - Hay that's never collected stays reserved until the next season opens, and then lapses. That season starts from a fresh count.
 - Spoiled hay is released before it's taken out. The farmer can only take out bales that nobody has reserved, so to take out more they first release some of an owner's, and that owner sees who did it.
 - A season's stock is at most 1,000,000 bales, and a note or a notice at most 500 characters.
