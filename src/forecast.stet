@@ -70,8 +70,16 @@ pub fn project(reserved: Count, pickups: [Pickup], today: Date, ends_on: Date) -
   proof needed_bales_last(pace, days_from(since, ends_on) + 1, reserved)
   prove 0 <= days_covered(pace, reserved) <= days_from(since, ends_on)
   prove if collected <= reserved { days_covered(pace, reserved) >= days_so_far }
-  on = since.plus_days(days_covered(pace, reserved)) else panic("it runs out within the season")
+  on = day_within(since, days_covered(pace, reserved), ends_on)
   Forecast { since, pace, outlook: :runs_out(on, needed - reserved), at_earlier_pace }
+}
+
+fn day_within(since: Date, days: Int, ends_on: Date) -> Date {
+  proved require 0 <= days <= days_from(since, ends_on)
+  claim never panics
+  claim days_from(since, result) == days
+
+  since.plus_days(days) else panic("it runs out within the season")
 }
 
 // A big order may take a long weekend to move, and its loads count as one haul.
