@@ -1,7 +1,7 @@
 # Notes
 
 ## Open questions
-- **Should "No hay has been collected for a while" wait for some number of days?** It shows whenever the pace has slowed, and a very small latest haul slows it at once. Someone who took 8 bales eight days ago and 1 yesterday is shown it today.
+- **Should a plan whose count is over six months old be editable without a new count?** For now it keeps giving a forecast, but every save needs a count from the last six months, even one that only changes a rate.
 
 ## Rules that always hold
 1. My collected and requested loads never add up to more than I've reserved.
@@ -12,21 +12,25 @@
 6. Only the farm can mark a load collected, or take that back.
 7. Only the farmer can open a season, change its terms, or add or take out stock, and every change to the stock stays in the barn's log.
 8. Once a new season is opened, nothing in an earlier one changes.
-9. Other owners can't see my reservation, my loads, my undone pickups or my email address. They only see how many bales are free.
+9. Other owners can't see my reservation, my loads, my undone pickups, my feeding plan or my email address. They only see how many bales are free.
 10. A load is never removed. Once it's canceled it never changes, and it says truly whether I canceled it or the farm did.
 11. Each line of my history, or of the barn's log, names whoever really made the change.
 12. I can't fill the order book. Once I have 1,000 loads in a season, counting canceled ones, only the farm can add more. Once my history has 1,000 lines, only the farmer can change my reservation.
 13. Only the farm can download any season's loads.
 14. A collected load names whoever really marked it. Pickups that were marked before the book kept this name nobody.
 15. A pickup only leaves the bill with a record, which names whoever really undid it, and is never changed or removed.
+16. By my plan, releasing the spare bales never leaves a day unfed from today to the season's end, and reserving the shortfall is just enough.
+17. Saving or removing a plan changes no reservation, load, barn count or download.
+18. Only I or the farmer can change my plan, and it names whoever really saved it last.
 
 "The farm" is the farmer and any farmhands.
 
 | | Visitor | Owner | Farmhand | Farmer |
 |-|-|-|-|-|
 | See the season's end, the farm's notice and the free bales | no | yes | yes | yes |
-| See a reservation, its loads, their undos and its forecast | no | their own | all | all |
+| See a reservation, its loads, their undos, its plan and its forecast | no | their own | all | all |
 | Reserve and release | no | their own | their own | all |
+| Save and remove a feeding plan | no | their own | their own | all |
 | Request and cancel loads | no | their own | all | all |
 | Mark loads collected, undo that, download them, and see the barn's count and log | no | no | yes | yes |
 | See other people's email addresses | no | no | yes | yes |
@@ -47,7 +51,7 @@
 
 ### Names
 - People choose their own names. Two may have the same one, and a name can even be invisible.
-- So the farm is shown the email address with each name on Pickups, in the order book's rows and at the head of an owner's screen. That includes whoever marked or undid a pickup. The order book's search finds an address too.
+- So the farm is shown the email address with each name on Pickups, in the order book's rows and at the head of an owner's screen. That includes whoever marked or undid a pickup, or saved a plan. The order book's search finds an address too.
 - An owner is shown nobody else's address, and sees the farm's people by name alone.
 - Long names and addresses wrap, on a phone too. Only one's own name in the top bar is cut short.
 
@@ -67,12 +71,34 @@
 - The Pickups screen lists the latest 15 collected loads. Each owner's screen and the download have them all. It also lists all of this season's undone pickups, latest undo first, with whose load each was.
 - The download gives each owner's email address, to bill by.
 
-### Forecasts
+### Feeding plans
+- Anyone who has reserved this season may have one plan, even if they've released it all. The next season starts with none.
+- A plan has a count's day, the bales at home that morning before any pickup or feeding, and the bales fed a week from that day. The day is in the last six months whenever the plan is saved. The count is a whole number from 0 to 1,000,000, and a rate is from 0 to 999.9, to one decimal place.
+- It may have up to 12 changes, in any order, each a new rate from a different day after the count's. One after the season's end counts only if the end moves past it.
+- A plan shows who last saved it, and on what day. Saving or removing it from a screen that's out of date is refused. Earlier versions aren't kept.
+- Once the season has ended, a plan is still shown, but can't be saved or removed.
+
+### Forecasts by a plan
+- From the count's day, each day adds the pickups dated that day, and then feeds a seventh of that day's rate. Earlier pickups add nothing. Fractions are kept until the answer.
+- A past day without a full day's hay leaves zero, never a debt. The forecast names the first such day, even if hay has come since, and asks for a new count.
+- The bales at home are today's, after its pickups and before feeding, rounded down.
+- With a plan there's a forecast until the season has ended, even with no loads or nothing reserved. It says that it goes by the plan, and sets the hay at home plus all uncollected bales against the feed from today through the last day.
+- Its chart draws all the hay left to feed from today, and bends at each change.
+- If the loads give a pace, slowed or not, the forecast says what it comes to. It never gives the earlier pace.
+- The next load is needed by the first day, from today through the last, that the hay at home and the waiting loads don't fully feed. A waiting load counts from its day, or from today if it's overdue. The day is given even if nothing is left to request.
+- The order book's rows and totals go by the plan's forecast. Such a row is marked "Plan", and gives today's rate.
+- "Running low", on Pickups, has everyone whose next load is needed today or in the six days after, soonest first and then by address. Only a plan gives that day, so nobody without one is listed. It's empty once the season has ended.
+
+### Forecasts by the loads
+- Without a plan, the forecast goes by the loads, and invites whoever may make a plan to do so.
 - An owner's pace is the bales that they had collected before their latest haul, over the days from their first load to that haul. The latest haul is left out, since it's still being eaten.
 - Only collected loads count toward a pace.
 - Loads collected up to two days before the latest one belong to the same haul, since a big order may take a weekend to move.
 - There's no forecast until the latest haul is at least a week after the first load, or once the season has ended.
 - An owner can't have fed more than they've collected. So if they stay away for longer than their hay should have lasted, their pace slows to all that they've collected over the days until today. The day that they run out is therefore never in the past.
-- Whenever the pace has slowed like that, the forecast also works out what the earlier pace needs from today through the last day, rounded up, less the owner's uncollected bales, waiting or not. If that's above zero, it says so. The verdict, its button and the order book still go by the slowed pace.
+- Whenever the pace has slowed like that, the forecast also works out what the earlier pace needs from today through the last day, rounded up, less the owner's uncollected bales, waiting or not. If that's above zero, it says so, after "The pace has slowed". The verdict, its button and the order book still go by the slowed pace.
+
+### Either forecast
 - Bales to spare are rounded down, and bales short are rounded up.
 - The order book's "Bales to spare" counts, for each owner, the smaller of their surplus and their bales left to request. The number of owners under it counts only those who add something. Each row keeps its own forecast.
+- The order book keeps "By spring" in view at any width.
