@@ -283,7 +283,7 @@ pub fn overstocked(farmer: TestClient, name: Str) -> TestClient {
 }
 
 fn warning_of(bales: Str) -> Text {
-  "No hay has been collected for a while. At the earlier pace of 14 bales a week, it would take another {bales}."
+  "The pace has slowed. At the earlier pace of 14 bales a week, it would take another {bales}."
 }
 
 test "an owner whose hay ran out is told what their earlier pace needs" with scenarios, test_tabs {

@@ -57,7 +57,7 @@ view EarlierPace(shortfall: Shortfall) {
   (pace, bales) = (words.pace(shortfall.pace), words.bales(shortfall.short))
 
   <p class="warning" id="earlier-pace">
-    "No hay has been collected for a while. At the earlier pace of {pace}, it would take another {bales}."
+    "The pace has slowed. At the earlier pace of {pace}, it would take another {bales}."
   </p>
 }
 
