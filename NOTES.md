@@ -101,4 +101,4 @@
 ### Either forecast
 - Bales to spare are rounded down, and bales short are rounded up.
 - The order book's "Bales to spare" counts, for each owner, the smaller of their surplus and their bales left to request. The number of owners under it counts only those who add something. Each row keeps its own forecast.
-- The order book keeps "By spring" in view at any width.
+- The order book fits its columns to a tablet, so "By spring" stays in view at 800 pixels wide.

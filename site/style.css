@@ -38,6 +38,13 @@ fieldset[name=code] { display: contents }
 .notice > svg { flex: none; margin-top: 0.15em; color: var(--primary-text) }
 .balance { margin-bottom: 1.5rem }
 
+/* Between a phone's cards and a wide screen, the order book's columns have to squeeze to fit. */
+@media (48rem < width < 68rem) {
+  .order-book :is(th, td) { padding-inline: 0.375rem }
+  .order-book th button { height: auto; margin-inline: 0; padding: 0.375rem 0; line-height: 1.2; text-align: inherit; white-space: normal }
+  .order-book th:not([aria-sort]) svg { display: none }
+}
+
 /* Two columns, of which the first matters more. */
 .uneven { --column-width: 20rem }
 .uneven > :first-child { flex-grow: 3 }

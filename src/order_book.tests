@@ -199,6 +199,19 @@ test "a name of 100 letters leaves every column of the order book in view" with 
   })
 }
 
+test "the order book's columns stay in view on a tablet" with test_tabs {
+  play(() => {
+    farmer = open_farm(10_000)
+    _ = staying_away(farmer, "annabel.fairweather", 40)
+    rename(feeding_one_a_day(farmer, "cy", 9_000), "W".repeat(100))
+    tab = farmer.open_tab("/owners")
+    for width in [768, 769, 800, 900, 1024, 1088] {
+      tab.resize(width, 800)
+      expect_every_column_in_view(tab, F64(width))
+    }
+  })
+}
+
 // Gives the owner a load that's waiting, one that's collected and one that was undone.
 fn handle_loads(handler: TestClient, owner: TestClient) {
   handler.send(recording(owner, 5, "2027-02-01"))

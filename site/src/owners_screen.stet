@@ -118,7 +118,7 @@ view OwnersTable(rows: List<Row>) {
   ]
   live table = data_table.table(rows, row => row.id, @columns, default_sort: "spare")
 
-  <DataTable table={@table} label="Owners" empty="Nobody has reserved hay yet.">
+  <DataTable table={@table} class="order-book" label="Owners" empty="Nobody has reserved hay yet.">
     view cell(row, field) {
       match field {
         "owner" => {
