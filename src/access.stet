@@ -3,7 +3,7 @@ import calls
 import server/backend { Tx, User }
 import server/members { Members }
 import server/private_rows { Private }
-import ./records { Adjustment, Load, Reservation, Undo }
+import ./records { Adjustment, Load, Reservation, SavedPlan, Undo }
 import ./roles { Role }
 import ./state { database, max_own_rows, State }
 
@@ -15,7 +15,14 @@ pub fn viewer(user: User) -> Caller { Caller { id: user.id, role: roles.with_ran
 // A mutation's caller comes from its Tx, since that's whom `State.rules` is about.
 pub fn writer(tx: Tx) -> Caller { Caller { id: tx.user_id, role: roles.with_rank(tx.role) } }
 
-pub type Action = see_book | run_barn | see_hay | change_reservation | order_loads | collect
+pub type Action =
+  | see_book
+  | run_barn
+  | see_hay
+  | change_reservation
+  | change_plan
+  | order_loads
+  | collect
 
 // `is_own` says that it's the caller's own hay. The first row that matches wins.
 table refusal(action: Action, role: Role, is_own: Bool) -> Str? {
@@ -23,6 +30,8 @@ table refusal(action: Action, role: Role, is_own: Bool) -> Str? {
   :run_barn                | _         | _    => "Only the farmer can change the season or the count."
   :change_reservation      | _         | true => none
   :change_reservation      | _         | _    => "Only its owner or the farmer can change a reservation."
+  :change_plan             | _         | true => none
+  :change_plan             | _         | _    => "Only its owner or the farmer can change a plan."
   _                        | :farmhand | _    => none
   :see_hay or :order_loads | _         | true => none
   :see_hay or :see_book    | _         | _    => "Only the farm can see that."
@@ -156,4 +165,10 @@ pub fn all_undos(db: State, caller: Caller) -> List<(Text, Undo)> {
   caller.permit(:see_book)
   rows = db.undos.all().under(db.season_number).values()
   rows.map(stored => (stored.owner, read(caller, stored))).sorted_by(it => it.1.id[..]).reversed()
+}
+
+// An owner's feeding plan for this season, if they have one.
+pub fn plan(db: State, caller: Caller, owner_id: Str, action: Action) -> SavedPlan? {
+  caller.permit(action, owner_id)
+  read(caller, try db.plans.get((db.season_number, owner_id)))
 }

@@ -1,4 +1,4 @@
-import calls { Edit }
+import calls { Edit, Seen }
 import server/access_test { Customer }
 import server/request_search
 import server/scenarios { Reply, TestClient, anonymous }
@@ -7,6 +7,7 @@ import ./account { joined, signed_in }
 import ./loads { canceling, collecting, id_of, recording, requesting, undoing }
 import ./main { play }
 import ./people { invited }
+import ./plans { Version, plan_of, removing, saving }
 import ./records { Terms }
 import ./reservations { owner_with, releasing, reserving, statement_of }
 import ./seasons { open_farm, overview }
@@ -37,6 +38,7 @@ test "a farmer who is demoted or disabled can't use what was on their screen" wi
     flo.send(recording(ann, 5, "2027-03-01"))
     undo_it = undoing(ann)
     _ = flo.send(requesting(ann, 5))
+    _ = flo.send(saving(ann, plan_of("03-01", 5, 7)))
     before = statement_of(ann)
     old_calls = [
       flo.new_call(Server.reservations.statement(id_of(ann))),
@@ -47,6 +49,8 @@ test "a farmer who is demoted or disabled can't use what was on their screen" wi
       flo.new_call(collecting(ann)),
       flo.new_call(recording(ann, 1, "2027-03-01")),
       flo.new_call(undo_it),
+      flo.new_call(saving(ann, plan_of("03-01", 9, 7))),
+      flo.new_call(removing(ann)),
       flo.new_request("GET", "/loads.csv", ""),
       flo.new_request("GET", "/seasons/1/loads.csv", ""),
     ]
@@ -71,6 +75,7 @@ test "a disabled owner can't reach their own hay, which stays reserved" with sce
       ann.new_call(releasing(ann, 1)),
       ann.new_call(requesting(ann, 1)),
       ann.new_call(canceling(ann)),
+      ann.new_call(saving(ann, plan_of("03-01", 9, 7))),
     ]
 
     farmer.send(Server.people.set_disabled(id, true))
@@ -82,7 +87,7 @@ test "a disabled owner can't reach their own hay, which stays reserved" with sce
 
 // The next two play a scene twice, changing only a secret, and fail if any route then sends an
 // outsider something different.
-test "an owner can't tell how the others have shared the hay, or what they've requested or had undone"
+test "an owner can't tell how the others have shared the hay, or what they've requested, planned or had undone"
     with scenarios {
   set_time_limit(5m)
   two_worlds.run(with_open_farm, worlds => {
@@ -97,6 +102,11 @@ test "an owner can't tell how the others have shared the hay, or what they've re
     // These would fit one of Ann's reservations, and not the other.
     _ = cy.post_call(requesting(ann, 15))
     _ = cy.post_call(recording(ann, 15, "2027-03-01"))
+
+    // She only has a plan in one of the two.
+    no_plan = Seen.of(Version { season: 1, owner_id: id_of(ann), revision: none })
+    _ = cy.post_call(Server.plans.save(no_plan, Edit.of(none, some(plan_of("03-01", 1, 1)))))
+    _ = cy.post_call(Server.plans.remove(no_plan))
   })
 }
 
@@ -106,6 +116,7 @@ fn share_fifty(ann: TestClient, bo: TestClient, anns_share: Int) -> Reply {
   farmer = signed_in("farmer")
   farmer.send(recording(ann, anns_share / 4, "2027-02-27"))
   farmer.send(undoing(ann))
+  if anns_share > 20 { _ = ann.send(saving(ann, plan_of("03-01", 5, 7))) }
   ann.post_call(requesting(ann, anns_share / 2, note: "Gate code {anns_share}"))
 }
 
@@ -157,6 +168,9 @@ fn set_up_hay(name: Str) -> Customer {
   farmer.send(collecting(owner, bales: 1))
   farmer.send(undoing(owner))
   farmer.send(recording(owner, 1, "2027-02-20"))
+  _ = owner.send(saving(owner, plan_of("02-20", 3, 7, [("03-15", 3.5)])))
+  owner.send(removing(owner))
+  _ = farmer.send(saving(owner, plan_of("03-01", 0, 14)))
 
   terms = overview(owner).terms
   _ = farmer.send(Server.seasons.set_terms(1, Edit.of(terms, Terms { ..terms, notice: name })))
@@ -187,6 +201,7 @@ fn set_up_users(name: Str) -> Customer {
   (demoted, demoted_id) = invited("demoted-{name}", :farmhand)
   user.send(reserving(user, 10))
   user.send(releasing(user, 1))
+  _ = user.send(saving(user, plan_of("02-20", 3, 7, [("03-15", 3.5)])))
   _ = user.send(requesting(user, 2, note: "{name}'s trailer"))
   user.send(canceling(user))
   _ = user.send(requesting(user, 2))

@@ -102,7 +102,7 @@ export mutation cancel(edit db: State, edit tx: Tx, seen: Seen<Ticket>) {
 export mutation collect(edit db: State, edit tx: Tx, seen: Seen<Ticket>, pickup: Pickup) {
   load = seen_load(db, tx, seen, :collect)
   check_waiting(load)
-  check_pickup_day(pickup.day, db.season().today(tx.now))
+  check_recent_day(pickup.day, db.season().today(tx.now))
   update(edit db, tx, seen, load, Load {
     ..load,
     status: :collected(pickup),
@@ -129,7 +129,7 @@ export mutation undo(edit db: State, edit tx: Tx, seen: Seen<Ticket>) {
 export mutation record(edit db: State, edit tx: Tx, owner_id: Text, pickup: Pickup) {
   access.writer(tx).permit(:collect, owner_id)
   Pickup { day, bales } = pickup
-  check_pickup_day(day, db.season().today(tx.now))
+  check_recent_day(day, db.season().today(tx.now))
 
   load = Load {
     season: db.season_number,
@@ -168,14 +168,14 @@ fn check_request_day(day: Date, today: Date, ends_on: Date) {
 // This is long enough to copy in a winter's paper records, and still catches a mistyped year.
 const max_months_ago = 6
 
-fn check_pickup_day(day: Date, today: Date) {
+pub fn check_recent_day(day: Date, today: Date, field: Str = "day") {
   // Without a claim here, a fresh search doesn't find the proof that `collect` keeps the
   // invariants.
   claim if succeeds { day <= today }
 
-  if day > today { fail bad_day("That day hasn't come yet.") }
+  if day > today { fail calls.invalid("That day hasn't come yet.", field: field) }
   if today.plus_months(-max_months_ago) is some(earliest) and day < earliest {
-    fail bad_day("That's more than {max_months_ago} months ago.")
+    fail calls.invalid("That's more than {max_months_ago} months ago.", field: field)
   }
 }
 

@@ -145,4 +145,24 @@ pub fn Load.collected(self) -> Count {
 // A pickup that was taken back, by `author_id` on `day`. A later undo's id sorts after this one's.
 pub data Undo { id: Text, day: Date, author_id: Text, pickup: Pickup, marked_by: Text? }
 
+// ## Feeding plans
+
+pub type HomeCount = Int
+  where 0 <= it <= max_bales, "Enter a whole number of bales from 0 to 1,000,000."
+
+// Bales a week.
+pub type Rate = Decimal(1)
+  where 0 <= it <= 999.9, "Enter a number from 0 to 999.9, to one decimal place."
+
+// The form tells its rows apart by `id`.
+pub data RateChange { key id: u32, day: Date, rate: Rate }
+
+pub type RateChanges = List<RateChange> where it.size <= 12, "A plan can have at most 12 changes."
+
+// `at_home` was counted in the morning, before any pickup or feeding. `changes` are in any order.
+pub data Plan { counted_on: Date, at_home: HomeCount, rate: Rate, changes: RateChanges }
+
+// Each save has a new `revision`, so that a late request can't undo a newer one.
+pub data SavedPlan { plan: Plan, author_id: Text, saved_on: Date, revision: Text }
+
 fn bad_count(message: Str) -> calls.CallError { calls.invalid(message, field: "bales") }

@@ -9,6 +9,7 @@ import ./access { Addresses, Caller }
 import ./account { Contact }
 import ./forecast { Forecast }
 import ./loads { Ticket, Trail }
+import ./plans { Planning }
 import ./records { Adjustment, Reservation, Season }
 import ./state { database, State }
 
@@ -32,6 +33,7 @@ pub data Statement {
   history: List<HistoryEntry>,
   loads: List<Ticket>,
   trails: Map<Text, Trail>,  // by load id
+  planning: Planning,
   forecast: Forecast?,
   may_change: Bool,
   may_collect: Bool,
@@ -68,6 +70,7 @@ pub fn read_statement(
     history,
     loads: tickets,
     trails: Map.of(tickets, ticket => (ticket.id, loads.trail(db, caller, addresses, ticket))),
+    planning: plans.planning(db, caller, addresses, id),
     forecast: forecast_for(db, caller, id, now),
     may_change: caller.may(:change_reservation, id),
     may_collect: caller.may(:collect, id),

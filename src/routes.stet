@@ -9,6 +9,7 @@ import ./load_sheet
 import ./loads
 import ./order_book
 import ./people
+import ./plans
 import ./reservations
 import ./reset
 import ./seasons
@@ -27,6 +28,7 @@ pub fn add(edit router: backend.Router) {
   loads.add_routes(edit router)
   order_book.add_routes(edit router)
   people.add_routes(edit router)
+  plans.add_routes(edit router)
   reservations.add_routes(edit router)
   reset.add_routes(edit router)
   seasons.add_routes(edit router)

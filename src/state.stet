@@ -6,7 +6,7 @@ import server/private_rows { Private, read_as }
 import server/saved_state
 import server/store
 import ./records {
-  Adjustment, Load, Pickup, Reservation, Season, Status, StockEntry, Undo, UserName,
+  Adjustment, Load, Pickup, Reservation, SavedPlan, Season, Status, StockEntry, Undo, UserName,
 }
 import ./roles { Role }
 
@@ -26,6 +26,8 @@ pub type State {
 
   // By the load's key, and then the revision of it that was undone.
   pub undos: store.Table<(Int, Text, Text, Int), Private<Undo>> = store.Table(),
+
+  pub plans: store.Table<(Int, Text), Private<SavedPlan>> = store.Table(),  // by season and owner
 }
 
 pub State is store.Tables
@@ -70,8 +72,18 @@ pub State is saved_state.Stored {
 
   // These say who may change what. They're tested at every change, and proved of every mutation.
   fn rules(before: State, after: State, edit tx: saved_state.Tx) {
-    State { names, season_number, seasons, stock_log, reservations, adjustments, loads, undos } =
-      after
+    State {
+      names,
+      season_number,
+      seasons,
+      stock_log,
+      reservations,
+      adjustments,
+      loads,
+      undos,
+      plans,
+    } = after
+
     is_farm = tx.role >= Role.farmhand.rank()
     is_farmer = tx.role >= Role.farmer.rank()
 
@@ -115,6 +127,7 @@ pub State is saved_state.Stored {
       and reservations.all_changes(before.reservations, (key, _, _) => key.0 == season_number)
       and adjustments.all_changes(before.adjustments, (key, _, _) => key.0 == season_number)
       and loads.all_changes(before.loads, (key, _, _) => key.0 == season_number)
+      and plans.all_changes(before.plans, (key, _, _) => key.0 == season_number)
     kept_past = tx.keeps_rule("an earlier season never changes", only_latest)
     proved require kept_past
 
@@ -203,6 +216,27 @@ pub State is saved_state.Stored {
 
     kept_undoer = tx.keeps_rule("an undo says truly what was undone, and by whom", undone_truly)
     proved require kept_undoer
+
+    only_own_plan = plans.all_changes(before.plans, (key, _, _) => key.1 == tx.user_id)
+    kept_plans =
+      tx.keeps_rule("only its owner or the farmer changes a plan", is_farmer or only_own_plan)
+    proved require kept_plans
+
+    planned_truly =
+      plans.all_changes(before.plans, (key, _, row) => is_plan_by(row, key.1, tx.user_id))
+    kept_planner = tx.keeps_rule("a plan is its owner's, and names whoever saved it", planned_truly)
+    proved require kept_planner
+
+    same_plans = plans.all_changes(before.plans, (_, _, _) => false)
+    same_book = season_number == before.season_number
+      and names.all_changes(before.names, (_, _, _) => false)
+      and seasons.all_changes(before.seasons, (_, _, _) => false)
+      and stock_log.all_changes(before.stock_log, (_, _, _) => false)
+      and reservations.all_changes(before.reservations, (_, _, _) => false)
+      and adjustments.all_changes(before.adjustments, (_, _, _) => false)
+      and loads.all_changes(before.loads, (_, _, _) => false)
+    kept_book = tx.keeps_rule("a plan changes nothing else in the book", same_plans or same_book)
+    proved require kept_book
   }
 
   // These keep each row in its place, and each total equal to the rows that it adds up. They're
@@ -321,6 +355,12 @@ fn is_undo_of(row: Private<Undo>?, undone: Marking?, owner: Str, user_id: Str) -
   stored = row else return false
   undo = stored.read(read_as(owner)) else return false
   undo.author_id == user_id and undone == Marking { pickup: undo.pickup, by: undo.marked_by }
+}
+
+// A plan that has been removed names nobody falsely.
+fn is_plan_by(row: Private<SavedPlan>?, owner: Str, user_id: Str) -> Bool {
+  stored = row else return true
+  stored.read(read_as(owner))?.author_id == user_id
 }
 
 // ## What a load counts for

@@ -1,5 +1,6 @@
 // These tests break each rule on purpose. The mutations never do, so nothing else would notice if a
 // rule were weakened or removed.
+import ./plans { plan_of }
 import ./records { Status, Terms }
 import ./seasons { day }
 
@@ -438,4 +439,48 @@ test "an undo says truly what was undone, and by whom" {
   // Nothing is undone in either of these.
   expect broken_from(before, "hal", :farmhand, db => put_undo(edit db, honest)) == rule
   expect broken("hal", :farmhand, db => put_undo(edit db, honest)) == rule
+}
+
+fn put_plan(edit db: State, author_id: Str, owner: Str = "ann", season: Int = 2) {
+  plan = plan_of("03-01", 10, 7)
+  saved = SavedPlan { plan, author_id, saved_on: plan.counted_on, revision: "first" }
+  db.plans.put((season, "ann"), Private(owner, saved))
+}
+
+test "only its owner or the farmer changes a plan" {
+  (rule, role) = ("only its owner or the farmer changes a plan", each(Role.owner, Role.farmhand))
+  expect broken("ann", role, db => put_plan(edit db, "ann")) == ""
+  expect broken("fay", :farmer, db => put_plan(edit db, "fay")) == ""
+  expect broken("bo", role, db => put_plan(edit db, "bo")) == rule
+
+  var before = sample()
+  put_plan(edit before, "fay")
+  expect broken_from(before, "ann", role, db => db.plans.remove((2, "ann"))) == ""
+  expect broken_from(before, "bo", role, db => db.plans.remove((2, "ann"))) == rule
+}
+
+test "a plan is its owner's, and names whoever saved it" {
+  rule = "a plan is its owner's, and names whoever saved it"
+  expect broken("ann", :owner, db => put_plan(edit db, "fay")) == rule
+  expect broken("fay", :farmer, db => put_plan(edit db, "ann")) == rule
+  expect broken("fay", :farmer, db => put_plan(edit db, "fay", owner: "bo")) == rule
+}
+
+test "an earlier season's plans never change" {
+  expect broken("fay", :farmer, db => put_plan(edit db, "fay", season: 1))
+    == "an earlier season never changes"
+}
+
+test "a plan changes nothing else in the book" {
+  (book, before) = (each(0..6), sample_with(ten_collected(), collected: 10))
+  with_a_plan = broken_from(before, "fay", :farmer, db => {
+    put_plan(edit db, "fay")
+    match book {
+      4 => extend_season(edit db, 2)
+      5 => db.names.put("ann", "Ann")
+      else => edit_only(edit db, Book.all[book])
+    }
+  })
+
+  expect with_a_plan == "a plan changes nothing else in the book"
 }
