@@ -33,6 +33,8 @@ fieldset[name=code] { display: contents }
 .written { white-space: pre-line; overflow-wrap: anywhere }
 .address { display: block; color: var(--muted-foreground); font-weight: normal }
 .pair { display: grid; grid-template-columns: 1fr 1fr; gap: 1rem; align-items: start }
+.rate-change { display: grid; grid-template-columns: 3fr 2fr auto; gap: 0.5rem; align-items: start }
+.rate-change > button { margin-top: 1.6rem }
 .first-reservation { align-items: stretch }
 .notice { display: flex; max-width: none; gap: 0.75rem; padding: 0.75rem 1rem; border-radius: var(--radius); background: var(--selected) }
 .notice > svg { flex: none; margin-top: 0.15em; color: var(--primary-text) }

@@ -173,7 +173,10 @@ pub fn check_recent_day(day: Date, today: Date, field: Str = "day") {
   // invariants.
   claim if succeeds { day <= today }
 
-  if day > today { fail calls.invalid("That day hasn't come yet.", field: field) }
+  if day > today {
+    fail calls.invalid("That day hasn't come yet.", field: field)
+  }
+
   if today.plus_months(-max_months_ago) is some(earliest) and day < earliest {
     fail calls.invalid("That's more than {max_months_ago} months ago.", field: field)
   }

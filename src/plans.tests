@@ -1,5 +1,6 @@
 import calls { ExportCall }
 import tasks
+import test_tabs { BrowserTab, css }
 import server/scenarios { TestClient, kill, start, wait }
 import ./account { joined }
 import ./loads { id_of, recording, requesting }
@@ -193,5 +194,136 @@ test "saving or removing a plan changes no reservation, load, barn count or down
         == (before.holding, before.history, before.loads)
       expect farmer.send(Server.barn.summary()) == barn and farmer.get("/loads.csv").body == sheet
     }
+  })
+}
+
+// ## Through the page
+
+fn add_change(tab: BrowserTab, from: Str, rate: Str) {
+  tab.click("Add a change")
+  number = tab.count(css(".rate-change"))
+  tab.type("From, in change {number}", from)
+  tab.type("Bales a week, in change {number}", rate)
+}
+
+test "an owner makes a plan, changes it and removes it" with test_tabs {
+  play(() => {
+    _ = open_farm(1_000)
+    tab = owner_with("bo", 100).open_tab("/")
+    tab.click("Make a plan")
+    expect tab.value("Counted on") == "2027-03-01"
+    tab.type("Bales at home", "10")
+    tab.type("Bales fed a week", "7")
+    add_change(tab, "2027-04-16", "3.5")
+    add_change(tab, "2027-05-01", "0")
+    add_change(tab, "2027-03-15", "17.5")
+    tab.click("Save")
+    expect tab.texts(css("#plan li")) == [
+      "At home on Mar 1 10 bales",
+      "From Mar 1 7 bales a week",
+      "From Mar 15 17.5 bales a week",
+      "From Apr 16 3.5 bales a week",
+      "From May 1, 2027 After the season's end 0 bales a week",
+    ]
+
+    wait(24h)
+    tab.click("Change the plan")
+    tab.click("Remove change 1")
+    tab.click("Save")
+    expect tab.count(css("#plan li")) == 4 and not tab.has_text(css("#plan"), "Apr 16")
+    expect tab.is_visible("Saved by bo on Mar 2.")
+
+    tab.click("Remove")
+    tab.click("Remove the plan")
+    expect tab.is_visible("There's no plan.") and tab.texts(css("#plan button")) == ["Make a plan"]
+  })
+}
+
+test "the form says why a figure is refused, and the saved plan stays" with test_tabs {
+  play(() => {
+    _ = open_farm(1_000)
+    ann = planner("ann", 50, 10)
+    (before, tab) = (statement_of(ann), ann.open_tab("/"))
+    for (label, typed, reason) in [
+      ("Counted on", "2027-03-02", "That day hasn't come yet."),
+      ("Counted on", "2026-08-01", "That's more than 6 months ago."),
+      ("Bales at home", "-1", "Enter a whole number of bales from 0 to 1,000,000."),
+      ("Bales at home", "1000001", "Enter a whole number of bales from 0 to 1,000,000."),
+      ("Bales at home", "2.5", "Enter a whole number."),
+      ("Bales fed a week", "1000", "Enter a number from 0 to 999.9, to one decimal place."),
+      ("Bales fed a week", "-0.1", "Enter a number from 0 to 999.9, to one decimal place."),
+      (
+        "Bales fed a week",
+        "7.25",
+        "Enter a plain number such as 1.5, with at most 1 decimal place.",
+      ),
+    ] {
+      tab.click("Change the plan")
+      tab.type(label, typed)
+      tab.click("Save")
+      expect tab.texts(css(".field-error")) == [reason] and statement_of(ann) == before
+      tab.click("Cancel")
+    }
+  })
+}
+
+test "the form says why a change is refused, and the saved plan stays" with test_tabs {
+  play(() => {
+    _ = open_farm(1_000)
+    ann = planner("ann", 50, 10)
+    (before, tab) = (statement_of(ann), ann.open_tab("/"))
+    thirteen = List.filled_by(13, i => Int(i) + 2)
+    for (days, reason) in [
+      ([1].list(), "A change has to come after the count's day."),
+      ([9, 9].list(), "There's already a change on that day."),
+      (thirteen, "A plan can have at most 12 changes."),
+    ] {
+      tab.click("Change the plan")
+      for date in days { add_change(tab, "2027-03-{date.zero_pad(2)}", "1") }
+      tab.click("Save")
+      expect tab.has_text(css("dialog"), reason) and statement_of(ann) == before
+      tab.click("Cancel")
+    }
+  })
+}
+
+test "an owner sees that the farmer saved their plan, and a farmhand can only look" with test_tabs {
+  play(() => {
+    (farmer, ann, (hal, _)) = (open_farm(1_000), owner_with("ann", 50), invited("hal", :farmhand))
+    _ = farmer.send(saving(ann, plan_of("02-20", 5, 7)))
+    tab = ann.open_tab("/")
+    expect tab.is_visible("Saved by Farmer on Mar 1.")
+    expect not tab.received_text().contains("farmer@example.com")
+
+    hals = hal.open_tab("/owners/{id_of(ann)}")
+    expect hals.texts(css("#plan li"))
+      == ["At home on Feb 20 5 bales", "From Feb 20 7 bales a week"]
+    expect hals.is_visible("Saved by Farmer (farmer@example.com) on Mar 1.")
+    expect hals.count(css("#plan button")) == 0
+  })
+}
+
+test "the farmer's open form is refused once its owner saves, and then keeps her count"
+    with test_tabs {
+  play(() => {
+    (farmer, ann) = (open_farm(1_000), planner("ann", 50, 10))
+    (tab, anns) = (farmer.open_tab("/owners/{id_of(ann)}"), ann.open_tab("/"))
+    for each_tab in [copy tab, copy anns] { each_tab.click("Change the plan") }
+    types_first = each(false, true)
+    if types_first { tab.type("Bales fed a week", "14") }
+    if each(false, true) { tab.set_network(:late_request(2s)) }
+    anns.type("Bales at home", "20")
+    anns.click("Save")
+    wait(each(0s, 5s))
+
+    if not types_first { tab.type("Bales fed a week", "14") }
+    tab.click("Save")
+    wait(10s)
+    expect tab.has_text(css("dialog"), "this has changed since you")
+    expect plan_for(ann) == plan_of("03-01", 20, 7)
+
+    tab.click("Save")
+    wait(10s)
+    expect plan_for(ann) == plan_of("03-01", 20, 14)
   })
 }

@@ -9,6 +9,7 @@ import ./forecast_card { ForecastCard }
 import ./layout { Shell }
 import ./load_forms { RecordButton, RequestButton }
 import ./load_rows { LoadRow }
+import ./plan_panel { PlanPanel }
 import ./reservation_forms { FirstReservation, ReservationPanel }
 import ./season_forms { NoSeason }
 import ./words
@@ -55,6 +56,7 @@ pub view Hay(title: Str, statement: Statement, season: Overview) {
     <ReservationFigures statement={statement}/>
     <div class="columns uneven">
       <Loads statement={statement} today={season.today}/>
+      <PlanPanel planning={statement.planning} season={season}/>
       <ReservationPanel statement={statement} season={season}/>
     </div>
   }

@@ -11,7 +11,7 @@ import ../../src/account { Contact }
 import ../../src/loads { Ticket, Trail, UndonePickup }
 import ../../src/records { Pickup }
 import ./load_forms { PickupFields }
-import ./parts { Address, DialogButtons, FormDialog }
+import ./parts { Address, DialogButtons, FormDialog, Handler }
 import ./words
 
 // `owner` is for the farm's lists, where collected loads are under a heading and need no badge.
@@ -57,12 +57,6 @@ pub view UndoRecord(undone: UndonePickup) {
     if undone.marked_by is some(marker) { ", which " <Handler contact={marker}/> " had marked" }
     "."
   </small>
-}
-
-// Without the bdi, a name could turn the rest of its sentence backward.
-view Handler(contact: Contact) {
-  <bdi>{contact.name}</bdi>
-  if contact.email is some(email) { " ({email})" }
 }
 
 view StatusBadge(load: Ticket, today: Date) {

@@ -38,3 +38,9 @@ pub view BalesField(label: Str = "Bales", suggested: Int = 0) {
 pub view Address(contact: Contact) {
   if contact.email is some(email) { <small class="address">{email}</small> }
 }
+
+// Without the bdi, a name could turn the rest of its sentence backward.
+pub view Handler(contact: Contact) {
+  <bdi>{contact.name}</bdi>
+  if contact.email is some(email) { " ({email})" }
+}

@@ -30,7 +30,9 @@ pub fn free(season: Overview) -> Text {
 
 pub fn per_week(rate: Pace) -> F64 { 7.0 * F64(rate.bales) / F64(rate.days) }
 
-pub fn pace(rate: Pace) -> Text {
-  count = locale.number(per_week(rate), max_decimals: 1)
+pub fn pace(rate: Pace) -> Text { weekly(per_week(rate)) }
+
+pub fn weekly(rate: F64) -> Text {
+  count = locale.number(rate, max_decimals: 1)
   if count == "1" { "1 bale a week" } else { "{count} bales a week" }
 }
