@@ -138,6 +138,10 @@ pub fn Load.pickup(self) -> Pickup? {
   if @status is :collected(pickup) { pickup } else { none }
 }
 
+pub fn Load.planned_pickup(self) -> Pickup? {
+  if @status is :waiting { Pickup { day: @due_on, bales: @bales } } else { none }
+}
+
 pub fn Load.collected(self) -> Count {
   if @status is :collected(pickup) { pickup.bales } else { 0 }
 }

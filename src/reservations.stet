@@ -9,6 +9,7 @@ import ./access { Addresses, Caller }
 import ./account { Contact }
 import ./forecast { Forecast }
 import ./loads { Ticket, Trail }
+import ./plan_forecast { PlanForecast }
 import ./plans { Planning }
 import ./records { Adjustment, Reservation, Season }
 import ./state { database, State }
@@ -34,7 +35,8 @@ pub data Statement {
   loads: List<Ticket>,
   trails: Map<Text, Trail>,  // by load id
   planning: Planning,
-  forecast: Forecast?,
+  forecast: Forecast?,  // by the loads. If there's one by the plan, this only gives their pace.
+  by_plan: PlanForecast?,
   may_change: Bool,
   may_collect: Bool,
 }
@@ -72,6 +74,7 @@ pub fn read_statement(
     trails: Map.of(tickets, ticket => (ticket.id, loads.trail(db, caller, addresses, ticket))),
     planning: plans.planning(db, caller, addresses, id),
     forecast: forecast_for(db, caller, id, now),
+    by_plan: plan_forecast_for(db, caller, id, now),
     may_change: caller.may(:change_reservation, id),
     may_collect: caller.may(:collect, id),
   }
@@ -83,6 +86,21 @@ pub fn forecast_for(db: State, caller: Caller, owner_id: Str, now: Moment) -> Fo
   own_loads = access.loads(db, caller, db.season_number, owner_id)
   pickups = own_loads.values().filter_map(load => load.pickup())
   forecast.project(reservation.reserved, pickups, season.today(now), season.terms.ends_on)
+}
+
+pub fn plan_forecast_for(db: State, caller: Caller, owner_id: Str, now: Moment) -> PlanForecast? {
+  saved = try access.plan(db, caller, owner_id, :see_hay)
+  season = try db.seasons.get(db.season_number)
+  reservation = access.reservation(db, caller, owner_id, :see_hay)
+  own_loads = access.loads(db, caller, db.season_number, owner_id).values()
+  plan_forecast.project(
+    saved.plan,
+    reservation.reserved - reservation.collected,
+    own_loads.filter_map(load => load.pickup()),
+    own_loads.filter_map(load => load.planned_pickup()),
+    season.today(now),
+    season.terms.ends_on,
+  )
 }
 
 // Changes take effect one at a time, so of two owners who claim the same bales, the second is told
