@@ -1,6 +1,13 @@
-import ./plans { plan_of }
-import ./records { RateChange }
-import ./seasons { day }
+import test_tabs { BrowserTab, css }
+import server/scenarios { TestClient, wait }
+import ./forecast { staying_away }
+import ./loads { canceling, id_of, recording, requesting, undoing }
+import ./main { play }
+import ./people { invited }
+import ./plans { end_season_on, plan_of, planner, removing, saving }
+import ./records { RateChange, Terms }
+import ./reservations { owner_with, releasing, reserving, statement_of }
+import ./seasons { day, open_farm }
 
 fn loads_of(loads: [(Str, Int)]) -> List<Pickup> {
   loads.map(((date, bales)) => Pickup { day: day("2027-{date}"), bales })
@@ -169,4 +176,163 @@ test "a plan's forecast agrees with feeding day by day, and following it leaves 
   expect forecast.parts_left * 10 == all_hay
   expect advised >= 0 and first_hungry_day(plan, advised, [], days) is none
   expect first_hungry_day(plan, advised - 700, [], days) is not none
+}
+
+// ## Through the page
+
+// The verdict, the bales at home and the next load, once the tab has caught up.
+fn gist(tab: BrowserTab) -> List<Text> {
+  wait(3s)
+  tab.texts(css("#forecast h2, #at-home p"))
+}
+
+// Returns an owner who has reserved 130, and collected 120 on three Saturdays.
+pub fn filling_the_loft(farmer: TestClient, name: Str) -> TestClient {
+  owner = owner_with(name, 130)
+  for date in ["06", "13", "20"] { farmer.send(recording(owner, 40, "2027-02-{date}")) }
+  owner
+}
+
+test "an owner who filled her loft has bales to spare by her plan" with scenarios, test_tabs {
+  play(() => {
+    ann = filling_the_loft(open_farm(1_000), "ann")
+    tab = ann.open_tab("/")
+    expect tab.has_text(css("#forecast"), "another 309 bales")
+    expect tab.attribute("make a feeding plan", "href") == "#plan"
+
+    tab.click("Make a plan")
+    tab.type("Counted on", "2027-02-06")
+    tab.type("Bales at home", "0")
+    tab.type("Bales fed a week", "7")
+    tab.click("Save")
+    expect gist(tab) == ["46 bales to spare", "97 bales at home today", "No other load is needed."]
+    expect tab.is_visible("By the feeding plan, the hay lasts through Apr 30.")
+    expect tab.is_visible("The loads so far come to 36.5 bales a week.")
+    expect tab.texts(css("#forecast button")) == ["Release 10 bales"]
+    expect tab.count(css("#earlier-pace, #ran-out, #forecast a")) == 0
+
+    tab.click("Remove")
+    tab.click("Remove the plan")
+    expect tab.has_text(css("#forecast"), "another 309 bales")
+    expect tab.count(css("#earlier-pace")) == 1
+  })
+}
+
+// Returns an owner who has reserved 100, has 10 at home, and will feed 101.5.
+pub fn changing_diet(name: Str) -> TestClient {
+  owner = owner_with(name, 100)
+  _ = owner.send(saving(owner, plan_of("03-01", 10, 7, [("04-16", 3.5), ("03-15", 17.5)])))
+  owner
+}
+
+test "a plan gives a forecast with no loads, which follows the season's end"
+    with scenarios, test_tabs {
+  play(() => {
+    (farmer, bo) = (open_farm(1_000), changing_diet("bo"))
+    tab = bo.open_tab("/")
+    expect gist(tab) == ["8 bales to spare", "10 bales at home today", "Next load needed by Mar 11"]
+    expect not tab.has_text(css("#forecast"), "The loads so far")
+    for (last_day, spare) in [("05-10", 3), ("03-31", 53), ("04-30", 8)] {
+      end_season_on(farmer, "2027-{last_day}")
+      expect gist(tab)[0] == "{spare} bales to spare"
+    }
+
+    tab.click("Release 8 bales")
+    tab.click("Release")
+    expect gist(tab)[0] == "Just enough"
+    bo.send(releasing(bo, 1))
+    expect gist(tab)[0] == "Runs out on Apr 30"
+    expect tab.is_visible(
+      "By the feeding plan, it would take another 1 bale to get through Apr 30."
+    )
+
+    tab.click("Reserve 1 bale")
+    tab.click("Reserve")
+    expect gist(tab)[0] == "Just enough"
+  })
+}
+
+test "an owner is told when the hay at home ran out, even after more has come"
+    with scenarios, test_tabs {
+  play(() => {
+    cy = staying_away(open_farm(1_000), "cy", 40)
+    _ = cy.send(saving(cy, plan_of("01-01", 0, 14)))
+    (tab, warning) =
+      (cy.open_tab("/"), "By this plan, the hay at home ran out on Jan 21. Count it again.")
+    expect gist(tab) == ["Runs out about now", "0 bales at home today", "Next load needed by Mar 1"]
+    expect tab.texts(css("#forecast button")) == ["Reserve 122 bales"]
+    expect tab.is_visible(warning) and tab.count(css("#earlier-pace")) == 0
+
+    cy.send(reserving(cy, 30))
+    invited("hal", :farmhand).0.send(recording(cy, 30, "2027-02-27"))
+    expect gist(tab)
+      == ["Runs out on Mar 14", "26 bales at home today", "Next load needed by Mar 14"]
+    expect tab.texts(css("#forecast button")) == ["Reserve 96 bales"] and tab.is_visible(warning)
+  })
+}
+
+// Returns an owner who has 22.5 bales at home, 15 of them from her newest load, and is 4 short.
+pub fn counted_last_week(farmer: TestClient, name: Str) -> TestClient {
+  owner = owner_with(name, 100)
+  farmer.send(recording(owner, 20, "2027-02-19"))
+  farmer.send(recording(owner, 15, "2027-02-22"))
+  _ = owner.send(saving(owner, plan_of("02-22", 18, 10.5)))
+  owner
+}
+
+fn expect_four_short(tab: BrowserTab, at_home: Int, next_load: Str) {
+  expect gist(tab)
+    == ["Runs out on Apr 28", "{at_home} bales at home today", "Next load needed by {next_load}"]
+  expect tab.texts(css("#forecast button")) == ["Reserve 4 bales"]
+}
+
+test "the next load goes by the hay at home and the waiting loads" with scenarios, test_tabs {
+  play(() => {
+    di = counted_last_week(open_farm(1_000), "di")
+    tab = di.open_tab("/")
+    expect_four_short(tab, 22, "Mar 16")
+    invited("hal", :farmhand).0.send(undoing(di))
+    expect_four_short(tab, 7, "Mar 16")
+    di.send(canceling(di))
+    expect_four_short(tab, 7, "Mar 6")
+    _ = di.send(requesting(di, 10, "2027-03-07"))
+    expect_four_short(tab, 7, "Mar 6")
+    di.send(canceling(di))
+    _ = di.send(requesting(di, 10, "2027-03-06"))
+    expect_four_short(tab, 7, "Mar 12")
+  })
+}
+
+test "an owner who has released everything still has a forecast by their plan"
+    with scenarios, test_tabs {
+  play(() => {
+    _ = open_farm(1_000)
+    ed = planner("ed", 50, 6)
+    ed.send(releasing(ed, 50))
+    tab = ed.open_tab("/")
+    expect gist(tab)[0] == "Runs out on Mar 7"
+    expect tab.texts(css("#forecast button")) == ["Reserve 55 bales"]
+
+    _ = ed.send(saving(ed, plan_of("03-01", 6, 0)))
+    expect gist(tab) == ["6 bales to spare", "6 bales at home today", "No other load is needed."]
+    expect tab.count(css("#forecast button")) == 0
+  })
+}
+
+test "a plan gives no forecast after its season" with scenarios, test_tabs {
+  play(() => {
+    (farmer, gus) = (open_farm(1_000, "2027-03-01"), planner("gus", 50, 0))
+    expect statement_of(gus).by_plan?.outlook == Outlook.lasts(49)
+    wait(24h)
+    tab = gus.open_tab("/")
+    expect tab.count(css("#forecast, #plan button")) == 0 and tab.count(css("#plan li")) == 2
+
+    farmer.send(Server.seasons.open("UTC", 1_000, Terms { ends_on: day("2027-04-30"), notice: "" }))
+    gus.send(reserving(gus, 50))
+    expect gist(tab) == ["Too early to tell"] and tab.is_visible("There's no plan.")
+    expect tab.is_visible("make a feeding plan")
+    expect not invited("hal", :farmhand).0
+      .open_tab("/owners/{id_of(gus)}")
+      .is_visible("make a feeding plan")
+  })
 }

@@ -209,7 +209,8 @@ fn add_change(tab: BrowserTab, from: Str, rate: Str) {
 test "an owner makes a plan, changes it and removes it" with test_tabs {
   play(() => {
     _ = open_farm(1_000)
-    tab = owner_with("bo", 100).open_tab("/")
+    bo = owner_with("bo", 100)
+    var tab = bo.open_tab("/")
     tab.click("Make a plan")
     expect tab.value("Counted on") == "2027-03-01"
     tab.type("Bales at home", "10")
@@ -226,7 +227,9 @@ test "an owner makes a plan, changes it and removes it" with test_tabs {
       "From May 1, 2027 After the season's end 0 bales a week",
     ]
 
+    tab.close()
     wait(24h)
+    tab = bo.open_tab("/")
     tab.click("Change the plan")
     tab.click("Remove change 1")
     tab.click("Save")

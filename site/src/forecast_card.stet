@@ -1,6 +1,7 @@
 // Whether an owner's hay will last, and what they can do about it.
 import icons { Icon }
-import ../../src/forecast { Forecast, Shortfall }
+import ../../src/forecast { Outlook, Shortfall }
+import ../../src/plan_forecast { PlanForecast }
 import ../../src/reservations { Statement }
 import ../../src/seasons { Overview }
 import ./forecast_chart { ForecastChart }
@@ -9,13 +10,25 @@ import ./words
 
 pub view ForecastCard(statement: Statement, season: Overview) {
   <div class="card forecast" id="forecast">
-    if statement.forecast is some(forecast) {
+    if statement.by_plan is some(forecast) {
       <div class="stack verdict">
-        <Verdict forecast={forecast} season={season}/>
+        <Verdict outlook={forecast.outlook} basis="By the feeding plan" hay="the hay" season={season}/>
+        <HayAtHome forecast={forecast}/>
+        if statement.forecast is some(by_loads) {
+          <p class="muted">"The loads so far come to {words.pace(by_loads.pace)}."</p>
+        }
+        if statement.may_change {
+          <Remedy outlook={forecast.outlook} statement={statement} season={season}/>
+        }
+      </div>
+    } else if statement.forecast is some(forecast) {
+      <div class="stack verdict">
+        <Verdict outlook={forecast.outlook} basis="At {words.pace(forecast.pace)}" hay="the reservation" season={season}/>
         if forecast.at_earlier_pace is some(earlier) { <EarlierPace shortfall={earlier}/> }
         if statement.may_change {
-          <Remedy forecast={forecast} statement={statement} season={season}/>
+          <Remedy outlook={forecast.outlook} statement={statement} season={season}/>
         }
+        if statement.planning.may_change { <PlanInvitation/> }
       </div>
       <ForecastChart forecast={forecast} statement={statement} season={season}/>
     } else {
@@ -25,21 +38,29 @@ pub view ForecastCard(statement: Statement, season: Overview) {
         <p class="muted">
           "The forecast starts once a load is collected a week or more after the first. If loads are only a day or two apart, it can take two days longer."
         </p>
+        if statement.planning.may_change { <PlanInvitation/> }
       </div>
     }
   </div>
 }
 
-view Verdict(forecast: Forecast, season: Overview) {
-  (pace, last_day) = (words.pace(forecast.pace), words.day(season.terms.ends_on))
+view PlanInvitation() {
+  <p class="muted">
+    "For a forecast from what the horses eat, " <a href="#plan">"make a feeding plan"</a> "."
+  </p>
+}
 
-  match forecast.outlook {
+// `basis` says what the forecast goes by, and `hay` what it counts.
+view Verdict(outlook: Outlook, basis: Str, hay: Str, season: Overview) {
+  last_day = words.day(season.terms.ends_on)
+
+  match outlook {
     :lasts(spare) => {
       <p class="topic success"><Icon name={icons.sprout}/>"Lasts until spring"</p>
       <h2>
         if spare == 0 { "Just enough" } else { "{words.bales(spare)} to spare" }
       </h2>
-      <p class="muted">"At {pace}, the reservation lasts through {last_day}."</p>
+      <p class="muted">"{basis}, {hay} lasts through {last_day}."</p>
     }
     :runs_out(on, short) => {
       <p class="topic danger"><Icon name={icons.snowflake}/>"Won't last the season"</p>
@@ -47,9 +68,29 @@ view Verdict(forecast: Forecast, season: Overview) {
         if on == season.today { "Runs out about now" } else { "Runs out on {words.day(on)}" }
       </h2>
       <p class="muted">
-        "At {pace}, it would take another {words.bales(short)} to get through {last_day}."
+        "{basis}, it would take another {words.bales(short)} to get through {last_day}."
       </p>
     }
+  }
+}
+
+view HayAtHome(forecast: PlanForecast) {
+  <div id="at-home">
+    <p>"{words.bales(forecast.at_home)} at home today"</p>
+    <p>
+      <strong>
+        if forecast.next_load_by is some(day) {
+          "Next load needed by {words.day(day)}"
+        } else {
+          "No other load is needed."
+        }
+      </strong>
+    </p>
+  </div>
+  if forecast.ran_out_on is some(day) {
+    <p class="warning" id="ran-out">
+      "By this plan, the hay at home ran out on {words.day(day)}. Count it again."
+    </p>
   }
 }
 
@@ -61,11 +102,13 @@ view EarlierPace(shortfall: Shortfall) {
   </p>
 }
 
-view Remedy(forecast: Forecast, statement: Statement, season: Overview) {
-  match forecast.outlook {
+view Remedy(outlook: Outlook, statement: Statement, season: Overview) {
+  match outlook {
     :lasts(spare) => {
       count = min(spare, statement.unrequested)
-      if count < spare {
+      if count < spare and statement.by_plan is not none {
+        <p class="muted">"Bales that are at home or have been requested can't be released."</p>
+      } else if count < spare {
         <p class="muted">"Bales that have been requested or collected can't be released."</p>
       } else if count > 0 {
         <p class="muted">"Keep a few in case of a late cold snap."</p>

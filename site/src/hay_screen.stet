@@ -50,7 +50,7 @@ pub view Hay(title: Str, statement: Statement, season: Overview) {
   if statement.history.is_empty() {
     <FirstReservation statement={statement} season={season}/>
   } else {
-    if not season.has_ended and statement.holding.reserved > 0 {
+    if statement.by_plan is not none or (not season.has_ended and statement.holding.reserved > 0) {
       <ForecastCard statement={statement} season={season}/>
     }
     <ReservationFigures statement={statement}/>
