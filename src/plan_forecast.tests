@@ -336,3 +336,30 @@ test "a plan gives no forecast after its season" with scenarios, test_tabs {
       .is_visible("make a feeding plan")
   })
 }
+
+test "a plan's chart starts today, and bends at each change until the hay or the season ends"
+    with scenarios, test_tabs {
+  play(() => {
+    _ = open_farm(1_000, "2027-04-19")  // That's 50 days.
+    bo = owner_with("bo", 90)
+    tab = bo.open_tab("/")
+    changes: [(Str, Rate)] = [("04-10", 3.5), ("04-20", 70), ("03-11", 14), ("02-28", 7)]
+    _ = bo.send(saving(bo, plan_of("02-27", 11, 0, changes)))
+    wait(3s)
+    expect tab.attribute(css(".pace"), "points") == "0,0 20,10 80,70 100,75"
+    expect tab.texts(css(".plot text")) == ["0", "50", "100", "Mar 1", "Apr", "Apr 19", "Today"]
+    expect tab.count(css(".gap")) == 0
+
+    bo.send(releasing(bo, 50))
+    wait(3s)
+    expect tab.attribute(css(".pace"), "points") == "0,0 20,20 60,100"
+    expect tab.attribute(css(".gap"), "width") == "40%"
+
+    bo.send(releasing(bo, 40))
+    for (rate, points) in [(Rate(0), "0,100 100,100"), (Rate(7), "0,100 0,100")] {
+      _ = bo.send(saving(bo, plan_of("03-01", 0, rate)))
+      wait(3s)
+      expect tab.attribute(css(".pace"), "points") == points
+    }
+  })
+}

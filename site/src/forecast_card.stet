@@ -4,15 +4,20 @@ import ../../src/forecast { Outlook, Shortfall }
 import ../../src/plan_forecast { PlanForecast }
 import ../../src/reservations { Statement }
 import ../../src/seasons { Overview }
-import ./forecast_chart { ForecastChart }
+import ./forecast_chart { ForecastChart, PlanChart }
 import ./reservation_forms { ChangeButton }
 import ./words
 
 pub view ForecastCard(statement: Statement, season: Overview) {
   <div class="card forecast" id="forecast">
-    if statement.by_plan is some(forecast) {
+    if statement.by_plan is some(forecast) and statement.planning.plan is some(plan) {
       <div class="stack verdict">
-        <Verdict outlook={forecast.outlook} basis="By the feeding plan" hay="the hay" season={season}/>
+        <Verdict
+          outlook={forecast.outlook}
+          basis="By the feeding plan"
+          hay="the hay"
+          season={season}
+        />
         <HayAtHome forecast={forecast}/>
         if statement.forecast is some(by_loads) {
           <p class="muted">"The loads so far come to {words.pace(by_loads.pace)}."</p>
@@ -21,9 +26,15 @@ pub view ForecastCard(statement: Statement, season: Overview) {
           <Remedy outlook={forecast.outlook} statement={statement} season={season}/>
         }
       </div>
+      <PlanChart forecast={forecast} plan={plan} season={season}/>
     } else if statement.forecast is some(forecast) {
       <div class="stack verdict">
-        <Verdict outlook={forecast.outlook} basis="At {words.pace(forecast.pace)}" hay="the reservation" season={season}/>
+        <Verdict
+          outlook={forecast.outlook}
+          basis="At {words.pace(forecast.pace)}"
+          hay="the reservation"
+          season={season}
+        />
         if forecast.at_earlier_pace is some(earlier) { <EarlierPace shortfall={earlier}/> }
         if statement.may_change {
           <Remedy outlook={forecast.outlook} statement={statement} season={season}/>

@@ -7,6 +7,8 @@ text { fill: var(--muted-foreground) }
 .in-barn { fill: var(--bales-reserved); opacity: 0.7 }
 .gap { fill: var(--destructive); opacity: 0.1 }
 .pace { stroke: var(--foreground); stroke-width: 2; stroke-dasharray: 5 5 }
+.stretched { overflow: visible }
+polyline { fill: none; vector-effect: non-scaling-stroke }
 .outcome { fill: var(--success-mark); stroke: var(--card); stroke-width: 2 }
 .outcome.short { fill: var(--destructive) }
 

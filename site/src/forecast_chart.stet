@@ -1,22 +1,29 @@
 // A reservation going down over the season. The steps are the loads that were collected, and the
-// slope is the owner's pace.
+// slope is the owner's pace. With a plan, it's all the hay that's left to feed from today.
 import locale
 import time { Date }
+import ../../share/counts { parts_per_bale }
 import ../../src/forecast { Forecast }
 import ../../src/loads { Ticket }
+import ../../src/plan_forecast { PlanForecast }
+import ../../src/records { Plan }
 import ../../src/reservations { Statement }
 import ../../src/seasons { Overview }
 import ./words
 
 // Places are percentages of the plot, so that it can stretch to any width while its text doesn't.
-data Scale { since: Date, ends_on: Date, reserved: Int }
+data Scale { since: Date, ends_on: Date, top: Int }
 
 // The start of a day. The plot ends when the season's last day does.
 fn Scale.x(self, day: Date) -> F64 {
   percent(time.days_between(@since, day), time.days_between(@since, @ends_on) + 1)
 }
 
-fn Scale.y(self, bales: Int) -> F64 { percent(@reserved - bales, @reserved) }
+fn Scale.y(self, bales: Int) -> F64 { percent(@top - bales, @top) }
+
+fn Scale.y_of_parts(self, parts: Int) -> F64 {
+  percent(@top * parts_per_bale - parts, @top * parts_per_bale)
+}
 
 fn percent(part: Int, whole: Int) -> F64 { (1000.0 * F64(part) / F64(whole)).round() / 10.0 }
 
@@ -24,7 +31,7 @@ pub view ForecastChart(forecast: Forecast, statement: Statement, season: Overvie
   scale = Scale {
     since: forecast.since,
     ends_on: season.terms.ends_on,
-    reserved: statement.holding.reserved,
+    top: statement.holding.reserved,
   }
 
   <figure>
@@ -51,7 +58,7 @@ pub view ForecastChart(forecast: Forecast, statement: Statement, season: Overvie
 
 // The outline of the bales that were still in the barn on each day until today.
 fn staircase(scale: Scale, loads: [Ticket], today: Date) -> Text {
-  var outline = "M0 100 V0", left = scale.reserved
+  var outline = "M0 100 V0", left = scale.top
   for load in loads.filter(it => it.status is :collected(_)).sorted_by(it => it.day) {
     left -= load.bales
     outline.add(" H{scale.x(load.day)} V{scale.y(left)}")
@@ -75,8 +82,60 @@ view PaceLine(scale: Scale, forecast: Forecast) {
   <circle class="outcome" class.short={is_short} cx="{x}%" cy="{y}%" r="6"/>
 }
 
+pub view PlanChart(forecast: PlanForecast, plan: Plan, season: Overview) {
+  // The axis has three different numbers, even if there's no hay.
+  top = max(forecast.parts_left.ceil_div(parts_per_bale), 2)
+  scale = Scale { since: season.today, ends_on: season.terms.ends_on, top }
+  corners = corners_of(scale, forecast, plan)
+  (x, y) = corners.last() else never
+  is_short = forecast.outlook is :runs_out(_, _)
+
+  <figure>
+    <svg
+      class="plot"
+      role="img"
+      aria-label="Bales left to feed, from today to the end of the season"
+    >
+      <Axes scale={scale}/>
+      <text x="0" y="-8">"Today"</text>
+      if is_short {
+        <rect class="gap" x="{x}%" width="{100.0 - x}%" height="100%"/>
+      }
+      <svg class="stretched" viewBox="0 0 100 100" preserveAspectRatio="none">
+        <polyline class="pace" points={corners.map(it => "{it.0},{it.1}").join(" ")}/>
+      </svg>
+      <circle class="outcome" class.short={is_short} cx="{x}%" cy="{y}%" r="6"/>
+    </svg>
+    <figcaption>
+      <span><span class="key-line"></span>"Left to feed by the plan, at home and in the barn"</span>
+    </figcaption>
+  </figure>
+}
+
+// The line starts today, bends at each change, and ends with the season or the hay.
+fn corners_of(scale: Scale, forecast: PlanForecast, plan: Plan) -> List<(F64, F64)> {
+  last_day = if forecast.outlook is :runs_out(on, _) { on } else { scale.ends_on }
+  var since = scale.since, parts = forecast.parts_left, rate = forecast.rate
+  var corners: List<(F64, F64)> = [(0.0, scale.y_of_parts(parts))]
+  for change in plan.changes
+      .filter(it => scale.since < it.day <= last_day)
+      .sorted_by(it => it.day) {
+    parts -= rate.units * time.days_between(since, change.day)
+    (since, rate) = (change.day, change.rate)
+    corners.push((scale.x(since), scale.y_of_parts(parts)))
+  }
+
+  corners.push(match forecast.outlook {
+    :lasts(_) =>
+      (100.0, scale.y_of_parts(parts - rate.units * (time.days_between(since, last_day) + 1)))
+    :runs_out(on, _) => (scale.x(on), 100.0)
+  })
+
+  corners
+}
+
 view Axes(scale: Scale) {
-  for i, bales in [0, scale.reserved / 2, scale.reserved] key i {
+  for i, bales in [0, scale.top / 2, scale.top] key i {
     y = scale.y(bales)
     <line class="rule" x1="0" x2="100%" y1="{y}%" y2="{y}%"/>
     <text x="-8" y="{y}%" dy="4" text-anchor="end">{bales.with_commas()}</text>
