@@ -6,6 +6,7 @@ import ./access { Addresses, Caller }
 import ./account { Contact }
 import ./forecast { Forecast }
 import ./loads { Ticket, UndonePickup }
+import ./plan_forecast { PlanForecast }
 import ./reservations
 import ./state { database, State }
 
@@ -16,7 +17,8 @@ pub data Entry {
   collected: Int,
   requested: Int,
   unrequested: Int,
-  forecast: Forecast?,
+  forecast: Forecast?,  // by the loads, and only for an owner who has no plan
+  by_plan: PlanForecast?,
 }
 
 export query entries(user: User, request: Request, now: Now) -> List<Entry> {
@@ -26,14 +28,18 @@ export query entries(user: User, request: Request, now: Now) -> List<Entry> {
 
 pub fn read_entries(user: User, db: State, addresses: Addresses, now: Now) -> List<Entry> {
   caller = access.viewer(user)
-  access.all_reservations(db, caller, db.season_number).map((id, reservation) => Entry {
-    id,
-    owner: Contact(db, addresses, id),
-    reserved: reservation.reserved,
-    collected: reservation.collected,
-    requested: reservation.requested,
-    unrequested: reservation.unrequested(),
-    forecast: reservations.forecast_for(db, caller, id, now),
+  access.all_reservations(db, caller, db.season_number).map((id, reservation) => {
+    by_plan = reservations.plan_forecast_for(db, caller, id, now)
+    Entry {
+      id,
+      owner: Contact(db, addresses, id),
+      reserved: reservation.reserved,
+      collected: reservation.collected,
+      requested: reservation.requested,
+      unrequested: reservation.unrequested(),
+      forecast: if by_plan is none { reservations.forecast_for(db, caller, id, now) } else { none },
+      by_plan,
+    }
   })
 }
 

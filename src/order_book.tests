@@ -6,6 +6,8 @@ import ./forecast { feeding_one_a_day, overstocked, staying_away }
 import ./loads { id_of, recording, requesting, undoing }
 import ./main { play }
 import ./people { invited }
+import ./plan_forecast { filling_the_loft }
+import ./plans { plan_of, removing, saving }
 import ./reservations { owner_with, releasing, statement_of }
 import ./seasons { open_farm, refusal }
 
@@ -114,6 +116,26 @@ test "the bales to spare leave out any that can't be released" with test_tabs {
   })
 }
 
+test "a row goes by its owner's plan, and so do the totals" with test_tabs {
+  play(() => {
+    farmer = open_farm(1_000)
+    (ann, bo) = (filling_the_loft(farmer, "ann"), owner_with("bo", 20))
+    _ = ann.send(saving(ann, plan_of("02-06", 0, 7)))
+    _ = bo.send(saving(bo, plan_of("02-28", 2, 7, [("03-02", 14), ("03-01", 3.5)])))
+    tab = farmer.open_tab("/owners")
+    expect tab.texts(css(".stats dd")) == ["100", "1 owner", "10", "1 owner", "850"]
+    expect tab.texts(css("tbody tr")) == [
+      "bo bo@example.com 20 0 0 20 Plan 3.5 100 short Mar 12",
+      "ann ann@example.com 130 120 0 10 Plan 7.0 46 to spare",
+    ]
+
+    ann.send(removing(ann))
+    wait(3s)
+    expect tab.texts(css(".stats dd")) == ["409", "2 owners", "0", "0 owners", "850"]
+    expect tab.texts(css("tbody tr"))[0] == "ann ann@example.com 130 120 0 10 36.5 309 short Mar 2"
+  })
+}
+
 // The first load lasts 20 days, so the season takes five times as much.
 type FirstLoad = Int where 1 <= it <= 2
 type Few = Int where 0 <= it <= 9
@@ -202,7 +224,8 @@ test "a name of 100 letters leaves every column of the order book in view" with 
 test "the order book's columns stay in view on a tablet" with test_tabs {
   play(() => {
     farmer = open_farm(10_000)
-    _ = staying_away(farmer, "annabel.fairweather", 40)
+    ann = staying_away(farmer, "annabel.fairweather", 40)
+    _ = ann.send(saving(ann, plan_of("03-01", 5_000, 999.9)))
     rename(feeding_one_a_day(farmer, "cy", 9_000), "W".repeat(100))
     tab = farmer.open_tab("/owners")
     for width in [768, 769, 800, 900, 1024, 1088] {

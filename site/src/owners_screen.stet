@@ -52,6 +52,7 @@ data Row {
   collected: Int,
   requested: Int,
   unrequested: Int,
+  has_plan: Bool,
   per_week: F64?,
   spare: Int?,
   runs_out_on: Date?,
@@ -61,7 +62,11 @@ Row is fields.Fields
 
 fn Row.new(entry: Entry) -> Row {
   Entry { id, owner, reserved, collected, requested, unrequested, .. } = entry
-  outlook = entry.forecast?.outlook
+  (outlook, per_week) = match entry.by_plan {
+    some(it) => (some(it.outlook), some(F64(it.rate)))
+    none => (entry.forecast?.outlook, entry.forecast.map(it => words.per_week(it.pace)))
+  }
+
   Row {
     id,
     owner: owner.name,
@@ -70,7 +75,8 @@ fn Row.new(entry: Entry) -> Row {
     collected,
     requested,
     unrequested,
-    per_week: entry.forecast.map(it => words.per_week(it.pace)),
+    has_plan: entry.by_plan is not none,
+    per_week,
     spare: outlook.map(spare_bales),
     runs_out_on: if outlook is some(:runs_out(on, _)) { on } else { none },
   }
@@ -125,7 +131,10 @@ view OwnersTable(rows: List<Row>) {
           <a class="row-link" href="/owners/{row.id}">{row.owner}</a>
           if row.email is some(email) { <small class="address">{email}</small> }
         }
-        "per_week" => if row.per_week is some(bales) { {bales.to_fixed(1)} }
+        "per_week" => {
+          if row.has_plan { <span class="badge">"Plan"</span> " " }
+          if row.per_week is some(bales) { {bales.to_fixed(1)} }
+        }
         "spare" => if row.spare is some(spare) { <OutlookBadge spare={spare}/> }
         "runs_out_on" => if row.runs_out_on is some(day) { {words.day(day)} }
         else => "{@table.cell_text(row, field)}"
