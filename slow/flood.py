@@ -66,7 +66,8 @@ with tempfile.TemporaryDirectory() as folder:
                 break
         print(f"It took {accounts} accounts to save {saved} loads.")
 
-        assert farmer.call("order_book/pickups") == {"waiting": [], "collected": [], "undone": []}
+        pickups = farmer.call("order_book/pickups")
+        assert pickups == {"running_low": [], "waiting": [], "collected": [], "undone": []}
         assert len(farmer.get("/loads.csv").splitlines()) == 1
         entries = farmer.call("order_book/entries")
         assert len(entries) == accounts

@@ -69,9 +69,11 @@ pub fn standing_loads(db: State, caller: Caller, season: Int) -> List<Ticket> {
 
 pub data OwnersLoad { owner: Contact, load: Ticket, marked_by: Contact? = none }
 pub data OwnersUndo { owner_id: Text, owner: Contact, undo: UndonePickup }
+pub data LowOwner { key id: Text, owner: Contact, next_load_by: Date }
 
-// `waiting` has the soonest first, and the others have the latest first.
+// `running_low` and `waiting` have the soonest first, and the others have the latest first.
 pub data Pickups {
+  running_low: List<LowOwner>,
   waiting: List<OwnersLoad>,
   collected: List<OwnersLoad>,
   undone: List<OwnersUndo>,
@@ -80,12 +82,12 @@ pub data Pickups {
 // Older loads are on each owner's screen.
 const max_collected = 15
 
-export query pickups(user: User, request: Request) -> Pickups {
+export query pickups(user: User, request: Request, now: Now) -> Pickups {
   addresses = access.addresses(user)
-  database.read(request, db => read_pickups(user, db, addresses))
+  database.read(request, db => read_pickups(user, db, addresses, now))
 }
 
-pub fn read_pickups(user: User, db: State, addresses: Addresses) -> Pickups {
+pub fn read_pickups(user: User, db: State, addresses: Addresses, now: Now) -> Pickups {
   caller = access.viewer(user)
   var waiting = List<OwnersLoad>(), latest = List<Ticket>()
   for load in take standing_loads(db, caller, db.season_number) {
@@ -110,5 +112,20 @@ pub fn read_pickups(user: User, db: State, addresses: Addresses) -> Pickups {
     undo: UndonePickup(db, addresses, undo),
   })
 
-  Pickups { waiting, collected, undone }
+  Pickups { running_low: running_low(db, caller, addresses, now), waiting, collected, undone }
+}
+
+// An owner is running low if their next load is needed within this many days after today.
+const low_days = 6
+
+fn running_low(db: State, caller: Caller, addresses: Addresses, now: Moment) -> List<LowOwner> {
+  var found = List<LowOwner>()
+  for id, _ in access.all_reservations(db, caller, db.season_number) {
+    next_load_by = reservations.plan_forecast_for(db, caller, id, now)?.next_load_by else continue
+    if time.days_between(db.season().today(now), next_load_by) <= low_days {
+      found.push(LowOwner { id, owner: Contact(db, addresses, id), next_load_by })
+    }
+  }
+
+  found.sorted_by(low => (low.next_load_by, low.owner.email?.lower_ascii() else ""))
 }

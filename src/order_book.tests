@@ -3,11 +3,11 @@ import test_tabs { BrowserTab, css, in_row }
 import server/scenarios { TestClient, wait }
 import ./account
 import ./forecast { feeding_one_a_day, overstocked, staying_away }
-import ./loads { id_of, recording, requesting, undoing }
+import ./loads { canceling, id_of, recording, requesting, undoing }
 import ./main { play }
 import ./people { invited }
-import ./plan_forecast { filling_the_loft }
-import ./plans { plan_of, removing, saving }
+import ./plan_forecast { counted_last_week, filling_the_loft }
+import ./plans { plan_of, planner, removing, saving }
 import ./reservations { owner_with, releasing, statement_of }
 import ./seasons { open_farm, refusal }
 
@@ -178,6 +178,56 @@ test "the bales to spare are just those that owners can then give up" (stables: 
   })
 }
 
+// ## Running low
+
+fn listed_low(tab: BrowserTab) -> List<Text> {
+  wait(3s)
+  tab.texts(css("#running-low li"))
+}
+
+test "those who need a load within six days are running low, by day and then by address"
+    with test_tabs {
+  play(() => {
+    _ = open_farm(1_000)
+    tab = invited("hal", :farmhand).0.open_tab("/pickups")
+    expect tab.is_visible("No feeding plan needs another load within a week.")
+    _ = (planner("ed", 50, 6), planner("flo", 50, 7), planner("gus", 50, 0), owner_with("ivy", 50))
+    (gus, ed) =
+      ("gus gus@example.com Needs a load by Mar 1", "ed ed@example.com Needs a load by Mar 7")
+    expect listed_low(tab) == [gus, ed]
+
+    rename(planner("al", 50, 6), "Zed")
+    expect listed_low(tab) == [gus, "Zed al@example.com Needs a load by Mar 7", ed]
+    tab.click("gus")
+    expect tab.is_visible("Next load needed by Mar 1")
+  })
+}
+
+test "an owner is running low until a load is requested in time" with test_tabs {
+  play(() => {
+    farmer = open_farm(1_000)
+    (di, tab) = (counted_last_week(farmer, "di"), farmer.open_tab("/pickups"))
+    farmer.send(undoing(di))
+    expect listed_low(tab).is_empty()
+    di.send(canceling(di))
+    expect listed_low(tab) == ["di di@example.com Needs a load by Mar 6"]
+    _ = di.send(requesting(di, 10, "2027-03-07"))
+    expect listed_low(tab) == ["di di@example.com Needs a load by Mar 6"]
+    di.send(canceling(di))
+    _ = di.send(requesting(di, 10, "2027-03-06"))
+    expect listed_low(tab).is_empty()
+  })
+}
+
+test "nobody is running low once the season has ended" {
+  play(() => {
+    (farmer, _) = (open_farm(1_000, "2027-03-01"), planner("gus", 50, 0))
+    expect farmer.send(Server.order_book.pickups()).running_low.size == 1
+    wait(24h)
+    expect farmer.send(Server.order_book.pickups()).running_low.is_empty()
+  })
+}
+
 // ## Telling owners apart
 
 fn rename(person: TestClient, name: Str) {
@@ -254,6 +304,7 @@ test "wherever the farm picks out a person, it has their address, which no other
     (ann, cy) = (owner_with("ann", 40), owner_with("cy", 40))
     name = shared_names[each(0..shared_names.size)]
     for owner in [copy ann, copy cy] { handle_loads(hal, owner) }
+    _ = cy.send(saving(cy, plan_of("03-01", 0, 70)))
     for person in [copy ann, copy cy, copy hal] { rename(person, name) }
 
     for address in ["/pickups", "/owners", "/owners/{id_of(cy)}"] {
@@ -277,6 +328,7 @@ test "the longest names and addresses wrap on every screen, on a phone too" with
     cy = owner_with("w".repeat(64), 21)  // He'll run out, so every column has something.
     handle_loads(hal, cy)
     farmer.send(releasing(cy, 1))
+    _ = farmer.send(saving(cy, plan_of("03-01", 0, 70)))
     for person in [copy cy, copy hal, copy farmer] { rename(person, "W".repeat(100)) }
 
     (farms, owners) = (farmer.open_tab("/"), cy.open_tab("/"))
@@ -301,6 +353,7 @@ test "the longest names and addresses wrap on every screen, on a phone too" with
       farms.visit("/pickups")
       for line in [
         "#coming .address",
+        "#running-low .address",
         "#undone .undo",
         "#collected li:first-child small:last-child",
       ] {

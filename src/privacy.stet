@@ -22,7 +22,7 @@ fn ask(user: User, db: State, addresses: Addresses, now: Now, question: Question
   match question {
     :statement(owner_id) => _ = reservations.read_statement(user, db, addresses, now, owner_id)
     :order_book => _ = order_book.read_entries(user, db, addresses, now)
-    :pickups => _ = order_book.read_pickups(user, db, addresses)
+    :pickups => _ = order_book.read_pickups(user, db, addresses, now)
     :barn_summary => _ = barn.summary(user, db)
     :sheet(season) => _ = load_sheet.contents(user, db, season)
   }

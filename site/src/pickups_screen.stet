@@ -3,7 +3,7 @@ import locale
 import time { Date }
 import ../../src/account
 import ../../src/loads { Trail }
-import ../../src/order_book { OwnersLoad, OwnersUndo }
+import ../../src/order_book { LowOwner, OwnersLoad, OwnersUndo }
 import ../../src/seasons
 import ./layout { Shell }
 import ./load_rows { LoadRow, UndoRecord }
@@ -37,6 +37,7 @@ view PickupsScreen() at "/pickups" in Shell {
           loads={@pickups.waiting.filter(it => it.load.day > today)}
           today={today}
         />
+        <RunningLow owners={@pickups.running_low}/>
       </div>
       <section id="collected">
         <h2>"Latest collected"</h2>
@@ -63,6 +64,27 @@ view Waiting(title: Str, loads: [OwnersLoad], today: Date, ...div) {
       </p>
     </hgroup>
     if not loads.is_empty() { <LoadList loads={loads} today={today}/> }
+  </div>
+}
+
+view RunningLow(owners: [LowOwner]) {
+  <div class="card stack" id="running-low">
+    <h2>"Running low"</h2>
+    if owners.is_empty() {
+      <p class="muted">"No feeding plan needs another load within a week."</p>
+    } else {
+      <ul class="list">
+        for low in owners {
+          <li>
+            <div>
+              <a href="/owners/{low.id}">{low.owner.name}</a>
+              <Address contact={low.owner}/>
+            </div>
+            <span>"Needs a load by " <strong>{words.day(low.next_load_by)}</strong></span>
+          </li>
+        }
+      </ul>
+    }
   </div>
 }
 

@@ -92,6 +92,8 @@ view PlanDialog(planning: Planning, today: Date, on.close) {
   var has_begun = false
   var had_begun = false
   live decision = calls.deciding_on(planning.version)
+
+  // allow(unchecked-edit): The form's own Edit has the check then.
   live seen = if @had_begun { Seen.of(planning.version) } else { @decision.seen }
 
   task note_other_save {
