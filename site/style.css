@@ -50,6 +50,8 @@ fieldset[name=code] { display: contents }
 /* Two columns, of which the first matters more. */
 .uneven { --column-width: 20rem }
 .uneven > :first-child { flex-grow: 3 }
+.panels { --gap: 2.5rem }
+.panels > section { padding-top: 0.75rem; border-top: 2px solid var(--foreground) }
 .pickups { --column-width: 26rem }
 
 .people > li { gap: 0.75rem; align-items: center }

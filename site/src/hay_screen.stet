@@ -56,8 +56,10 @@ pub view Hay(title: Str, statement: Statement, season: Overview) {
     <ReservationFigures statement={statement}/>
     <div class="columns uneven">
       <Loads statement={statement} today={season.today}/>
-      <PlanPanel planning={statement.planning} season={season}/>
-      <ReservationPanel statement={statement} season={season}/>
+      <div class="stack panels">
+        <PlanPanel planning={statement.planning} season={season}/>
+        <ReservationPanel statement={statement} season={season}/>
+      </div>
     </div>
   }
 }
