@@ -93,6 +93,7 @@ fn hay_at_home(plan: Plan, pickups: [Pickup], today: DayNumber) -> (Int, Date?) 
 
   var parts = plan.at_home * parts_per_bale, ran_out_on: Date? = none
   for day in plan.counted_on.day_number()..today {
+    // Each variable holds the answer for the days before this one.
     invariant parts == in_the_morning(plan, pickups, day) and parts >= 0
     invariant is_first_past_gap(ran_out_on, plan, pickups, day)
 
@@ -124,7 +125,6 @@ fn outlook_for(plan: Plan, parts: Int, today: DayNumber, last: DayNumber) -> Out
     surplus -= parts_fed_on(plan, day)
   }
 
-  proof feed_only_grows(plan, today, last)
   match first_unfed_day(plan, parts, [], today, last) {
     none => :lasts(surplus / parts_per_bale)
     some(on) => :runs_out(on, (-surplus).ceil_div(parts_per_bale))

@@ -91,11 +91,3 @@ spec fn is_true_verdict(outlook: Outlook, plan: Plan, hay: Int, today: Int, last
       and is_first_gap(on, plan, hay, [], today, last)
   }
 }
-
-// Hay that lasts through a day has lasted through each one before it.
-proof fn feed_only_grows(plan: Plan, today: Int, last: Int) {
-  decreases last - today + 1
-  claim feeds_every_day(plan, feed_through(plan, today, last), today, last)
-
-  if last >= today { feed_only_grows(plan, today, last - 1) }
-}
