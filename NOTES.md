@@ -75,6 +75,7 @@
 - Anyone who has reserved this season may have one plan, even if they've released it all. The next season starts with none.
 - A plan has a count's day, the bales at home that morning before any pickup or feeding, and the bales fed a week from that day. The day is in the last six months whenever the plan is saved. The count is a whole number from 0 to 1,000,000, and a rate is from 0 to 999.9, to one decimal place.
 - It may have up to 12 changes, in any order, each a new rate from a different day after the count's. One after the season's end counts only if the end moves past it.
+- Moving the count's day to a change's day or past it is refused until that change is removed.
 - A plan shows who last saved it, and on what day. Saving or removing it from a screen that's out of date is refused. Earlier versions aren't kept.
 - Once the season has ended, a plan is still shown, but can't be saved or removed.
 

@@ -2,10 +2,12 @@
 
 A hay seller's order book, written in Stet.
 
-- **Horse owners** reserve a winter's bales and request them a load at a time. From their pace so far, they see the day that they'll run out or the bales that they'll have left, and can reserve more or release a surplus.
-- **The farmer** opens the season, keeps the barn's count, and sees who will run short. They and their **farmhands** mark loads collected, and can download any season's to bill from.
+- **Horse owners** reserve a winter's bales and request them a load at a time. From their feeding plan, or else their pace so far, they see the day that they'll run out or the bales that they'll have left, and can reserve more or release a surplus.
+- **The farmer** opens the season, keeps the barn's count, and sees who will run short and who needs a load soon. They and their **farmhands** mark loads collected, and can download any season's to bill from.
 
-A forecast only knows when hay left the barn. If an owner stays away, the loads can't tell whether they fed less or bought elsewhere. The forecast and its button take it that they fed less, so they may offer too few bales to reserve, or too many to release. A line under the forecast then says how many more the earlier pace would take.
+Without a plan, a forecast only knows when hay left the barn, so it takes filling a loft for feeding. If an owner stays away, the loads can't tell whether they fed less or bought elsewhere. The forecast and its button take it that they fed less, so they may offer too few bales to reserve, or too many to release. A line under the forecast then says how many more the earlier pace would take.
+
+A feeding plan says what an owner has at home and what they feed, and gives a forecast at once, with the day that the next load is needed. **A plan is only as good as its figures.** The app can't see a miscount, spoiled hay, hay bought elsewhere or a change of feed that nobody entered, so count again from time to time.
 
 NOTES.md has the rules, and who may do what.
 
@@ -31,21 +33,23 @@ Open http://127.0.0.1:8081, sign in with those as the farmer, and open a season.
 | A load that's marked collected saves who marked it. A pickup only leaves the bill with a record of its bales, its day, who had marked it and who undid it, and that record is never changed or removed | Proved for every mutation. The undo's own date, and that the screens show the records with the right names and in order, are only tested |
 | Someone who has been in any season's order book keeps a name | Proved for every mutation. Finding them in those books is only tested |
 | An owner can't add more than 1,000 loads, or 1,000 lines of history, in a season | The limit is proved for every mutation. That it's 1,000, and that the farm's screens still open after a flood of canceled loads, is only tested |
+| Only its owner or the farmer saves or removes a plan, which names whoever saved it last. Doing so changes no reservation, load, name or barn count | Proved for every mutation. That the download is then the same is only tested. So are the day that a plan was saved, its limits on dates, who may have one, and that a stale screen or an ended season is refused |
 | Only the farm sets someone else's name | Checked on every change, and not proved |
-| Owners can't see each other's hay | It's proved that an owner who asks for another's statement, the order book, the pickups, the barn's count or what goes in any season's download is refused by the function that reads it, in the same way whatever is saved. Queries can only open those rows through one function, which is proved to refuse all but their owner and the farm, and no mutation can file a row under another owner. That each of those refusals is passed on, and that an owner's own statement and the replies to mutations give no hint, is only tested |
+| Owners can't see each other's hay or plans | It's proved that an owner who asks for another's statement, which has their plan, or for the order book, the pickups, the barn's count or what goes in any season's download is refused by the function that reads it, in the same way whatever is saved. Queries can only open those rows through one function, which is proved to refuse all but their owner and the farm, and no mutation can file a row under another owner. That each of those refusals is passed on, and that an owner's own statement and the replies to mutations give no hint, is only tested |
 | An owner is shown nobody else's address | It's proved that the one function which gives addresses to statements, the order book, the pickups and the download gives an owner none. That no reply gets one another way is only tested |
-| A forecast is right | For any collected loads, in any order, it's proved that there's a forecast just when NOTES.md says, with the pace that it describes. Releasing the spare bales, or reserving the shortfall, leaves just enough at that pace. The day that hay runs out is the first without a full day's hay, and is neither in the past nor after the season. If the pace has slowed, the earlier one is given just when the uncollected bales won't cover it, with a count that's just enough. This takes it that the loads fit their reservation and none is dated after today. Finding an owner's loads, and today's date at the farm, are only tested |
+| A forecast by the loads is right | For any collected loads, in any order, it's proved that there's a forecast just when NOTES.md says, with the pace that it describes. Releasing the spare bales, or reserving the shortfall, leaves just enough at that pace. The day that hay runs out is the first without a full day's hay, and is neither in the past nor after the season. If the pace has slowed, the earlier one is given just when the uncollected bales won't cover it, with a count that's just enough. This takes it that the loads fit their reservation and none is dated after today. Finding an owner's loads, and today's date at the farm, are only tested |
+| A forecast by a plan is right | For any plan, pickups and waiting loads, in any order, it's proved that the hay at home, the first past day that it ran out, today's rate and the day of the next load are as NOTES.md says, and that there's a forecast just until the season has ended. Releasing the spare bales leaves no day unfed from today through the last, and reserving the shortfall is just enough. The day that hay runs out is the first without a full day's hay, and the next load is never needed later than that, if the waiting loads fit the reservation. This takes it that the uncollected bales are fetched in time. That working it out never fails is only tested, and so are finding an owner's plan, loads and uncollected bales, the chart, the order book's totals and who is running low |
 
 Everything else is only tested, including the other limits on dates, signing people out, the download, and all that the screens show. So is that a valid request is accepted, and saves the count that was asked for: generated runs of two seasons are compared with a plain tally. The tests also break each rule on purpose, and try generated requests, stale screens, lost replies, crashes and people who have left.
 
 It's also proved that an account with the rank that joining gives is an owner's, and that no two roles share a rank. The proofs take Stet's store and its sign-in on trust, and are about this build's changes. Of rows that another build saved, the totals and the filing are checked when the server first starts.
 
 ## Finding your way
-- src/records.stet has the saved rows and their limits, src/state.stet the rules for every change, and src/access.stet who may do what. src/forecast.stet works out a forecast. src/forecast_spec.stet and src/privacy.stet are only for proofs. Most other files in src/ export what the page calls.
+- src/records.stet has the saved rows and their limits, src/state.stet the rules for every change, and src/access.stet who may do what. src/forecast.stet works out a forecast by the loads, and src/plan_forecast.stet one by a plan. The two _spec files and src/privacy.stet are only for proofs. Most other files in src/ export what the page calls.
 - site/src/ is the page, which starts in app.stet.
 - Each .tests file tests the file beside it, through the page too. test/ and slow/ have scripts that run the built server.
 
-The page uses Stet's look, data table, dialogs, menus, toasts, avatars and icons. Stet has no part for charts here, so those are SVG. Loads, logs and people are the look's lists and not data tables, since each is a line or two of words in a fixed order.
+The page uses Stet's look, data table, dialogs, menus, toasts, avatars and icons. Stet has no part for charts here, so those are SVG. Loads, logs, people, plans and "Running low" are the look's lists and not data tables, since each is a line or two of words in a fixed order.
 
 ## Putting it online
 Stet's pages are experimental, and `stet doc KNOWN.pages` lists their known bugs.
