@@ -4,17 +4,31 @@ import calls { Seen }
 import time { Date }
 import server/scenarios { Reply, TestClient, wait }
 import ./account { joined }
+import ./forecast { Outlook }
 import ./loads { Ticket, UndonePickup, recording, requesting }
 import ./main { play }
 import ./people { invited }
-import ./records { Pickup, Terms }
+import ./plans { removing, saving }
+import ./records { Pickup, Plan, Terms }
 import ./reservations { releasing, reserving, statement_of }
 import ./seasons { day, open_farm, overview }
 
 // The numbers are small, so that a few steps reach a limit.
 type Few = Int where 1 <= it <= 6
 type Owner = Int where 0 <= it <= 1
-type Move = put_in | take_out | reserve | release | request | cancel | collect | undo | record
+
+type Move =
+  | put_in
+  | take_out
+  | reserve
+  | release
+  | request
+  | cancel
+  | collect
+  | undo
+  | record
+  | plan
+  | drop_plan
 
 // `pick` chooses among the loads that the move could apply to. Unless `is_by_farmer`, a move
 // is made by the owner if they may make it, and otherwise by Hal if a farmhand may.
@@ -25,8 +39,14 @@ data Step { move: Move, owner: Owner, bales: Few, pick: Few = 1, is_by_farmer: B
 type Stage = waiting | gone | canceled | canceled_by_farm
 data Slip { stage: Stage, asked: Int, taken: Int = 0, marker: Text? = none }
 
-// Each line of `history` is a change, and whether the farmer made it.
-data Account { unrequested: Int = 0, slips: List<Slip> = [], history: List<(Int, Bool)> = [] }
+// Each line of `history` is a change, and whether the farmer made it. `plan` is the count at
+// home, and whether the farmer saved it. Every plan is counted today, and feeds a bale a day.
+data Account {
+  unrequested: Int = 0,
+  slips: List<Slip> = [],
+  history: List<(Int, Bool)> = [],
+  plan: (Int, Bool)? = none,
+}
 
 // `slip` is the load's position in its owner's account.
 data Undone { owner: Int, slip: Int, bales: Int, marker: Text?, undoer: Text }
@@ -50,7 +70,8 @@ fn Account.waiting(self) -> Int {
 fn Tally.owed(self) -> Int { @accounts.sum(it => it.unrequested + it.waiting()) }
 
 fn Tally.is_sound(self) -> Bool {
-  @owed() <= @in_barn and @accounts.all(it => it.unrequested >= 0)
+  @owed() <= @in_barn
+    and @accounts.all(it => it.unrequested >= 0 and (it.plan is none or not it.history.is_empty()))
 }
 
 // Gives the position of the load that a step would cancel, collect or undo.
@@ -110,6 +131,8 @@ fn Tally.apply(edit self, step: Step) {
       own.unrequested -= asked
       own.slips[at] = Slip { stage: :waiting, asked }
     }
+    :plan => own.plan = (step.bales, step.is_by_farmer)
+    :drop_plan => own.plan = none
   }
 
   @accounts[step.owner] = own
@@ -142,6 +165,13 @@ fn Farm.send(self, step: Step, at: Int?) -> Reply {
     :cancel => sender.post_call(Server.loads.cancel(load_at(owner, at)))
     :collect => handler.post_call(Server.loads.collect(load_at(owner, at), pickup))
     :undo => handler.post_call(Server.loads.undo(load_at(owner, at)))
+    :plan => sender.post_call(saving(owner, Plan {
+      counted_on: @today,
+      at_home: bales,
+      rate: 7,
+      changes: [],
+    }))
+    :drop_plan => sender.post_call(removing(owner))
   }
 }
 
@@ -192,6 +222,17 @@ fn Farm.expect_to_show(self, tally: Tally) {
 
     expect shown.history.map(line => (line.change, line.farmer is not none)).reversed()
       == own.history
+
+    expect shown.planning.plan?.at_home == own.plan?.0
+    expect shown.planning.last_saved.map(it => it.author.name == "Farmer") == own.plan?.1
+    if own.plan is some((count, _)) and not tally.has_ended {
+      // Each season is one day long, so it takes one bale.
+      at_home = count + own.slips.sum(slip => slip.taken)
+      expect shown.by_plan?.at_home == at_home
+      expect shown.by_plan?.outlook == Outlook.lasts(at_home + own.unrequested + own.waiting() - 1)
+    } else {
+      expect shown.by_plan is none
+    }
   }
 }
 
@@ -199,10 +240,12 @@ fn Farm.take_steps(self, edit tally: Tally, steps: [Step]) {
   for step in steps {
     at = tally.accounts[step.owner].chosen(step)
     if step.move is :cancel | :collect | :undo and at is none { continue }
+    if step.move is :drop_plan and tally.accounts[step.owner].plan is none { continue }
 
     var next = copy tally
     next.apply(step)
-    is_allowed = next.is_sound() and not (tally.has_ended and step.move is :reserve | :request)
+    is_too_late = tally.has_ended and step.move is :reserve | :request | :plan | :drop_plan
+    is_allowed = next.is_sound() and not is_too_late
     expect is_accepted(@send(step, at)) == is_allowed
     if is_allowed { tally = next }
   }
