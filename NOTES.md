@@ -1,7 +1,7 @@
 # Notes
 
 ## Open questions
-- **Should a plan whose count is over six months old be editable without a new count?** For now it keeps giving a forecast, but every save needs a count from the last six months, even one that only changes a rate.
+- **Should a recount be saved when it finds fewer bales than are reserved and not collected?** The ticket takes any count from 0, but saving that one would break rule 3 or rule 20. For now it's refused, and says how many bales to release first. So until the farmer has chosen whose to release, the book shows more hay than there is.
 
 ## Rules that always hold
 1. My collected and requested loads never add up to more than I've reserved.
@@ -10,7 +10,7 @@
 4. Only I or the farmer can change my reservation, and every change stays in its history.
 5. Only I or the farm can request or cancel my loads.
 6. Only the farm can mark a load collected, or take that back.
-7. Only the farmer can open a season, change its terms, or add or take out stock, and every change to the stock stays in the barn's log.
+7. Only the farmer can open a season, change its terms, or add, take out or recount stock, and every change to the stock stays in the barn's log.
 8. Once a new season is opened, nothing in an earlier one changes.
 9. Other owners can't see my reservation, my loads, my undone pickups, my feeding plan or my email address. They only see how many bales are free.
 10. A load is never removed. Once it's canceled it never changes, and it says truly whether I canceled it or the farm did.
@@ -22,6 +22,8 @@
 16. By my plan, releasing the spare bales never leaves a day unfed from today to the season's end, and reserving the shortfall is just enough.
 17. Saving or removing a plan changes no reservation, load, barn count or download.
 18. Only I or the farmer can change my plan, and it names whoever really saved it last.
+19. Once a recount is saved, "In the barn" is just the number that the farmer entered.
+20. A recount changes no reservation, load, plan or download.
 
 "The farm" is the farmer and any farmhands.
 
@@ -49,11 +51,17 @@
 - Spoiled hay is released before it's taken out. The farmer can only take out bales that nobody has reserved, so to take out more they first release some of an owner's, and that owner sees who did it.
 - A season's stock is at most 1,000,000 bales, and a note or a notice at most 500 characters.
 
+### Recounts
+- A recount is of everything under the roof, including loads that are waiting. It's a whole number from 0 to 1,000,000, with an optional reason, and works after the season's last day too.
+- It's refused if it's less than "Reserved, not collected", or if with the bales collected it's more than a season's stock may be.
+- Each adds one line to the barn's log, with the count, any reason, the day, who counted and the difference, even if that's 0.
+- If "In the barn" has changed since the form was opened, the save is refused once, and the form shows the new figure. Nothing else in the season makes it stale. The next season starts from a fresh count, so opening it counts as a change even if the figure is the same.
+
 ### Names
 - People choose their own names. Two may have the same one, and a name can even be invisible.
 - So the farm is shown the email address with each name on Pickups, in the order book's rows and at the head of an owner's screen. That includes whoever marked or undid a pickup, or saved a plan. The order book's search finds an address too.
 - An owner is shown nobody else's address, and sees the farm's people by name alone.
-- Long names and addresses wrap, on a phone too. Only one's own name in the top bar is cut short.
+- Long names and addresses wrap, on a phone too. Only one's own name in the top bar is cut short, so that "Winter Hay" stays on one line and the farm's links stay in view.
 
 ### Reservations
 - Anyone with an email address may join, and reserve every free bale. The farmer can release their bales and disable their account, and their waiting loads are canceled one at a time. There's no limit on accounts.
@@ -73,9 +81,9 @@
 
 ### Feeding plans
 - Anyone who has reserved this season may have one plan, even if they've released it all. The next season starts with none.
-- A plan has a count's day, the bales at home that morning before any pickup or feeding, and the bales fed a week from that day. The day is in the last six months whenever the plan is saved. The count is a whole number from 0 to 1,000,000, and a rate is from 0 to 999.9, to one decimal place.
+- A plan has a count's day, the bales at home that morning before any pickup or feeding, and the bales fed a week from that day. The day is in the last six months whenever the plan is saved, even if only a rate changes. An older plan still gives a forecast. The count is a whole number from 0 to 1,000,000, and a rate is from 0 to 999.9, to one decimal place.
 - It may have up to 12 changes, in any order, each a new rate from a different day after the count's. One after the season's end counts only if the end moves past it.
-- Moving the count's day to a change's day or past it is refused until that change is removed.
+- Moving the count's day to a change's day or past it is refused until that change is removed. The refusal says to enter its rate under "Bales fed a week" if that's what is fed now.
 - A plan shows who last saved it, and on what day. Saving or removing it from a screen that's out of date is refused. Earlier versions aren't kept.
 - Once the season has ended, a plan is still shown, but can't be saved or removed.
 
@@ -102,4 +110,5 @@
 ### Either forecast
 - Bales to spare are rounded down, and bales short are rounded up.
 - The order book's "Bales to spare" counts, for each owner, the smaller of their surplus and their bales left to request. The number of owners under it counts only those who add something. Each row keeps its own forecast.
+- A chart's axis gives each date with its day, so a month's first is "Apr 1".
 - The order book fits its columns to a tablet, so "By spring" stays in view at 800 pixels wide.
