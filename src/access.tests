@@ -4,6 +4,7 @@ import server/request_search
 import server/scenarios { Reply, TestClient, anonymous }
 import server/two_worlds
 import ./account { joined, signed_in }
+import ./barn { recounting }
 import ./loads { canceling, collecting, id_of, recording, requesting, undoing }
 import ./main { play }
 import ./people { invited }
@@ -51,6 +52,7 @@ test "a farmer who is demoted or disabled can't use what was on their screen" wi
       flo.new_call(undo_it),
       flo.new_call(saving(ann, plan_of("03-01", 9, 7))),
       flo.new_call(removing(ann)),
+      flo.new_call(recounting(flo, 90)),
       flo.new_request("GET", "/loads.csv", ""),
       flo.new_request("GET", "/seasons/1/loads.csv", ""),
     ]
@@ -171,6 +173,7 @@ fn set_up_hay(name: Str) -> Customer {
   _ = owner.send(saving(owner, plan_of("02-20", 3, 7, [("03-15", 3.5)])))
   owner.send(removing(owner))
   _ = farmer.send(saving(owner, plan_of("03-01", 0, 14)))
+  farmer.send(recounting(farmer, 16))
 
   terms = overview(owner).terms
   _ = farmer.send(Server.seasons.set_terms(1, Edit.of(terms, Terms { ..terms, notice: name })))

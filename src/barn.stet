@@ -1,15 +1,17 @@
 // The barn's count, and the log of how it came to be.
+import calls { Seen }
 import time { Date }
 import server/backend { Tx, User }
 import server/private_rows { Private }
 import ../share/counts { Bales }
-import ./access
+import ./access { Caller }
 import ./account
-import ./records { Note, Reservation, StockEntry }
+import ./records { Counted, Note, Reservation, Season, StockEntry }
 import ./roles { Role }
 import ./state { State }
 
-pub data LogEntry { key id: Text, day: Date, change: Int, note: Text, author: Text }
+// `counted` is none unless it's a recount.
+pub data LogEntry { key id: Text, day: Date, change: Int, counted: Int?, note: Text, author: Text }
 
 // The log has its newest entry first.
 pub data Summary { in_barn: Int = 0, uncollected: Int = 0, log: List<LogEntry> = [] }
@@ -29,16 +31,21 @@ export query summary(user: User, db: State) -> Summary {
   // The farm is never shown that it owes more hay than it has.
   claim if succeeds { result.uncollected <= result.in_barn }
 
-  reservations = access.all_reservations(db, access.viewer(user), db.season_number)
+  collected = total_collected(db, access.viewer(user))
   season = db.seasons.get(db.season_number) else return Summary {}
   log = db.stock_log.all().under(db.season_number).reversed().map(row => {
-    StockEntry { day, change, note, author_id, .. } = row.value()
-    LogEntry { id: row.key().1, day, change, note, author: account.name_of(db, author_id) }
+    StockEntry { day, change, counted, note, author_id, .. } = row.value()
+    LogEntry { id: row.key().1, day, change, counted, note, author: account.name_of(db, author_id) }
   })
 
-  collected = reservations.values().sum(reservation => reservation.collected)
-  proof counts_each_once(SpecMap.of(reservations), db.reservations.contents(), db.season_number)
   Summary { in_barn: season.stocked - collected, uncollected: season.reserved - collected, log }
+}
+
+// The bales that have left the barn this season.
+fn total_collected(db: State, caller: Caller) -> Int {
+  reservations = access.all_reservations(db, caller, db.season_number)
+  proof counts_each_once(SpecMap.of(reservations), db.reservations.contents(), db.season_number)
+  reservations.values().sum(reservation => reservation.collected)
 }
 
 export mutation put_in(edit db: State, edit tx: Tx, bales: Bales, note: Note) {
@@ -53,9 +60,40 @@ pub fn restock(edit db: State, edit tx: Tx, change: Int, note: Note) {
   access.writer(tx).permit(:run_barn)
   var season = db.season()
   season.restock(change)
+  save(edit db, edit tx, season, change, note)
+}
 
+// What the book had in the barn when the farmer chose to recount it.
+pub data Stock { season: Int, in_barn: Int }
+
+export mutation recount(
+  edit db: State,
+  edit tx: Tx,
+  seen: Seen<Stock>,
+  bales: Counted,
+  note: Note,
+) {
+  caller = access.writer(tx)
+  caller.permit(:run_barn)
+  var season = db.season()
+  collected = total_collected(db, caller)
+  in_barn = season.stocked - collected
+  seen.check_unchanged(Stock { season: db.season_number, in_barn })
+
+  season.recount(bales, collected)
+  save(edit db, edit tx, season, bales - in_barn, note, counted: bales)
+}
+
+fn save(
+  edit db: State,
+  edit tx: Tx,
+  season: Season,
+  change: Int,
+  note: Note,
+  counted: Counted? = none,
+) {
   (number, day) = (db.season_number, season.today(tx.now))
-  entry = StockEntry { season: number, day, change, note, author_id: tx.user_id }
+  entry = StockEntry { season: number, day, change, note, author_id: tx.user_id, counted }
   db.stock_log.insert((number, tx.new_id()), entry)
   db.seasons.put(number, season)
 }

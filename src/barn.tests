@@ -1,9 +1,21 @@
+import calls { ExportCall }
+import tasks
 import test_tabs { css }
-import server/scenarios { wait }
+import server/scenarios { TestClient, wait }
 import ./account { joined }
+import ./loads { collecting, recording, requesting }
 import ./main { play }
 import ./people { invited }
-import ./seasons { open_farm, refusal }
+import ./records { Terms }
+import ./reservations { owner_with, releasing, reserving }
+import ./seasons { day, open_farm, overview, refusal }
+
+// Makes the call that the farmer's form would, if it were opened now. Anyone can then try to send
+// it.
+pub fn recounting(farmer: TestClient, bales: Int, note: Str = "") -> ExportCall<()> {
+  in_barn = farmer.send(Server.barn.summary()).in_barn
+  Server.barn.recount(Seen.of(Stock { season: overview(farmer).number, in_barn }), bales, note)
+}
 
 test "only the farmer changes the count, and only the farm sees it" with scenarios, test_tabs {
   play(() => {
@@ -74,5 +86,127 @@ test "the farmer extends a season that has ended, and later opens the next"
     next.type("Season ends on", "2028-04-30")
     next.click("Open the season")
     expect next.texts(css(".stats dd"))[0] == "700" and next.count(css("#stock-log li")) == 1
+  })
+}
+
+// ## Recounts
+
+data Farm { farmer: TestClient, hal: TestClient, ann: TestClient, bo: TestClient }
+
+// The barn has 880 bales, with 110 reserved and not collected. Bo has a load of 20 waiting.
+fn midwinter() -> Farm {
+  (farmer, (hal, _)) = (open_farm(1_000), invited("hal", :farmhand))
+  (ann, bo) = (owner_with("ann", 130), owner_with("bo", 100))
+  hal.send(recording(ann, 120, "2027-03-01"))
+  _ = bo.send(requesting(bo, 20))
+  Farm { farmer, hal, ann, bo }
+}
+
+// The bales in the barn, those that are reserved and not collected, and those that are free.
+fn figures(farmer: TestClient) -> (Int, Int, Int) {
+  shown = farmer.send(Server.barn.summary())
+  (shown.in_barn, shown.uncollected, overview(farmer).free)
+}
+
+// Each line's count and difference, with the newest first.
+fn log_of(farmer: TestClient) -> List<(Int?, Int)> {
+  farmer.send(Server.barn.summary()).log.map(entry => (entry.counted, entry.change))
+}
+
+test "a recount sets the barn's count, and logs the difference" with scenarios {
+  play(() => {
+    farmer = midwinter().farmer
+    (bales, difference, free) =
+      each((850, -30, 740), (880, 0, 770), (110, -770, 0), (999_880, 999_000, 999_770))
+    farmer.send(recounting(farmer, bales))
+    expect figures(farmer) == (bales, 110, free)
+    expect log_of(farmer) == [(some(bales), difference), (none, 1_000)]
+  })
+}
+
+test "a recount can't take a season's stock past its limit" with scenarios {
+  play(() => {
+    farmer = midwinter().farmer
+    expect refusal(farmer, recounting(farmer, each(999_881, 1_000_000)))
+      == "With the 120 collected, that's more than a season's stock may be. Enter at most 999,880."
+    expect figures(farmer) == (880, 110, 770) and log_of(farmer).size == 1
+  })
+}
+
+test "a recount that finds fewer bales than are reserved waits for some to be released"
+    with scenarios {
+  play(() => {
+    Farm { farmer, bo, .. } = midwinter()
+    for (bales, short) in [(109, 1), (0, 110)] {
+      expect refusal(farmer, recounting(farmer, bales))
+        == "That's fewer than the 110 reserved and not collected. "
+          + "Release {short} from owners' reservations first."
+    }
+
+    expect figures(farmer) == (880, 110, 770) and log_of(farmer).size == 1
+    call = recounting(farmer, 109)
+    farmer.send(releasing(bo, 1))
+    farmer.send(call)
+    expect figures(farmer) == (109, 109, 0)
+  })
+}
+
+test "only the farmer recounts, and a refusal doesn't tell anyone else the count" with scenarios {
+  play(() => {
+    Farm { farmer, hal, ann, .. } = midwinter()
+    guess = Server.barn.recount(Seen.of(Stock { season: 1, in_barn: each(880, 881) }), 850, "")
+    for client in [hal, ann] {
+      expect refusal(client, guess) == "Only the farmer can change the season or the count."
+    }
+
+    expect log_of(farmer).size == 1
+  })
+}
+
+test "a recount is refused once the barn's count has changed" with scenarios {
+  play(() => {
+    Farm { farmer, hal, bo, .. } = midwinter()
+    late = recounting(farmer, 870)
+    match each(0..3) {
+      0 => hal.send(collecting(bo))
+      1 => farmer.send(Server.barn.put_in(5, ""))
+      else => farmer.send(recounting(farmer, 850))
+    }
+
+    before = farmer.send(Server.barn.summary())
+    expect farmer.send(late) fails e and e.code == "changed_elsewhere"
+    expect farmer.send(Server.barn.summary()) == before
+  })
+}
+
+test "a recount from last season doesn't change the next, even if it opens with as many bales"
+    with scenarios {
+  play(() => {
+    farmer = open_farm(40, "2027-03-01")
+    late = recounting(farmer, 0)
+    wait(24h)
+    farmer.send(Server.seasons.open("UTC", 40, Terms { ends_on: day("2028-04-30"), notice: "" }))
+    expect farmer.send(late) fails e and e.code == "changed_elsewhere"
+    farmer.send(recounting(farmer, 39))
+    expect log_of(farmer) == [(some(39), -1), (none, 40)]
+  })
+}
+
+test "a recount races a pickup and a reservation, and loses neither" with scenarios {
+  play(() => {
+    Farm { farmer, hal, ann, bo } = midwinter()
+    racers = [
+      farmer.new_call(recounting(farmer, 150)),
+      hal.new_call(collecting(bo)),
+      ann.new_call(reserving(ann, 50)),
+    ]
+
+    replies = simulate(only: [], () => tasks.map_index(racers.size, i => racers[i].send()))
+    (recounted, reserved) = (replies[0].status() == 200, replies[2].status() == 200)
+    expect replies.all(reply => reply.status() < 500) and replies[1].status() == 200
+
+    // The recount is only saved if it comes first, and then Ann's 50 aren't there.
+    expect recounted != reserved
+    expect figures(farmer) == (if recounted { (130, 90, 40) } else { (860, 140, 720) })
   })
 }

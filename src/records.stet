@@ -9,6 +9,10 @@ pub type UserName = Text
 
 pub type Note = Text where it.char_count() <= 500, "Keep this to 500 characters."
 
+// What someone found in a barn or a loft.
+pub type Counted = Int
+  where 0 <= it <= max_bales, "Enter a whole number of bales from 0 to 1,000,000."
+
 // ## Seasons
 
 // `notice` is what the farm tells every owner, such as its pickup hours.
@@ -46,6 +50,26 @@ pub fn Season.restock(edit self, change: Int) {
   @stocked += change
 }
 
+// Makes the barn hold `bales`, now that `collected` have left it.
+pub fn Season.recount(edit self, bales: Counted, collected: Int) {
+  owed = @reserved - collected
+  if bales < owed {
+    fail bad_count(
+      "That's fewer than the {owed.with_commas()} reserved and not collected. " +
+        "Release {(owed - bales).with_commas()} from owners' reservations first.",
+    )
+  }
+
+  if bales > max_bales - collected {
+    fail bad_count(
+      "With the {collected.with_commas()} collected, that's more than a season's stock may be. " +
+        "Enter at most {(max_bales - collected).with_commas()}.",
+    )
+  }
+
+  @stocked = bales + collected
+}
+
 pub fn Season.set_aside(edit self, bales: Bales) {
   claim never panics
   claim succeeds == (old @reserved + bales <= @stocked)
@@ -58,8 +82,15 @@ pub fn Season.set_aside(edit self, bales: Bales) {
   @reserved += bales
 }
 
-// A line in the barn's log.
-pub data StockEntry { season: Int, day: Date, change: Int, note: Note, author_id: Text }
+// A line in the barn's log. `counted` is none unless it's a recount.
+pub data StockEntry {
+  season: Int,
+  day: Date,
+  change: Int,
+  note: Note,
+  author_id: Text,
+  counted: Counted? = none,
+}
 
 // ## Reservations
 
@@ -151,9 +182,6 @@ pub data Undo { id: Text, day: Date, author_id: Text, pickup: Pickup, marked_by:
 
 // ## Feeding plans
 
-pub type HomeCount = Int
-  where 0 <= it <= max_bales, "Enter a whole number of bales from 0 to 1,000,000."
-
 // Bales a week.
 pub type Rate = Decimal(1)
   where 0 <= it <= 999.9, "Enter a number from 0 to 999.9, to one decimal place."
@@ -164,7 +192,7 @@ pub data RateChange { key id: u32, day: Date, rate: Rate }
 pub type RateChanges = List<RateChange> where it.size <= 12, "A plan can have at most 12 changes."
 
 // `at_home` was counted in the morning, before any pickup or feeding. `changes` are in any order.
-pub data Plan { counted_on: Date, at_home: HomeCount, rate: Rate, changes: RateChanges }
+pub data Plan { counted_on: Date, at_home: Counted, rate: Rate, changes: RateChanges }
 
 // Each save has a new `revision`, so that a late request can't undo a newer one.
 pub data SavedPlan { plan: Plan, author_id: Text, saved_on: Date, revision: Text }
