@@ -1,13 +1,14 @@
 import calls { ExportCall }
 import tasks
-import test_tabs { css }
-import server/scenarios { TestClient, wait }
+import test_tabs { BrowserTab, css }
+import server/scenarios { TestClient, kill, start, wait }
 import ./account { joined }
-import ./loads { collecting, recording, requesting }
+import ./loads { collecting, recording, requesting, undoing }
 import ./main { play }
 import ./people { invited }
+import ./plans { end_season_on, plan_of, saving }
 import ./records { Terms }
-import ./reservations { owner_with, releasing, reserving }
+import ./reservations { owner_with, releasing, reserving, statement_of }
 import ./seasons { day, open_farm, overview, refusal }
 
 // Makes the call that the farmer's form would, if it were opened now. Anyone can then try to send
@@ -208,5 +209,168 @@ test "a recount races a pickup and a reservation, and loses neither" with scenar
     // The recount is only saved if it comes first, and then Ann's 50 aren't there.
     expect recounted != reserved
     expect figures(farmer) == (if recounted { (130, 90, 40) } else { (860, 140, 720) })
+  })
+}
+
+fn open_recount(farmer: TestClient) -> BrowserTab {
+  tab = farmer.open_tab("/barn")
+  tab.click("Recount")
+  tab
+}
+
+fn save_count(tab: BrowserTab, bales: Str, reason: Str = "") {
+  tab.type("Bales counted", bales)
+  tab.type("Reason", reason)
+  tab.click("Save")
+}
+
+fn shown_figures(tab: BrowserTab) -> List<Text> { tab.texts(css(".stats dd")) }
+
+fn shown_log(tab: BrowserTab) -> List<Text> { tab.texts(css("#stock-log li")) }
+
+const opening_line = "Opening count Mar 1 · Farmer +1,000"
+
+test "everyone sees a recount, which changes nobody's hay and outlasts a restart"
+    with scenarios, test_tabs {
+  play(() => {
+    Farm { farmer, hal, ann, bo } = midwinter()
+    _ = bo.send(saving(bo, plan_of("02-01", 40, 3.5)))
+    before = (statement_of(ann), statement_of(bo), farmer.get("/loads.csv").body)
+    (anns, hals, tab) = (ann.open_tab("/"), hal.open_tab("/barn"), open_recount(farmer))
+    expect tab.is_visible("The book has 880 bales in the barn.")
+    save_count(tab, "850", "Roof leak")
+    expect tab.count(css("dialog")) == 0
+    wait(3s)
+
+    if each(false, true) {
+      kill()
+      start([])
+      for screen in [copy tab, copy hals, copy anns] { screen.reload() }
+    }
+
+    for screen in [copy tab, copy hals] {
+      expect shown_figures(screen) == ["850", "110", "740"]
+      expect shown_log(screen) == ["Counted 850 bales Roof leak Mar 1 · Farmer −30", opening_line]
+    }
+
+    expect not hals.is_visible("Recount") and anns.is_visible("The barn has 740 bales free.")
+    expect (statement_of(ann), statement_of(bo), farmer.get("/loads.csv").body) == before
+    expect statement_of(bo).requested == 20
+  })
+}
+
+test "pickups and undos go on from the recounted figure" with scenarios, test_tabs {
+  play(() => {
+    Farm { farmer, hal, bo, .. } = midwinter()
+    tab = open_recount(farmer)
+    save_count(tab, "900")
+    expect shown_figures(tab) == ["900", "110", "790"]
+
+    hal.send(collecting(bo))
+    wait(3s)
+    expect shown_figures(tab) == ["880", "90", "790"]
+
+    hal.send(undoing(bo))
+    wait(3s)
+    expect shown_figures(tab) == ["900", "110", "790"]
+    expect shown_log(tab) == ["Counted 900 bales Mar 1 · Farmer +20", opening_line]
+  })
+}
+
+test "a count that matches the book is logged once, even if its reply is lost"
+    with scenarios, test_tabs {
+  play(() => {
+    tab = open_recount(midwinter().farmer)
+    tab.set_network(each(:ok, :lost_reply(1)))
+    save_count(tab, "880")
+    wait(1m)
+    expect shown_figures(tab) == ["880", "110", "770"]
+    expect shown_log(tab) == ["Counted 880 bales Mar 1 · Farmer 0", opening_line]
+  })
+}
+
+test "the form says why a recount is refused, and adds no line" with scenarios, test_tabs {
+  play(() => {
+    farmer = midwinter().farmer
+    (tab, out_of_range) =
+      (open_recount(farmer), "Enter a whole number of bales from 0 to 1,000,000.")
+    for (bales, letters, reason) in [
+      ("", 0, "This is required."),
+      ("-1", 0, out_of_range),
+      ("2.5", 0, "Enter a whole number."),
+      ("1,000,001", 0, out_of_range),
+      ("850", 501, "Keep this to 500 characters."),
+      (
+        "999,881",
+        0,
+        "With the 120 collected, that's more than a season's stock may be. Enter at most 999,880.",
+      ),
+      (
+        "100",
+        0,
+        "That's fewer than the 110 reserved and not collected. Release 10 from owners' reservations first.",
+      ),
+    ] {
+      save_count(tab, bales, "é".repeat(letters))
+      expect tab.texts(css(".field-error")) == [reason] and log_of(farmer).size == 1
+    }
+
+    longest = "é".repeat(500)
+    save_count(tab, "999,880", longest)
+    expect shown_figures(tab) == ["999,880", "110", "999,770"]
+    expect shown_log(tab)[0] == "Counted 999,880 bales {longest} Mar 1 · Farmer +999,000"
+  })
+}
+
+test "a pickup while the form is open stops the save once, and the form shows the new figure"
+    with scenarios, test_tabs {
+  play(() => {
+    Farm { farmer, hal, bo, .. } = midwinter()
+    tab = open_recount(farmer)
+    hal.send(collecting(bo))
+    wait(each(0s, 3s, 15m))  // At first, the page hasn't heard of it.
+    save_count(tab, "870")
+    expect tab.has_text(css("dialog"), "this has changed since you")
+    expect tab.is_visible("The book has 860 bales in the barn.") and log_of(farmer).size == 1
+
+    save_count(tab, "850")
+    expect shown_log(tab) == ["Counted 850 bales Mar 1 · Farmer −10", opening_line]
+  })
+}
+
+test "what leaves the barn's count alone doesn't make the form stale" with scenarios, test_tabs {
+  play(() => {
+    Farm { farmer, ann, bo, .. } = midwinter()
+    tab = open_recount(farmer)
+    bo.send(reserving(bo, 50))
+    _ = ann.send(requesting(ann, 5))
+    farmer.send(recounting(farmer, 880))
+    end_season_on(farmer, "2027-03-01")
+    wait(each(0s, 3s, 24h))
+    save_count(tab, "870")
+    expect shown_figures(tab) == ["870", "160", "710"]
+  })
+}
+
+test "a pickup before the form is opened doesn't make it stale" with scenarios, test_tabs {
+  play(() => {
+    Farm { farmer, hal, bo, .. } = midwinter()
+    tab = farmer.open_tab("/barn")
+    hal.send(collecting(bo))
+    wait(3s)
+    tab.click("Recount")
+    save_count(tab, "870")
+    expect shown_figures(tab) == ["870", "90", "780"]
+  })
+}
+
+test "the farmer counts an empty barn after the season's last day" with scenarios, test_tabs {
+  play(() => {
+    farmer = open_farm(40, "2027-03-01")
+    wait(24h)
+    tab = open_recount(farmer)
+    save_count(tab, "0")
+    expect shown_figures(tab) == ["0", "0", "0"]
+    expect shown_log(tab)[0] == "Counted 0 bales Mar 2 · Farmer −40"
   })
 }

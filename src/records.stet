@@ -55,15 +55,15 @@ pub fn Season.recount(edit self, bales: Counted, collected: Int) {
   owed = @reserved - collected
   if bales < owed {
     fail bad_count(
-      "That's fewer than the {owed.with_commas()} reserved and not collected. " +
-        "Release {(owed - bales).with_commas()} from owners' reservations first.",
+      "That's fewer than the {owed.with_commas()} reserved and not collected. "
+        + "Release {(owed - bales).with_commas()} from owners' reservations first."
     )
   }
 
   if bales > max_bales - collected {
     fail bad_count(
-      "With the {collected.with_commas()} collected, that's more than a season's stock may be. " +
-        "Enter at most {(max_bales - collected).with_commas()}.",
+      "With the {collected.with_commas()} collected, that's more than a season's stock may be. "
+        + "Enter at most {(max_bales - collected).with_commas()}."
     )
   }
 

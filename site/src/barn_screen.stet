@@ -1,6 +1,7 @@
 // The farm's view of the barn and the season.
+import calls
 import ../../src/account
-import ../../src/barn { LogEntry, Summary }
+import ../../src/barn { LogEntry, Stock, Summary }
 import ../../src/seasons { Overview }
 import ./breakdown { Breakdown, Share }
 import ./layout { Field, Shell }
@@ -18,13 +19,19 @@ view BarnScreen() at "/barn" in Shell {
   live season = await Server.seasons.current()
   live summary = await Server.barn.summary()
   var restocking: Restocking? = none
+  var is_recounting = false
 
   <title>"Barn"</title>
   if @season is some(season) {
     <header>
       <h1>"Barn"</h1>
-      for choice in Restocking.all if @me.is_farmer {
-        <button on.click={@restocking = choice}>{choice.title}</button>
+      if @me.is_farmer {
+        <div class="row">
+          for choice in Restocking.all {
+            <button on.click={@restocking = choice}>{choice.title}</button>
+          }
+          <button on.click={@is_recounting = true}>"Recount"</button>
+        </div>
       }
     </header>
     <BarnFigures summary={@summary} free={season.free}/>
@@ -34,6 +41,10 @@ view BarnScreen() at "/barn" in Shell {
     </div>
     if @restocking is some(kind) {
       <RestockDialog kind={kind} on.close={@restocking = none}/>
+    }
+    if @is_recounting {
+      stock = Stock { season: season.number, in_barn: @summary.in_barn }
+      <RecountDialog stock={stock} on.close={@is_recounting = false}/>
     }
   } else {
     <NoSeason is_farmer={@me.is_farmer}/>
@@ -59,7 +70,14 @@ view StockLog(log: [LogEntry]) {
         usual_note = if entry.change > 0 { "Added" } else { "Taken out" }
         <li>
           <div class="written">
-            if entry.note.is_blank() { {usual_note} } else { {entry.note} }
+            if entry.counted is some(counted) {
+              <div>"Counted {words.bales(counted)}"</div>
+              if not entry.note.is_blank() { <div>{entry.note}</div> }
+            } else if entry.note.is_blank() {
+              {usual_note}
+            } else {
+              {entry.note}
+            }
             <small>"{words.day(entry.day)} · {entry.author}"</small>
           </div>
           <strong class="number">{words.signed(entry.change)}</strong>
@@ -115,6 +133,29 @@ view RestockDialog(kind: Restocking, on.close) {
       <BalesField/>
       <Field label="Reason" name="note" placeholder={kind.example} autocomplete="off"/>
       <DialogButtons accept={kind.accept} on.close={on.close()}/>
+    </form>
+  </FormDialog>
+}
+
+view RecountDialog(stock: Stock, on.close) {
+  // This is in the dialog, since only a change after it has opened makes the count stale.
+  live decision = calls.deciding_on(stock)
+
+  <FormDialog
+    title="Recount the barn"
+    hint="Count everything under the roof, including loads that are waiting."
+    on.close={on.close()}
+  >
+    <form
+      on.submit={
+        await Server.barn.recount(@decision.seen, form)
+        on.close()
+      }
+    >
+      <p role="status">"The book has {words.bales(stock.in_barn)} in the barn."</p>
+      <Field label="Bales counted" name="bales" inputmode="numeric" autocomplete="off" required/>
+      <Field label="Reason" name="note" placeholder="Optional" autocomplete="off"/>
+      <DialogButtons accept="Save" on.close={on.close()}/>
     </form>
   </FormDialog>
 }

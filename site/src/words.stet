@@ -7,6 +7,7 @@ import ../../src/seasons { Overview }
 pub fn bales(count: Int) -> Text { count.with_noun("bale", "bales") }
 
 pub fn signed(change: Int) -> Text {
+  if change == 0 { return "0" }
   if change < 0 { "−{change.abs().with_commas()}" } else { "+{change.with_commas()}" }
 }
 
