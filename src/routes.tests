@@ -4,6 +4,7 @@ import calls { Seen }
 import time { Date }
 import server/scenarios { Reply, TestClient, wait }
 import ./account { joined }
+import ./barn { recounting }
 import ./forecast { Outlook }
 import ./loads { Ticket, UndonePickup, recording, requesting }
 import ./main { play }
@@ -20,6 +21,7 @@ type Owner = Int where 0 <= it <= 1
 type Move =
   | put_in
   | take_out
+  | recount
   | reserve
   | release
   | request
@@ -33,6 +35,9 @@ type Move =
 // `pick` chooses among the loads that the move could apply to. Unless `is_by_farmer`, a move
 // is made by the owner if they may make it, and otherwise by Hal if a farmhand may.
 data Step { move: Move, owner: Owner, bales: Few, pick: Few = 1, is_by_farmer: Bool = false }
+
+// What a recount finds. It's from 0 to 15, which is on both sides of what's reserved.
+fn Step.found(self) -> Int { 2 * (@bales - 1) + @pick - 1 }
 
 // ## The tally
 
@@ -51,16 +56,17 @@ data Account {
 // `slip` is the load's position in its owner's account.
 data Undone { owner: Int, slip: Int, bales: Int, marker: Text?, undoer: Text }
 
+// Each line of `log` is a difference, and the count if it's a recount.
 data Tally {
   in_barn: Int,
-  log: List<Int>,
+  log: List<(Int, Int?)>,
   accounts: List<Account>,
   undone: List<Undone> = [],
   has_ended: Bool = false,
 }
 
 fn Tally.new(bales: Int) -> Tally {
-  Tally { in_barn: bales, log: [bales], accounts: [Account {}, Account {}] }
+  Tally { in_barn: bales, log: [(bales, none)], accounts: [Account {}, Account {}] }
 }
 
 fn Account.waiting(self) -> Int {
@@ -89,7 +95,11 @@ fn Tally.apply(edit self, step: Step) {
     :put_in | :take_out => {
       change = if step.move is :put_in { step.bales } else { -step.bales }
       @in_barn += change
-      @log.push(change)
+      @log.push((change, none))
+    }
+    :recount => {
+      @log.push((step.found() - @in_barn, step.found()))
+      @in_barn = step.found()
     }
     :reserve | :release => {
       change = if step.move is :reserve { step.bales } else { -step.bales }
@@ -158,6 +168,7 @@ fn Farm.send(self, step: Step, at: Int?) -> Reply {
   match step.move {
     :put_in => @farmer.post_call(Server.barn.put_in(bales, ""))
     :take_out => @farmer.post_call(Server.barn.take_out(bales, ""))
+    :recount => @farmer.post_call(recounting(@farmer, step.found()))
     :reserve => sender.post_call(reserving(owner, bales))
     :release => sender.post_call(releasing(owner, bales))
     :request => sender.post_call(requesting(owner, bales, "{@today}"))
@@ -199,7 +210,7 @@ fn is_record_of(shown: UndonePickup, undone: Undone) -> Bool {
 fn Farm.expect_to_show(self, tally: Tally) {
   summary = @farmer.send(Server.barn.summary())
   expect (summary.in_barn, summary.uncollected) == (tally.in_barn, tally.owed())
-  expect summary.log.map(entry => entry.change).reversed() == tally.log
+  expect summary.log.map(entry => (entry.change, entry.counted)).reversed() == tally.log
   expect overview(@farmer).free == tally.in_barn - tally.owed()
 
   (listed, latest_first) =
