@@ -68,7 +68,11 @@ fn check_days(plan: Plan, today: Date) {
   for i, change in plan.changes {
     (earlier, field) = (plan.changes[..i], "changes[{i}].day")
     if change.day <= plan.counted_on {
-      fail calls.invalid("A change has to come after the count's day.", field: field)
+      fail calls.invalid(
+        "A change has to come after the count's day. "
+          + "If you feed this now, enter it under Bales fed a week, and remove the change.",
+        field: field,
+      )
     }
 
     if earlier.any(other => other.day == change.day) {

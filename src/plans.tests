@@ -47,6 +47,8 @@ pub fn end_season_on(farmer: TestClient, last_day: Str) {
 
 fn plan_for(owner: TestClient) -> Plan? { statement_of(owner).planning.plan }
 
+const too_early: Str = "A change has to come after the count's day. If you feed this now, enter it under Bales fed a week, and remove the change."
+
 test "a plan with a wrong day is refused, and leaves the saved one as it was" {
   play(() => {
     _ = open_farm(1_000)
@@ -57,8 +59,8 @@ test "a plan with a wrong day is refused, and leaves the saved one as it was" {
       (plan_of("03-02", 5, 7), "That day hasn't come yet."),
       (Plan { ..plan, counted_on: day("2026-08-01") }, "That's more than 6 months ago."),
       (Plan { ..plan, counted_on: day("2026-08-31") }, "That's more than 6 months ago."),
-      (plan_of("03-01", 5, 7, [("03-01", 1)]), "A change has to come after the count's day."),
-      (plan_of("03-01", 5, 7, [("02-28", 1)]), "A change has to come after the count's day."),
+      (plan_of("03-01", 5, 7, [("03-01", 1)]), too_early),
+      (plan_of("03-01", 5, 7, [("02-28", 1)]), too_early),
       (
         plan_of("03-01", 5, 7, [("03-09", 1), ("03-05", 2), ("03-09", 1)]),
         "There's already a change on that day.",
@@ -277,7 +279,7 @@ test "the form says why a change is refused, and the saved plan stays" with test
     (before, tab) = (statement_of(ann), ann.open_tab("/"))
     thirteen = List.filled_by(13, i => Int(i) + 2)
     for (days, reason) in [
-      ([1].list(), "A change has to come after the count's day."),
+      ([1].list(), too_early),
       ([9, 9].list(), "There's already a change on that day."),
       (thirteen, "A plan can have at most 12 changes."),
     ] {
@@ -287,6 +289,27 @@ test "the form says why a change is refused, and the saved plan stays" with test
       expect tab.has_text(css("dialog"), reason) and statement_of(ann) == before
       tab.click("Cancel")
     }
+  })
+}
+
+test "an owner who counts again is told how to keep the rate of a change that has begun"
+    with test_tabs {
+  play(() => {
+    _ = open_farm(1_000)
+    bo = owner_with("bo", 100)
+    _ = bo.send(saving(bo, plan_of("02-01", 40, 3.5, [("03-20", 14), ("02-15", 7)])))
+    tab = bo.open_tab("/")
+    tab.click("Change the plan")
+    tab.type("Counted on", "2027-03-01")
+    tab.click("Save")
+    expect tab.value("From, in change 2") == "2027-02-15"
+    expect tab.texts(css(".rate-change + .rate-change .field-error")) == [too_early]
+    expect tab.count(css(".field-error")) == 1
+
+    tab.type("Bales fed a week", "7")
+    tab.click("Remove change 2")
+    tab.click("Save")
+    expect plan_for(bo) == plan_of("03-01", 40, 7, [("03-20", 14)])
   })
 }
 
