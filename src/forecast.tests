@@ -201,7 +201,7 @@ test "an owner sees their surplus, and releases as much as they can" with scenar
     expect drawn(tab, ".today", "x1") == "39%"
     expect drawn(tab, ".pace", "x2") == "100%" and drawn(tab, ".pace", "y2") == "50%"
     expect tab.texts(css(".plot text"))
-      == ["0", "100", "200", "Jan 21", "Mar", "Apr", "Apr 30", "Today"]
+      == ["0", "100", "200", "Jan 21", "Mar 1", "Apr 1", "Apr 30", "Today"]
 
     tab.click("Release 90 bales")
     tab.click("Release")

@@ -347,7 +347,7 @@ test "a plan's chart starts today, and bends at each change until the hay or the
     _ = bo.send(saving(bo, plan_of("02-27", 11, 0, changes)))
     wait(3s)
     expect tab.attribute(css(".pace"), "points") == "0,0 20,10 80,70 100,75"
-    expect tab.texts(css(".plot text")) == ["0", "50", "100", "Mar 1", "Apr", "Apr 19", "Today"]
+    expect tab.texts(css(".plot text")) == ["0", "50", "100", "Mar 1", "Apr 1", "Apr 19", "Today"]
     expect tab.count(css(".gap")) == 0
 
     bo.send(releasing(bo, 50))
@@ -360,6 +360,38 @@ test "a plan's chart starts today, and bends at each change until the hay or the
       _ = bo.send(saving(bo, plan_of("03-01", 0, rate)))
       wait(3s)
       expect tab.attribute(css(".pace"), "points") == points
+    }
+  })
+}
+
+fn axis_dates() -> Text { css(".plot text[dy='22']") }
+
+test "a chart's axis gives a month's first day as a date" with scenarios, test_tabs {
+  play(() => {
+    _ = open_farm(1_000)
+    bo = owner_with("bo", 100)
+    _ = bo.send(saving(bo, plan_of("02-01", 40, 3.5, [("02-15", 7)])))
+    expect bo.open_tab("/").texts(axis_dates()) == ["Mar 1", "Apr 1", "Apr 30"]
+  })
+}
+
+test "the dates on a chart's axis stay apart, however long the season is"
+    with scenarios, test_tabs {
+  set_time_limit(5m)
+  play(() => {
+    farmer = open_farm(1_000)
+    bo = planner("bo", 100, 10)
+    wait(24h * 19)  // The axis then starts with a wide date.
+    tab = bo.open_tab("/")
+    for last_day in ["2027-05-12", "2027-06-22", "2027-09-30", "2028-04-30", "2028-09-20"] {
+      end_season_on(farmer, last_day)
+      wait(3s)
+      for width in [360, 390, 769, 800, 860, 900, 1024, 1280] {
+        tab.resize(width, 800)
+        dates = tab.bounding_boxes(axis_dates())
+        expect dates.size >= (if width > 768 { 3 } else { 2 })  // A phone may only fit the ends.
+        for i in 1..dates.size { expect dates[i - 1].x + dates[i - 1].width < dates[i].x }
+      }
     }
   })
 }

@@ -1,6 +1,9 @@
-figure { display: block; min-width: 0; margin: 0; padding: 1.25rem 0.5rem 0 2.25rem }
+figure { container-type: inline-size; display: block; min-width: 0; margin: 0; padding: 1.25rem 0.5rem 0 2.25rem }
 .plot { display: block; width: 100%; height: 11rem; overflow: visible; font-size: 0.75rem }
 text { fill: var(--muted-foreground) }
+
+/* Beside the verdict, the chart can be so narrow that a month's date runs into an end's. */
+@container (width < 32rem) { .near-end { display: none } }
 
 .rule { stroke: var(--border) }
 .today { stroke: var(--muted-foreground) }

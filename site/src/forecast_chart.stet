@@ -1,6 +1,5 @@
 // A reservation going down over the season. The steps are the loads that were collected, and the
 // slope is the owner's pace. With a plan, it's all the hay that's left to feed from today.
-import locale
 import time { Date }
 import ../../share/counts { parts_per_bale }
 import ../../src/forecast { Forecast }
@@ -143,14 +142,22 @@ view Axes(scale: Scale) {
   <text x="0" y="100%" dy="22">{words.day(scale.since)}</text>
   for i, first in labeled_months(scale) key i {
     x = scale.x(first)
-    <text class.wide-only={x < 22.0 or x > 78.0} x="{x}%" y="100%" dy="22" text-anchor="middle">
-      {locale.date(first, :short_month)}
+    to_end = min(x, 100.0 - x)
+    <text
+      class.wide-only={to_end < 25.0}
+      class.near-end={to_end < 18.0}
+      x="{x}%"
+      y="100%"
+      dy="22"
+      text-anchor="middle"
+    >
+      {words.day(first)}
     </text>
   }
   <text x="100%" y="100%" dy="22" text-anchor="end">{words.day(scale.ends_on)}</text>
 }
 
-// The first days of the months whose names fit between the two dates on a wide screen.
+// The first days of the months that fit between the two ends' dates on a wide chart.
 fn labeled_months(scale: Scale) -> List<Date> {
   months = scale.since.year_month().through(scale.ends_on.year_month())
   step = months.size.ceil_div(7)
