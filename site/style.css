@@ -40,6 +40,17 @@ fieldset[name=code] { display: contents }
 .notice > svg { flex: none; margin-top: 0.15em; color: var(--primary-text) }
 .balance { margin-bottom: 1.5rem }
 
+/* When the top bar is tight, the links lose their icons, and then one's own name is cut short. */
+.brand { flex: none; white-space: nowrap }
+@media (width > 48rem) {
+  .shell > header > nav, .account-link > :first-child { flex: none }
+  .shell > header > .row { flex: 0 1 auto; flex-wrap: nowrap; min-width: 0 }
+  .account-link { min-width: 0 }
+}
+@media (48rem < width < 54rem) {
+  .shell > header > nav svg { display: none }
+}
+
 /* Between a phone's cards and a wide screen, the order book's columns have to squeeze to fit. */
 @media (48rem < width < 68rem) {
   .order-book :is(th, td) { padding-inline: 0.375rem }

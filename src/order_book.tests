@@ -362,3 +362,24 @@ test "the longest names and addresses wrap on every screen, on a phone too" with
     }
   })
 }
+
+test "the farm's top bar keeps its title on one line, and every link in view" with test_tabs {
+  set_time_limit(5m)
+  play(() => {
+    farmer = open_farm(100)
+    rename(farmer, each("Farmer", "Margaret Fairweather", "W".repeat(100)))
+    tab = farmer.open_tab("/owners")
+    tab.resize(1280, 800)
+    one_line = tab.bounding_box(css(".brand"))
+    for width in [769, 800, 863, 864, 900, 1024] {
+      tab.resize(width, 800)
+      title = tab.bounding_box(css(".brand"))
+      expect (title.width, title.height) == (one_line.width, one_line.height)
+      expect not tab.overflows_horizontally(css(".shell > header nav"))
+
+      links = tab.bounding_boxes(css(".shell > header :is(a, button)"))
+      expect links.size == 7 and links.all(link => link.x + link.width <= F64(width))
+      for i in 1..links.size { expect links[i - 1].x + links[i - 1].width <= links[i].x }
+    }
+  })
+}
