@@ -17,16 +17,9 @@ pub data LogEntry { key id: Text, day: Date, change: Int, counted: Int?, note: T
 pub data Summary { in_barn: Int = 0, uncollected: Int = 0, log: List<LogEntry> = [] }
 
 export query summary(user: User, db: State) -> Summary {
-  spec latest = db.seasons.row(db.season_number)
-  spec gone = collected_in(db.reservations.contents(), db.season_number)
   claim succeeds == (user.role >= Role.farmhand.rank())
-  claim if succeeds {
-    result.in_barn == (if latest is some(it) { it.stocked - gone } else { 0 })
-  }
-
-  claim if succeeds {
-    result.uncollected == (if latest is some(it) { it.reserved - gone } else { 0 })
-  }
+  claim if succeeds { result.in_barn == bales_in_barn(db) }
+  claim if succeeds { result.uncollected == bales_owed(db) }
 
   // The farm is never shown that it owes more hay than it has.
   claim if succeeds { result.uncollected <= result.in_barn }
@@ -73,6 +66,12 @@ export mutation recount(
   bales: Counted,
   note: Note,
 ) {
+  claim if succeeds { bales_in_barn(db) == bales }
+
+  // It never replaces a figure that the farmer hasn't seen, or leaves owners' hay uncovered.
+  claim if succeeds { bales_in_barn(old db) == seen.value.in_barn }
+  claim if succeeds { bales_owed(db) == bales_owed(old db) and bales_owed(db) <= bales }
+
   caller = access.writer(tx)
   caller.permit(:run_barn)
   var season = db.season()
@@ -98,7 +97,17 @@ fn save(
   db.seasons.put(number, season)
 }
 
-// ## For the claims on `summary`
+// ## For the claims on `summary` and `recount`
+
+spec fn bales_in_barn(db: State) -> Int {
+  season = db.seasons.row(db.season_number) else return 0
+  season.stocked - collected_in(db.reservations.contents(), db.season_number)
+}
+
+spec fn bales_owed(db: State) -> Int {
+  season = db.seasons.row(db.season_number) else return 0
+  season.reserved - collected_in(db.reservations.contents(), db.season_number)
+}
 
 spec fn collected_in(rows: SpecMap<(Int, Text), Private<Reservation>>, season: Int) -> Int {
   rows.entry_list()

@@ -52,6 +52,8 @@ pub fn Season.restock(edit self, change: Int) {
 
 // Makes the barn hold `bales`, now that `collected` have left it.
 pub fn Season.recount(edit self, bales: Counted, collected: Int) {
+  claim succeeds == (old @reserved <= bales + collected <= max_bales)
+
   owed = @reserved - collected
   if bales < owed {
     fail bad_count(

@@ -237,6 +237,20 @@ pub State is saved_state.Stored {
       and loads.all_changes(before.loads, (_, _, _) => false)
     kept_book = tx.keeps_rule("a plan changes nothing else in the book", same_plans or same_book)
     proved require kept_book
+
+    no_recount = stock_log.all_changes(before.stock_log, (_, _, entry) => entry?.counted is none)
+    only_the_count = season_number == before.season_number
+      and seasons.all_changes(before.seasons, (_, old_season, new_season) => {
+        old_season?.terms == new_season?.terms and old_season?.zone == new_season?.zone
+      })
+      and names.all_changes(before.names, (_, _, _) => false)
+      and reservations.all_changes(before.reservations, (_, _, _) => false)
+      and adjustments.all_changes(before.adjustments, (_, _, _) => false)
+      and loads.all_changes(before.loads, (_, _, _) => false)
+      and same_plans
+    kept_hay =
+      tx.keeps_rule("a recount changes only the barn's count", no_recount or only_the_count)
+    proved require kept_hay
   }
 
   // These keep each row in its place, and each total equal to the rows that it adds up. They're

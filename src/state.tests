@@ -484,3 +484,33 @@ test "a plan changes nothing else in the book" {
 
   expect with_a_plan == "a plan changes nothing else in the book"
 }
+
+fn recount_as_90(edit db: State) {
+  db.stock_log.insert((2, "recount"), StockEntry { ..stock_entry(-10), counted: 90 })
+  _ = db.seasons.update(2, season => { season.stocked -= 10 })
+}
+
+test "a recount changes only the barn's count" {
+  before = sample_with(ten_collected(), collected: 10)
+  expect broken_from(before, "fay", :farmer, recount_as_90) == ""
+
+  book = each(1..6)
+  with_a_recount = broken_from(before, "fay", :farmer, db => {
+    recount_as_90(edit db)
+    match book {
+      4 => extend_season(edit db, 2)
+      5 => db.names.put("ann", "Ann")
+      else => edit_only(edit db, Book.all[book])
+    }
+  })
+
+  expect with_a_recount == "a recount changes only the barn's count"
+
+  // An earlier rule objects to this one first.
+  with_a_plan = broken_from(before, "fay", :farmer, db => {
+    recount_as_90(edit db)
+    put_plan(edit db, "fay")
+  })
+
+  expect with_a_plan == "a plan changes nothing else in the book"
+}
