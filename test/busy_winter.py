@@ -1,7 +1,8 @@
 #!/usr/bin/env python3
-"""Runs a large farm's winter through the built server, and checks its totals after a crash."""
+"""Runs a large farm's winter and a recount through the built server, with a crash after each."""
 import tempfile
 import time
+import urllib.error
 from concurrent.futures import ThreadPoolExecutor
 
 from farm import day, server
@@ -14,6 +15,15 @@ def collect_weekly(farmer, owner_id):
     farmer.call("reservations/reserve", seen=holding, bales=RESERVED)
     for week in range(WEEKS):
         farmer.call("loads/record", owner_id=owner_id, pickup={"day": day(-7 * week), "bales": LOAD})
+
+
+def is_saved(farmer, recount):
+    try:
+        farmer.call("barn/recount", **recount)
+    except urllib.error.HTTPError as refusal:
+        assert refusal.code == 400, refusal
+        return False
+    return True
 
 
 with tempfile.TemporaryDirectory() as folder:
@@ -36,3 +46,22 @@ with tempfile.TemporaryDirectory() as folder:
         # Each feeds a bale a day, and there are 194 days from their first load through the end.
         outlooks = [entry["forecast"]["outlook"] for entry in entries]
         assert outlooks == [{"lasts": 56}] * OWNERS, outlooks[0]
+
+        # With the 14,000 collected, this is the largest count. The page stops most of the wrong
+        # ones before they're sent, but any other caller can send them.
+        largest = {"seen": {"season": 1, "in_barn": 16_000}, "bales": 986_000, "note": "🐴" * 500}
+        for bales in [None, -1, 2.5, 10_999, 986_001, 1_000_001, 2**63 - 1]:
+            assert not is_saved(farmer, largest | {"bales": bales}), bales
+        assert not is_saved(farmer, largest | {"note": "x" * 501})
+
+        download = farmer.get("/loads.csv")
+        started = time.monotonic()
+        assert is_saved(farmer, largest)
+        print(f"The recount took {time.monotonic() - started:.3f} s.")
+
+    with server(folder) as farmer:
+        barn = farmer.call("barn/summary")
+        assert (barn["in_barn"], barn["uncollected"]) == (986_000, 11_000), barn
+        log = [(line.get("counted"), line["change"], line["note"]) for line in barn["log"]]
+        assert log == [(986_000, 970_000, largest["note"]), (None, 30_000, "Opening count")], log
+        assert farmer.get("/loads.csv") == download
