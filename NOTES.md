@@ -1,7 +1,7 @@
 # Notes
 
 ## Open questions
-- **Should a recount be saved when it finds fewer bales than are reserved and not collected?** The ticket takes any count from 0, but saving that one would break rule 3 or rule 20. For now it's refused, and says how many bales to release first. So until the farmer has chosen whose to release, the book shows more hay than there is.
+- **Should a recount be saved when it finds fewer bales than are reserved and not collected?** The ticket takes any count from 0, but saving that one would break rule 3 or rule 20. For now it's refused, and says how many bales to release first. Bales in a waiting load can't be released until it's canceled. So until the farmer has chosen whose to release, the book shows more hay than there is.
 
 ## Rules that always hold
 1. My collected and requested loads never add up to more than I've reserved.
@@ -55,7 +55,7 @@
 - A recount is of everything under the roof, including loads that are waiting. It's a whole number from 0 to 1,000,000, with an optional reason, and works after the season's last day too.
 - It's refused if it's less than "Reserved, not collected", or if with the bales collected it's more than a season's stock may be.
 - Each adds one line to the barn's log, with the count, any reason, the day, who counted and the difference, even if that's 0.
-- If "In the barn" has changed since the form was opened, the save is refused once, and the form shows the new figure. Nothing else in the season makes it stale. The next season starts from a fresh count, so opening it counts as a change even if the figure is the same.
+- If "In the barn" has changed since the form was opened, the save is refused once, and the form shows the new figure. An open form that has seen it change and change back is stopped once too. Nothing else in the season makes it stale. The next season starts from a fresh count, so opening it counts as a change even if the figure is the same.
 
 ### Names
 - People choose their own names. Two may have the same one, and a name can even be invisible.
@@ -110,5 +110,5 @@
 ### Either forecast
 - Bales to spare are rounded down, and bales short are rounded up.
 - The order book's "Bales to spare" counts, for each owner, the smaller of their surplus and their bales left to request. The number of owners under it counts only those who add something. Each row keeps its own forecast.
-- A chart's axis gives each date with its day, so a month's first is "Apr 1".
+- A chart's axis gives each date with its day, so a month's first is "Apr 1". One that would run into the date at either end is left out.
 - The order book fits its columns to a tablet, so "By spring" stays in view at 800 pixels wide.

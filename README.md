@@ -3,11 +3,13 @@
 A hay seller's order book, written in Stet.
 
 - **Horse owners** reserve a winter's bales and request them a load at a time. From their feeding plan, or else their pace so far, they see the day that they'll run out or the bales that they'll have left, and can reserve more or release a surplus.
-- **The farmer** opens the season, keeps the barn's count, and sees who will run short and who needs a load soon. They and their **farmhands** mark loads collected, and can download any season's to bill from.
+- **The farmer** opens the season, keeps the barn's count or recounts it, and sees who will run short and who needs a load soon. They and their **farmhands** mark loads collected, and can download any season's to bill from.
 
 Without a plan, a forecast only knows when hay left the barn, so it takes filling a loft for feeding. If an owner stays away, the loads can't tell whether they fed less or bought elsewhere. The forecast and its button take it that they fed less, so they may offer too few bales to reserve, or too many to release. A line under the forecast then says how many more the earlier pace would take.
 
 A feeding plan says what an owner has at home and what they feed, and gives a forecast at once, with the day that the next load is needed. **A plan is only as good as its figures.** The app can't see a miscount, spoiled hay, hay bought elsewhere or a change of feed that nobody entered, so count again from time to time.
+
+**A recount can't be lower than the bales that are reserved and not collected.** If the stack is that short, the farmer first releases some of an owner's, and then enters the count.
 
 NOTES.md has the rules, and who may do what.
 
@@ -27,6 +29,8 @@ Open http://127.0.0.1:8081, sign in with those as the farmer, and open a season.
 | An owner's collected and requested loads never exceed their reservation, and only bales not yet requested can be released | The limit is part of a reservation's type, so it's checked on every change. It's proved that every mutation keeps a reservation's totals equal to its loads, which the rules count for themselves, and that the functions which decide refuse just the counts that don't fit |
 | Uncollected reservations never add up to more than the barn holds | Likewise, the limit is checked on every change. It's proved that every mutation keeps the season's totals equal to its reservations and the barn's log, and that the functions which decide refuse just the counts that don't fit. Stet's store makes one change at a time, and races for the same bales are tested |
 | The Barn screen is sent the right figures | It's proved that "In the barn" and "Reserved, not collected" are the season's stock and its reserved bales, each less all that this season's reservations have collected, and that the second is never more than the first. That proof stops at the saved totals, which the two rows above cover. The log that's shown is only tested |
+| Once a recount is saved, "In the barn" is just the number that was entered | Proved, by the same sum as the row above. So is that it only replaces the figure that its caller says they saw, and that it still covers all that's reserved and not collected. That a valid count is saved, the count and the reason in its line of the log, and what the form shows and sends are only tested |
+| A recount changes no reservation, load, plan or download | It's proved for every mutation that one which logs a recount changes no reservation, load, plan or name, nor the season's terms. That a recount logs itself as one, and that the download is then the same, are only tested |
 | Only its owner or the farmer changes a reservation's size. Only its owner or the farm changes a load. Only the farm says what was collected. Only the farmer changes the season or the stock | Proved for every mutation |
 | Nothing in an earlier season changes. No line of a log or a history is rewritten, and each names whoever made the change | Proved for every mutation. A line's date is only tested |
 | A load is never removed. A canceled one never changes, and says truly whether its owner canceled it | Proved for every mutation |
