@@ -70,7 +70,9 @@ export mutation recount(
 
   // It never replaces a figure that the farmer hasn't seen, or leaves owners' hay uncovered.
   claim if succeeds { bales_in_barn(old db) == seen.value.in_barn }
-  claim if succeeds { bales_owed(db) == bales_owed(old db) and bales_owed(db) <= bales }
+  claim if succeeds {
+    bales_owed(db) == bales_owed(old db) and bales_owed(db) <= bales
+  }
 
   caller = access.writer(tx)
   caller.permit(:run_barn)
