@@ -5,7 +5,7 @@ A hay seller's order book, written in Stet.
 - **Horse owners** reserve a winter's bales and request them a load at a time. From their feeding plan, or else their pace so far, they see the day that they'll run out or the bales that they'll have left, and can reserve more or release a surplus.
 - **The farmer** opens the season, keeps the barn's count or recounts it, and sees who will run short and who needs a load soon. They and their **farmhands** mark loads collected, and can download any season's to bill from.
 
-Without a plan, a forecast only knows when hay left the barn, so it takes filling a loft for feeding. If an owner stays away, the loads can't tell whether they fed less or bought elsewhere. The forecast and its button take it that they fed less, so they may offer too few bales to reserve, or too many to release. A line under the forecast then says how many more the earlier pace would take.
+Without a plan, a forecast only knows when hay left the barn, so it takes filling a loft for feeding. If an owner stays away, the loads can't tell whether they fed less or bought elsewhere. The forecast and its button take it that they fed less, so they may offer too few bales to reserve, or too many to release. A line under the forecast says how many more the earlier pace would take, but only once the uncollected bales don't cover it. So an owner may not see it until after they've released too many.
 
 A feeding plan says what an owner has at home and what they feed, and gives a forecast at once, with the day that the next load is needed. **A plan is only as good as its figures.** The app can't see a miscount, spoiled hay, hay bought elsewhere or a change of feed that nobody entered, so count again from time to time.
 
@@ -24,29 +24,62 @@ Open http://127.0.0.1:8081, sign in with those as the farmer, and open a season.
     stet accept                       # records the saved types, after they change
 
 ## What's proved, and what's only tested
-| Rule | How it's held |
-|-|-|
-| An owner's collected and requested loads never exceed their reservation, and only bales not yet requested can be released | The limit is part of a reservation's type, so it's checked on every change. It's proved that every mutation keeps a reservation's totals equal to its loads, which the rules count for themselves, and that the functions which decide refuse just the counts that don't fit |
-| Uncollected reservations never add up to more than the barn holds | Likewise, the limit is checked on every change. It's proved that every mutation keeps the season's totals equal to its reservations and the barn's log, and that the functions which decide refuse just the counts that don't fit. Stet's store makes one change at a time, and races for the same bales are tested |
-| The Barn screen is sent the right figures | It's proved that "In the barn" and "Reserved, not collected" are the season's stock and its reserved bales, each less all that this season's reservations have collected, and that the second is never more than the first. That proof stops at the saved totals, which the two rows above cover. The log that's shown is only tested |
-| Once a recount is saved, "In the barn" is just the number that was entered | Proved, by the same sum as the row above. So is that it only replaces the figure that its caller says they saw, and that it still covers all that's reserved and not collected. That a valid count is saved, the count and the reason in its line of the log, and what the form shows and sends are only tested |
-| A recount changes no reservation, load, plan or download | It's proved for every mutation that one which logs a recount changes no reservation, load, plan or name, nor the season's terms. That a recount logs itself as one, and that the download is then the same, are only tested |
-| Only its owner or the farmer changes a reservation's size. Only its owner or the farm changes a load. Only the farm says what was collected. Only the farmer changes the season or the stock | Proved for every mutation |
-| Nothing in an earlier season changes. No line of a log or a history is rewritten, and each names whoever made the change | Proved for every mutation. A line's date is only tested |
-| A load is never removed. A canceled one never changes, and says truly whether its owner canceled it | Proved for every mutation |
-| A load that's marked collected saves who marked it. A pickup only leaves the bill with a record of its bales, its day, who had marked it and who undid it, and that record is never changed or removed | Proved for every mutation. The undo's own date, and that the screens show the records with the right names and in order, are only tested |
-| Someone who has been in any season's order book keeps a name | Proved for every mutation. Finding them in those books is only tested |
-| An owner can't add more than 1,000 loads, or 1,000 lines of history, in a season | The limit is proved for every mutation. That it's 1,000, and that the farm's screens still open after a flood of canceled loads, is only tested |
-| Only its owner or the farmer saves or removes a plan, which names whoever saved it last. Doing so changes no reservation, load, name or barn count | Proved for every mutation. That the download is then the same is only tested. So are the day that a plan was saved, its limits on dates, who may have one, and that a stale screen or an ended season is refused |
-| Only the farm sets someone else's name | Checked on every change, and not proved |
-| Owners can't see each other's hay or plans | It's proved that an owner who asks for another's statement, which has their plan, or for the order book, the pickups, the barn's count or what goes in any season's download is refused by the function that reads it, in the same way whatever is saved. Queries can only open those rows through one function, which is proved to refuse all but their owner and the farm, and no mutation can file a row under another owner. That each of those refusals is passed on, and that an owner's own statement and the replies to mutations give no hint, is only tested |
-| An owner is shown nobody else's address | It's proved that the one function which gives addresses to statements, the order book, the pickups and the download gives an owner none. That no reply gets one another way is only tested |
-| A forecast by the loads is right | For any collected loads, in any order, it's proved that there's a forecast just when NOTES.md says, with the pace that it describes. Releasing the spare bales, or reserving the shortfall, leaves just enough at that pace. The day that hay runs out is the first without a full day's hay, and is neither in the past nor after the season. If the pace has slowed, the earlier one is given just when the uncollected bales won't cover it, with a count that's just enough. This takes it that the loads fit their reservation and none is dated after today. Finding an owner's loads, and today's date at the farm, are only tested |
-| A forecast by a plan is right | For any plan, pickups and waiting loads, in any order, it's proved that the hay at home, the first past day that it ran out, today's rate and the day of the next load are as NOTES.md says, and that there's a forecast just until the season has ended. Releasing the spare bales leaves no day unfed from today through the last, and reserving the shortfall is just enough. The day that hay runs out is the first without a full day's hay, and the next load is never needed later than that, if the waiting loads fit the reservation. This takes it that the uncollected bales are fetched in time. That working it out never fails is only tested, and so are finding an owner's plan, loads and uncollected bales, the chart, the order book's totals and who is running low |
+The proofs are about what the server saves and works out. These are only tested, whichever rule they belong to:
+- **The screens and the download.** This includes what a form sends, and the counts on the forecast's buttons.
+- **That a valid request is accepted,** and saves what was asked for.
+- **Dates:** today's date at the farm, the day that's saved with a change, and most limits on dates.
+- **Who has which role,** and signing people out. The rules below go by a person's role. It's proved that the rank which joining gives is an owner's, and that no two roles share a rank.
 
-Everything else is only tested, including the other limits on dates, signing people out, the download, and all that the screens show. So is that a valid request is accepted, and saves the count that was asked for: generated runs of two seasons are compared with a plain tally. The tests also break each rule on purpose, and try generated requests, stale screens, lost replies, crashes and people who have left.
+"The farm" is the farmer and any farmhands.
 
-It's also proved that an account with the rank that joining gives is an owner's, and that no two roles share a rank. The proofs take Stet's store and its sign-in on trust, and are about this build's changes. Of rows that another build saved, the totals and the filing are checked when the server first starts.
+### The hay adds up
+- An owner's collected and requested loads never exceed their reservation, and only bales not yet requested can be released.
+- Uncollected reservations never add up to more than the book has in the barn. Two owners claiming the same bales at once is tested.
+
+Those two limits are checked on every change, against saved totals. It's proved that the totals always match the loads, the reservations and the barn's log, and that the checks refuse just the counts that don't fit. These are proved too:
+- "In the barn" is the season's stock less what's been collected, and "Reserved, not collected" is its reserved bales less the same. The figure for the free bales is only tested.
+- When a recount is saved, "In the barn" becomes just the number entered, which covers all that's reserved and not collected. It's refused if the figure that it was sent to replace is out of date. A later pickup or undo still moves the figure, even if the pickup's day is before the recount.
+- A change that's logged as a recount alters no reservation, load, plan or name, nor the season's terms. That every recount is logged as one, with its count and reason, is only tested.
+- Saving or removing a plan changes no reservation, load, name or barn count.
+
+### Who may change what
+These are proved of every change:
+- Only its owner or the farmer changes a reservation's size, or saves or removes a plan.
+- Only its owner or the farm changes a load, and only the farm says what was collected.
+- Only the farmer changes the season, or adds, takes out or recounts stock.
+- An owner can only add so many loads, and so many changes to their reservation, in a season. That the limit is 1,000 of each is only tested.
+
+That only the farm sets someone else's name is checked on every change, and not proved. Who may have a plan is only tested, and so is refusing one from a stale screen or after the season.
+
+### The book keeps its history
+These are proved of every change:
+- Nothing in an earlier season's book changes. Its download does use the names that people have today.
+- No line of the barn's log or of a reservation's history is rewritten. Each records who made the change, and a plan records who saved it last.
+- A load is never removed. A canceled one never changes, and says truly whether its owner canceled it.
+- Marking a load collected records who did it. A pickup only leaves the bill with a record of its bales, its day, who had marked it and who undid it. That record is never changed or removed.
+- Someone who has been in any season's order book keeps a name. Finding them in those books is only tested.
+
+### Owners can't see each other's hay
+These are proved:
+- Only its owner or the farm can read a reservation, its history, its loads and undos, or a plan. None of those can be saved under the wrong owner.
+- An owner who asks for another's hay, the order book, the pickups, the barn's count or a download is refused. The refusal is the same whatever is in the book.
+- The lookup that puts email addresses beside hay and loads gives an owner none.
+
+It's only tested that each refusal reaches the person who asked, and that no other reply gives an owner an address or a hint of someone else's hay.
+
+### The forecasts' sums are right
+It's proved that each forecast follows the rules in NOTES.md, from the figures that it's given. Finding an owner's loads, plan and uncollected bales is only tested, and so are the order book's totals and "Running low".
+
+For both kinds, there's a forecast just when NOTES.md says. At its pace or by its plan, releasing the spare bales leaves no day unfed, reserving the shortfall is just enough, and the day that hay runs out is the first without a full day's hay.
+- **By the loads,** the pace is proved too, and the day that hay runs out is neither in the past nor after the season. If the pace has slowed, the earlier one is given just when the uncollected bales won't cover it, with a count that's just enough. This assumes that the loads fit their reservation, and that none is dated after today.
+- **By a plan,** the hay at home, the first past day that it ran out, today's rate and the day of the next load are proved too. The next load is never put later than the day that hay runs out, if the waiting loads fit the reservation. This assumes that uncollected bales are fetched in time. That working it out never fails is only tested.
+
+A plan only counts this season's pickups. If hay was collected in an earlier season after the plan's count, the forecast has too little at home. REVIEWS.md lists this as a bug.
+
+### The rest
+Everything else is only tested. The tests compare generated runs of two seasons with a plain tally, and break each rule on purpose. They also try generated requests, stale screens, lost replies, crashes, people who have left and a flood of canceled loads.
+
+The proofs trust Stet's sign-in, and its store, which makes one change at a time. They cover the changes that this build makes. If another build saved the data, the server checks when it first starts that the totals add up, and that reservations, loads and logs are under the right season and owner.
 
 ## Finding your way
 - src/records.stet has the saved rows and their limits, src/state.stet the rules for every change, and src/access.stet who may do what. src/forecast.stet works out a forecast by the loads, and src/plan_forecast.stet one by a plan. The two _spec files and src/privacy.stet are only for proofs. Most other files in src/ export what the page calls.
