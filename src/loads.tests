@@ -49,6 +49,13 @@ pub fn undoing(owner: TestClient) -> ExportCall<()> {
   Server.loads.undo(Seen.of(newest_load(owner)))
 }
 
+// Returns the farmer, Hal and Ann, who has reserved 100 and has a load of 20 waiting for March 4.
+pub fn expecting_ann() -> (TestClient, TestClient, TestClient) {
+  (farmer, (hal, _), ann) = (open_farm(1_000), invited("hal", :farmhand), owner_with("ann", 100))
+  _ = ann.send(requesting(ann, 20, "2027-03-04"))
+  (farmer, hal, ann)
+}
+
 // The bales that are collected, waiting, and left to request.
 fn totals(owner: TestClient) -> (Int, Int, Int) {
   statement = statement_of(owner)

@@ -1,7 +1,7 @@
 import test_tabs { BrowserTab, css }
 import server/scenarios { TestClient, wait }
 import ./forecast { staying_away }
-import ./loads { canceling, id_of, recording, requesting, undoing }
+import ./loads { canceling, expecting_ann, id_of, recording, requesting, undoing }
 import ./main { play }
 import ./people { invited }
 import ./plans { end_season_on, plan_of, planner, removing, saving }
@@ -393,5 +393,62 @@ test "the dates on a chart's axis stay apart, however long the season is"
         for i in 1..dates.size { expect dates[i - 1].x + dates[i - 1].width < dates[i].x }
       }
     }
+  })
+}
+
+// ## A load that may already be at home
+
+const still_waiting: Str = "A load that was due before this count is still waiting. If it's already at home, ask the farm to mark it with its true day."
+
+fn offers(tab: BrowserTab) -> List<Text> { tab.texts(css("#forecast button")) }
+
+test "no release is offered while a load that was due before the count is waiting"
+    with scenarios, test_tabs {
+  play(() => {
+    (farmer, hal, ann) = expecting_ann()
+    wait(24h * 4)
+    _ = ann.send(saving(ann, plan_of("03-05", 20, 7)))
+    (tab, address) = (ann.open_tab("/"), "/owners/{id_of(ann)}")
+    for screen in [copy tab, farmer.open_tab(address), hal.open_tab(address)] {
+      expect gist(screen)[0] == "63 bales to spare" and offers(screen).is_empty()
+      expect screen.is_visible(still_waiting)
+    }
+
+    tab.click("Release some")
+    tab.type("Bales", "1")
+    tab.click("Release")
+    expect gist(tab)[0] == "62 bales to spare" and offers(tab).is_empty()
+  })
+}
+
+test "a load that was due on the count's day can't be in that morning's count"
+    with scenarios, test_tabs {
+  play(() => {
+    (_, _, ann) = expecting_ann()
+    wait(24h * 4)
+    _ = ann.send(saving(ann, plan_of("03-04", 20, 7)))
+    tab = ann.open_tab("/")
+    expect offers(tab) == ["Release 62 bales"] and not tab.is_visible(still_waiting)
+  })
+}
+
+test "an overdue load is marked with its true day, which puts the plan right"
+    with scenarios, test_tabs {
+  play(() => {
+    (_, hal, ann) = expecting_ann()
+    wait(24h * 4)
+    _ = ann.send(saving(ann, plan_of("03-05", 20, 7)))
+    (tab, hals) = (ann.open_tab("/"), hal.open_tab(each("/pickups", "/owners/{id_of(ann)}")))
+    hals.click("Mark collected")
+    expect hals.is_visible("What was collected?")
+    expect (hals.value("Bales"), hals.value("Collected on")) == ("20", "")
+    hals.click("Save")
+    expect hals.is_visible("This is required.") and statement_of(ann).collected == 0
+
+    (on, at_home, next_load, spare) = each(("04", 20, "Mar 25", 43), ("05", 40, "Apr 14", 63))
+    hals.type("Collected on", "2027-03-{on}")
+    hals.click("Save")
+    expect gist(tab)[1..] == ["{at_home} bales at home today", "Next load needed by {next_load}"]
+    expect offers(tab) == ["Release {spare} bales"] and not tab.is_visible(still_waiting)
   })
 }
