@@ -1,4 +1,4 @@
-import test_tabs { BrowserTab, css }
+import test_tabs { BrowserTab, css, in_row }
 import server/scenarios { TestClient, wait }
 import ./forecast { staying_away }
 import ./loads { canceling, expecting_ann, id_of, recording, requesting, undoing }
@@ -451,4 +451,52 @@ test "an overdue load is marked with its true day, which puts the plan right"
     expect gist(tab)[1..] == ["{at_home} bales at home today", "Next load needed by {next_load}"]
     expect offers(tab) == ["Release {spare} bales"] and not tab.is_visible(still_waiting)
   })
+}
+
+type MarchDay = Int where 1 <= it <= 5
+type Trailerful = Int where 1 <= it <= 10
+type Fate = taken | in_the_barn | canceled
+data Order { due: MarchDay, bales: Trailerful, fate: Fate }
+type Orders = List<Order> where 1 <= it.size <= 4
+
+// Ann has 10 at home on March 1 and 100 reserved, and will feed 61. So 49 are spare, wherever they
+// are. She takes some loads on their days, and the farmer only marks them on March 5.
+test "however late her loads are marked, an owner is offered her true surplus or else a warning" (
+  orders: Orders,
+) with scenarios, test_tabs {
+  set_time_limit(5m)
+  play(() => {
+    (farmer, ann) = (open_farm(1_000), owner_with("ann", 100))
+    for i, order in orders {
+      _ = ann.send(requesting(ann, order.bales, "2027-03-0{order.due}", note: "Order {i}"))
+      if order.fate is :canceled { ann.send(canceling(ann)) }
+    }
+
+    wait(24h * 4)
+    tab = farmer.open_tab("/owners/{id_of(ann)}")
+    expect_true_offers(tab, ann, orders)
+    for i, order in orders {
+      if order.fate is not :taken { continue }
+      tab.click(in_row("Order {i}", "Mark collected"))
+      if tab.is_visible("What was collected?") {
+        tab.type("Collected on", "2027-03-0{order.due}")
+        tab.click("Save")
+      }
+
+      expect_true_offers(tab, ann, orders)
+    }
+  })
+}
+
+// Ann enters what she really had on each morning in turn.
+fn expect_true_offers(tab: BrowserTab, ann: TestClient, orders: [Order]) {
+  waiting = statement_of(ann).loads.filter(load => load.status is :waiting)
+  for morning in 1..=5 {
+    taken = orders.filter(it => it.fate is :taken and it.due < morning).sum(it => it.bales)
+    _ = ann.send(saving(ann, plan_of("03-0{morning}", 10 + taken - (morning - 1), 7)))
+    wait(3s)
+    is_in_doubt = waiting.any(load => load.day.day < morning)
+    expect offers(tab).all(offer => offer == "Release 49 bales")
+    expect offers(tab).is_empty() == is_in_doubt and tab.is_visible(still_waiting) == is_in_doubt
+  }
 }
