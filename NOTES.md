@@ -24,6 +24,7 @@
 18. Only I or the farmer can change my plan, and it names whoever really saved it last.
 19. Once a recount is saved, "In the barn" is just the number that the farmer entered.
 20. A recount changes no reservation, load, plan or download.
+21. The forecast offers no release while a load that was due before my plan's count is waiting.
 
 "The farm" is the farmer and any farmhands.
 
@@ -71,6 +72,7 @@
 
 ### Loads
 - A pickup is requested for a day from today to the season's end. One that's overdue keeps its bales until it's collected or canceled.
+- On a load that's shown as overdue, "Mark collected" opens "What was collected?" with no day, and one has to be entered. "Different count or day…" and "Record a pickup" start with today's.
 - The farm can record a different count than was requested, if the reservation covers it, and any day in the last six months.
 - A pickup may be dated before the season opened, so that paper records can be copied in. A mistyped month is accepted too, and skews that owner's pace until it's undone.
 - The farm can record a load that nobody requested, for an owner who just turned up.
@@ -92,6 +94,7 @@
 - A past day without a full day's hay leaves zero, never a debt. The forecast names the first such day, even if hay has come since, and asks for a new count.
 - The bales at home are today's, after its pickups and before feeding, rounded down.
 - With a plan there's a forecast until the season has ended, even with no loads or nothing reserved. It says that it goes by the plan, and sets the hay at home plus all uncollected bales against the feed from today through the last day.
+- While a waiting load's day is before the count's, the forecast says that the load may already be at home, whatever its verdict and whoever is looking. Its sums still take the load to be in the barn. It offers no release, but still offers to reserve a shortfall.
 - Its chart draws all the hay left to feed from today, and bends at each change.
 - If the loads give a pace, slowed or not, the forecast says what it comes to. It never gives the earlier pace.
 - The next load is needed by the first day, from today through the last, that the hay at home and the waiting loads don't fully feed. A waiting load counts from its day, or from today if it's overdue. The day is given even if nothing is left to request.

@@ -9,6 +9,11 @@ Without a plan, a forecast only knows when hay left the barn, so it takes fillin
 
 A feeding plan says what an owner has at home and what they feed, and gives a forecast at once, with the day that the next load is needed. **A plan is only as good as its figures.** The app can't see a miscount, spoiled hay, hay bought elsewhere or a change of feed that nobody entered, so count again from time to time.
 
+**A load that was taken and not marked can be counted twice,** once at home and once in the barn. While a load that was due before the plan's count is waiting, the forecast warns of that and offers no release. The warning has limits:
+- It goes by the day that was requested. It misses a load that was taken early and wasn't due before the count, and hay that left with no request. It also shows for a load that's only late.
+- It ends once the load is marked or canceled, even if it's marked with the wrong day.
+- The figures still count the load twice, and "Release some" still works. The order book and "Running low" use those figures with no warning.
+
 **A recount can't be lower than the bales that are reserved and not collected.** If the stack is that short, the farmer first releases some of an owner's, and then enters the count.
 
 NOTES.md has the rules, and who may do what.

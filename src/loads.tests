@@ -278,6 +278,22 @@ test "a farmhand records a pickup on an owner's screen, but can't release there"
   })
 }
 
+test "the form for an overdue load has no day, whatever was left in the menu's" with test_tabs {
+  play(() => {
+    (_, hal, _) = expecting_ann()
+    wait(24h * 4)
+    tab = hal.open_tab("/pickups")
+    tab.click("More")
+    tab.click("Different count or day…")
+    expect tab.value("Collected on") == "2027-03-05"
+    tab.type("Collected on", "2027-03-02")
+    if each(false, true) { tab.click("Cancel") } else { tab.press("escape") }
+
+    tab.click("Mark collected")
+    expect tab.value("Collected on") == ""
+  })
+}
+
 // ## What the book remembers of a pickup
 
 test "a farmhand who undoes and cancels their own pickup leaves a record of it" with test_tabs {

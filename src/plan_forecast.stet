@@ -13,6 +13,7 @@ pub data PlanForecast {
   parts_left: Int,    // all the hay that's at home or uncollected
   outlook: Outlook,
   next_load_by: Date?,
+  may_count_twice: Bool,  // A waiting load was due before the count, and so may be in it too.
 }
 
 // Gives none if the season has ended. `waiting` has the day and the bales that each waiting load
@@ -35,6 +36,10 @@ pub fn project(
   claim if result is some(it) { is_first_past_gap(it.ran_out_on, plan, pickups, start) }
   claim if result is some(it) {
     is_first_gap(it.next_load_by, plan, home, waiting, start, end)
+  }
+
+  claim if result is some(it) {
+    it.may_count_twice == any load in waiting { number(load.day) < number(plan.counted_on) }
   }
 
   // Releasing the spare bales leaves no day unfed, and reserving the shortfall is just enough.
@@ -63,6 +68,7 @@ pub fn project(
     parts_left,
     outlook: outlook_for(plan, parts_left, first, last),
     next_load_by: first_unfed_day(plan, at_home, waiting, first, last),
+    may_count_twice: waiting.any(load => load.day < plan.counted_on),
   }
 }
 

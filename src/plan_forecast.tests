@@ -432,6 +432,21 @@ test "a load that was due on the count's day can't be in that morning's count"
   })
 }
 
+test "an owner who is short is warned too and can reserve more, and canceling the load settles it"
+    with scenarios, test_tabs {
+  play(() => {
+    (_, _, ann) = expecting_ann()
+    wait(24h * 4)
+    _ = ann.send(saving(ann, plan_of("03-05", 20, 21)))
+    tab = ann.open_tab("/")
+    expect offers(tab) == ["Reserve 51 bales"] and tab.is_visible(still_waiting)
+
+    tab.click("Cancel")
+    tab.click("Cancel the load")
+    expect offers(tab) == ["Reserve 51 bales"] and not tab.is_visible(still_waiting)
+  })
+}
+
 test "an overdue load is marked with its true day, which puts the plan right"
     with scenarios, test_tabs {
   play(() => {

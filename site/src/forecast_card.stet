@@ -22,7 +22,8 @@ pub view ForecastCard(statement: Statement, season: Overview) {
         if statement.forecast is some(by_loads) {
           <p class="muted">"The loads so far come to {words.pace(by_loads.pace)}."</p>
         }
-        if statement.may_change {
+        is_surplus_in_doubt = forecast.may_count_twice and forecast.outlook is :lasts(_)
+        if statement.may_change and not is_surplus_in_doubt {
           <Remedy outlook={forecast.outlook} statement={statement} season={season}/>
         }
       </div>
@@ -101,6 +102,11 @@ view HayAtHome(forecast: PlanForecast) {
   if forecast.ran_out_on is some(day) {
     <p class="warning" id="ran-out">
       "By this plan, the hay at home ran out on {words.day(day)}. Count it again."
+    </p>
+  }
+  if forecast.may_count_twice {
+    <p class="warning">
+      "A load that was due before this count is still waiting. If it's already at home, ask the farm to mark it with its true day."
     </p>
   }
 }

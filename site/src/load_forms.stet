@@ -73,16 +73,17 @@ pub view RecordButton(statement: Statement, today: Date) {
           @is_open = false
         }
       >
-        <PickupFields today={today} suggested={usual_size(statement)}/>
+        <PickupFields day={today} bales={usual_size(statement)}/>
         <DialogButtons accept="Record" on.close={@is_open = false}/>
       </form>
     </FormDialog>
   }
 }
 
-pub view PickupFields(today: Date, suggested: Int) {
+// `day` and `bales` are what the fields start with.
+pub view PickupFields(day: Date?, bales: Int) {
   <div class="pair">
-    <BalesField suggested={suggested}/>
-    <Field label="Collected on" name="day" type="date" value="{today}" required/>
+    <BalesField suggested={bales}/>
+    <Field label="Collected on" name="day" type="date" value={day.map(it => "{it}") else ""} required/>
   </div>
 }

@@ -59,10 +59,12 @@ pub view UndoRecord(undone: UndonePickup) {
   </small>
 }
 
+fn is_overdue(load: Ticket, today: Date) -> Bool { load.day < today }
+
 view StatusBadge(load: Ticket, today: Date) {
   " "
   match load.status {
-    :waiting if load.day < today => <span class="badge danger">"Overdue"</span>
+    :waiting if is_overdue(load, today) => <span class="badge danger">"Overdue"</span>
     :waiting if load.day == today => <span class="badge waiting">"Today"</span>
     :waiting => <span class="badge waiting">"Waiting"</span>
     :collected(_) => <span class="badge">"Collected"</span>
@@ -71,16 +73,24 @@ view StatusBadge(load: Ticket, today: Date) {
   }
 }
 
+// What the form "What was collected?" has for the day when it opens.
+type FirstDay = today | blank
+
 view LoadButtons(load: Ticket, today: Date, may_collect: Bool) {
   live decision = calls.deciding_on(load)
-  var is_adjusting = false
+  var open_form: FirstDay? = none
 
   action collect(day: Date, bales: Bales) {
     skip if running
 
     await Server.loads.collect(@decision.seen, Pickup { day, bales })
-    @is_adjusting = false
+    @open_form = none
     toasts.show("Marked {words.bales(bales)} collected.", kind: :success)
+  }
+
+  // An overdue load may have left on any day, and a plan that has counted it needs the true one.
+  fn mark() {
+    if is_overdue(load, today) { @open_form = :blank } else { collect(today, load.bales) }
   }
 
   action cancel() {
@@ -113,12 +123,12 @@ view LoadButtons(load: Ticket, today: Date, may_collect: Bool) {
   <span class="row buttons">
     match load.status {
       :waiting if may_collect => {
-        <button on.click={collect(today, load.bales)}>
+        <button on.click={mark()}>
           <Icon name={icons.check}/>"Mark collected"
         </button>
         <menus.Menu class="ghost icon" aria-label="More">
           view label() { <Icon name={icons.ellipsis}/> }
-          <menus.MenuItem on.click={@is_adjusting = true}>"Different count or day…"</menus.MenuItem>
+          <menus.MenuItem on.click={@open_form = :today}>"Different count or day…"</menus.MenuItem>
           <menus.MenuItem on.click={cancel()}>"Cancel load…"</menus.MenuItem>
         </menus.Menu>
       }
@@ -127,11 +137,11 @@ view LoadButtons(load: Ticket, today: Date, may_collect: Bool) {
       else => {}
     }
   </span>
-  if @is_adjusting {
-    <FormDialog title="What was collected?" on.close={@is_adjusting = false}>
+  if @open_form is some(first_day) {
+    <FormDialog title="What was collected?" on.close={@open_form = none}>
       <form key={load.id} on.submit={collect(form)}>
-        <PickupFields today={today} suggested={load.bales}/>
-        <DialogButtons accept="Save" on.close={@is_adjusting = false}/>
+        <PickupFields day={if first_day is :today { today } else { none }} bales={load.bales}/>
+        <DialogButtons accept="Save" on.close={@open_form = none}/>
       </form>
     </FormDialog>
   }
