@@ -7,6 +7,7 @@ import ./account { joined }
 import ./barn
 import ./main { play }
 import ./people { invited }
+import ./plans { plan_of, saving }
 import ./records { Reservation, Season, Terms }
 import ./reservations { owner_with, releasing, reserving, statement_of }
 import ./roles { Role }
@@ -291,6 +292,32 @@ test "the form for an overdue load has no day, whatever was left in the menu's" 
 
     tab.click("Mark collected")
     expect tab.value("Collected on") == ""
+  })
+}
+
+// ## The day of a pickup
+
+test "a press on a page that's days behind saves the farm's day" with test_tabs {
+  set_time_limit(5m)
+  play(() => {
+    (farmer, _, ann) = expecting_ann()
+    tab = farmer.open_tab("/pickups")
+    tab.hide()
+    tab.set_network(:offline)
+    wait(24h * 2)
+    _ = ann.send(saving(ann, plan_of("03-03", 2, 7)))
+    wait(24h)
+    tab.show()
+    expect tab.is_visible("Monday, March 1, 2027")
+    tab.click("Mark collected")
+    wait(3s)
+    tab.set_network(:ok)
+    wait(30s)
+
+    expect farmer.get("/loads.csv").body.replace("\"", "").lines()[1..]
+      == ["2027-03-04,ann,20,,ann@example.com"]
+    expect ann.open_tab("/").texts(css("#forecast h2, #at-home p"))
+      == ["43 bales to spare", "21 bales at home today", "Next load needed by Mar 25"]
   })
 }
 
