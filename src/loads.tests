@@ -3,7 +3,7 @@ import tasks
 import test_tabs { BrowserTab, css, in_row }
 import server/saved_state
 import server/scenarios { TestClient, kill, start, wait }
-import ./account { joined }
+import ./account { joined, signed_in }
 import ./barn
 import ./main { play }
 import ./people { invited }
@@ -319,6 +319,78 @@ test "a press on a page that's days behind saves the farm's day" with test_tabs 
     expect ann.open_tab("/").texts(css("#forecast h2, #at-home p"))
       == ["43 bales to spare", "21 bales at home today", "Next load needed by Mar 25"]
   })
+}
+
+type Entry = one_press | other_day | record
+type Signal = good | asleep | offline | slow | reply_lost
+type DaysAgo = Int where 0 <= it <= 3
+
+// The farm is in Denver, and its page is opened a minute before midnight on March 1. That's already
+// March 2 in UTC, and on the device.
+test "a pickup has the day that was entered, or else the farm's day on which it was saved" (
+  days_ago: DaysAgo,
+  is_due: Bool,
+  is_on_pickups: Bool,
+) with test_tabs {
+  set_time_limit(10m)
+  entry = each(Entry.one_press, :other_day, :record)
+  signal = each(Signal.good, :asleep, :offline, :slow, :reply_lost)
+  play(() => {
+    farmer = signed_in("farmer")
+    terms = Terms { ends_on: day("2027-04-30"), notice: "" }
+    farmer.send(Server.seasons.open("America/Denver", 100, terms))
+    ann = owner_with("ann", 50)
+    _ = ann.send(requesting(ann, 20, if is_due { "2027-03-01" } else { "2027-03-04" }))
+    wait((time.parse("2027-03-02T06:59:00Z") else never) - Clock.now())
+    is_listed = is_on_pickups and entry is not :record
+    tab = farmer.open_tab(if is_listed { "/pickups" } else { "/owners/{id_of(ann)}" })
+
+    // Only a slow request, and one with no signal, reach the server after midnight.
+    match signal {
+      :good => {}
+      :asleep => {
+        tab.hide()
+        tab.set_network(:offline)
+        wait(2m)
+        tab.show()
+      }
+      :offline | :slow | :reply_lost => {
+        wait(58s)
+        tab.set_network(match signal {
+          :offline => :offline
+          :slow => :late_request(5s)
+          else => :lost_reply(3)
+        })
+      }
+    }
+
+    entered = day("2027-03-01").plus_days(-days_ago) else never
+    enter_pickup(tab, entry, entered)
+    wait(6s)
+    tab.set_network(:ok)
+    wait(30s)
+
+    saved_on = day(if signal is :good | :reply_lost { "2027-03-01" } else { "2027-03-02" })
+    pickups = statement_of(ann).loads.filter(load => load.status is :collected(_))
+    expect pickups.map(load => load.day) == [if entry is :one_press { saved_on } else { entered }]
+  })
+}
+
+fn enter_pickup(tab: BrowserTab, entry: Entry, on: Date) {
+  match entry {
+    :one_press => tab.click("Mark collected")
+    :other_day => {
+      tab.click("More")
+      tab.click("Different count or day…")
+      tab.type("Collected on", "{on}")
+      tab.click("Save")
+    }
+    :record => {
+      tab.click("Record a pickup")
+      tab.type("Collected on", "{on}")
+      tab.click("Record")
+    }
+  }
 }
 
 // ## What the book remembers of a pickup
