@@ -2,6 +2,7 @@
 
 ## Open questions
 - **Should a recount be saved when it finds fewer bales than are reserved and not collected?** The ticket takes any count from 0, but saving that one would break rule 3 or rule 20. For now it's refused, and says how many bales to release first. Bales in a waiting load can't be released until it's canceled. So until the farmer has chosen whose to release, the book shows more hay than there is.
+- **Is the day that a form suggests one that "someone entered"?** I took it that it is, since it's shown and can be changed. So "Different count or day…" and "Record a pickup" save the day in their field, even if the page was days behind when it filled that in. Leaving those fields empty would close the gap, but would mean typing a day each time.
 
 ## Rules that always hold
 1. My collected and requested loads never add up to more than I've reserved.
@@ -25,6 +26,7 @@
 19. Once a recount is saved, "In the barn" is just the number that the farmer entered.
 20. A recount changes no reservation, load, plan or download.
 21. The forecast offers no release while a load that was due before my plan's count is waiting.
+22. A pickup has the day that someone entered, or else the farm's day on which it was saved.
 
 "The farm" is the farmer and any farmhands.
 

@@ -99,15 +99,15 @@ export mutation cancel(edit db: State, edit tx: Tx, seen: Seen<Ticket>) {
 
 // ## For the farm
 
-export mutation collect(edit db: State, edit tx: Tx, seen: Seen<Ticket>, pickup: Pickup) {
+// With no `pickup`, the load left today as it was requested. The page can't say which day that is,
+// since it may be days behind.
+export mutation collect(edit db: State, edit tx: Tx, seen: Seen<Ticket>, pickup: Pickup?) {
   load = seen_load(db, tx, seen, :collect)
   check_waiting(load)
-  check_recent_day(pickup.day, db.season().today(tx.now))
-  update(edit db, tx, seen, load, Load {
-    ..load,
-    status: :collected(pickup),
-    marked_by: tx.user_id,
-  })
+  today = db.season().today(tx.now)
+  taken = pickup else Pickup { day: today, bales: load.bales }
+  check_recent_day(taken.day, today)
+  update(edit db, tx, seen, load, Load { ..load, status: :collected(taken), marked_by: tx.user_id })
 }
 
 // Makes a load that was marked collected by mistake wait again. If it was marked as smaller than

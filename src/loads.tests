@@ -295,6 +295,25 @@ test "the form for an overdue load has no day, whatever was left in the menu's" 
   })
 }
 
+test "a day or a count that's refused is explained at its field" with test_tabs {
+  play(() => {
+    (_, hal, _) = expecting_ann()
+    wait(24h * 4)
+    tab = hal.open_tab("/pickups")
+    tab.click("Mark collected")
+    for (bales, on, field, reason) in [
+      ("20", "06", "Collected on", "That day hasn't come yet."),
+      ("101", "04", "Bales", "That's 1 bale more than the reservation has left."),
+    ] {
+      tab.type("Bales", bales)
+      tab.type("Collected on", "2027-03-{on}")
+      tab.click("Save")
+      expect tab.texts(css("dialog .field-error")) == [reason]
+      expect tab.attribute(field, "aria-invalid") == "true"
+    }
+  })
+}
+
 // ## The day of a pickup
 
 test "a press on a page that's days behind saves the farm's day" with test_tabs {

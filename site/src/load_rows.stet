@@ -80,17 +80,18 @@ view LoadButtons(load: Ticket, today: Date, may_collect: Bool) {
   live decision = calls.deciding_on(load)
   var open_form: FirstDay? = none
 
-  action collect(day: Date, bales: Bales) {
+  // With no `day`, the server marks the load as it was requested, on the farm's day.
+  action collect(day: Date?, bales: Bales) {
     skip if running
 
-    await Server.loads.collect(@decision.seen, Pickup { day, bales })
+    await Server.loads.collect(@decision.seen, day.map(entered => Pickup { day: entered, bales }))
     @open_form = none
     toasts.show("Marked {words.bales(bales)} collected.", kind: :success)
   }
 
   // An overdue load may have left on any day, and a plan that has counted it needs the true one.
   fn mark() {
-    if is_overdue(load, today) { @open_form = :blank } else { collect(today, load.bales) }
+    if is_overdue(load, today) { @open_form = :blank } else { collect(none, load.bales) }
   }
 
   action cancel() {
