@@ -3,7 +3,7 @@ import tasks
 import test_tabs { BrowserTab, css }
 import server/scenarios { TestClient, kill, start, wait }
 import ./account { joined }
-import ./loads { collecting, recording, requesting, undoing }
+import ./loads { collecting, expecting_ann, recording, requesting, undoing }
 import ./main { play }
 import ./people { invited }
 import ./plans { end_season_on, plan_of, saving }
@@ -372,5 +372,56 @@ test "the farmer counts an empty barn after the season's last day" with scenario
     save_count(tab, "0")
     expect shown_figures(tab) == ["0", "0", "0"]
     expect shown_log(tab)[0] == "Counted 0 bales Mar 2 · Farmer −40"
+  })
+}
+
+// ## Pickups that change after a recount
+
+fn warning_about(recounted_on: Str) -> Text {
+  "A pickup has changed since the recount of {recounted_on}, which may already have allowed for it. Count the barn again."
+}
+
+fn warnings(tab: BrowserTab) -> List<Text> { tab.texts(css("main .warning")) }
+
+fn expect_warnings(staff: TestClient, expected: [Text]) {
+  for address in ["/barn", "/pickups"] { expect warnings(staff.open_tab(address)) == expected }
+}
+
+test "undoing a pickup that a recount allowed for warns the farm until the next recount"
+    with scenarios, test_tabs {
+  play(() => {
+    (farmer, hal, ann) = expecting_ann()
+    hal.open_tab("/pickups").click("Mark collected")
+    farmer.send(recounting(farmer, 1_000))
+    expect_warnings(farmer, [])
+    hal.send(undoing(ann))
+    if each(false, true) {
+      kill()
+      start([])
+    }
+
+    expect figures(farmer).0 == 1_020
+    for staff in [copy farmer, copy hal] { expect_warnings(staff, [warning_about("Mar 1")]) }
+    for address in ["/", "/barn", "/pickups"] {
+      expect not ann.open_tab(address).screen().contains("recount")
+    }
+
+    farmer.send(recounting(farmer, 1_000))
+    expect_warnings(hal, [])
+  })
+}
+
+test "a pickup that's entered after a recount, and dated before it, warns the farm"
+    with scenarios, test_tabs {
+  (on, is_entered_first, in_barn, is_warned) =
+    each(("02-27", false, 960, true), ("03-01", false, 960, false), ("02-27", true, 980, false))
+  play(() => {
+    (farmer, hal, ann) = expecting_ann()
+    if is_entered_first { hal.send(recording(ann, 20, "2027-{on}")) }
+    farmer.send(recounting(farmer, 980))
+    if not is_entered_first { hal.send(recording(ann, 20, "2027-{on}")) }
+    expect figures(farmer).0 == in_barn
+    expect warnings(hal.open_tab(each("/barn", "/pickups")))
+      == (if is_warned { [warning_about("Mar 1")] } else { [] })
   })
 }
