@@ -7,7 +7,7 @@ import ./loads { collecting, expecting_ann, recording, requesting, undoing }
 import ./main { play }
 import ./people { invited }
 import ./plans { end_season_on, plan_of, saving }
-import ./records { Terms }
+import ./records { Pickup, Terms }
 import ./reservations { owner_with, releasing, reserving, statement_of }
 import ./seasons { day, open_farm, overview, refusal }
 
@@ -423,5 +423,81 @@ test "a pickup that's entered after a recount, and dated before it, warns the fa
     expect figures(farmer).0 == in_barn
     expect warnings(hal.open_tab(each("/barn", "/pickups")))
       == (if is_warned { [warning_about("Mar 1")] } else { [] })
+  })
+}
+
+type DaysAgo = Int where 0 <= it <= 2
+type Pick = Int where 0 <= it <= 3
+type Chore = mark(DaysAgo) | record(DaysAgo) | undo(Pick) | put_in | recount | sleep | next_season
+
+// What the farmer would note on the barn door: the latest recount's day, and whether to trust it.
+data Door { recounted_on: Date? = none, is_in_doubt: Bool = false }
+
+// Every season ends on the day that it opens. A chore that has no load to apply to does nothing.
+fn do_chore(farmer: TestClient, ann: TestClient, chore: Chore, edit door: Door) {
+  (today, loads) = (overview(farmer).today, statement_of(ann).loads)
+  waiting = loads.filter(load => load.status is :waiting)
+  match chore {
+    :mark(days_ago) | :record(days_ago) => {
+      pickup = Pickup { day: today.plus_days(-days_ago) else never, bales: 1 }
+      if chore is :record(_) {
+        farmer.send(recording(ann, 1, "{pickup.day}"))
+      } else {
+        farmer.send(Server.loads.collect(Seen.of(waiting.first() else return), pickup))
+      }
+
+      if door.recounted_on is some(counted) and pickup.day < counted { door.is_in_doubt = true }
+    }
+    :undo(pick) => {
+      collected = loads.filter(load => load.status is :collected(_))
+      if collected.is_empty() { return }
+      load = collected[pick % collected.size]
+      farmer.send(Server.loads.undo(Seen.of(load)))
+      if door.recounted_on is some(counted) and load.day <= counted { door.is_in_doubt = true }
+    }
+    :put_in => farmer.send(Server.barn.put_in(1, "Recount"))
+    :recount => {
+      farmer.send(recounting(farmer, 1_000))
+      door = Door { recounted_on: today }
+    }
+    :sleep => wait(24h)
+    :next_season => {
+      for load in waiting { ann.send(Server.loads.cancel(Seen.of(load))) }
+      wait(24h)
+      terms = Terms { ends_on: overview(farmer).today, notice: "" }
+      farmer.send(Server.seasons.open("UTC", 1_000, terms))
+      ann.send(reserving(ann, 100))
+      door = Door {}
+    }
+  }
+}
+
+type Chores = List<Chore> where it.size <= 12
+
+test "the farm is warned just while a pickup has changed that the latest recount may have allowed for" (
+  chores: Chores,
+) with scenarios, test_tabs {
+  set_time_limit(10m)
+  first_chore = each(Chore.mark(0), :mark(1), :mark(2), :undo(0), :undo(1), :undo(2))
+  play(() => {
+    (farmer, _, ann) = (open_farm(1_000, "2027-03-01"), owner_with("bo", 1), owner_with("ann", 100))
+    for _ in 0..3 { _ = ann.send(requesting(ann, 1, "2027-03-01")) }
+
+    // These leave a pickup on the day before a recount, one on its day and one on the day after.
+    var door = Door {}
+    for chore in [Chore.record(1), :record(0), :recount, :sleep, :record(0)] {
+      do_chore(farmer, ann, chore, edit door)
+    }
+
+    for chore in [first_chore] + chores {
+      do_chore(farmer, ann, chore, edit door)
+      tab = farmer.open_tab("/barn")
+      expect warnings(tab) == match door.recounted_on {
+        some(counted) if door.is_in_doubt => [warning_about("Mar {counted.day}")]
+        else => []
+      }
+
+      tab.close()
+    }
   })
 }
