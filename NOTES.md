@@ -1,7 +1,6 @@
 # Notes
 
 ## Open questions
-- **Should a recount be saved when it finds fewer bales than are reserved and not collected?** The ticket takes any count from 0, but saving that one would break rule 3 or rule 20. For now it's refused, and says how many bales to release first. Bales in a waiting load can't be released until it's canceled. So until the farmer has chosen whose to release, the book shows more hay than there is.
 - **Is the day that a form suggests one that "someone entered"?** I took it that it is, since it's shown and can be changed. So "Different count or day…" and "Record a pickup" save the day in their field, even if the page was days behind when it filled that in. Leaving those fields empty would close the gap, but would mean typing a day each time.
 
 ## Rules that always hold
@@ -56,8 +55,9 @@
 
 ### Recounts
 - A recount is of everything under the roof, including loads that are waiting. It's a whole number from 0 to 1,000,000, with an optional reason, and works after the season's last day too.
-- It's refused if it's less than "Reserved, not collected", or if with the bales collected it's more than a season's stock may be.
-- Each adds one line to the barn's log, with the count, any reason, the day, who counted and the difference, even if that's 0.
+- It's refused if it's less than "Reserved, not collected", and says how many bales to release first. It's also refused if with the bales collected it's more than a season's stock may be.
+- A later pickup or undo moves the count as usual. But the farm is warned, on Barn and on Pickups, once someone marks or records a pickup dated before the latest recount's day, or undoes one dated on or before it. The warning stays until the next recount or season. A season's opening count isn't a recount.
+- Each recount adds one line to the barn's log, with the count, any reason, the day, who counted and the difference, even if that's 0.
 - If "In the barn" has changed since the form was opened, the save is refused once, and the form shows the new figure. An open form that has seen it change and change back is stopped once too. Nothing else in the season makes it stale. The next season starts from a fresh count, so opening it counts as a change even if the figure is the same.
 
 ### Names

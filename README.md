@@ -16,6 +16,13 @@ A feeding plan says what an owner has at home and what they feed, and gives a fo
 
 **A recount can't be lower than the bales that are reserved and not collected.** If the stack is that short, the farmer first releases some of an owner's, and then enters the count.
 
+**A pickup that's put right after a recount moves the count again,** since the book can't know what the recount allowed for. Barn and Pickups then ask the farm to count again. The warning has limits:
+- It goes by days. It misses a load that left before the count on the same day, and is marked afterward. It also misses an earlier one that's marked with the recount's day or a later one.
+- It shows even if the figure is right, as when a pickup is marked and undone after the recount, on the same day.
+- It corrects nothing, and owners can still reserve all that the book shows as free.
+- It's only about recounts, and not the opening count or bales that are added or taken out.
+- It misses a load that was requested before the recount, and marked after it by an earlier build, which didn't keep the order of markings.
+
 NOTES.md has the rules, and who may do what.
 
 ## Starting it

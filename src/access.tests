@@ -190,7 +190,7 @@ const only_for_the_farm: List<Text> = [
 // List what a lower role may use after `except`, so that a route that's added later is refused too.
 const only_for_farmers = """
   /_calls/barn/* /_calls/people/* /_calls/seasons/*
-  except /_calls/barn/summary /_calls/seasons/current
+  except /_calls/barn/summary /_calls/barn/doubtful_recount /_calls/seasons/current
   /_calls/people/list /_calls/people/invite /_calls/people/withdraw /_calls/people/set_disabled
   """
 

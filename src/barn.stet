@@ -99,6 +99,34 @@ fn save(
   db.seasons.put(number, season)
 }
 
+// Gives the latest recount's day, if a pickup that it may have allowed for has changed since.
+export query doubtful_recount(user: User, db: State) -> Date? {
+  find_doubtful_recount(db, access.viewer(user))
+}
+
+fn find_doubtful_recount(db: State, caller: Caller) -> Date? {
+  caller.permit(:see_book)
+  log = db.stock_log.all().under(db.season_number).to_list()
+  ((_, recount_id), recount) = try log.last_where(((_, entry)) => entry.counted is not none)
+
+  for (_, undo) in access.all_undos(db, caller) {
+    if undo.id > recount_id and undo.pickup.day <= recount.day { return recount.day }
+  }
+
+  // This needn't find a pickup that was marked and then undone, since its undo is found above.
+  for owner_id, _ in access.all_reservations(db, caller, db.season_number) {
+    for id, load in access.loads(db, caller, db.season_number, owner_id) {
+      pickup = load.pickup() else continue
+
+      // All that's known of an older marking is that it wasn't before its load was entered.
+      marking_id = load.marking_id else id
+      if marking_id > recount_id and pickup.day < recount.day { return recount.day }
+    }
+  }
+
+  none
+}
+
 // ## For the claims on `summary` and `recount`
 
 spec fn bales_in_barn(db: State) -> Int {

@@ -1,9 +1,10 @@
 import calls { ExportCall }
 import tasks
 import test_tabs { BrowserTab, css }
+import server/saved_state
 import server/scenarios { TestClient, kill, start, wait }
 import ./account { joined }
-import ./loads { collecting, expecting_ann, recording, requesting, undoing }
+import ./loads { canceling, collecting, expecting_ann, older_book, recording, requesting, undoing }
 import ./main { play }
 import ./people { invited }
 import ./plans { end_season_on, plan_of, saving }
@@ -424,6 +425,61 @@ test "a pickup that's entered after a recount, and dated before it, warns the fa
     expect warnings(hal.open_tab(each("/barn", "/pickups")))
       == (if is_warned { [warning_about("Mar 1")] } else { [] })
   })
+}
+
+test "only the farm may ask whether to warn about a recount" with scenarios {
+  play(() => {
+    (_, _, ann) = expecting_ann()
+    expect refusal(ann, Server.barn.doubtful_recount()) == "Only the farm can see that."
+  })
+}
+
+test "the warning outlasts all but a saved recount or a new season" with scenarios, test_tabs {
+  play(() => {
+    (farmer, ann) = (open_farm(1_000, "2027-03-01"), owner_with("ann", 100))
+    farmer.send(recounting(farmer, 980))
+    tab = farmer.open_tab("/pickups")
+    farmer.send(recording(ann, 20, "2027-02-27"))
+    wait(3s)
+    expect warnings(tab) == [warning_about("Mar 1")]
+    tab.close()
+
+    farmer.send(undoing(ann))
+    ann.send(canceling(ann))
+    farmer.send(Server.barn.put_in(5, ""))
+    expect refusal(farmer, recounting(farmer, 0)).starts_with("That's fewer than")
+    wait(24h)
+    expect farmer.send(Server.barn.doubtful_recount()) == day("2027-03-01")
+
+    farmer.send(Server.seasons.open("UTC", 40, Terms { ends_on: day("2028-04-30"), notice: "" }))
+    expect_warnings(farmer, [])
+  })
+}
+
+test "a recount that races an undo and a late entry is either refused or warned about"
+    with scenarios {
+  play(() => {
+    Farm { farmer, hal, ann, bo } = midwinter()
+    racers = [
+      farmer.new_call(recounting(farmer, 850)),
+      hal.new_call(undoing(ann)),
+      hal.new_call(recording(bo, 5, "2027-02-27")),
+    ]
+
+    statuses = simulate(only: [], () => tasks.map_index(3, i => racers[i].send().status()))
+    expect statuses[1..] == [200, 200] and statuses[0] < 500
+    expect (farmer.send(Server.barn.doubtful_recount()) is not none) == (statuses[0] == 200)
+  })
+}
+
+test "an earlier build's pickup raises the warning if its load was entered after the recount" {
+  (id, on, is_warned) = each(("3", "02-28", true), ("3", "03-01", false), ("1", "02-28", false))
+  var db = older_book([(id, "2027-{on}")])
+  today = day("2027-03-01")
+  recount = StockEntry { season: 1, day: today, change: 0, note: "", author_id: "fay", counted: 0 }
+  db.stock_log.insert((1, "2"), recount)
+  hal = access.writer(saved_state.fake_tx("hal", Clock.now(), Role.farmhand.rank()))
+  expect (find_doubtful_recount(db, hal) == today) == is_warned
 }
 
 type DaysAgo = Int where 0 <= it <= 2

@@ -107,7 +107,9 @@ export mutation collect(edit db: State, edit tx: Tx, seen: Seen<Ticket>, pickup:
   today = db.season().today(tx.now)
   taken = pickup else Pickup { day: today, bales: load.bales }
   check_recent_day(taken.day, today)
-  update(edit db, tx, seen, load, Load { ..load, status: :collected(taken), marked_by: tx.user_id })
+  marking_id = tx.new_id()
+  marked = Load { ..load, status: :collected(taken), marked_by: tx.user_id, marking_id }
+  update(edit db, tx, seen, load, marked)
 }
 
 // Makes a load that was marked collected by mistake wait again. If it was marked as smaller than
@@ -118,7 +120,8 @@ export mutation undo(edit db: State, edit tx: Tx, seen: Seen<Ticket>) {
   Ticket { owner_id, id, .. } = seen.value
   reservation = access.reservation(db, access.writer(tx), owner_id, :collect)
   bales = min(load.bales, pickup.bales + reservation.unrequested())
-  update(edit db, tx, seen, load, Load { ..load, bales, status: :waiting, marked_by: none })
+  unmarked = Load { ..load, bales, status: :waiting, marked_by: none, marking_id: none }
+  update(edit db, tx, seen, load, unmarked)
 
   day = db.season().today(tx.now)
   undone = Undo { id: tx.new_id(), day, author_id: tx.user_id, pickup, marked_by: load.marked_by }
@@ -131,6 +134,7 @@ export mutation record(edit db: State, edit tx: Tx, owner_id: Text, pickup: Pick
   Pickup { day, bales } = pickup
   check_recent_day(day, db.season().today(tx.now))
 
+  marking_id = tx.new_id()
   load = Load {
     season: db.season_number,
     bales,
@@ -138,6 +142,7 @@ export mutation record(edit db: State, edit tx: Tx, owner_id: Text, pickup: Pick
     note: "",
     status: :collected(pickup),
     marked_by: tx.user_id,
+    marking_id,
   }
 
   _ = add(edit db, edit tx, owner_id, load)

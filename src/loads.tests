@@ -494,28 +494,32 @@ test "a load can be undone from a screen that has its marker's old name" {
   })
 }
 
-// No mutation can save such a load now, so this starts from the rows that an earlier build left.
+// No mutation can save a pickup with no marker now, so these are the rows that an earlier build
+// left. Each is one of Ann's loads of 30 bales, by its id and the day that it was collected.
+pub fn older_book(pickups: [(Str, Str)]) -> State {
+  var db = State { season_number: 1 }
+  terms = Terms { ends_on: day("2027-04-30"), notice: "" }
+  db.seasons.insert(1, Season { terms, zone: "UTC" })
+  for id in ["ann", "hal"] { db.names.insert(id, id) }
+
+  total = 30 * pickups.size
+  reservation = Reservation { season: 1, reserved: total, collected: total }
+  db.reservations.insert((1, "ann"), Private("ann", reservation))
+  for (id, on) in pickups {
+    pickup = Pickup { day: day(on), bales: 30 }
+    load = Load { season: 1, bales: 30, due_on: pickup.day, note: "", status: :collected(pickup) }
+    db.loads.insert((1, "ann", id), Private("ann", load))
+  }
+
+  db
+}
+
 test "a pickup that was marked before the book kept who did names nobody, and can be undone" {
   pickup = Pickup { day: day("2027-02-27"), bales: 30 }
-  load = Load { season: 1, bales: 30, due_on: pickup.day, note: "", status: :collected(pickup) }
-  var db = State { season_number: 1 }
+  var db = older_book([("old", "2027-02-27")])
   var tx = saved_state.fake_tx("hal", Clock.now(), Role.farmhand.rank())
-  db.seasons.insert(1, Season {
-    terms: Terms { ends_on: day("2027-04-30"), notice: "" },
-    zone: "UTC",
-  })
-
-  for id in ["ann", "hal"] { db.names.insert(id, id) }
-  db.reservations.insert((1, "ann"), Private("ann", Reservation {
-    season: 1,
-    reserved: 30,
-    collected: 30,
-  }))
-
-  db.loads.insert((1, "ann", "old"), Private("ann", load))
-
-  (hal, ticket) = (access.writer(tx), Ticket("ann", "old", load))
-  addresses = access.no_addresses()
+  (hal, addresses) = (access.writer(tx), access.no_addresses())
+  ticket = tickets(db, hal, 1, "ann")[0]
   expect trail(db, hal, addresses, ticket) == Trail { marked_by: none }
   undo(edit db, edit tx, Seen.of(ticket))
   [undone] = trail(db, hal, addresses, ticket).undos else panic("there should be one undo")

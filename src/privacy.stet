@@ -16,6 +16,7 @@ pub type Question =
   | order_book
   | pickups
   | barn_summary
+  | doubtful_recount
   | sheet(season: Int?)
 
 fn ask(user: User, db: State, addresses: Addresses, now: Now, question: Question) {
@@ -24,6 +25,7 @@ fn ask(user: User, db: State, addresses: Addresses, now: Now, question: Question
     :order_book => _ = order_book.read_entries(user, db, addresses, now)
     :pickups => _ = order_book.read_pickups(user, db, addresses, now)
     :barn_summary => _ = barn.summary(user, db)
+    :doubtful_recount => _ = barn.doubtful_recount(user, db)
     :sheet(season) => _ = load_sheet.contents(user, db, season)
   }
 }

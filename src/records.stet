@@ -152,7 +152,8 @@ pub type Status = waiting | collected(Pickup) | canceled | canceled_by_farm
 
 // `revision` counts its changes, so that a late "Collected" can't cancel out a newer "Undo".
 // `marked_by` is the id of whoever marked it collected. It's none unless the load is collected, and
-// for a pickup that was marked before the book kept this.
+// for a pickup that was marked before the book kept this. The same goes for `marking_id`, which is
+// made at the marking, and so sorts among the ids of other markings, undos and recounts by time.
 pub data Load {
   season: Int,
   bales: Bales,
@@ -161,6 +162,7 @@ pub data Load {
   status: Status,
   revision: Int = 0,
   marked_by: Text? = none,
+  marking_id: Text? = none,
 }
 
 pub fn Load.requested(self) -> Count {

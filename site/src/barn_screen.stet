@@ -5,7 +5,7 @@ import ../../src/barn { LogEntry, Stock, Summary }
 import ../../src/seasons { Overview }
 import ./breakdown { Breakdown, Share }
 import ./layout { Field, Shell }
-import ./parts { BalesField, DialogButtons, FormDialog }
+import ./parts { BalesField, DialogButtons, FormDialog, RecountWarning }
 import ./season_forms { NoSeason, OpenSeasonForm, TermsDialog }
 import ./words
 
@@ -18,6 +18,7 @@ view BarnScreen() at "/barn" in Shell {
   live me = await Server.account.me()
   live season = await Server.seasons.current()
   live summary = await Server.barn.summary()
+  live doubtful_recount = await Server.barn.doubtful_recount()
   var restocking: Restocking? = none
   var is_recounting = false
 
@@ -34,6 +35,7 @@ view BarnScreen() at "/barn" in Shell {
         </div>
       }
     </header>
+    if @doubtful_recount is some(day) { <RecountWarning recounted_on={day}/> }
     <BarnFigures summary={@summary} free={season.free}/>
     <div class="columns uneven">
       <StockLog log={@summary.log}/>

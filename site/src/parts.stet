@@ -1,7 +1,9 @@
 // Small pieces that several screens draw.
+import time { Date }
 import widgets/dialog
 import ../../src/account { Contact }
 import ./layout { Field }
+import ./words
 
 pub view FormDialog(title: Str, hint: Str = "", on.close, children: view()) {
   <dialog.Dialog class="form-dialog" aria-label={title} on.close={on.close()}>
@@ -43,4 +45,10 @@ pub view Address(contact: Contact) {
 pub view Handler(contact: Contact) {
   <bdi>{contact.name}</bdi>
   if contact.email is some(email) { " ({email})" }
+}
+
+pub view RecountWarning(recounted_on: Date) {
+  <p class="alert warning">
+    "A pickup has changed since the recount of {words.day(recounted_on)}, which may already have allowed for it. Count the barn again."
+  </p>
 }

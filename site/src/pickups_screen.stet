@@ -2,12 +2,13 @@
 import locale
 import time { Date }
 import ../../src/account
+import ../../src/barn
 import ../../src/loads { Trail }
 import ../../src/order_book { LowOwner, OwnersLoad, OwnersUndo }
 import ../../src/seasons
 import ./layout { Shell }
 import ./load_rows { LoadRow, UndoRecord }
-import ./parts { Address }
+import ./parts { Address, RecountWarning }
 import ./season_forms { NoSeason }
 import ./words
 
@@ -15,6 +16,7 @@ view PickupsScreen() at "/pickups" in Shell {
   live me = await Server.account.me()
   live season = await Server.seasons.current()
   live pickups = await Server.order_book.pickups()
+  live doubtful_recount = await Server.barn.doubtful_recount()
 
   <title>"Pickups"</title>
   if @season is some(season) {
@@ -23,6 +25,7 @@ view PickupsScreen() at "/pickups" in Shell {
       <h1>"Pickups"</h1>
       <p>{locale.date(today, :full)}</p>
     </hgroup>
+    if @doubtful_recount is some(day) { <RecountWarning recounted_on={day}/> }
     <div class="columns uneven pickups">
       <div class="stack">
         <Waiting
