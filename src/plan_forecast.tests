@@ -8,6 +8,7 @@ import ./plans { end_season_on, plan_of, planner, removing, saving }
 import ./records { RateChange, Terms }
 import ./reservations { owner_with, releasing, reserving, statement_of }
 import ./seasons { day, open_farm }
+import ./order_book
 
 fn loads_of(loads: [(Str, Int)]) -> List<Pickup> {
   loads.map(((date, bales)) => Pickup { day: day("2027-{date}"), bales })
@@ -514,4 +515,37 @@ fn expect_true_offers(tab: BrowserTab, ann: TestClient, orders: [Order]) {
     expect offers(tab).all(offer => offer == "Release 49 bales")
     expect offers(tab).is_empty() == is_in_doubt and tab.is_visible(still_waiting) == is_in_doubt
   }
+}
+
+// ## Pickups in earlier seasons
+
+fn open_next_season(farmer: TestClient, last_day: Str) {
+  wait(24h)
+  farmer.send(Server.seasons.open("UTC", 1_000, Terms { ends_on: day(last_day), notice: "" }))
+}
+
+fn downloads(farmer: TestClient) -> List<Text> {
+  ["/seasons/1/loads.csv", "/loads.csv"].map(path => farmer.get(path).body)
+}
+
+test "a plan counts its owner's pickups from last season, which stay in that season's book"
+    with scenarios, test_tabs {
+  play(() => {
+    farmer = open_farm(1_000, "2027-03-01")
+    (ann, bo) = (owner_with("ann", 100), owner_with("bo", 100))
+    farmer.send(recording(ann, 60, "2027-02-25"))
+    farmer.send(recording(bo, 30, "2027-02-26"))
+    open_next_season(farmer, "2027-04-30")
+    ann.send(reserving(ann, 20))
+    before = downloads(farmer)
+    _ = ann.send(saving(ann, each(plan_of("02-20", 10, 7), plan_of("02-26", 64, 7))))
+
+    tab = ann.open_tab("/")
+    expect gist(tab) == ["20 bales to spare", "60 bales at home today", "No other load is needed."]
+    expect tab.is_visible("No loads have been requested yet.")
+    expect farmer.open_tab("/owners").texts(css("tbody tr"))
+      == ["ann ann@example.com 20 0 0 20 Plan 7.0 20 to spare"]
+    expect farmer.send(Server.order_book.pickups()).running_low.is_empty()
+    expect downloads(farmer) == before and before.map(sheet => sheet.lines().size) == [3, 1]
+  })
 }
