@@ -1,5 +1,6 @@
 import test_tabs { BrowserTab, css, in_row }
 import server/scenarios { TestClient, wait }
+import ./account { joined }
 import ./forecast { staying_away }
 import ./loads { canceling, expecting_ann, id_of, recording, requesting, undoing }
 import ./main { play }
@@ -547,5 +548,53 @@ test "a plan counts its owner's pickups from last season, which stay in that sea
       == ["ann ann@example.com 20 0 0 20 Plan 7.0 20 to spare"]
     expect farmer.send(Server.order_book.pickups()).running_low.is_empty()
     expect downloads(farmer) == before and before.map(sheet => sheet.lines().size) == [3, 1]
+  })
+}
+
+type DaysAgo = Int where 0 <= it <= 9
+data Haul { days_ago: DaysAgo, bales: Trailerful, is_bos: Bool, is_undone: Bool }
+type Hauls = List<Haul> where it.size <= 5
+
+// The seasons open on March 1, 2 and 3, so their pickups' days overlap. Ann may sit out the second.
+test "a plan counts each of its owner's pickups since the count once, and nobody else's" (
+  first: Hauls,
+  second: Hauls,
+  third: Hauls,
+) with scenarios {
+  set_time_limit(5m)
+  play(() => {
+    (farmer, ann, bo) = (open_farm(1_000, "2027-03-01"), joined("ann"), joined("bo"))
+    var anns = List<Pickup>()
+    for i, hauls in [copy first, copy second, copy third] {
+      if i > 0 { open_next_season(farmer, "{from_today(i)}") }
+      for haul in hauls {
+        (owner, date) = (if haul.is_bos { bo } else { ann }, from_today(i - haul.days_ago))
+        owner.send(reserving(owner, haul.bales))
+        farmer.send(recording(owner, haul.bales, "{date}"))
+        if haul.is_undone {
+          farmer.send(undoing(owner))
+          owner.send(canceling(owner))
+        } else if not haul.is_bos {
+          anns.push(Pickup { day: date, bales: haul.bales })
+        }
+      }
+    }
+
+    ann.send(reserving(ann, 1))
+    for days_ago in 0..=12 {
+      counted_on = from_today(2 - days_ago)
+      _ = ann.send(saving(ann, Plan { counted_on, at_home: 20, rate: 7, changes: [] }))
+      since = anns.filter(pickup => pickup.day >= counted_on).sum(pickup => pickup.bales)
+      expect statement_of(ann).by_plan?.at_home == 20 + since - days_ago
+    }
+
+    // Her list and her pace only have the third season's.
+    own = third.filter(haul => not haul.is_bos)
+    kept = own.filter(haul => not haul.is_undone)
+    pickups = kept.map(haul => Pickup { day: from_today(2 - haul.days_ago), bales: haul.bales })
+    reserved = own.sum(haul => haul.bales) + 1
+    expect statement_of(ann).loads.size == own.size
+    expect statement_of(ann).forecast
+      == forecast.project(reserved, pickups, from_today(2), from_today(2))
   })
 }

@@ -42,15 +42,17 @@ fn Step.found(self) -> Int { 2 * (@bales - 1) + @pick - 1 }
 // ## The tally
 
 type Stage = waiting | gone | canceled | canceled_by_farm
-data Slip { stage: Stage, asked: Int, taken: Int = 0, marker: Text? = none }
+data Slip { stage: Stage, asked: Int, taken: Int = 0, day: Date? = none, marker: Text? = none }
 
 // Each line of `history` is a change, and whether the farmer made it. `plan` is the count at
 // home, and whether the farmer saved it. Every plan is counted today, and feeds a bale a day.
+// `taken_earlier` is what the owner collected today in last season's book.
 data Account {
   unrequested: Int = 0,
   slips: List<Slip> = [],
   history: List<(Int, Bool)> = [],
   plan: (Int, Bool)? = none,
+  taken_earlier: Int = 0,
 }
 
 // `slip` is the load's position in its owner's account.
@@ -88,7 +90,7 @@ fn Account.chosen(self, step: Step) -> Int? {
 }
 
 // Makes the step whether or not it's allowed.
-fn Tally.apply(edit self, step: Step) {
+fn Tally.apply(edit self, step: Step, today: Date) {
   var own = copy @accounts[step.owner]
   handler: Text = if step.is_by_farmer { "Farmer" } else { "hal" }
   match step.move {
@@ -113,7 +115,13 @@ fn Tally.apply(edit self, step: Step) {
     :record => {
       own.unrequested -= step.bales
       @in_barn -= step.bales
-      own.slips.push(Slip { stage: :gone, asked: step.bales, taken: step.bales, marker: handler })
+      own.slips.push(Slip {
+        stage: :gone,
+        asked: step.bales,
+        taken: step.bales,
+        day: today,
+        marker: handler,
+      })
     }
     :cancel => {
       at = own.chosen(step) else never
@@ -128,6 +136,7 @@ fn Tally.apply(edit self, step: Step) {
         stage: :gone,
         asked: own.slips[at].asked,
         taken: step.bales,
+        day: today,
         marker: handler,
       }
     }
@@ -194,7 +203,7 @@ fn slip_for(load: Ticket, marker: Text?) -> Slip {
   asked = load.requested_bales
   match load.status {
     :waiting => Slip { stage: :waiting, asked, marker }
-    :collected(_) => Slip { stage: :gone, asked, taken: load.bales, marker }
+    :collected(_) => Slip { stage: :gone, asked, taken: load.bales, day: load.day, marker }
     :canceled => Slip { stage: :canceled, asked, marker }
     :canceled_by_farm => Slip { stage: :canceled_by_farm, asked, marker }
   }
@@ -238,7 +247,7 @@ fn Farm.expect_to_show(self, tally: Tally) {
     expect shown.planning.last_saved.map(it => it.author.name == "Farmer") == own.plan?.1
     if own.plan is some((count, _)) and not tally.has_ended {
       // Each season is one day long, so it takes one bale.
-      at_home = count + own.slips.sum(slip => slip.taken)
+      at_home = count + own.taken_earlier + own.slips.sum(slip => slip.taken)
       expect shown.by_plan?.at_home == at_home
       expect shown.by_plan?.outlook == Outlook.lasts(at_home + own.unrequested + own.waiting() - 1)
     } else {
@@ -254,7 +263,7 @@ fn Farm.take_steps(self, edit tally: Tally, steps: [Step]) {
     if step.move is :drop_plan and tally.accounts[step.owner].plan is none { continue }
 
     var next = copy tally
-    next.apply(step)
+    next.apply(step, @today)
     is_too_late = tally.has_ended and step.move is :reserve | :request | :plan | :drop_plan
     is_allowed = next.is_sound() and not is_too_late
     expect is_accepted(@send(step, at)) == is_allowed
@@ -272,8 +281,11 @@ fn Farm.open_next_season(self, edit tally: Tally, bales: Int) {
     @take_steps(edit tally, [Step { move: :cancel, owner, bales: 1 }])
   }
 
+  taken_today =
+    tally.accounts.map(own => own.slips.filter(it => it.day == @today).sum(it => it.taken))
   @farmer.send(opening)
   tally = Tally(bales)
+  for i, taken in taken_today { tally.accounts[i].taken_earlier = taken }
 }
 
 // These leave a load to cancel or collect, and a short one to undo whose difference has been used.
