@@ -26,6 +26,7 @@
 20. A recount changes no reservation, load, plan or download.
 21. The forecast offers no release while a load that was due before my plan's count is waiting.
 22. A pickup has the day that someone entered, or else the farm's day on which it was saved.
+23. My plan counts each of my pickups from its count's day on just once, whichever season it's in, and nobody else's.
 
 "The farm" is the farmer and any farmhands.
 
@@ -92,7 +93,7 @@
 - Once the season has ended, a plan is still shown, but can't be saved or removed.
 
 ### Forecasts by a plan
-- From the count's day, each day adds the pickups dated that day, and then feeds a seventh of that day's rate. Earlier pickups add nothing. Fractions are kept until the answer.
+- From the count's day, each day adds the owner's pickups dated that day in any season's book, and then feeds a seventh of that day's rate. Earlier pickups add nothing. Fractions are kept until the answer.
 - A past day without a full day's hay leaves zero, never a debt. The forecast names the first such day, even if hay has come since, and asks for a new count.
 - The bales at home are today's, after its pickups and before feeding, rounded down.
 - With a plan there's a forecast until the season has ended, even with no loads or nothing reserved. It says that it goes by the plan, and sets the hay at home plus all uncollected bales against the feed from today through the last day.
@@ -106,7 +107,7 @@
 ### Forecasts by the loads
 - Without a plan, the forecast goes by the loads, and invites whoever may make a plan to do so.
 - An owner's pace is the bales that they had collected before their latest haul, over the days from their first load to that haul. The latest haul is left out, since it's still being eaten.
-- Only collected loads count toward a pace.
+- Only this season's collected loads count toward a pace.
 - Loads collected up to two days before the latest one belong to the same haul, since a big order may take a weekend to move.
 - There's no forecast until the latest haul is at least a week after the first load, or once the season has ended.
 - An owner can't have fed more than they've collected. So if they stay away for longer than their hay should have lasted, their pace slows to all that they've collected over the days until today. The day that they run out is therefore never in the past.

@@ -86,8 +86,6 @@ For both kinds, there's a forecast just when NOTES.md says. At its pace or by it
 - **By the loads,** the pace is proved too, and the day that hay runs out is neither in the past nor after the season. If the pace has slowed, the earlier one is given just when the uncollected bales won't cover it, with a count that's just enough. This assumes that the loads fit their reservation, and that none is dated after today.
 - **By a plan,** the hay at home, the first past day that it ran out, today's rate and the day of the next load are proved too. The next load is never put later than the day that hay runs out, if the waiting loads fit the reservation. This assumes that uncollected bales are fetched in time. That working it out never fails is only tested.
 
-A plan only counts this season's pickups. If hay was collected in an earlier season after the plan's count, the forecast has too little at home. REVIEWS.md lists this as a bug.
-
 ### The rest
 Everything else is only tested. The tests compare generated runs of two seasons with a plain tally, and break each rule on purpose. They also try generated requests, stale screens, lost replies, crashes, people who have left and a flood of canceled loads.
 

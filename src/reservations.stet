@@ -11,7 +11,7 @@ import ./forecast { Forecast }
 import ./loads { Ticket, Trail }
 import ./plan_forecast { PlanForecast }
 import ./plans { Planning }
-import ./records { Adjustment, Reservation, Season }
+import ./records { Adjustment, Pickup, Reservation, Season }
 import ./state { database, State }
 
 // A reservation as someone saw it when they chose to change it. If it has changed since, they're
@@ -96,11 +96,23 @@ pub fn plan_forecast_for(db: State, caller: Caller, owner_id: Str, now: Moment) 
   plan_forecast.project(
     saved.plan,
     reservation.reserved - reservation.collected,
-    own_loads.filter_map(load => load.pickup()),
+    pickups_since(db, caller, owner_id, saved.plan.counted_on),
     own_loads.filter_map(load => load.planned_pickup()),
     season.today(now),
     season.terms.ends_on,
   )
+}
+
+// Hay at home outlasts its season, so this looks in every season's book.
+fn pickups_since(db: State, caller: Caller, owner_id: Str, first_day: Date) -> List<Pickup> {
+  var found = List<Pickup>()
+  for season in 1..=db.season_number {
+    for _, load in access.loads(db, caller, season, owner_id) {
+      if load.pickup() is some(pickup) and pickup.day >= first_day { found.push(pickup) }
+    }
+  }
+
+  found
 }
 
 // Changes take effect one at a time, so of two owners who claim the same bales, the second is told
