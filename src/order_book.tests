@@ -1,9 +1,9 @@
 import calls { Edit }
 import test_tabs { BrowserTab, css, in_row }
-import server/scenarios { TestClient, wait }
+import server/scenarios { TestClient, kill, start, wait }
 import ./account
 import ./forecast { feeding_one_a_day, overstocked, staying_away }
-import ./loads { canceling, id_of, recording, requesting, undoing }
+import ./loads { canceling, expecting_ann, id_of, recording, requesting, undoing }
 import ./main { play }
 import ./people { invited }
 import ./plan_forecast { counted_last_week, filling_the_loft }
@@ -73,6 +73,31 @@ test "only the latest collected loads are listed, and only to the farm" {
     listed = farmer.send(Server.order_book.pickups()).collected
     expect listed.size == 15 and listed[0].load.bales == 17 and listed[14].load.bales == 3
     expect refusal(ann, Server.order_book.pickups()) == "Only the farm can see that."
+  })
+}
+
+test "the load that was just marked heads the latest collected, whatever its day" with test_tabs {
+  play(() => {
+    ((farmer, hal, _), bo) = (expecting_ann(), owner_with("bo", 100))
+    for _ in 0..15 { hal.send(recording(bo, 1, "2027-03-01")) }
+    (tab, rows) = (hal.open_tab("/pickups"), css("#collected li p"))
+    tab.click("Mark collected")
+    bos = List.filled(14, Text("1 bale for bo"))
+    expect tab.texts(rows) == ["20 bales for ann"] + bos
+    expect tab.is_visible(in_row("20 bales", "Undo"))
+
+    hal.send(recording(bo, 5, "2027-02-20"))
+    if each(false, true) {
+      kill()
+      start([])
+    }
+
+    tab.reload()
+    expect tab.texts(rows) == ["5 bales for bo", "20 bales for ann"] + bos[1..]
+    sheet = farmer.get("/loads.csv").body.replace("\"", "")
+    expect sheet.lines()[1..3]
+      == ["2027-02-20,bo,5,,bo@example.com", "2027-03-01,ann,20,,ann@example.com"]
+    expect sheet.lines()[3..].count(line => line == "2027-03-01,bo,1,,bo@example.com") == 15
   })
 }
 
