@@ -16,6 +16,7 @@ import ./seasons { day, open_farm, overview }
 
 // The numbers are small, so that a few steps reach a limit.
 type Few = Int where 1 <= it <= 6
+type DaysAgo = Int where 0 <= it <= 2
 type Owner = Int where 0 <= it <= 1
 
 type Move =
@@ -34,7 +35,16 @@ type Move =
 
 // `pick` chooses among the loads that the move could apply to. Unless `is_by_farmer`, a move
 // is made by the owner if they may make it, and otherwise by Hal if a farmhand may.
-data Step { move: Move, owner: Owner, bales: Few, pick: Few = 1, is_by_farmer: Bool = false }
+data Step {
+  move: Move,
+  owner: Owner,
+  bales: Few,
+  pick: Few = 1,
+  days_ago: DaysAgo = 0,
+  is_by_farmer: Bool = false,
+}
+
+fn Step.pickup_day(self, today: Date) -> Date { today.plus_days(-@days_ago) else never }
 
 // What a recount finds. It's from 0 to 15, which is on both sides of what's reserved.
 fn Step.found(self) -> Int { 2 * (@bales - 1) + @pick - 1 }
@@ -58,11 +68,13 @@ data Account {
 // `slip` is the load's position in its owner's account.
 data Undone { owner: Int, slip: Int, bales: Int, marker: Text?, undoer: Text }
 
-// Each line of `log` is a difference, and the count if it's a recount.
+// Each line of `log` is a difference, and the count if it's a recount. `marked` has the owner and
+// the position of each load that's collected, with the last to be marked first.
 data Tally {
   in_barn: Int,
   log: List<(Int, Int?)>,
   accounts: List<Account>,
+  marked: List<(Int, Int)> = [],
   undone: List<Undone> = [],
   has_ended: Bool = false,
 }
@@ -73,6 +85,10 @@ fn Tally.new(bales: Int) -> Tally {
 
 fn Account.waiting(self) -> Int {
   @slips.filter(it => it.stage is :waiting).sum(it => it.asked)
+}
+
+fn Account.taken_on(self, date: Date) -> Int {
+  @slips.filter(it => it.day == date).sum(it => it.taken)
 }
 
 fn Tally.owed(self) -> Int { @accounts.sum(it => it.unrequested + it.waiting()) }
@@ -115,11 +131,12 @@ fn Tally.apply(edit self, step: Step, today: Date) {
     :record => {
       own.unrequested -= step.bales
       @in_barn -= step.bales
+      @marked.insert(0, (step.owner, own.slips.size))
       own.slips.push(Slip {
         stage: :gone,
         asked: step.bales,
         taken: step.bales,
-        day: today,
+        day: step.pickup_day(today),
         marker: handler,
       })
     }
@@ -132,11 +149,12 @@ fn Tally.apply(edit self, step: Step, today: Date) {
       at = own.chosen(step) else never
       own.unrequested += own.slips[at].asked - step.bales
       @in_barn -= step.bales
+      @marked.insert(0, (step.owner, at))
       own.slips[at] = Slip {
         stage: :gone,
         asked: own.slips[at].asked,
         taken: step.bales,
-        day: today,
+        day: step.pickup_day(today),
         marker: handler,
       }
     }
@@ -144,6 +162,7 @@ fn Tally.apply(edit self, step: Step, today: Date) {
       at = own.chosen(step) else never
       Slip { taken, marker, .. } = own.slips[at]
       @undone.push(Undone { owner: step.owner, slip: at, bales: taken, marker, undoer: handler })
+      @marked.retain(it => it != (step.owner, at))
       own.unrequested += own.slips[at].taken
       @in_barn += own.slips[at].taken
       asked = min(own.slips[at].asked, own.unrequested)
@@ -173,7 +192,7 @@ fn Farm.send(self, step: Step, at: Int?) -> Reply {
   (owner, bales) = (@owners[step.owner], step.bales)
   sender = if step.is_by_farmer { @farmer } else { owner }
   handler = if step.is_by_farmer { @farmer } else { @hal }
-  pickup = Pickup { day: @today, bales }
+  pickup = Pickup { day: step.pickup_day(@today), bales }
   match step.move {
     :put_in => @farmer.post_call(Server.barn.put_in(bales, ""))
     :take_out => @farmer.post_call(Server.barn.take_out(bales, ""))
@@ -181,7 +200,7 @@ fn Farm.send(self, step: Step, at: Int?) -> Reply {
     :reserve => sender.post_call(reserving(owner, bales))
     :release => sender.post_call(releasing(owner, bales))
     :request => sender.post_call(requesting(owner, bales, "{@today}"))
-    :record => handler.post_call(recording(owner, bales, "{@today}"))
+    :record => handler.post_call(recording(owner, bales, "{pickup.day}"))
     :cancel => sender.post_call(Server.loads.cancel(load_at(owner, at)))
     :collect => handler.post_call(Server.loads.collect(load_at(owner, at), pickup))
     :undo => handler.post_call(Server.loads.undo(load_at(owner, at)))
@@ -222,8 +241,11 @@ fn Farm.expect_to_show(self, tally: Tally) {
   expect summary.log.map(entry => (entry.change, entry.counted)).reversed() == tally.log
   expect overview(@farmer).free == tally.in_barn - tally.owed()
 
-  (listed, latest_first) =
-    (@farmer.send(Server.order_book.pickups()).undone, tally.undone.reversed())
+  pickups = @farmer.send(Server.order_book.pickups())
+  marked_ids = tally.marked.map(((owner, at)) => load_at(@owners[owner], at).value.id)
+  expect pickups.collected.map(it => it.load.id) == marked_ids[..min(marked_ids.size, 15)]
+
+  (listed, latest_first) = (pickups.undone, tally.undone.reversed())
   expect listed.map(it => it.owner.name) == latest_first.map(it => owner_names[it.owner])
   for n, record in listed { expect is_record_of(record.undo, latest_first[n]) }
 
@@ -247,7 +269,7 @@ fn Farm.expect_to_show(self, tally: Tally) {
     expect shown.planning.last_saved.map(it => it.author.name == "Farmer") == own.plan?.1
     if own.plan is some((count, _)) and not tally.has_ended {
       // Each season is one day long, so it takes one bale.
-      at_home = count + own.taken_earlier + own.slips.sum(slip => slip.taken)
+      at_home = count + own.taken_earlier + own.taken_on(@today)
       expect shown.by_plan?.at_home == at_home
       expect shown.by_plan?.outlook == Outlook.lasts(at_home + own.unrequested + own.waiting() - 1)
     } else {
@@ -281,8 +303,7 @@ fn Farm.open_next_season(self, edit tally: Tally, bales: Int) {
     @take_steps(edit tally, [Step { move: :cancel, owner, bales: 1 }])
   }
 
-  taken_today =
-    tally.accounts.map(own => own.slips.filter(it => it.day == @today).sum(it => it.taken))
+  taken_today = tally.accounts.map(own => own.taken_on(@today))
   @farmer.send(opening)
   tally = Tally(bales)
   for i, taken in taken_today { tally.accounts[i].taken_earlier = taken }
