@@ -81,7 +81,7 @@
 - The farm can record a load that nobody requested, for an owner who just turned up.
 - Taking back a collection makes the load wait again, for the bales that were requested, or as many as the reservation still has.
 - Anyone at the farm may undo any pickup, even their own, and then cancel the load. The record has who undid it and on what day, the pickup's bales and day, and who had marked it. It shows with its load on the owner's screen, whatever becomes of the load, and gives the names that people have today.
-- The Pickups screen lists the latest 15 collected loads. Each owner's screen and the download have them all. It also lists all of this season's undone pickups, latest undo first, with whose load each was.
+- The Pickups screen lists the 15 loads that were most recently marked or recorded, newest first, whatever their days. Those marked before the book kept that order come after them, latest day first. Each owner's screen and the download have them all, by day. Pickups also lists all of this season's undone pickups, latest undo first, with whose load each was.
 - The download gives each owner's email address, to bill by.
 
 ### Feeding plans

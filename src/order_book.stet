@@ -71,7 +71,8 @@ pub data OwnersLoad { owner: Contact, load: Ticket, marked_by: Contact? = none }
 pub data OwnersUndo { owner_id: Text, owner: Contact, undo: UndonePickup }
 pub data LowOwner { key id: Text, owner: Contact, next_load_by: Date }
 
-// `running_low` and `waiting` have the soonest first, and the others have the latest first.
+// `running_low` and `waiting` have the soonest first, and the others have the latest to be
+// marked or undone first.
 pub data Pickups {
   running_low: List<LowOwner>,
   waiting: List<OwnersLoad>,
@@ -89,18 +90,16 @@ export query pickups(user: User, request: Request, now: Now) -> Pickups {
 
 pub fn read_pickups(user: User, db: State, addresses: Addresses, now: Now) -> Pickups {
   caller = access.viewer(user)
-  var waiting = List<OwnersLoad>(), latest = List<Ticket>()
+  var waiting = List<OwnersLoad>(), gone = List<Ticket>()
   for load in take standing_loads(db, caller, db.season_number) {
     if load.status is :waiting {
       waiting.push(OwnersLoad { owner: Contact(db, addresses, load.owner_id), load })
     } else {
-      latest.push(load)
+      gone.push(load)
     }
   }
 
-  latest.reverse()
-  latest.truncate(max_collected)
-  collected = latest.map(load => OwnersLoad {
+  collected = last_marked(db, caller, gone).map(load => OwnersLoad {
     owner: Contact(db, addresses, load.owner_id),
     load,
     marked_by: loads.marker(db, caller, addresses, load),
@@ -113,6 +112,21 @@ pub fn read_pickups(user: User, db: State, addresses: Addresses, now: Now) -> Pi
   })
 
   Pickups { running_low: running_low(db, caller, addresses, now), waiting, collected, undone }
+}
+
+// The last to be marked comes first. Those that an earlier build marked have no id for that, so
+// they come after the rest, in the reverse of the order that they're given in.
+fn last_marked(db: State, caller: Caller, collected: [Ticket]) -> List<Ticket> {
+  var order = List<(Text, Int)>()
+  for at, ticket in collected {
+    load = access.load(db, caller, ticket.owner_id, ticket.id, :see_hay)
+    order.push((load.marking_id else "", at))
+  }
+
+  order.sort()
+  order.reverse()
+  order.truncate(max_collected)
+  order.map(((_, at)) => collected[at])
 }
 
 // An owner is running low if their next load is needed within this many days after today.

@@ -1,15 +1,18 @@
-import calls { Edit }
+import calls { Edit, Seen }
 import test_tabs { BrowserTab, css, in_row }
+import server/saved_state
 import server/scenarios { TestClient, kill, start, wait }
 import ./account
 import ./forecast { feeding_one_a_day, overstocked, staying_away }
-import ./loads { canceling, expecting_ann, id_of, recording, requesting, undoing }
+import ./loads { canceling, expecting_ann, id_of, older_book, recording, requesting, undoing }
 import ./main { play }
 import ./people { invited }
 import ./plan_forecast { counted_last_week, filling_the_loft }
 import ./plans { plan_of, planner, removing, saving }
+import ./records { Pickup }
 import ./reservations { owner_with, releasing, statement_of }
-import ./seasons { open_farm, refusal }
+import ./roles { Role }
+import ./seasons { day, open_farm, refusal }
 
 with scenarios
 
@@ -33,8 +36,8 @@ test "the farm sees what's due, and marks it collected as the owner watches" wit
     tab.type("Collected on", "2027-03-01")
     tab.click("Save")
     expect tab.texts(css("#collected li")) == [
-      "Tue Mar 2 20 bales for ann ann@example.com At noon Marked by Farmer (farmer@example.com) Undo",
       "Mon Mar 1 14 bales for bo bo@example.com 15 bales requested Marked by Farmer (farmer@example.com) Undo",
+      "Tue Mar 2 20 bales for ann ann@example.com At noon Marked by Farmer (farmer@example.com) Undo",
     ]
     wait(3s)
     expect anns_tab.texts(css(".stats dd")) == ["60", "20", "10", "30"]
@@ -71,7 +74,7 @@ test "only the latest collected loads are listed, and only to the farm" {
     }
 
     listed = farmer.send(Server.order_book.pickups()).collected
-    expect listed.size == 15 and listed[0].load.bales == 17 and listed[14].load.bales == 3
+    expect listed.size == 15 and listed[0].load.bales == 1 and listed[14].load.bales == 15
     expect refusal(ann, Server.order_book.pickups()) == "Only the farm can see that."
   })
 }
@@ -99,6 +102,20 @@ test "the load that was just marked heads the latest collected, whatever its day
       == ["2027-02-20,bo,5,,bo@example.com", "2027-03-01,ann,20,,ann@example.com"]
     expect sheet.lines()[3..].count(line => line == "2027-03-01,bo,1,,bo@example.com") == 15
   })
+}
+
+test "pickups that an earlier build marked come last, by day and then by when they were entered" {
+  var db =
+    older_book([("a", "2027-02-27"), ("b", "2027-02-28"), ("c", "2027-02-27"), ("d", "2027-03-01")])
+  var tx =
+    saved_state.fake_tx("hal", time.parse("2027-03-01T09:00:00Z") else never, Role.farmhand.rank())
+  hal = access.writer(tx)
+  expect last_marked(db, hal, standing_loads(db, hal, 1)).map(it => it.id) == ["d", "b", "c", "a"]
+
+  loads.undo(edit db, edit tx, Seen.of(loads.tickets(db, hal, 1, "ann")[0]))
+  long_ago = Pickup { day: day("2027-01-01"), bales: 30 }
+  loads.collect(edit db, edit tx, Seen.of(loads.tickets(db, hal, 1, "ann")[0]), long_ago)
+  expect last_marked(db, hal, standing_loads(db, hal, 1)).map(it => it.id) == ["a", "d", "b", "c"]
 }
 
 test "the order book puts those who are short first, and only the farm sees it" with test_tabs {
