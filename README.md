@@ -38,8 +38,8 @@ Open http://127.0.0.1:8081, sign in with those as the farmer, and open a season.
 ## What's proved, and what's only tested
 The proofs are about what the server saves and works out. These are only tested, whichever rule they belong to:
 - **The screens and the download.** This includes what a form sends, and the counts on the forecast's buttons.
-- **That a valid request is accepted,** and saves what was asked for.
-- **Dates:** today's date at the farm, the day that's saved with a change, and most limits on dates.
+- **That a valid request is accepted,** and saves what was asked for, unless that's listed below.
+- **Dates:** today's date at the farm, the day that's saved with any change but a pickup, and most limits on dates.
 - **Who has which role,** and signing people out. The rules below go by a person's role. It's proved that the rank which joining gives is an owner's, and that no two roles share a rank.
 
 "The farm" is the farmer and any farmhands.
@@ -51,6 +51,7 @@ The proofs are about what the server saves and works out. These are only tested,
 Those two limits are checked on every change, against saved totals. It's proved that the totals always match the loads, the reservations and the barn's log, and that the checks refuse just the counts that don't fit. These are proved too:
 - "In the barn" is the season's stock less what's been collected, and "Reserved, not collected" is its reserved bales less the same. The figure for the free bales is only tested.
 - When a recount is saved, "In the barn" becomes just the number entered, which covers all that's reserved and not collected. It's refused if the figure that it was sent to replace is out of date. A later pickup or undo still moves the figure, even if the pickup's day is before the recount.
+- The farm is told of a doubtful recount just when the book has an undo or a marking since the latest one, with a day that calls for it. "Since" goes by ids, and it's only tested that those follow the order of events.
 - A change that's logged as a recount alters no reservation, load, plan or name, nor the season's terms. That every recount is logged as one, with its count and reason, is only tested.
 - Saving or removing a plan changes no reservation, load, name or barn count.
 
@@ -71,20 +72,23 @@ These are proved of every change:
 - Marking a load collected records who did it. A pickup only leaves the bill with a record of its bales, its day, who had marked it and who undid it. That record is never changed or removed.
 - Someone who has been in any season's order book keeps a name. Finding them in those books is only tested.
 
+It's also proved that marking or recording a pickup saves the day and the bales that were sent. If none were, it saves the bales that were requested, on the farm's day at that moment. That a single press sends no day is only tested, and so is the order of "Latest collected".
+
 ### Owners can't see each other's hay
 These are proved:
 - Only its owner or the farm can read a reservation, its history, its loads and undos, or a plan. None of those can be saved under the wrong owner.
-- An owner who asks for another's hay, the order book, the pickups, the barn's count or a download is refused. The refusal is the same whatever is in the book.
+- An owner who asks for another's hay, the order book, the pickups, the barn's count, its warning or a download is refused. The refusal is the same whatever is in the book.
 - The lookup that puts email addresses beside hay and loads gives an owner none.
 
 It's only tested that each refusal reaches the person who asked, and that no other reply gives an owner an address or a hint of someone else's hay.
 
 ### The forecasts' sums are right
-It's proved that each forecast follows the rules in NOTES.md, from the figures that it's given. Finding an owner's loads, plan and uncollected bales is only tested, and so are the order book's totals and "Running low".
+It's proved that each forecast follows the rules in NOTES.md, from the figures that it's given. It's also proved that the search for a plan's pickups finds each of its owner's from a given day on just once, in every season's book, and nobody else's. Giving that search the count's day, and the forecast its answer, is only tested. So are finding an owner's other figures, the order book's totals and "Running low".
 
 For both kinds, there's a forecast just when NOTES.md says. At its pace or by its plan, releasing the spare bales leaves no day unfed, reserving the shortfall is just enough, and the day that hay runs out is the first without a full day's hay.
 - **By the loads,** the pace is proved too, and the day that hay runs out is neither in the past nor after the season. If the pace has slowed, the earlier one is given just when the uncollected bales won't cover it, with a count that's just enough. This assumes that the loads fit their reservation, and that none is dated after today.
 - **By a plan,** the hay at home, the first past day that it ran out, today's rate and the day of the next load are proved too. The next load is never put later than the day that hay runs out, if the waiting loads fit the reservation. This assumes that uncollected bales are fetched in time. That working it out never fails is only tested.
+- A plan's forecast is flagged just when one of its waiting loads was due before the count. That the page then warns, and offers no release, is only tested.
 
 ### The rest
 Everything else is only tested. The tests compare generated runs of two seasons with a plain tally, and break each rule on purpose. They also try generated requests, stale screens, lost replies, crashes, people who have left and a flood of canceled loads.

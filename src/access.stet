@@ -148,8 +148,24 @@ pub fn load(db: State, caller: Caller, owner_id: Str, id: Str, action: Action) -
 
 // An owner's loads in a season, by id, in the order that they were entered.
 pub fn loads(db: State, caller: Caller, season: Int, owner_id: Str) -> Map<Text, Load> {
+  claim if succeeds {
+    every id: Text {
+      result.get(id) == inside(db.loads.row((season, Text(owner_id), id)))
+    }
+  }
+
   caller.permit(:see_hay, owner_id)
   rows = db.loads.all().under((season, owner_id)).to_list()
+  prove every row in rows {
+    row.0 == (season, Text(owner_id), row.0.2) and db.loads.row(row.0) == row.1
+  }
+
+  prove every id: Text {
+    if db.loads.has((season, Text(owner_id), id)) {
+      any row in rows { row.0.2 == id }
+    }
+  }
+
   Map.of(rows, ((key, stored)) => (key.2, read(caller, stored)))
 }
 
@@ -162,6 +178,22 @@ pub fn undos(db: State, caller: Caller, owner_id: Str, load_id: Str) -> List<Und
 
 // All of this season's undos, each with its load's owner, and with the latest first.
 pub fn all_undos(db: State, caller: Caller) -> List<(Text, Undo)> {
+  claim if succeeds {
+    every key: (Int, Text, Text, Int) {
+      if key.0 == db.season_number and inside(db.undos.row(key)) is some(undo) {
+        any it in result { it.1 == undo }
+      }
+    }
+  }
+
+  claim if succeeds {
+    every it in result {
+      any key: (Int, Text, Text, Int) {
+        key.0 == db.season_number and inside(db.undos.row(key)) == it.1
+      }
+    }
+  }
+
   caller.permit(:see_book)
   rows = db.undos.all().under(db.season_number).values()
   rows.map(stored => (stored.owner, read(caller, stored))).sorted_by(it => it.1.id[..]).reversed()

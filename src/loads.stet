@@ -102,6 +102,22 @@ export mutation cancel(edit db: State, edit tx: Tx, seen: Seen<Ticket>) {
 // With no `pickup`, the load left today as it was requested. The page can't say which day that is,
 // since it may be days behind.
 export mutation collect(edit db: State, edit tx: Tx, seen: Seen<Ticket>, pickup: Pickup?) {
+  spec key = ((old db).season_number, seen.value.owner_id, seen.value.id)
+  claim if succeeds {
+    (old db).seasons.row(key.0) is some(season)
+      and access.inside(db.loads.row(key))?.status is some(:collected(saved))
+      and saved.day == (pickup?.day else season.today((old tx).now))
+      and saved.bales == (pickup?.bales else seen.value.bales)
+  }
+
+  // The proofs of the rules go by the claims for what's in this row, and so need the rest of it.
+  claim if succeeds {
+    db.loads.row(key)?.owner == key.1
+      and access.inside(db.loads.row(key)) is some(saved)
+      and saved.season == key.0
+      and saved.marked_by == (old tx).user_id
+  }
+
   load = seen_load(db, tx, seen, :collect)
   check_waiting(load)
   today = db.season().today(tx.now)
@@ -130,6 +146,15 @@ export mutation undo(edit db: State, edit tx: Tx, seen: Seen<Ticket>) {
 
 // Records a load for an owner who came without requesting one.
 export mutation record(edit db: State, edit tx: Tx, owner_id: Text, pickup: Pickup) {
+  claim if succeeds {
+    any id: Text {
+      db.loads.differs_only_at((old db).loads, (db.season_number, owner_id, id))
+        and not (old db).loads.has((db.season_number, owner_id, id))
+        and access.inside(db.loads.row((db.season_number, owner_id, id)))?.status
+          == Status.collected(pickup)
+    }
+  }
+
   access.writer(tx).permit(:collect, owner_id)
   Pickup { day, bales } = pickup
   check_recent_day(day, db.season().today(tx.now))

@@ -96,23 +96,60 @@ pub fn plan_forecast_for(db: State, caller: Caller, owner_id: Str, now: Moment) 
   plan_forecast.project(
     saved.plan,
     reservation.reserved - reservation.collected,
-    pickups_since(db, caller, owner_id, saved.plan.counted_on),
+    pickups_since(db, caller, owner_id, saved.plan.counted_on).values(),
     own_loads.filter_map(load => load.planned_pickup()),
     season.today(now),
     season.terms.ends_on,
   )
 }
 
-// Hay at home outlasts its season, so this looks in every season's book.
-fn pickups_since(db: State, caller: Caller, owner_id: Str, first_day: Date) -> List<Pickup> {
-  var found = List<Pickup>()
+// Hay at home outlasts its season, so this looks in every season's book. Each pickup is under its
+// season and its load's id.
+fn pickups_since(
+  db: State,
+  caller: Caller,
+  owner_id: Str,
+  first_day: Date,
+) -> Map<(Int, Text), Pickup> {
+  claim if succeeds {
+    every key: (Int, Text) {
+      result.get(key)
+        == if 1 <= key.0 <= db.season_number {
+          saved_pickup(db, owner_id, key, first_day)
+        } else {
+          none
+        }
+    }
+  }
+
+  var found = Map<(Int, Text), Pickup>()
   for season in 1..=db.season_number {
-    for _, load in access.loads(db, caller, season, owner_id) {
-      if load.pickup() is some(pickup) and pickup.day >= first_day { found.push(pickup) }
+    invariant every key: (Int, Text) {
+      found.get(key)
+        == if 1 <= key.0 < season { saved_pickup(db, owner_id, key, first_day) } else { none }
+    }
+
+    own_loads = access.loads(db, caller, season, owner_id)
+    for id, load in own_loads {
+      invariant every key: (Int, Text) {
+        found.get(key)
+          == if 1 <= key.0 < season or (key.0 == season and not _rest.has(key.1)) {
+            saved_pickup(db, owner_id, key, first_day)
+          } else {
+            none
+          }
+      }
+
+      if load.pickup() is some(pickup) and pickup.day >= first_day { found[(season, id)] = pickup }
     }
   }
 
   found
+}
+
+spec fn saved_pickup(db: State, owner_id: Str, key: (Int, Text), first_day: Date) -> Pickup? {
+  load = try access.inside(db.loads.row((key.0, Text(owner_id), key.1)))
+  if load.status is :collected(pickup) and pickup.day >= first_day { pickup } else { none }
 }
 
 // Changes take effect one at a time, so of two owners who claim the same bales, the second is told

@@ -84,6 +84,12 @@ pub view RecordButton(statement: Statement, today: Date) {
 pub view PickupFields(day: Date?, bales: Int) {
   <div class="pair">
     <BalesField suggested={bales}/>
-    <Field label="Collected on" name="day" type="date" value={day.map(it => "{it}") else ""} required/>
+    <Field
+      label="Collected on"
+      name="day"
+      type="date"
+      value={day.map(it => "{it}") else ""}
+      required
+    />
   </div>
 }
