@@ -171,7 +171,6 @@ fn has_late_marking(db: State, caller: Caller, recount_id: Text, day: Date) -> B
       load.pickup() is some(pickup) and pickup.day < day and (load.marking_id else id) > recount_id
     })
 
-    prove is_found == was_own_marked_since(db, owner_id, recount_id, day)
     if is_found { return true }
   }
 

@@ -1,5 +1,8 @@
 #!/usr/bin/env python3
-"""Runs a large farm's winter and a recount through the built server, with a crash after each."""
+"""Runs a large farm's winter, a recount and late entries through the built server.
+
+It's killed after each.
+"""
 import tempfile
 import time
 import urllib.error
@@ -65,3 +68,18 @@ with tempfile.TemporaryDirectory() as folder:
         log = [(line.get("counted"), line["change"], line["note"]) for line in barn["log"]]
         assert log == [(986_000, 970_000, largest["note"]), (None, 30_000, "Opening count")], log
         assert farmer.get("/loads.csv") == download
+
+        # With nothing to warn of, this has to read every load.
+        started = time.monotonic()
+        assert farmer.call("barn/doubtful_recount") is None
+        print(f"Looking for a changed pickup took {time.monotonic() - started:.3f} s.")
+
+        # Each of these is dated before the last, and is marked after it.
+        late = owners[:20]
+        for n, owner_id in enumerate(late):
+            farmer.call("loads/record", owner_id=owner_id, pickup={"day": day(-1 - n), "bales": 1})
+
+    with server(folder) as farmer:
+        assert farmer.call("barn/doubtful_recount") == barn["log"][0]["day"]
+        listed = farmer.call("order_book/pickups")["collected"]
+        assert [row["load"]["owner_id"] for row in listed] == late[::-1][:15], listed
