@@ -51,7 +51,7 @@ The proofs are about what the server saves and works out. These are only tested,
 Those two limits are checked on every change, against saved totals. It's proved that the totals always match the loads, the reservations and the barn's log, and that the checks refuse just the counts that don't fit. These are proved too:
 - "In the barn" is the season's stock less what's been collected, and "Reserved, not collected" is its reserved bales less the same. The figure for the free bales is only tested.
 - When a recount is saved, "In the barn" becomes just the number entered, which covers all that's reserved and not collected. It's refused if the figure that it was sent to replace is out of date. A later pickup or undo still moves the figure, even if the pickup's day is before the recount.
-- The farm is told of a doubtful recount just when the book has an undo or a marking since the latest one, with a day that calls for it. "Since" goes by ids, and it's only tested that those follow the order of events.
+- The server calls for another count just when the book has, since the latest recount, a pickup that's dated before its day or an undo of one that's dated on or before it. "Since" goes by ids. It's only tested that each marking gets one, and that they follow the order of events.
 - A change that's logged as a recount alters no reservation, load, plan or name, nor the season's terms. That every recount is logged as one, with its count and reason, is only tested.
 - Saving or removing a plan changes no reservation, load, name or barn count.
 
@@ -72,7 +72,7 @@ These are proved of every change:
 - Marking a load collected records who did it. A pickup only leaves the bill with a record of its bales, its day, who had marked it and who undid it. That record is never changed or removed.
 - Someone who has been in any season's order book keeps a name. Finding them in those books is only tested.
 
-It's also proved that marking or recording a pickup saves the day and the bales that were sent. If none were, it saves the bales that were requested, on the farm's day at that moment. That a single press sends no day is only tested, and so is the order of "Latest collected".
+It's also proved that marking or recording a pickup saves the day and the bales that were sent. If none were, it saves the bales that the load showed, on the farm's day at that moment. That a single press sends no day is only tested, and so is the order of "Latest collected".
 
 ### Owners can't see each other's hay
 These are proved:

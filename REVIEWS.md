@@ -1,5 +1,7 @@
 # Reviews
 
+The three bugs below have since been fixed. The first review's question 2 and the second's question 1 are now met by warnings, whose limits README.md gives. The owner has chosen to leave the other questions as built.
+
 ## 2027-01-08, at 11deb2d
 I found one bug, in a rare case, and no way to break SPEC.md's limits on reservations or the barn.
 
