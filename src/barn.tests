@@ -489,6 +489,10 @@ type Chore = mark(DaysAgo) | record(DaysAgo) | undo(Pick) | put_in | recount | s
 // What the farmer would note on the barn door: the latest recount's day, and whether to trust it.
 data Door { recounted_on: Date? = none, is_in_doubt: Bool = false }
 
+fn Door.doubted(self) -> Date? {
+  if @is_in_doubt { @recounted_on } else { none }
+}
+
 // Every season ends on the day that it opens. A chore that has no load to apply to does nothing.
 fn do_chore(farmer: TestClient, ann: TestClient, chore: Chore, edit door: Door) {
   (today, loads) = (overview(farmer).today, statement_of(ann).loads)
@@ -528,32 +532,36 @@ fn do_chore(farmer: TestClient, ann: TestClient, chore: Chore, edit door: Door) 
   }
 }
 
-type Chores = List<Chore> where it.size <= 12
-
-test "the farm is warned just while a pickup has changed that the latest recount may have allowed for" (
-  chores: Chores,
-) with scenarios, test_tabs {
-  set_time_limit(10m)
-  first_chore = each(Chore.mark(0), :mark(1), :mark(2), :undo(0), :undo(1), :undo(2))
+fn expect_true_warnings(chores: [Chore]) {
   play(() => {
     (farmer, _, ann) = (open_farm(1_000, "2027-03-01"), owner_with("bo", 1), owner_with("ann", 100))
     for _ in 0..3 { _ = ann.send(requesting(ann, 1, "2027-03-01")) }
 
     // These leave a pickup on the day before a recount, one on its day and one on the day after.
+    first_chores: List<Chore> = [:record(1), :record(0), :recount, :sleep, :record(0)]
     var door = Door {}
-    for chore in [Chore.record(1), :record(0), :recount, :sleep, :record(0)] {
+    for chore in first_chores + chores {
       do_chore(farmer, ann, chore, edit door)
+      expect farmer.send(Server.barn.doubtful_recount()) == door.doubted()
     }
 
-    for chore in [first_chore] + chores {
-      do_chore(farmer, ann, chore, edit door)
-      tab = farmer.open_tab("/barn")
-      expect warnings(tab) == match door.recounted_on {
-        some(counted) if door.is_in_doubt => [warning_about("Mar {counted.day}")]
-        else => []
-      }
-
-      tab.close()
+    expect warnings(farmer.open_tab("/barn")) == match door.doubted() {
+      some(counted) => [warning_about("Mar {counted.day}")]
+      none => []
     }
   })
+}
+
+test "marking warns only before the recount's day, and undoing warns on it too"
+    with scenarios, test_tabs {
+  expect_true_warnings([each(Chore.mark(0), :mark(1), :mark(2), :undo(0), :undo(1), :undo(2))])
+}
+
+type Chores = List<Chore> where it.size <= 12
+
+test "the farm is warned just while a recount may have allowed for a pickup that has changed" (
+  chores: Chores,
+) with scenarios, test_tabs {
+  set_time_limit(10m)
+  expect_true_warnings(chores)
 }
