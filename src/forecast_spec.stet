@@ -1,5 +1,6 @@
-// What a right forecast is, from the lines under Forecasts in NOTES.md. The claims on `project` are
-// in these terms. They use none of its helpers or constants, or one slip would change both.
+// What a right forecast by the loads is, from "Forecasts by the loads" and "Either forecast" in
+// NOTES.md. The claims on `project` are in these terms. They use none of its helpers or constants,
+// or one slip would change both.
 part of forecast
 
 spec fn days_from(since: Date, to: Date) -> Int { time.epoch_day(to) - time.epoch_day(since) }
