@@ -4,14 +4,16 @@ import server/request_search
 import server/scenarios { Reply, TestClient, anonymous }
 import server/two_worlds
 import ./account { joined, signed_in }
-import ./barn { recounting }
-import ./loads { canceling, collecting, id_of, recording, requesting, undoing }
+import ./helpers {
+  canceling, collecting, id_of, open_farm, overview, owner_with, plan_of, recording, recounting,
+  releasing, removing, requesting, reserving, saving, statement_of, undoing,
+}
 import ./main { play }
 import ./people { invited }
-import ./plans { Version, plan_of, removing, saving }
+import ./plans { Version }
 import ./records { Terms }
-import ./reservations { owner_with, releasing, reserving, statement_of }
-import ./seasons { open_farm, overview }
+import ./reservations
+import ./seasons
 
 fn with_open_farm(scene: fn()) {
   play(() => {

@@ -1,23 +1,18 @@
-import calls { ExportCall }
 import tasks
 import test_tabs { BrowserTab, css }
 import server/saved_state
 import server/scenarios { TestClient, kill, start, wait }
 import ./account { joined }
-import ./loads { canceling, collecting, expecting_ann, older_book, recording, requesting, undoing }
+import ./farms { Farm, expecting_ann, midwinter, older_book }
+import ./helpers {
+  canceling, collecting, day, end_season_on, open_farm, overview, owner_with, plan_of, recording,
+  recounting, refusal, releasing, requesting, reserving, saving, statement_of, undoing,
+}
+import ./loads
 import ./main { play }
 import ./people { invited }
-import ./plans { end_season_on, plan_of, saving }
 import ./records { Pickup, Terms }
-import ./reservations { owner_with, releasing, reserving, statement_of }
-import ./seasons { day, open_farm, overview, refusal }
-
-// Makes the call that the farmer's form would, if it were opened now. Anyone can then try to send
-// it.
-pub fn recounting(farmer: TestClient, bales: Int, note: Str = "") -> ExportCall<()> {
-  in_barn = farmer.send(Server.barn.summary()).in_barn
-  Server.barn.recount(Seen.of(Stock { season: overview(farmer).number, in_barn }), bales, note)
-}
+import ./seasons
 
 test "only the farmer changes the count, and only the farm sees it" with scenarios, test_tabs {
   play(() => {
@@ -92,17 +87,6 @@ test "the farmer extends a season that has ended, and later opens the next"
 }
 
 // ## Recounts
-
-data Farm { farmer: TestClient, hal: TestClient, ann: TestClient, bo: TestClient }
-
-// The barn has 880 bales, with 110 reserved and not collected. Bo has a load of 20 waiting.
-fn midwinter() -> Farm {
-  (farmer, (hal, _)) = (open_farm(1_000), invited("hal", :farmhand))
-  (ann, bo) = (owner_with("ann", 130), owner_with("bo", 100))
-  hal.send(recording(ann, 120, "2027-03-01"))
-  _ = bo.send(requesting(bo, 20))
-  Farm { farmer, hal, ann, bo }
-}
 
 // The bales in the barn, those that are reserved and not collected, and those that are free.
 fn figures(farmer: TestClient) -> (Int, Int, Int) {

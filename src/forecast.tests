@@ -1,10 +1,12 @@
 import calls { Seen }
 import test_tabs { BrowserTab, css }
-import server/scenarios { TestClient }
-import ./loads { canceling, newest_load, recording, requesting, undoing }
+import server/scenarios
+import ./farms { feeding_one_a_day, overstocked, staying_away }
+import ./helpers {
+  canceling, day, newest_load, open_farm, owner_with, recording, requesting, statement_of, undoing,
+}
+import ./loads
 import ./main { play }
-import ./reservations { owner_with, statement_of }
-import ./seasons { day, open_farm }
 
 // Each season here ends on March 31, 2027.
 fn on(today: Str, reserved: Count, loads: [(Str, Int)]) -> Forecast? {
@@ -178,14 +180,6 @@ test "a forecast goes by what really left the barn for that owner, and when" wit
 // ## Through the page
 // There are 100 days from January 21 through April 30, and today is 39 days after the first.
 
-// Returns an owner who has collected 60 bales and feeds one a day, and so needs 100.
-pub fn feeding_one_a_day(farmer: TestClient, name: Str, reserved: Int) -> TestClient {
-  owner = owner_with(name, reserved)
-  farmer.send(recording(owner, 40, "2027-02-10"))
-  farmer.send(recording(owner, 20, "2027-01-21"))
-  owner
-}
-
 fn drawn(tab: BrowserTab, selector: Str, attribute: Str) -> Text {
   tab.attribute(css(selector), attribute) else panic("it has no such attribute")
 }
@@ -266,21 +260,6 @@ test "an owner who has fed all their hay is told that it's running out now"
 }
 
 // ## When staying away has slowed the pace
-
-// Returns an owner who was feeding 14 bales a week, and hasn't come since January 11.
-pub fn staying_away(farmer: TestClient, name: Str, reserved: Int) -> TestClient {
-  owner = owner_with(name, reserved)
-  for date in ["2027-01-01", "2027-01-11"] { farmer.send(recording(owner, 20, date)) }
-  owner
-}
-
-// Returns an owner who has collected 150 of 160 bales, and only needs 45.
-pub fn overstocked(farmer: TestClient, name: Str) -> TestClient {
-  owner = owner_with(name, 160)
-  farmer.send(recording(owner, 10, "2027-02-01"))
-  farmer.send(recording(owner, 140, "2027-02-21"))
-  owner
-}
 
 fn warning_of(bales: Str) -> Text {
   "The pace has slowed. At the earlier pace of 14 bales a week, it would take another {bales}."

@@ -2,12 +2,10 @@ import calls { Edit }
 import csv
 import test_tabs { BrowserTab, css }
 import server/scenarios { anonymous, wait }
-import ./loads { canceling, collecting, recording, requesting }
+import ./account { joined }
+import ./helpers { canceling, collecting, open_farm, owner_with, recording, requesting, reserving }
 import ./main { play }
 import ./people { invited }
-import ./reservations { owner_with, reserving }
-import ./seasons { open_farm }
-import ./account { joined }
 
 test "the farm downloads what was collected, and nobody else can" with scenarios {
   play(() => {

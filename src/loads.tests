@@ -1,61 +1,23 @@
-import calls { ExportCall }
+import calls
 import tasks
 import test_tabs { BrowserTab, css, in_row }
 import server/saved_state
 import server/scenarios { TestClient, kill, start, wait }
 import ./account { joined, signed_in }
 import ./barn
+import ./farms { expecting_ann, older_book }
+import ./helpers {
+  canceling, collecting, day, id_of, newest_load, open_farm, overview, owner_with, plan_of,
+  recording, refusal, releasing, requesting, reserving, saving, statement_of, undoing,
+}
 import ./main { play }
-import ./people { invited }
-import ./plans { plan_of, saving }
-import ./records { Reservation, Season, Terms }
-import ./reservations { owner_with, releasing, reserving, statement_of }
-import ./roles { Role }
-import ./seasons { day, open_farm, overview, refusal }
 import ./order_book
+import ./people { invited }
+import ./records { Terms }
+import ./roles { Role }
+import ./seasons
 
 with scenarios
-
-pub fn id_of(owner: TestClient) -> Text { owner.send(Server.account.me()).id }
-
-pub fn newest_load(owner: TestClient) -> Ticket {
-  statement_of(owner).loads.last() else panic("they have no loads")
-}
-
-pub fn requesting(
-  owner: TestClient,
-  bales: Int,
-  on: Str = "2027-03-06",
-  note: Str = "",
-) -> ExportCall<Text> {
-  Server.loads.request(id_of(owner), bales, day(on), note)
-}
-
-// Collects the owner's newest load today.
-pub fn collecting(owner: TestClient, bales: Int? = none) -> ExportCall<()> {
-  load = newest_load(owner)
-  pickup = Pickup { day: overview(owner).today, bales: bales else load.bales }
-  Server.loads.collect(Seen.of(load), pickup)
-}
-
-pub fn recording(owner: TestClient, bales: Int, on: Str) -> ExportCall<()> {
-  Server.loads.record(id_of(owner), Pickup { day: day(on), bales })
-}
-
-pub fn canceling(owner: TestClient) -> ExportCall<()> {
-  Server.loads.cancel(Seen.of(newest_load(owner)))
-}
-
-pub fn undoing(owner: TestClient) -> ExportCall<()> {
-  Server.loads.undo(Seen.of(newest_load(owner)))
-}
-
-// Returns the farmer, Hal and Ann, who has reserved 100 and has a load of 20 waiting for March 4.
-pub fn expecting_ann() -> (TestClient, TestClient, TestClient) {
-  (farmer, (hal, _), ann) = (open_farm(1_000), invited("hal", :farmhand), owner_with("ann", 100))
-  _ = ann.send(requesting(ann, 20, "2027-03-04"))
-  (farmer, hal, ann)
-}
 
 // The bales that are collected, waiting, and left to request.
 fn totals(owner: TestClient) -> (Int, Int, Int) {
@@ -492,26 +454,6 @@ test "a load can be undone from a screen that has its marker's old name" {
     _ = farmer.send(Server.account.rename(calls.Edit.of("Farmer", "Fay")))
     farmer.send(undo_it)
   })
-}
-
-// No mutation can save a pickup with no marker now, so these are the rows that an earlier build
-// left. Each is one of Ann's loads of 30 bales, by its id and the day that it was collected.
-pub fn older_book(pickups: [(Str, Str)]) -> State {
-  var db = State { season_number: 1 }
-  terms = Terms { ends_on: day("2027-04-30"), notice: "" }
-  db.seasons.insert(1, Season { terms, zone: "UTC" })
-  for id in ["ann", "hal"] { db.names.insert(id, id) }
-
-  total = 30 * pickups.size
-  reservation = Reservation { season: 1, reserved: total, collected: total }
-  db.reservations.insert((1, "ann"), Private("ann", reservation))
-  for (id, on) in pickups {
-    pickup = Pickup { day: day(on), bales: 30 }
-    load = Load { season: 1, bales: 30, due_on: pickup.day, note: "", status: :collected(pickup) }
-    db.loads.insert((1, "ann", id), Private("ann", load))
-  }
-
-  db
 }
 
 test "a pickup that was marked before the book kept who did names nobody, and can be undone" {

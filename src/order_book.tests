@@ -3,16 +3,18 @@ import test_tabs { BrowserTab, css, in_row }
 import server/saved_state
 import server/scenarios { TestClient, kill, start, wait }
 import ./account
-import ./forecast { feeding_one_a_day, overstocked, staying_away }
-import ./loads { canceling, expecting_ann, id_of, older_book, recording, requesting, undoing }
+import ./farms {
+  counted_last_week, expecting_ann, feeding_one_a_day, filling_the_loft, older_book, overstocked,
+  planner, staying_away,
+}
+import ./helpers {
+  canceling, day, id_of, open_farm, owner_with, plan_of, recording, refusal, releasing, removing,
+  requesting, saving, statement_of, undoing,
+}
 import ./main { play }
 import ./people { invited }
-import ./plan_forecast { counted_last_week, filling_the_loft }
-import ./plans { plan_of, planner, removing, saving }
 import ./records { Pickup }
-import ./reservations { owner_with, releasing, statement_of }
 import ./roles { Role }
-import ./seasons { day, open_farm, refusal }
 
 with scenarios
 

@@ -1,15 +1,16 @@
 import test_tabs { BrowserTab, css, in_row }
 import server/scenarios { TestClient, wait }
 import ./account { joined }
-import ./forecast { staying_away }
-import ./loads { canceling, expecting_ann, id_of, recording, requesting, undoing }
+import ./farms { counted_last_week, expecting_ann, filling_the_loft, planner, staying_away }
+import ./helpers {
+  canceling, day, end_season_on, id_of, open_farm, owner_with, plan_of, recording, releasing,
+  requesting, reserving, saving, statement_of, undoing,
+}
 import ./main { play }
-import ./people { invited }
-import ./plans { end_season_on, plan_of, planner, removing, saving }
-import ./records { RateChange, Terms }
-import ./reservations { owner_with, releasing, reserving, statement_of }
-import ./seasons { day, open_farm }
 import ./order_book
+import ./people { invited }
+import ./records { RateChange, Terms }
+import ./seasons
 
 fn loads_of(loads: [(Str, Int)]) -> List<Pickup> {
   loads.map(((date, bales)) => Pickup { day: day("2027-{date}"), bales })
@@ -188,13 +189,6 @@ fn gist(tab: BrowserTab) -> List<Text> {
   tab.texts(css("#forecast h2, #at-home p"))
 }
 
-// Returns an owner who has reserved 130, and collected 120 on three Saturdays.
-pub fn filling_the_loft(farmer: TestClient, name: Str) -> TestClient {
-  owner = owner_with(name, 130)
-  for date in ["06", "13", "20"] { farmer.send(recording(owner, 40, "2027-02-{date}")) }
-  owner
-}
-
 test "an owner who filled her loft has bales to spare by her plan" with scenarios, test_tabs {
   play(() => {
     ann = filling_the_loft(open_farm(1_000), "ann")
@@ -221,7 +215,7 @@ test "an owner who filled her loft has bales to spare by her plan" with scenario
 }
 
 // Returns an owner who has reserved 100, has 10 at home, and will feed 101.5.
-pub fn changing_diet(name: Str) -> TestClient {
+fn changing_diet(name: Str) -> TestClient {
   owner = owner_with(name, 100)
   _ = owner.send(saving(owner, plan_of("03-01", 10, 7, [("04-16", 3.5), ("03-15", 17.5)])))
   owner
@@ -271,15 +265,6 @@ test "an owner is told when the hay at home ran out, even after more has come"
       == ["Runs out on Mar 14", "26 bales at home today", "Next load needed by Mar 14"]
     expect tab.texts(css("#forecast button")) == ["Reserve 96 bales"] and tab.is_visible(warning)
   })
-}
-
-// Returns an owner who has 22.5 bales at home, 15 of them from her newest load, and is 4 short.
-pub fn counted_last_week(farmer: TestClient, name: Str) -> TestClient {
-  owner = owner_with(name, 100)
-  farmer.send(recording(owner, 20, "2027-02-19"))
-  farmer.send(recording(owner, 15, "2027-02-22"))
-  _ = owner.send(saving(owner, plan_of("02-22", 18, 10.5)))
-  owner
 }
 
 fn expect_four_short(tab: BrowserTab, at_home: Int, next_load: Str) {

@@ -1,49 +1,20 @@
-import calls { ExportCall }
 import tasks
 import test_tabs { BrowserTab, css }
 import server/scenarios { TestClient, kill, start, wait }
 import ./account { joined }
-import ./loads { id_of, recording, requesting }
+import ./barn
+import ./farms { planner }
+import ./helpers {
+  day, id_of, open_farm, owner_with, plan_of, recording, refusal, releasing, removing, requesting,
+  reserving, saving, statement_of,
+}
 import ./main { play }
 import ./people { invited }
-import ./records { Rate, RateChange, Terms }
-import ./reservations { owner_with, releasing, reserving, statement_of }
-import ./seasons { day, open_farm, overview, refusal }
-import ./barn
+import ./records { RateChange, Terms }
+import ./reservations
+import ./seasons
 
 with scenarios
-
-// The days are in 2027.
-pub fn plan_of(counted_on: Str, at_home: Int, rate: Rate, changes: [(Str, Rate)] = []) -> Plan {
-  rows = List.filled_by(changes.size, i => {
-    RateChange { id: u32(i), day: day("2027-{changes[i].0}"), rate: changes[i].1 }
-  })
-
-  Plan { counted_on: day("2027-{counted_on}"), at_home, rate, changes: rows }
-}
-
-// These make the call that the owner's screen would, as it is now. Anyone can then try to send it.
-pub fn saving(owner: TestClient, plan: Plan) -> ExportCall<Plan?> {
-  shown = statement_of(owner).planning
-  Server.plans.save(Seen.of(shown.version), Edit.of(shown.plan, some(copy plan)))
-}
-
-pub fn removing(owner: TestClient) -> ExportCall<()> {
-  Server.plans.remove(Seen.of(statement_of(owner).planning.version))
-}
-
-// Returns an owner who has this many bales at home today, and feeds 7 a week.
-pub fn planner(name: Str, reserved: Int, at_home: Int) -> TestClient {
-  owner = owner_with(name, reserved)
-  _ = owner.send(saving(owner, plan_of("03-01", at_home, 7)))
-  owner
-}
-
-pub fn end_season_on(farmer: TestClient, last_day: Str) {
-  season = overview(farmer)
-  moved = Edit.of(season.terms, Terms { ..season.terms, ends_on: day(last_day) })
-  _ = farmer.send(Server.seasons.set_terms(season.number, moved))
-}
 
 fn plan_for(owner: TestClient) -> Plan? { statement_of(owner).planning.plan }
 

@@ -1,33 +1,13 @@
-import calls { ExportCall }
 import tasks
 import test_tabs { css }
 import server/scenarios { TestClient, anonymous, wait }
 import ./account { joined }
+import ./barn
+import ./helpers { open_farm, overview, owner_with, refusal, releasing, reserving, statement_of }
 import ./main { play }
 import ./people { invited }
-import ./seasons { open_farm, overview, refusal }
-import ./barn
 
 with scenarios
-
-pub fn statement_of(owner: TestClient) -> Statement {
-  owner.send(Server.reservations.statement(none))
-}
-
-// These make the call that the owner's screen would, as it is now. Anyone can then try to send it.
-pub fn reserving(owner: TestClient, bales: Int) -> ExportCall<()> {
-  Server.reservations.reserve(Seen.of(statement_of(owner).holding), bales)
-}
-
-pub fn releasing(owner: TestClient, bales: Int) -> ExportCall<()> {
-  Server.reservations.release(Seen.of(statement_of(owner).holding), bales)
-}
-
-pub fn owner_with(name: Str, bales: Int) -> TestClient {
-  owner = joined(name)
-  owner.send(reserving(owner, bales))
-  owner
-}
 
 test "owners reserve up to what the barn holds, and released bales are free again" {
   play(() => {

@@ -4,15 +4,15 @@ import calls { Seen }
 import time { Date }
 import server/scenarios { Reply, TestClient, wait }
 import ./account { joined }
-import ./barn { recounting }
 import ./forecast { Outlook }
-import ./loads { Ticket, UndonePickup, recording, requesting }
+import ./helpers {
+  day, open_farm, overview, recording, recounting, releasing, removing, requesting, reserving,
+  saving, statement_of,
+}
+import ./loads { Ticket, UndonePickup }
 import ./main { play }
 import ./people { invited }
-import ./plans { removing, saving }
 import ./records { Pickup, Plan, Terms }
-import ./reservations { releasing, reserving, statement_of }
-import ./seasons { day, open_farm, overview }
 
 // The numbers are small, so that a few steps reach a limit.
 type Few = Int where 1 <= it <= 6

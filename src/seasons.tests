@@ -1,32 +1,9 @@
-import calls { ExportCall }
 import test_tabs
-import server/scenarios { TestClient, wait }
+import server/scenarios { wait }
 import ./account { joined, signed_in }
+import ./helpers { day, open_farm, opening, overview, refusal }
 import ./main { play }
 import ./people { invited }
-
-pub fn day(text: Str) -> Date { Date.parse(text) else panic("that isn't a date") }
-
-// Sends a call that should be refused, and returns what the person is told.
-pub fn refusal<T: Owned>(client: TestClient, call: ExportCall<T>) -> Text {
-  _ = client.send(call) catch error { return error.message }
-  "It wasn't refused."
-}
-
-fn opening(last_day: Str, zone: Str = "UTC", bales: Int = 100) -> ExportCall<()> {
-  Server.seasons.open(zone, bales, Terms { ends_on: day(last_day), notice: "" })
-}
-
-// Opens a season, and returns the farmer.
-pub fn open_farm(bales: Int, last_day: Str = "2027-04-30") -> TestClient {
-  farmer = signed_in("farmer")
-  farmer.send(opening(last_day, bales: bales))
-  farmer
-}
-
-pub fn overview(client: TestClient) -> Overview {
-  client.send(Server.seasons.current()) else panic("no season has been opened")
-}
 
 test "only the farmer opens a season, and only one at a time" with scenarios {
   play(() => {

@@ -1,8 +1,7 @@
 // These tests break each rule on purpose. The mutations never do, so nothing else would notice if a
 // rule were weakened or removed.
-import ./plans { plan_of }
+import ./helpers { day, plan_of }
 import ./records { Status, Terms }
-import ./seasons { day }
 
 fn season_until(last_day: Str) -> Season {
   Season { terms: Terms { ends_on: day(last_day), notice: "" }, zone: "UTC" }

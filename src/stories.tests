@@ -4,16 +4,16 @@
 import calls { Edit }
 import test_tabs { BrowserTab, css, in_row }
 import server/scenarios { TestClient, wait }
-import ./barn { recounting }
-import ./forecast { feeding_one_a_day }
-import ./loads { id_of, recording, requesting, undoing }
+import ./account
+import ./barn
+import ./farms { feeding_one_a_day, planner }
+import ./helpers {
+  day, end_season_on, id_of, open_farm, owner_with, plan_of, recording, recounting, refusal,
+  requesting, saving, undoing,
+}
 import ./main { play }
 import ./people { invited }
-import ./plans { end_season_on, plan_of, planner, saving }
 import ./records { Plan }
-import ./reservations { owner_with }
-import ./seasons { day, open_farm, refusal }
-import ./account
 
 with scenarios, test_tabs
 
