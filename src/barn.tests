@@ -5,14 +5,13 @@ import server/scenarios { TestClient, kill, start, wait }
 import ./account { joined }
 import ./farms { Farm, expecting_ann, midwinter, older_book }
 import ./helpers {
-  canceling, collecting, day, end_season_on, open_farm, overview, owner_with, plan_of, recording,
-  recounting, refusal, releasing, requesting, reserving, saving, statement_of, undoing,
+  canceling, collecting, day, end_season_on, open_farm, opening, overview, owner_with, plan_of,
+  recording, recounting, refusal, releasing, requesting, reserving, saving, statement_of, undoing,
 }
 import ./loads
 import ./main { play }
 import ./people { invited }
-import ./records { Pickup, Terms }
-import ./seasons
+import ./records { Pickup }
 
 test "only the farmer changes the count, and only the farm sees it" with scenarios, test_tabs {
   play(() => {
@@ -171,7 +170,7 @@ test "a recount from last season doesn't change the next, even if it opens with 
     farmer = open_farm(40, "2027-03-01")
     late = recounting(farmer, 0)
     wait(24h)
-    farmer.send(Server.seasons.open("UTC", 40, Terms { ends_on: day("2028-04-30"), notice: "" }))
+    farmer.send(opening("2028-04-30", bales: 40))
     expect farmer.send(late) fails e and e.code == "changed_elsewhere"
     farmer.send(recounting(farmer, 39))
     expect log_of(farmer) == [(some(39), -1), (none, 40)]
@@ -375,7 +374,7 @@ fn expect_warnings(staff: TestClient, expected: [Text]) {
 test "undoing a pickup that a recount allowed for warns the farm until the next recount"
     with scenarios, test_tabs {
   play(() => {
-    (farmer, hal, ann) = expecting_ann()
+    Farm { farmer, hal, ann, .. } = expecting_ann()
     hal.open_tab("/pickups").click("Mark collected")
     farmer.send(recounting(farmer, 1_000))
     expect_warnings(farmer, [])
@@ -401,7 +400,7 @@ test "a pickup that's entered after a recount, and dated before it, warns the fa
   (on, is_entered_first, in_barn, is_warned) =
     each(("02-27", false, 960, true), ("03-01", false, 960, false), ("02-27", true, 980, false))
   play(() => {
-    (farmer, hal, ann) = expecting_ann()
+    Farm { farmer, hal, ann, .. } = expecting_ann()
     if is_entered_first { hal.send(recording(ann, 20, "2027-{on}")) }
     farmer.send(recounting(farmer, 980))
     if not is_entered_first { hal.send(recording(ann, 20, "2027-{on}")) }
@@ -413,7 +412,7 @@ test "a pickup that's entered after a recount, and dated before it, warns the fa
 
 test "only the farm may ask whether to warn about a recount" with scenarios {
   play(() => {
-    (_, _, ann) = expecting_ann()
+    ann = expecting_ann().ann
     expect refusal(ann, Server.barn.doubtful_recount()) == "Only the farm can see that."
   })
 }
@@ -435,7 +434,7 @@ test "the warning outlasts all but a saved recount or a new season" with scenari
     wait(24h)
     expect farmer.send(Server.barn.doubtful_recount()) == day("2027-03-01")
 
-    farmer.send(Server.seasons.open("UTC", 40, Terms { ends_on: day("2028-04-30"), notice: "" }))
+    farmer.send(opening("2028-04-30", bales: 40))
     expect_warnings(farmer, [])
   })
 }
@@ -508,8 +507,7 @@ fn do_chore(farmer: TestClient, ann: TestClient, chore: Chore, edit door: Door) 
     :next_season => {
       for load in waiting { ann.send(Server.loads.cancel(Seen.of(load))) }
       wait(24h)
-      terms = Terms { ends_on: overview(farmer).today, notice: "" }
-      farmer.send(Server.seasons.open("UTC", 1_000, terms))
+      farmer.send(opening("{overview(farmer).today}", bales: 1_000))
       ann.send(reserving(ann, 100))
       door = Door {}
     }

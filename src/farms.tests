@@ -1,7 +1,8 @@
-// Farms and owners that several tests start from. Each is as it stands on March 1, 2027, in a
+// Farms and owners that several tests start from. Their comments take it to be March 1, 2027, in a
 // season that ends on April 30.
 import server/private_rows { Private }
 import server/scenarios { TestClient }
+import ./account { joined }
 import ./helpers { day, open_farm, owner_with, plan_of, recording, requesting, saving }
 import ./people { invited }
 import ./records { Load, Pickup, Reservation, Season, Terms }
@@ -9,6 +10,7 @@ import ./state { State }
 
 // ## Farms
 
+// Hal is a farmhand, and Ann and Bo are owners.
 pub data Farm { farmer: TestClient, hal: TestClient, ann: TestClient, bo: TestClient }
 
 // The barn has 880 bales, with 110 reserved and not collected. Bo has a load of 20 waiting.
@@ -20,11 +22,12 @@ pub fn midwinter() -> Farm {
   Farm { farmer, hal, ann, bo }
 }
 
-// Returns the farmer, Hal and Ann, who has reserved 100 and has a load of 20 waiting for March 4.
-pub fn expecting_ann() -> (TestClient, TestClient, TestClient) {
+// Ann has reserved 100 of the barn's 1,000, and has a load of 20 waiting for March 4. Bo has only
+// joined.
+pub fn expecting_ann() -> Farm {
   (farmer, (hal, _), ann) = (open_farm(1_000), invited("hal", :farmhand), owner_with("ann", 100))
   _ = ann.send(requesting(ann, 20, "2027-03-04"))
-  (farmer, hal, ann)
+  Farm { farmer, hal, ann, bo: joined("bo") }
 }
 
 // No mutation can save a pickup with no marker now, so these are the rows that an earlier build

@@ -4,8 +4,9 @@
 // A helper such as `reserving` makes the call that someone's screen would, as it is now. Anyone can
 // then try to send it.
 import calls { Edit, ExportCall, Seen }
+import test_tabs { BrowserTab, css }
 import time { Date }
-import server/scenarios { TestClient }
+import server/scenarios { Reply, TestClient, wait }
 import ./account { joined, signed_in }
 import ./barn { Stock }
 import ./loads { Ticket }
@@ -22,7 +23,11 @@ pub fn refusal<T: Owned>(client: TestClient, call: ExportCall<T>) -> Text {
   "It wasn't refused."
 }
 
-pub fn id_of(owner: TestClient) -> Text { owner.send(Server.account.me()).id }
+pub fn id_of(person: TestClient) -> Text { person.send(Server.account.me()).id }
+
+pub fn rename(person: TestClient, name: Str) {
+  _ = person.send(Server.account.rename(Edit.of(person.send(Server.account.me()).name, name)))
+}
 
 // ## Seasons, and the barn
 
@@ -124,4 +129,17 @@ pub fn saving(owner: TestClient, plan: Plan) -> ExportCall<Plan?> {
 
 pub fn removing(owner: TestClient) -> ExportCall<()> {
   Server.plans.remove(Seen.of(statement_of(owner).planning.version))
+}
+
+// ## Reading back what's shown
+
+// A download's lines, without their quotes.
+pub fn rows_of(download: Reply) -> List<Text> {
+  download.body.replace("\"", "").lines().map(line => Text(line))
+}
+
+// The verdict, the bales at home and the next load, once the tab has caught up.
+pub fn gist(tab: BrowserTab) -> List<Text> {
+  wait(3s)
+  tab.texts(css("#forecast h2, #at-home p"))
 }

@@ -1,9 +1,10 @@
-import calls { Edit }
 import csv
 import test_tabs { BrowserTab, css }
 import server/scenarios { anonymous, wait }
 import ./account { joined }
-import ./helpers { canceling, collecting, open_farm, owner_with, recording, requesting, reserving }
+import ./helpers {
+  canceling, collecting, open_farm, owner_with, recording, rename, requesting, reserving, rows_of,
+}
 import ./main { play }
 import ./people { invited }
 
@@ -15,7 +16,7 @@ test "the farm downloads what was collected, and nobody else can" with scenarios
     farmer.send(recording(bo, 5, "2027-02-01"))
     _ = bo.send(requesting(bo, 7))
 
-    expect farmer.get("/loads.csv").body.replace("\"", "").lines() == [
+    expect rows_of(farmer.get("/loads.csv")) == [
       "Collected on,Owner,Bales,Note,Email",
       "2027-02-01,bo,5,,bo@example.com",
       "2027-03-01,ann,18,'=1+1,ann@example.com",
@@ -37,7 +38,7 @@ test "the download tells apart two owners who have the same name" with scenarios
   play(() => {
     (farmer, ann, bo) = (open_farm(200), owner_with("ann", 60), owner_with("bo", 50))
     for owner in [copy ann, copy bo] { farmer.send(recording(owner, 20, "2027-03-01")) }
-    _ = bo.send(Server.account.rename(Edit.of("bo", "ann")))
+    rename(bo, "ann")
 
     lines = farmer.get("/loads.csv").body.lines()
     expect lines.size == 3 and lines[1] != lines[2]
@@ -75,10 +76,7 @@ test "whatever owners call themselves, each is billed for just what they collect
           farmer.send(recording(owners[who], bales, "2027-03-01"))
           collected[who] += bales
         }
-        :rename(alias) => {
-          name = owners[who].send(Server.account.me()).name
-          _ = owners[who].send(Server.account.rename(Edit.of(name, aliases[alias])))
-        }
+        :rename(alias) => rename(owners[who], aliases[alias])
       }
     }
 
@@ -98,8 +96,6 @@ fn earlier_downloads(tab: BrowserTab) -> List<(Text, Text)> {
   tab.texts(css("[role=menuitem]")).map(name => (name, tab.attribute(name, "href") else never))
 }
 
-fn rows_of(sheet: Str) -> List<Text> { sheet.replace("\"", "").lines().map(line => Text(line)) }
-
 test "the farm can still download a season that it has put away" with scenarios, test_tabs {
   play(() => {
     farmer = open_farm(1_000, "2027-03-01")
@@ -116,8 +112,8 @@ test "the farm can still download a season that it has put away" with scenarios,
     expect offered.map(it => it.0) == ["Ended on Mar 1, 2027"]
     (heading, link) = ("Collected on,Owner,Bales,Note,Email", offered[0].1)
     for staff in [copy farmer, copy hal] {
-      expect rows_of(staff.get("/loads.csv").body) == [heading, "2027-03-02,bo,5,,bo@example.com"]
-      expect rows_of(staff.get(link).body) == [heading, "2027-03-01,ann,20,,ann@example.com"]
+      expect rows_of(staff.get("/loads.csv")) == [heading, "2027-03-02,bo,5,,bo@example.com"]
+      expect rows_of(staff.get(link)) == [heading, "2027-03-01,ann,20,,ann@example.com"]
     }
 
     expect hal.get(link).header("content-disposition").contains("collected-loads-2027-03-01.csv")

@@ -1,21 +1,19 @@
-import calls
 import tasks
 import test_tabs { BrowserTab, css, in_row }
 import server/saved_state
 import server/scenarios { TestClient, kill, start, wait }
 import ./account { joined, signed_in }
 import ./barn
-import ./farms { expecting_ann, older_book }
+import ./farms { Farm, expecting_ann, older_book }
 import ./helpers {
-  canceling, collecting, day, id_of, newest_load, open_farm, overview, owner_with, plan_of,
-  recording, refusal, releasing, requesting, reserving, saving, statement_of, undoing,
+  canceling, collecting, day, id_of, newest_load, open_farm, opening, overview, owner_with, plan_of,
+  recording, refusal, releasing, rename, requesting, reserving, rows_of, saving, statement_of,
+  undoing,
 }
 import ./main { play }
 import ./order_book
 import ./people { invited }
-import ./records { Terms }
 import ./roles { Role }
-import ./seasons
 
 with scenarios
 
@@ -134,7 +132,7 @@ test "a load that's waiting when the season ends is settled before the next one 
     _ = ann.send(requesting(ann, 5, "2027-03-01"))
     wait(24h)
     expect refusal(ann, requesting(ann, 5)) == "The season has ended."
-    next = Server.seasons.open("UTC", 80, Terms { ends_on: day("2028-04-30"), notice: "" })
+    next = opening("2028-04-30", bales: 80)
     expect refusal(farmer, next).starts_with("Some loads are still waiting.")
 
     farmer.send(collecting(ann))
@@ -243,7 +241,7 @@ test "a farmhand records a pickup on an owner's screen, but can't release there"
 
 test "the form for an overdue load has no day, whatever was left in the menu's" with test_tabs {
   play(() => {
-    (_, hal, _) = expecting_ann()
+    hal = expecting_ann().hal
     wait(24h * 4)
     tab = hal.open_tab("/pickups")
     tab.click("More")
@@ -259,7 +257,7 @@ test "the form for an overdue load has no day, whatever was left in the menu's" 
 
 test "a day or a count that's refused is explained at its field" with test_tabs {
   play(() => {
-    (_, hal, _) = expecting_ann()
+    hal = expecting_ann().hal
     wait(24h * 4)
     tab = hal.open_tab("/pickups")
     tab.click("Mark collected")
@@ -281,7 +279,7 @@ test "a day or a count that's refused is explained at its field" with test_tabs 
 test "a press on a page that's days behind saves the farm's day" with test_tabs {
   set_time_limit(5m)
   play(() => {
-    (farmer, _, ann) = expecting_ann()
+    Farm { farmer, ann, .. } = expecting_ann()
     tab = farmer.open_tab("/pickups")
     tab.hide()
     tab.set_network(:offline)
@@ -295,8 +293,7 @@ test "a press on a page that's days behind saves the farm's day" with test_tabs 
     tab.set_network(:ok)
     wait(30s)
 
-    expect farmer.get("/loads.csv").body.replace("\"", "").lines()[1..]
-      == ["2027-03-04,ann,20,,ann@example.com"]
+    expect rows_of(farmer.get("/loads.csv"))[1..] == ["2027-03-04,ann,20,,ann@example.com"]
     expect ann.open_tab("/").texts(css("#forecast h2, #at-home p"))
       == ["43 bales to spare", "21 bales at home today", "Next load needed by Mar 25"]
   })
@@ -318,8 +315,7 @@ test "a pickup has the day that was entered, or else the farm's day on which it 
   signal = each(Signal.good, :asleep, :offline, :slow, :reply_lost)
   play(() => {
     farmer = signed_in("farmer")
-    terms = Terms { ends_on: day("2027-04-30"), notice: "" }
-    farmer.send(Server.seasons.open("America/Denver", 100, terms))
+    farmer.send(opening("2027-04-30", "America/Denver"))
     ann = owner_with("ann", 50)
     _ = ann.send(requesting(ann, 20, if is_due { "2027-03-01" } else { "2027-03-04" }))
     wait((time.parse("2027-03-02T06:59:00Z") else never) - Clock.now())
@@ -426,8 +422,7 @@ test "a load keeps each of its undos, which only its owner and the farm see" wit
       "Load for ann ann@example.com On Mar 1, {hal_shown} undid a pickup of 20 bales on Mar 1, which {farmer_shown} had marked.",
       "Load for ann ann@example.com On Mar 1, {farmer_shown} undid a pickup of 18 bales on Mar 1, which {hal_shown} had marked.",
     ]
-    expect farmer.get("/loads.csv").body.replace("\"", "").lines()[1..]
-      == ["2027-03-01,ann,19,,ann@example.com"]
+    expect rows_of(farmer.get("/loads.csv"))[1..] == ["2027-03-01,ann,19,,ann@example.com"]
     expect bos_tab.is_visible("No loads have been requested yet.")
     expect not bos_tab.screen().contains("undid")
   })
@@ -451,7 +446,7 @@ test "a load can be undone from a screen that has its marker's old name" {
     (farmer, ann) = (open_farm(100), owner_with("ann", 40))
     farmer.send(recording(ann, 20, "2027-03-01"))
     undo_it = undoing(ann)
-    _ = farmer.send(Server.account.rename(calls.Edit.of("Farmer", "Fay")))
+    rename(farmer, "Fay")
     farmer.send(undo_it)
   })
 }

@@ -1,15 +1,14 @@
-import calls { Edit, Seen }
+import calls { Seen }
 import test_tabs { BrowserTab, css, in_row }
 import server/saved_state
 import server/scenarios { TestClient, kill, start, wait }
-import ./account
 import ./farms {
-  counted_last_week, expecting_ann, feeding_one_a_day, filling_the_loft, older_book, overstocked,
-  planner, staying_away,
+  Farm, counted_last_week, expecting_ann, feeding_one_a_day, filling_the_loft, older_book,
+  overstocked, planner, staying_away,
 }
 import ./helpers {
   canceling, day, id_of, open_farm, owner_with, plan_of, recording, refusal, releasing, removing,
-  requesting, saving, statement_of, undoing,
+  rename, requesting, reserving, rows_of, saving, statement_of, undoing,
 }
 import ./main { play }
 import ./people { invited }
@@ -83,7 +82,8 @@ test "only the latest collected loads are listed, and only to the farm" {
 
 test "the load that was just marked heads the latest collected, whatever its day" with test_tabs {
   play(() => {
-    ((farmer, hal, _), bo) = (expecting_ann(), owner_with("bo", 100))
+    Farm { farmer, hal, bo, .. } = expecting_ann()
+    bo.send(reserving(bo, 100))
     for _ in 0..15 { hal.send(recording(bo, 1, "2027-03-01")) }
     (tab, rows) = (hal.open_tab("/pickups"), css("#collected li p"))
     tab.click("Mark collected")
@@ -99,10 +99,9 @@ test "the load that was just marked heads the latest collected, whatever its day
 
     tab.reload()
     expect tab.texts(rows) == ["5 bales for bo", "20 bales for ann"] + bos[1..]
-    sheet = farmer.get("/loads.csv").body.replace("\"", "")
-    expect sheet.lines()[1..3]
-      == ["2027-02-20,bo,5,,bo@example.com", "2027-03-01,ann,20,,ann@example.com"]
-    expect sheet.lines()[3..].count(line => line == "2027-03-01,bo,1,,bo@example.com") == 15
+    sheet = rows_of(farmer.get("/loads.csv"))
+    expect sheet[1..3] == ["2027-02-20,bo,5,,bo@example.com", "2027-03-01,ann,20,,ann@example.com"]
+    expect sheet[3..].count(line => line == "2027-03-01,bo,1,,bo@example.com") == 15
   })
 }
 
@@ -273,10 +272,6 @@ test "nobody is running low once the season has ended" {
 }
 
 // ## Telling owners apart
-
-fn rename(person: TestClient, name: Str) {
-  _ = person.send(Server.account.rename(Edit.of(person.send(Server.account.me()).name, name)))
-}
 
 test "the farm tells two owners with one name apart by their addresses" with test_tabs {
   play(() => {

@@ -11,10 +11,10 @@ pub fn invited(name: Str, role: Role = :owner) -> (TestClient, Text) {
   (farmer, since) = (signed_in("farmer"), checkpoint())
   farmer.send(Server.people.invite(name, "{name}@example.com", role))
   anonymous().send(Server.reset.set_password(mailed_code(name, since), "a-password"))
-  (signed_in(name), id_of(farmer, name))
+  (signed_in(name), listed_id(farmer, name))
 }
 
-fn id_of(staff: TestClient, name: Str) -> Text {
+fn listed_id(staff: TestClient, name: Str) -> Text {
   everyone = staff.send(Server.people.list())
   copy (everyone.first_where(it => it.email == "{name}@example.com") else panic("not listed")).id
 }
@@ -54,7 +54,7 @@ test "farmhands can't give a role, or change their equals or a farmer" with scen
 test "a farmer can disable another, even the first, but not themselves" with scenarios {
   play(() => {
     ((ann, ann_id), first) = (invited("ann", :farmer), signed_in("farmer"))
-    ann.send(Server.people.set_disabled(id_of(ann, "farmer"), true))
+    ann.send(Server.people.set_disabled(listed_id(ann, "farmer"), true))
     expect first.send(Server.people.list()) fails e and e.kind is :signed_out
     expect ann.send(Server.people.set_disabled(ann_id, true)) fails e and e.kind is :forbidden
   })

@@ -1,16 +1,15 @@
 import test_tabs { BrowserTab, css, in_row }
 import server/scenarios { TestClient, wait }
 import ./account { joined }
-import ./farms { counted_last_week, expecting_ann, filling_the_loft, planner, staying_away }
+import ./farms { Farm, counted_last_week, expecting_ann, filling_the_loft, planner, staying_away }
 import ./helpers {
-  canceling, day, end_season_on, id_of, open_farm, owner_with, plan_of, recording, releasing,
-  requesting, reserving, saving, statement_of, undoing,
+  canceling, day, end_season_on, gist, id_of, open_farm, opening, owner_with, plan_of, recording,
+  releasing, requesting, reserving, saving, statement_of, undoing,
 }
 import ./main { play }
 import ./order_book
 import ./people { invited }
-import ./records { RateChange, Terms }
-import ./seasons
+import ./records { RateChange }
 
 fn loads_of(loads: [(Str, Int)]) -> List<Pickup> {
   loads.map(((date, bales)) => Pickup { day: day("2027-{date}"), bales })
@@ -183,12 +182,6 @@ test "a plan's forecast agrees with feeding day by day, and following it leaves 
 
 // ## Through the page
 
-// The verdict, the bales at home and the next load, once the tab has caught up.
-fn gist(tab: BrowserTab) -> List<Text> {
-  wait(3s)
-  tab.texts(css("#forecast h2, #at-home p"))
-}
-
 test "an owner who filled her loft has bales to spare by her plan" with scenarios, test_tabs {
   play(() => {
     ann = filling_the_loft(open_farm(1_000), "ann")
@@ -314,7 +307,7 @@ test "a plan gives no forecast after its season" with scenarios, test_tabs {
     tab = gus.open_tab("/")
     expect tab.count(css("#forecast, #plan button")) == 0 and tab.count(css("#plan li")) == 2
 
-    farmer.send(Server.seasons.open("UTC", 1_000, Terms { ends_on: day("2027-04-30"), notice: "" }))
+    farmer.send(opening("2027-04-30", bales: 1_000))
     gus.send(reserving(gus, 50))
     expect gist(tab) == ["Too early to tell"] and tab.is_visible("There's no plan.")
     expect tab.is_visible("make a feeding plan")
@@ -392,7 +385,7 @@ fn offers(tab: BrowserTab) -> List<Text> { tab.texts(css("#forecast button")) }
 test "no release is offered while a load that was due before the count is waiting"
     with scenarios, test_tabs {
   play(() => {
-    (farmer, hal, ann) = expecting_ann()
+    Farm { farmer, hal, ann, .. } = expecting_ann()
     wait(24h * 4)
     _ = ann.send(saving(ann, plan_of("03-05", 20, 7)))
     (tab, address) = (ann.open_tab("/"), "/owners/{id_of(ann)}")
@@ -411,7 +404,7 @@ test "no release is offered while a load that was due before the count is waitin
 test "a load that was due on the count's day can't be in that morning's count"
     with scenarios, test_tabs {
   play(() => {
-    (_, _, ann) = expecting_ann()
+    ann = expecting_ann().ann
     wait(24h * 4)
     _ = ann.send(saving(ann, plan_of("03-04", 20, 7)))
     tab = ann.open_tab("/")
@@ -422,7 +415,7 @@ test "a load that was due on the count's day can't be in that morning's count"
 test "an owner who is short is warned too and can reserve more, and canceling the load settles it"
     with scenarios, test_tabs {
   play(() => {
-    (_, _, ann) = expecting_ann()
+    ann = expecting_ann().ann
     wait(24h * 4)
     _ = ann.send(saving(ann, plan_of("03-05", 20, 21)))
     tab = ann.open_tab("/")
@@ -437,7 +430,7 @@ test "an owner who is short is warned too and can reserve more, and canceling th
 test "an overdue load is marked with its true day, which puts the plan right"
     with scenarios, test_tabs {
   play(() => {
-    (_, hal, ann) = expecting_ann()
+    Farm { hal, ann, .. } = expecting_ann()
     wait(24h * 4)
     _ = ann.send(saving(ann, plan_of("03-05", 20, 7)))
     (tab, hals) = (ann.open_tab("/"), hal.open_tab(each("/pickups", "/owners/{id_of(ann)}")))
@@ -507,7 +500,7 @@ fn expect_true_offers(tab: BrowserTab, ann: TestClient, orders: [Order]) {
 
 fn open_next_season(farmer: TestClient, last_day: Str) {
   wait(24h)
-  farmer.send(Server.seasons.open("UTC", 1_000, Terms { ends_on: day(last_day), notice: "" }))
+  farmer.send(opening(last_day, bales: 1_000))
 }
 
 fn downloads(farmer: TestClient) -> List<Text> {

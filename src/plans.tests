@@ -5,14 +5,13 @@ import ./account { joined }
 import ./barn
 import ./farms { planner }
 import ./helpers {
-  day, id_of, open_farm, owner_with, plan_of, recording, refusal, releasing, removing, requesting,
-  reserving, saving, statement_of,
+  day, id_of, open_farm, opening, owner_with, plan_of, recording, refusal, releasing, removing,
+  requesting, reserving, saving, statement_of,
 }
 import ./main { play }
 import ./people { invited }
-import ./records { RateChange, Terms }
+import ./records { RateChange }
 import ./reservations
-import ./seasons
 
 with scenarios
 
@@ -141,7 +140,7 @@ test "a plan is frozen when the season ends, and the next season starts with non
     }
 
     expect plan_for(gus) == plan_of("03-01", 0, 7)
-    farmer.send(Server.seasons.open("UTC", 1_000, Terms { ends_on: day("2027-04-30"), notice: "" }))
+    farmer.send(opening("2027-04-30", bales: 1_000))
     gus.send(reserving(gus, 50))
     expect gus.send(late_save) fails e and e.code == "changed_elsewhere"
     expect plan_for(gus) is none

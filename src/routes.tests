@@ -6,13 +6,13 @@ import server/scenarios { Reply, TestClient, wait }
 import ./account { joined }
 import ./forecast { Outlook }
 import ./helpers {
-  day, open_farm, overview, recording, recounting, releasing, removing, requesting, reserving,
-  saving, statement_of,
+  day, open_farm, opening, overview, recording, recounting, releasing, removing, requesting,
+  reserving, saving, statement_of,
 }
 import ./loads { Ticket, UndonePickup }
 import ./main { play }
 import ./people { invited }
-import ./records { Pickup, Plan, Terms }
+import ./records { Pickup, Plan }
 
 // The numbers are small, so that a few steps reach a limit.
 type Few = Int where 1 <= it <= 6
@@ -297,14 +297,14 @@ fn Farm.take_steps(self, edit tally: Tally, steps: [Step]) {
 
 // Opening is refused for as long as any load is waiting, so this cancels them one at a time.
 fn Farm.open_next_season(self, edit tally: Tally, bales: Int) {
-  opening = Server.seasons.open("UTC", bales, Terms { ends_on: @today, notice: "" })
+  open_it = opening("{@today}", bales: bales)
   while tally.accounts.find_where(own => own.waiting() > 0) is some(owner) {
-    expect not is_accepted(@farmer.post_call(opening))
+    expect not is_accepted(@farmer.post_call(open_it))
     @take_steps(edit tally, [Step { move: :cancel, owner, bales: 1 }])
   }
 
   taken_today = tally.accounts.map(own => own.taken_on(@today))
-  @farmer.send(opening)
+  @farmer.send(open_it)
   tally = Tally(bales)
   for i, taken in taken_today { tally.accounts[i].taken_earlier = taken }
 }

@@ -1,27 +1,19 @@
 // Longer scenes, which follow a few people across several screens. Unless one says otherwise, today
 // is March 1, the season ends on April 30, the barn opened with 1,000 bales, and Ann has reserved
 // 100.
-import calls { Edit }
 import test_tabs { BrowserTab, css, in_row }
 import server/scenarios { TestClient, wait }
-import ./account
 import ./barn
 import ./farms { feeding_one_a_day, planner }
 import ./helpers {
-  day, end_season_on, id_of, open_farm, owner_with, plan_of, recording, recounting, refusal,
-  requesting, saving, undoing,
+  day, end_season_on, gist, id_of, open_farm, owner_with, plan_of, recording, recounting, refusal,
+  rename, requesting, rows_of, saving, undoing,
 }
 import ./main { play }
 import ./people { invited }
 import ./records { Plan }
 
 with scenarios, test_tabs
-
-// The verdict, the bales at home and the next load, once the tab has caught up.
-fn gist(tab: BrowserTab) -> List<Text> {
-  wait(3s)
-  tab.texts(css("#forecast h2, #at-home p"))
-}
 
 const cold_snap: Str = "Keep a few in case of a late cold snap."
 const not_collected_ones: Str = "Bales that have been requested or collected can't be released."
@@ -180,13 +172,13 @@ test "a season that has ended has no forecasts, and its download later has an ow
     expect tab.texts(css("tbody tr")) == ["ann ann@example.com 100 60 0 40"]
 
     _ = open_farm(1_000)
-    _ = ann.send(Server.account.rename(Edit.of("ann", "Maple Ridge")))
+    rename(ann, "Maple Ridge")
     heading = "Collected on,Owner,Bales,Note,Email"
-    expect farmer.get("/seasons/1/loads.csv").body.replace("\"", "").lines() == [
+    expect rows_of(farmer.get("/seasons/1/loads.csv")) == [
       heading,
       "2027-01-21,Maple Ridge,20,,ann@example.com",
       "2027-02-10,Maple Ridge,40,,ann@example.com",
     ]
-    expect farmer.get("/loads.csv").body.replace("\"", "").lines() == [heading]
+    expect rows_of(farmer.get("/loads.csv")) == [heading]
   })
 }
