@@ -98,12 +98,14 @@ fn open_third_season(edit db: State) {
   db.seasons.insert(3, season_until("2028-04-30"))
 }
 
-type Book = stock_log | reservations | adjustments | loads
+type Part = names | terms | stock_log | reservations | adjustments | loads
 
-// Each of these edits one table of the second season and keeps its totals, so that no other part of
-// a rule can object in place of the one about that table.
-fn edit_only(edit db: State, book: Book) {
-  match book {
+// Each of these edits one part of the second season's book and keeps its totals, so that no other
+// clause of a rule can object in place of the one about that part.
+fn edit_only(edit db: State, part: Part) {
+  match part {
+    :names => db.names.put("ann", "Ann")
+    :terms => extend_season(edit db, 2)
     :stock_log => {
       db.stock_log.insert((2, "in"), stock_entry(5))
       db.stock_log.insert((2, "out"), stock_entry(-5))
@@ -119,20 +121,20 @@ fn edit_only(edit db: State, book: Book) {
 
 test "an earlier season's log, reservations, histories and loads never change" {
   rule = "an earlier season never changes"
-  book = each(Book.stock_log, :reservations, :adjustments, :loads)
+  part = each(Part.stock_log, :reservations, :adjustments, :loads)
   var before = sample_with(ten_collected(), collected: 10)
-  expect broken_from(before, "fay", :farmer, db => edit_only(edit db, book)) == ""
+  expect broken_from(before, "fay", :farmer, db => edit_only(edit db, part)) == ""
   expect broken_from(before, "fay", :farmer, open_third_season) == ""
 
   while_opening = broken_from(before, "fay", :farmer, db => {
-    edit_only(edit db, book)
+    edit_only(edit db, part)
     open_third_season(edit db)
   })
 
   expect while_opening == rule
 
   open_third_season(edit before)
-  expect broken_from(before, "fay", :farmer, db => edit_only(edit db, book)) == rule
+  expect broken_from(before, "fay", :farmer, db => edit_only(edit db, part)) == rule
 }
 
 test "an earlier season's rows aren't cleared away, even if they're empty" {
@@ -471,14 +473,11 @@ test "an earlier season's plans never change" {
 }
 
 test "a plan changes nothing else in the book" {
-  (book, before) = (each(0..6), sample_with(ten_collected(), collected: 10))
+  before = sample_with(ten_collected(), collected: 10)
+  part = each(Part.names, :terms, :stock_log, :reservations, :adjustments, :loads)
   with_a_plan = broken_from(before, "fay", :farmer, db => {
     put_plan(edit db, "fay")
-    match book {
-      4 => extend_season(edit db, 2)
-      5 => db.names.put("ann", "Ann")
-      else => edit_only(edit db, Book.all[book])
-    }
+    edit_only(edit db, part)
   })
 
   expect with_a_plan == "a plan changes nothing else in the book"
@@ -493,14 +492,10 @@ test "a recount changes only the barn's count" {
   before = sample_with(ten_collected(), collected: 10)
   expect broken_from(before, "fay", :farmer, recount_as_90) == ""
 
-  book = each(1..6)
+  part = each(Part.names, :terms, :reservations, :adjustments, :loads)
   with_a_recount = broken_from(before, "fay", :farmer, db => {
     recount_as_90(edit db)
-    match book {
-      4 => extend_season(edit db, 2)
-      5 => db.names.put("ann", "Ann")
-      else => edit_only(edit db, Book.all[book])
-    }
+    edit_only(edit db, part)
   })
 
   expect with_a_recount == "a recount changes only the barn's count"
