@@ -13,7 +13,7 @@ import urllib.error
 from concurrent.futures import ThreadPoolExecutor
 
 sys.path.append(str(pathlib.Path(__file__).resolve().parent.parent / "test"))
-from farm import Browser, day, server
+from farm import Browser, day, open_season, server
 
 LOADS, AT_ONCE = 80_000, 8
 LONGEST_NOTE = "🐴" * 500
@@ -56,7 +56,7 @@ def flood(stranger, most):
 with tempfile.TemporaryDirectory() as folder:
     log = pathlib.Path(folder, "log")
     with log.open("wb") as output, server(f"{folder}/data", output) as farmer:
-        farmer.call("seasons/open", zone="UTC", bales=1_000, terms={"ends_on": day(60), "notice": ""})
+        open_season(farmer, 1_000, day(60))
         saved = 0
         for accounts in itertools.count(1):
             added = flood(join(f"stranger{accounts}@example.com", log), LOADS - saved)

@@ -4,11 +4,9 @@
 It's killed after each.
 """
 import tempfile
-import time
-import urllib.error
 from concurrent.futures import ThreadPoolExecutor
 
-from farm import day, server
+from farm import day, invite_owners, is_refused, open_season, server, timed
 
 OWNERS, WEEKS, LOAD, RESERVED = 100, 20, 7, 250
 
@@ -20,21 +18,10 @@ def collect_weekly(farmer, owner_id):
         farmer.call("loads/record", owner_id=owner_id, pickup={"day": day(-7 * week), "bales": LOAD})
 
 
-def is_saved(farmer, recount):
-    try:
-        farmer.call("barn/recount", **recount)
-    except urllib.error.HTTPError as refusal:
-        assert refusal.code == 400, refusal
-        return False
-    return True
-
-
 with tempfile.TemporaryDirectory() as folder:
     with server(folder) as farmer:
-        farmer.call("seasons/open", zone="UTC", bales=30_000, terms={"ends_on": day(60), "notice": ""})
-        for n in range(OWNERS):
-            farmer.call("people/invite", name=f"Owner {n}", email=f"owner{n}@example.com", role="owner")
-        owners = [person["id"] for person in farmer.call("people/list") if person["role"] == "owner"]
+        open_season(farmer, 30_000, day(60))
+        owners = invite_owners(farmer, OWNERS)
         with ThreadPoolExecutor(8) as pool:
             list(pool.map(lambda owner_id: collect_weekly(farmer, owner_id), owners))
 
@@ -42,9 +29,7 @@ with tempfile.TemporaryDirectory() as folder:
         barn = farmer.call("barn/summary")
         assert (barn["in_barn"], barn["uncollected"]) == (16_000, 11_000), barn
 
-        started = time.monotonic()
-        entries = farmer.call("order_book/entries")
-        print(f"The order book took {time.monotonic() - started:.3f} s.")
+        entries = timed(farmer, "order_book/entries")
 
         # Each feeds a bale a day, and there are 194 days from their first load through the end.
         outlooks = [entry["forecast"]["outlook"] for entry in entries]
@@ -54,13 +39,11 @@ with tempfile.TemporaryDirectory() as folder:
         # ones before they're sent, but any other caller can send them.
         largest = {"seen": {"season": 1, "in_barn": 16_000}, "bales": 986_000, "note": "🐴" * 500}
         for bales in [None, -1, 2.5, 10_999, 986_001, 1_000_001, 2**63 - 1]:
-            assert not is_saved(farmer, largest | {"bales": bales}), bales
-        assert not is_saved(farmer, largest | {"note": "x" * 501})
+            assert is_refused(farmer, "barn/recount", **largest | {"bales": bales}), bales
+        assert is_refused(farmer, "barn/recount", **largest | {"note": "x" * 501})
 
         download = farmer.get("/loads.csv")
-        started = time.monotonic()
-        assert is_saved(farmer, largest)
-        print(f"The recount took {time.monotonic() - started:.3f} s.")
+        timed(farmer, "barn/recount", **largest)
 
     with server(folder) as farmer:
         barn = farmer.call("barn/summary")
@@ -70,9 +53,7 @@ with tempfile.TemporaryDirectory() as folder:
         assert farmer.get("/loads.csv") == download
 
         # With nothing to warn of, this has to read every load.
-        started = time.monotonic()
-        assert farmer.call("barn/doubtful_recount") is None
-        print(f"Looking for a changed pickup took {time.monotonic() - started:.3f} s.")
+        assert timed(farmer, "barn/doubtful_recount") is None
 
         # Each of these is dated before the last, and is marked after it.
         late = owners[:20]

@@ -5,6 +5,7 @@ import json
 import os
 import subprocess
 import time
+import urllib.error
 import urllib.request
 
 TODAY = datetime.datetime.now(datetime.timezone.utc).date()
@@ -60,3 +61,32 @@ def server(data, log=subprocess.DEVNULL):
 
 def day(from_today):
     return str(TODAY + datetime.timedelta(days=from_today))
+
+
+def open_season(farmer, bales, ends_on):
+    farmer.call("seasons/open", zone="UTC", bales=bales, terms={"ends_on": ends_on, "notice": ""})
+
+
+def invite_owners(farmer, count):
+    """Returns their ids."""
+    for n in range(count):
+        farmer.call("people/invite", name=f"Owner {n}", email=f"owner{n}@example.com", role="owner")
+    return [person["id"] for person in farmer.call("people/list") if person["role"] == "owner"]
+
+
+def timed(browser, export, **arguments):
+    """Makes a call, and prints how long it took."""
+    started = time.monotonic()
+    reply = browser.call(export, **arguments)
+    print(f"{export} took {time.monotonic() - started:.3f} s.")
+    return reply
+
+
+def is_refused(browser, export, **arguments):
+    """Whether the server refuses a call as invalid. Any other failure is raised."""
+    try:
+        browser.call(export, **arguments)
+    except urllib.error.HTTPError as refusal:
+        assert refusal.code == 400, refusal
+        return True
+    return False

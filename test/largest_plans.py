@@ -1,11 +1,9 @@
 #!/usr/bin/env python3
 """Gives owners the largest plans and the most loads, in the longest season, on the built server."""
 import tempfile
-import time
-import urllib.error
 from concurrent.futures import ThreadPoolExecutor
 
-from farm import day, server
+from farm import day, invite_owners, is_refused, open_season, server, timed
 
 OWNERS, RESERVED, FIRST_DAY, LAST_DAY = 100, 10_000, -180, 540
 LOADED_OWNERS, LOADS = 4, 1_000
@@ -19,9 +17,10 @@ def statement(farmer, owner_id):
     return farmer.call("reservations/statement", owner_id=owner_id)
 
 
-def save(farmer, owner_id, plan):
+def saving(farmer, owner_id, plan):
+    """The arguments that the plan's form would send."""
     shown = statement(farmer, owner_id)["planning"]
-    farmer.call("plans/save", seen=shown["version"], change={"was": shown.get("plan"), "now": plan})
+    return {"seen": shown["version"], "change": {"was": shown.get("plan"), "now": plan}}
 
 
 def set_up(farmer, owner_id, loads):
@@ -29,31 +28,13 @@ def set_up(farmer, owner_id, loads):
     for n in range(loads // 2):
         farmer.call("loads/record", owner_id=owner_id, pickup={"day": day(-(n % 180)), "bales": 7})
         farmer.call("loads/request", owner_id=owner_id, bales=7, day=day(n % 20), note="")
-    save(farmer, owner_id, PLAN)
-
-
-def is_refused(farmer, owner_id, plan):
-    try:
-        save(farmer, owner_id, plan)
-    except urllib.error.HTTPError as refusal:
-        return refusal.code == 400
-    return False
-
-
-def timed(farmer, export):
-    started = time.monotonic()
-    reply = farmer.call(export)
-    print(f"{export} took {time.monotonic() - started:.3f} s.")
-    return reply
+    farmer.call("plans/save", **saving(farmer, owner_id, PLAN))
 
 
 with tempfile.TemporaryDirectory() as folder:
     with server(folder) as farmer:
-        terms = {"ends_on": day(LAST_DAY), "notice": ""}
-        farmer.call("seasons/open", zone="UTC", bales=OWNERS * RESERVED, terms=terms)
-        for n in range(OWNERS):
-            farmer.call("people/invite", name=f"Owner {n}", email=f"owner{n}@example.com", role="owner")
-        owners = [person["id"] for person in farmer.call("people/list") if person["role"] == "owner"]
+        open_season(farmer, OWNERS * RESERVED, day(LAST_DAY))
+        owners = invite_owners(farmer, OWNERS)
         loads = [LOADS] * LOADED_OWNERS + [0] * (OWNERS - LOADED_OWNERS)
         with ThreadPoolExecutor(8) as pool:
             list(pool.map(lambda owner_id, count: set_up(farmer, owner_id, count), owners, loads))
@@ -64,7 +45,7 @@ with tempfile.TemporaryDirectory() as folder:
             {"at_home": -1}, {"at_home": 2.5}, {"at_home": 1_000_001},
             {"rate": 1000.0}, {"rate": 7.25}, {"rate": -0.1}, {"changes": thirteen},
         ]:
-            assert is_refused(farmer, owners[0], PLAN | wrong), wrong
+            assert is_refused(farmer, "plans/save", **saving(farmer, owners[0], PLAN | wrong)), wrong
 
     with server(folder) as farmer:
         assert statement(farmer, owners[0])["planning"]["plan"] == PLAN
