@@ -1,4 +1,4 @@
-// Whether a reservation will last the season, at its owner's pace so far.
+// The forecast by the loads: whether a reservation will last the season, at its owner's pace.
 //
 // The farm only sees hay leave the barn, and not how fast it's fed. But people come back when they
 // run low, so what they had collected before their latest haul is about what they had fed by then.

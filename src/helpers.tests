@@ -12,8 +12,9 @@ import ./barn { Stock }
 import ./loads { Ticket }
 import ./plans
 import ./records { Pickup, Plan, Rate, RateChange, Terms }
-import ./reservations { Statement }
+import ./reservations
 import ./seasons { Overview }
+import ./statements { Statement }
 
 pub fn day(text: Str) -> Date { Date.parse(text) else panic("that isn't a date") }
 

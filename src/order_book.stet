@@ -5,9 +5,9 @@ import server/http { Request }
 import ./access { Addresses, Caller }
 import ./account { Contact }
 import ./forecast { Forecast }
+import ./forecasting
 import ./loads { Ticket, UndonePickup }
 import ./plan_forecast { PlanForecast }
-import ./reservations
 import ./state { database, State }
 
 pub data Entry {
@@ -29,7 +29,7 @@ export query entries(user: User, request: Request, now: Now) -> List<Entry> {
 pub fn read_entries(user: User, db: State, addresses: Addresses, now: Now) -> List<Entry> {
   caller = access.viewer(user)
   access.all_reservations(db, caller, db.season_number).map((id, reservation) => {
-    by_plan = reservations.plan_forecast_for(db, caller, id, now)
+    by_plan = forecasting.by_plan(db, caller, id, now)
     Entry {
       id,
       owner: Contact(db, addresses, id),
@@ -37,7 +37,7 @@ pub fn read_entries(user: User, db: State, addresses: Addresses, now: Now) -> Li
       collected: reservation.collected,
       requested: reservation.requested,
       unrequested: reservation.unrequested(),
-      forecast: if by_plan is none { reservations.forecast_for(db, caller, id, now) } else { none },
+      forecast: if by_plan is none { forecasting.by_loads(db, caller, id, now) } else { none },
       by_plan,
     }
   })
@@ -135,7 +135,7 @@ const low_days = 6
 fn running_low(db: State, caller: Caller, addresses: Addresses, now: Moment) -> List<LowOwner> {
   var found = List<LowOwner>()
   for id, _ in access.all_reservations(db, caller, db.season_number) {
-    next_load_by = reservations.plan_forecast_for(db, caller, id, now)?.next_load_by else continue
+    next_load_by = forecasting.by_plan(db, caller, id, now)?.next_load_by else continue
     if time.days_between(db.season().today(now), next_load_by) <= low_days {
       found.push(LowOwner { id, owner: Contact(db, addresses, id), next_load_by })
     }

@@ -7,9 +7,9 @@ import ./access { Addresses }
 import ./barn
 import ./load_sheet
 import ./order_book
-import ./reservations
 import ./roles { Role }
 import ./state { State }
+import ./statements
 
 pub type Question =
   | statement(owner_id: Text)
@@ -21,7 +21,7 @@ pub type Question =
 
 fn ask(user: User, db: State, addresses: Addresses, now: Now, question: Question) {
   match question {
-    :statement(owner_id) => _ = reservations.read_statement(user, db, addresses, now, owner_id)
+    :statement(owner_id) => _ = statements.read_statement(user, db, addresses, now, owner_id)
     :order_book => _ = order_book.read_entries(user, db, addresses, now)
     :pickups => _ = order_book.read_pickups(user, db, addresses, now)
     :barn_summary => _ = barn.summary(user, db)

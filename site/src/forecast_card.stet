@@ -2,9 +2,9 @@
 import icons { Icon }
 import ../../src/forecast { Outlook, Shortfall }
 import ../../src/plan_forecast { PlanForecast }
-import ../../src/reservations { Statement }
 import ../../src/seasons { Overview }
-import ./forecast_chart { ForecastChart, PlanChart }
+import ../../src/statements { Statement }
+import ./forecast_chart { LoadsChart, PlanChart }
 import ./reservation_forms { ChangeButton }
 import ./words
 
@@ -42,7 +42,7 @@ pub view ForecastCard(statement: Statement, season: Overview) {
         }
         if statement.planning.may_change { <PlanInvitation/> }
       </div>
-      <ForecastChart forecast={forecast} statement={statement} season={season}/>
+      <LoadsChart forecast={forecast} statement={statement} season={season}/>
     } else {
       <div class="stack verdict alone">
         <p class="topic muted"><Icon name={icons.hourglass}/>"Will it last?"</p>

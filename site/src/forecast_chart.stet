@@ -6,8 +6,8 @@ import ../../src/forecast { Forecast }
 import ../../src/loads { Ticket }
 import ../../src/plan_forecast { PlanForecast }
 import ../../src/records { Plan }
-import ../../src/reservations { Statement }
 import ../../src/seasons { Overview }
+import ../../src/statements { Statement }
 import ./words
 
 // Places are percentages of the plot, so that it can stretch to any width while its text doesn't.
@@ -26,7 +26,7 @@ fn Scale.y_of_parts(self, parts: Int) -> F64 {
 
 fn percent(part: Int, whole: Int) -> F64 { (1000.0 * F64(part) / F64(whole)).round() / 10.0 }
 
-pub view ForecastChart(forecast: Forecast, statement: Statement, season: Overview) {
+pub view LoadsChart(forecast: Forecast, statement: Statement, season: Overview) {
   scale = Scale {
     since: forecast.since,
     ends_on: season.terms.ends_on,

@@ -2,8 +2,9 @@
 import icons { Icon }
 import time { Date }
 import ../../src/account
-import ../../src/reservations { Statement }
+import ../../src/reservations
 import ../../src/seasons { Overview }
+import ../../src/statements { Statement }
 import ./breakdown { Breakdown, Share }
 import ./forecast_card { ForecastCard }
 import ./layout { Shell }

@@ -3,8 +3,8 @@ import icons { Icon }
 import time { Date }
 import widgets/toasts
 import ../../src/loads
-import ../../src/reservations { Statement }
 import ../../src/seasons { Overview }
+import ../../src/statements { Statement }
 import ./layout { Field }
 import ./parts { BalesField, DialogButtons, FormDialog }
 import ./words

@@ -3,8 +3,9 @@ import calls
 import time
 import widgets/toasts
 import ../../share/counts { Bales }
-import ../../src/reservations { Holding, Statement }
+import ../../src/reservations { Holding }
 import ../../src/seasons { Overview }
+import ../../src/statements { Statement }
 import ./layout { Field }
 import ./parts { BalesField, DialogButtons, FormDialog }
 import ./words
