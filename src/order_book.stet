@@ -2,6 +2,7 @@
 import time { Date }
 import server/backend { Now, User }
 import server/http { Request }
+import ../share/basis { basis_of }
 import ./access { Addresses, Caller }
 import ./account { Contact }
 import ./forecast { Forecast }
@@ -29,7 +30,11 @@ export query entries(user: User, request: Request, now: Now) -> List<Entry> {
 pub fn read_entries(user: User, db: State, addresses: Addresses, now: Now) -> List<Entry> {
   caller = access.viewer(user)
   access.all_reservations(db, caller, db.season_number).map((id, reservation) => {
-    by_plan = forecasting.by_plan(db, caller, id, now)
+    basis = basis_of(
+      forecasting.by_plan(db, caller, id, now),
+      () => forecasting.by_loads(db, caller, id, now),
+    )
+
     Entry {
       id,
       owner: Contact(db, addresses, id),
@@ -37,8 +42,8 @@ pub fn read_entries(user: User, db: State, addresses: Addresses, now: Now) -> Li
       collected: reservation.collected,
       requested: reservation.requested,
       unrequested: reservation.unrequested(),
-      forecast: if by_plan is none { forecasting.by_loads(db, caller, id, now) } else { none },
-      by_plan,
+      forecast: if basis is :loads(it) { it } else { none },
+      by_plan: if basis is :plan(it) { it } else { none },
     }
   })
 }

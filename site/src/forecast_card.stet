@@ -1,6 +1,7 @@
 // Whether an owner's hay will last, and what they can do about it.
 import icons { Icon }
-import ../../src/forecast { Outlook, Shortfall }
+import ../../share/basis { basis_of }
+import ../../src/forecast { Forecast, Outlook, Shortfall }
 import ../../src/plan_forecast { PlanForecast }
 import ../../src/seasons { Overview }
 import ../../src/statements { Statement }
@@ -9,50 +10,70 @@ import ./reservation_forms { ChangeButton }
 import ./words
 
 pub view ForecastCard(statement: Statement, season: Overview) {
+  live basis = basis_of(statement.by_plan, () => statement.forecast)
+
   <div class="card forecast" id="forecast">
-    if statement.by_plan is some(forecast) and statement.planning.plan is some(plan) {
-      <div class="stack verdict">
-        <Verdict
-          outlook={forecast.outlook}
-          basis="By the feeding plan"
-          hay="the hay"
-          season={season}
-        />
-        <HayAtHome forecast={forecast}/>
-        if statement.forecast is some(by_loads) {
-          <p class="muted">"The loads so far come to {words.pace(by_loads.pace)}."</p>
-        }
-        is_surplus_in_doubt = forecast.may_count_twice and forecast.outlook is :lasts(_)
-        if statement.may_change and not is_surplus_in_doubt {
-          <Remedy outlook={forecast.outlook} statement={statement} season={season}/>
-        }
-      </div>
-      <PlanChart forecast={forecast} plan={plan} season={season}/>
-    } else if statement.forecast is some(forecast) {
-      <div class="stack verdict">
-        <Verdict
-          outlook={forecast.outlook}
-          basis="At {words.pace(forecast.pace)}"
-          hay="the reservation"
-          season={season}
-        />
-        if forecast.at_earlier_pace is some(earlier) { <EarlierPace shortfall={earlier}/> }
-        if statement.may_change {
-          <Remedy outlook={forecast.outlook} statement={statement} season={season}/>
-        }
-        if statement.planning.may_change { <PlanInvitation/> }
-      </div>
-      <LoadsChart forecast={forecast} statement={statement} season={season}/>
-    } else {
-      <div class="stack verdict alone">
-        <p class="topic muted"><Icon name={icons.hourglass}/>"Will it last?"</p>
-        <h2>"Too early to tell"</h2>
-        <p class="muted">
-          "The forecast starts once a load is collected a week or more after the first. If loads are only a day or two apart, it can take two days longer."
-        </p>
-        if statement.planning.may_change { <PlanInvitation/> }
-      </div>
+    match @basis {
+      :plan(forecast) => <ByPlan forecast={forecast} statement={statement} season={season}/>
+      :loads(forecast) => <ByLoads forecast={forecast} statement={statement} season={season}/>
+      :no_forecast => <TooEarly may_plan={statement.planning.may_change}/>
     }
+  </div>
+}
+
+view ByPlan(forecast: PlanForecast, statement: Statement, season: Overview) {
+  plan = statement.planning.plan else panic("a forecast by a plan comes with its plan")
+
+  <div class="stack verdict">
+    <Verdict
+      outlook={forecast.outlook}
+      going_by="By the feeding plan"
+      hay="the hay"
+      season={season}
+    />
+    <HayAtHome forecast={forecast}/>
+    if statement.forecast is some(by_loads) {
+      <p class="muted">"The loads so far come to {words.pace(by_loads.pace)}."</p>
+    }
+    <Remedy
+      outlook={forecast.outlook}
+      may_count_twice={forecast.may_count_twice}
+      why_not_all="Bales that are at home or have been requested can't be released."
+      statement={statement}
+      season={season}
+    />
+  </div>
+  <PlanChart forecast={forecast} plan={plan} season={season}/>
+}
+
+view ByLoads(forecast: Forecast, statement: Statement, season: Overview) {
+  <div class="stack verdict">
+    <Verdict
+      outlook={forecast.outlook}
+      going_by="At {words.pace(forecast.pace)}"
+      hay="the reservation"
+      season={season}
+    />
+    if forecast.at_earlier_pace is some(earlier) { <EarlierPace shortfall={earlier}/> }
+    <Remedy
+      outlook={forecast.outlook}
+      why_not_all="Bales that have been requested or collected can't be released."
+      statement={statement}
+      season={season}
+    />
+    if statement.planning.may_change { <PlanInvitation/> }
+  </div>
+  <LoadsChart forecast={forecast} statement={statement} season={season}/>
+}
+
+view TooEarly(may_plan: Bool) {
+  <div class="stack verdict alone">
+    <p class="topic muted"><Icon name={icons.hourglass}/>"Will it last?"</p>
+    <h2>"Too early to tell"</h2>
+    <p class="muted">
+      "The forecast starts once a load is collected a week or more after the first. If loads are only a day or two apart, it can take two days longer."
+    </p>
+    if may_plan { <PlanInvitation/> }
   </div>
 }
 
@@ -62,8 +83,8 @@ view PlanInvitation() {
   </p>
 }
 
-// `basis` says what the forecast goes by, and `hay` what it counts.
-view Verdict(outlook: Outlook, basis: Str, hay: Str, season: Overview) {
+// `going_by` says what the forecast goes by, and `hay` what it counts.
+view Verdict(outlook: Outlook, going_by: Str, hay: Str, season: Overview) {
   last_day = words.day(season.terms.ends_on)
 
   match outlook {
@@ -72,7 +93,7 @@ view Verdict(outlook: Outlook, basis: Str, hay: Str, season: Overview) {
       <h2>
         if spare == 0 { "Just enough" } else { "{words.bales(spare)} to spare" }
       </h2>
-      <p class="muted">"{basis}, {hay} lasts through {last_day}."</p>
+      <p class="muted">"{going_by}, {hay} lasts through {last_day}."</p>
     }
     :runs_out(on, short) => {
       <p class="topic danger"><Icon name={icons.snowflake}/>"Won't last the season"</p>
@@ -80,7 +101,7 @@ view Verdict(outlook: Outlook, basis: Str, hay: Str, season: Overview) {
         if on == season.today { "Runs out about now" } else { "Runs out on {words.day(on)}" }
       </h2>
       <p class="muted">
-        "{basis}, it would take another {words.bales(short)} to get through {last_day}."
+        "{going_by}, it would take another {words.bales(short)} to get through {last_day}."
       </p>
     }
   }
@@ -119,14 +140,21 @@ view EarlierPace(shortfall: Shortfall) {
   </p>
 }
 
-view Remedy(outlook: Outlook, statement: Statement, season: Overview) {
+// All that the forecast offers to do. `why_not_all` is for a surplus that can't all be released.
+view Remedy(
+  outlook: Outlook,
+  may_count_twice: Bool = false,
+  why_not_all: Str,
+  statement: Statement,
+  season: Overview,
+) {
+  if not statement.may_change { return }
   match outlook {
+    :lasts(_) if may_count_twice => {}  // The surplus may not be there.
     :lasts(spare) => {
       count = min(spare, statement.unrequested)
-      if count < spare and statement.by_plan is not none {
-        <p class="muted">"Bales that are at home or have been requested can't be released."</p>
-      } else if count < spare {
-        <p class="muted">"Bales that have been requested or collected can't be released."</p>
+      if count < spare {
+        <p class="muted">{why_not_all}</p>
       } else if count > 0 {
         <p class="muted">"Keep a few in case of a late cold snap."</p>
       }

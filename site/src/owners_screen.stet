@@ -5,6 +5,7 @@ import locale
 import time { Date }
 import extra/data_table { DataTable }
 import widgets/menus
+import ../../share/basis { basis_of }
 import ../../src/forecast { Outlook }
 import ../../src/order_book { EarlierSeason, Entry }
 import ../../src/seasons
@@ -62,9 +63,11 @@ Row is fields.Fields
 
 fn Row.new(entry: Entry) -> Row {
   Entry { id, owner, reserved, collected, requested, unrequested, .. } = entry
-  (outlook, per_week) = match entry.by_plan {
-    some(it) => (some(it.outlook), some(F64(it.rate)))
-    none => (entry.forecast?.outlook, entry.forecast.map(it => words.per_week(it.pace)))
+  basis = basis_of(entry.by_plan, () => entry.forecast)
+  (outlook, per_week) = match basis {
+    :plan(it) => (some(it.outlook), some(F64(it.rate)))
+    :loads(it) => (some(it.outlook), some(words.per_week(it.pace)))
+    :no_forecast => (none, none)
   }
 
   Row {
@@ -75,7 +78,7 @@ fn Row.new(entry: Entry) -> Row {
     collected,
     requested,
     unrequested,
-    has_plan: entry.by_plan is not none,
+    has_plan: basis is :plan(_),
     per_week,
     spare: outlook.map(spare_bales),
     runs_out_on: if outlook is some(:runs_out(on, _)) { on } else { none },
