@@ -24,7 +24,7 @@ pub fn by_plan(db: State, caller: Caller, owner_id: Str, now: Moment) -> PlanFor
     saved.plan,
     reservation.reserved - reservation.collected,
     pickups_since(db, caller, owner_id, saved.plan.counted_on).values(),
-    own_loads.filter_map(load => load.planned_pickup()),
+    own_loads.filter_map(load => load.waiting()),
     season.today(now),
     season.terms.ends_on,
   )

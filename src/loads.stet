@@ -24,17 +24,8 @@ pub data Ticket {
 
 fn Ticket.new(owner_id: Str, id: Str, load: Load) -> Ticket {
   Load { due_on, note, status, revision, .. } = load
-  shown = load.pickup() else Pickup { day: due_on, bales: load.bales }
-  Ticket {
-    id,
-    owner_id,
-    day: shown.day,
-    bales: shown.bales,
-    requested_bales: load.bales,
-    note,
-    status,
-    revision,
-  }
+  (day, bales) = if load.pickup() is some(it) { (it.day, it.bales) } else { (due_on, load.bales) }
+  Ticket { id, owner_id, day, bales, requested_bales: load.bales, note, status, revision }
 }
 
 pub fn tickets(db: State, caller: Caller, season: Int, owner_id: Str) -> List<Ticket> {

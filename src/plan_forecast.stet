@@ -4,7 +4,7 @@ part plan_forecast_spec
 import time { Date, DayNumber }
 import ../share/counts { Count, parts_per_bale }
 import ./forecast { Outlook }
-import ./records { Pickup, Plan, Rate }
+import ./records { Pickup, Plan, Rate, WaitingLoad }
 
 pub data PlanForecast {
   at_home: Int,       // in whole bales, after today's pickups and before feeding
@@ -16,13 +16,12 @@ pub data PlanForecast {
   may_count_twice: Bool,  // A waiting load was due before the count, and so may be in it too.
 }
 
-// Gives none if the season has ended. `waiting` has the day and the bales that each waiting load
-// was requested for. Both lists may be in any order.
+// Gives none if the season has ended. Both lists may be in any order.
 pub fn project(
   plan: Plan,
   uncollected: Count,
   pickups: [Pickup],
-  waiting: [Pickup],
+  waiting: [WaitingLoad],
   today: Date,
   ends_on: Date,
 ) -> PlanForecast? {
@@ -39,7 +38,7 @@ pub fn project(
   }
 
   claim if result is some(it) {
-    it.may_count_twice == any load in waiting { number(load.day) < number(plan.counted_on) }
+    it.may_count_twice == any load in waiting { number(load.due_on) < number(plan.counted_on) }
   }
 
   // Releasing the spare bales leaves no day unfed, and reserving the shortfall is just enough.
@@ -68,7 +67,7 @@ pub fn project(
     parts_left,
     outlook: outlook_for(plan, parts_left, first, last),
     next_load_by: first_unfed_day(plan, at_home, waiting, first, last),
-    may_count_twice: waiting.any(load => load.day < plan.counted_on),
+    may_count_twice: waiting.any(load => load.due_on < plan.counted_on),
   }
 }
 
@@ -141,7 +140,7 @@ fn outlook_for(plan: Plan, parts: Int, today: DayNumber, last: DayNumber) -> Out
 fn first_unfed_day(
   plan: Plan,
   parts: Int,
-  waiting: [Pickup],
+  waiting: [WaitingLoad],
   today: DayNumber,
   last: DayNumber,
 ) -> Date? {
@@ -159,9 +158,9 @@ fn first_unfed_day(
   none
 }
 
-fn parts_due_by(waiting: [Pickup], day: DayNumber) -> Int {
+fn parts_due_by(waiting: [WaitingLoad], day: DayNumber) -> Int {
   claim result == due_by(waiting, day)
 
   date = Date.from_day_number(day)
-  parts_per_bale * waiting.sum(load => if load.day <= date { load.bales } else { 0 })
+  parts_per_bale * waiting.sum(load => if load.due_on <= date { load.bales } else { 0 })
 }

@@ -11,10 +11,6 @@ import ./order_book
 import ./people { invited }
 import ./records { RateChange }
 
-fn loads_of(loads: [(Str, Int)]) -> List<Pickup> {
-  loads.map(((date, bales)) => Pickup { day: day("2027-{date}"), bales })
-}
-
 // Today is March 1, and there are 61 days from it through April 30.
 fn by(
   plan: Plan,
@@ -24,8 +20,9 @@ fn by(
   ends_on: Str = "04-30",
 ) -> PlanForecast {
   (today, last) = (day("2027-03-01"), day("2027-{ends_on}"))
-  project(plan, uncollected, loads_of(pickups), loads_of(waiting), today, last)
-    else panic("there should be a forecast")
+  gone = pickups.map(((date, bales)) => Pickup { day: day("2027-{date}"), bales })
+  due = waiting.map(((date, bales)) => WaitingLoad { due_on: day("2027-{date}"), bales })
+  project(plan, uncollected, gone, due, today, last) else panic("there should be a forecast")
 }
 
 test "a change counts from its day, in any order, and only up to the season's end" {
@@ -147,7 +144,7 @@ test "a plan's forecast agrees with feeding day by day, and following it leaves 
 
   (today, days) = (from_today(0), from_today(0).through(from_today(days_left)))
   pickups = collected.map(it => Pickup { day: from_today(-it.days), bales: it.bales })
-  waiting = requested.map(it => Pickup { day: from_today(it.days - 5), bales: it.bales })
+  waiting = requested.map(it => WaitingLoad { due_on: from_today(it.days - 5), bales: it.bales })
   uncollected = requested.sum(it => it.bales) + Int(unrequested)
   forecast = project(plan, uncollected, pickups, waiting, today, from_today(days_left))
     else panic("there should be a forecast")
@@ -159,7 +156,7 @@ test "a plan's forecast agrees with feeding day by day, and following it leaves 
   }
 
   expect (forecast.at_home, forecast.ran_out_on) == (home.flakes / 700, home.first_hungry)
-  arriving = waiting.map(load => Pickup { ..load, day: max(load.day, today) })
+  arriving = waiting.map(load => Pickup { day: max(load.due_on, today), bales: load.bales })
   expect forecast.next_load_by == first_hungry_day(plan, home.flakes, arriving, days)
 
   all_hay = home.flakes + 700 * uncollected

@@ -51,11 +51,11 @@ spec fn feed_through(plan: Plan, today: Int, day: Int) -> Int {
   if day < today { 0 } else { feed_through(plan, today, day - 1) + feed_on(plan, day) }
 }
 
-spec fn due_by(waiting: [Pickup], day: Int) -> Int {
-  70 * waiting.sum(load => if number(load.day) <= day { load.bales } else { 0 })
+spec fn due_by(waiting: [WaitingLoad], day: Int) -> Int {
+  70 * waiting.sum(load => if number(load.due_on) <= day { load.bales } else { 0 })
 }
 
-spec fn is_fed(plan: Plan, hay: Int, waiting: [Pickup], today: Int, day: Int) -> Bool {
+spec fn is_fed(plan: Plan, hay: Int, waiting: [WaitingLoad], today: Int, day: Int) -> Bool {
   feed_through(plan, today, day) <= hay + due_by(waiting, day)
 }
 
@@ -63,7 +63,7 @@ spec fn is_first_gap(
   found: Date?,
   plan: Plan,
   hay: Int,
-  waiting: [Pickup],
+  waiting: [WaitingLoad],
   today: Int,
   last: Int,
 ) -> Bool {

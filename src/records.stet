@@ -173,8 +173,11 @@ pub fn Load.pickup(self) -> Pickup? {
   if @status is :collected(pickup) { pickup } else { none }
 }
 
-pub fn Load.planned_pickup(self) -> Pickup? {
-  if @status is :waiting { Pickup { day: @due_on, bales: @bales } } else { none }
+// What was requested, of a load that's still in the barn.
+pub data WaitingLoad { due_on: Date, bales: Bales }
+
+pub fn Load.waiting(self) -> WaitingLoad? {
+  if @status is :waiting { WaitingLoad { due_on: @due_on, bales: @bales } } else { none }
 }
 
 pub fn Load.collected(self) -> Count {
