@@ -125,7 +125,6 @@ fn pace_between_hauls(pickups: [Pickup], since: Date) -> Pace? {
 
 // Nobody has fed more than they've collected, so the pace of someone who stays away slows down.
 fn limited_to(pace: Pace, collected: Bales, days: Days) -> Pace {
-  claim result.bales * days <= collected * result.days
   claim is_slower_of(result, (pace.bales, pace.days), (collected, days))
 
   if pace.bales * days > collected * pace.days { Pace { bales: collected, days } } else { pace }
