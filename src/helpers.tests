@@ -134,6 +134,12 @@ pub fn removing(owner: TestClient) -> ExportCall<()> {
 
 // ## Reading back what's shown
 
+// The bales in the barn, those that are reserved and not collected, and those that are free.
+pub fn barn_figures(farmer: TestClient) -> (Int, Int, Int) {
+  shown = farmer.send(Server.barn.summary())
+  (shown.in_barn, shown.uncollected, overview(farmer).free)
+}
+
 // A download's lines, without their quotes.
 pub fn rows_of(download: Reply) -> List<Text> {
   download.body.replace("\"", "").lines().map(line => Text(line))

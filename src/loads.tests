@@ -5,11 +5,7 @@ import server/scenarios { TestClient, kill, start, wait }
 import ./account { joined, signed_in }
 import ./barn
 import ./farms { Farm, expecting_ann, older_book }
-import ./helpers {
-  canceling, collecting, day, id_of, newest_load, open_farm, opening, overview, owner_with, plan_of,
-  recording, refusal, releasing, rename, requesting, reserving, rows_of, saving, statement_of,
-  undoing,
-}
+import ./helpers { canceling, collecting, day, id_of, newest_load, open_farm, opening, overview, owner_with, plan_of, recording, refusal, releasing, rename, requesting, reserving, rows_of, saving, statement_of, undoing }
 import ./main { play }
 import ./order_book
 import ./people { invited }

@@ -2,14 +2,8 @@ import calls { Seen }
 import test_tabs { BrowserTab, css, in_row }
 import server/saved_state
 import server/scenarios { TestClient, kill, start, wait }
-import ./farms {
-  Farm, counted_last_week, expecting_ann, feeding_one_a_day, filling_the_loft, older_book,
-  overstocked, planner, staying_away,
-}
-import ./helpers {
-  canceling, day, id_of, open_farm, owner_with, plan_of, recording, refusal, releasing, removing,
-  rename, requesting, reserving, rows_of, saving, statement_of, undoing,
-}
+import ./farms { Farm, counted_last_week, expecting_ann, feeding_one_a_day, filling_the_loft, older_book, overstocked, planner, staying_away }
+import ./helpers { canceling, day, id_of, open_farm, owner_with, plan_of, recording, refusal, releasing, removing, rename, requesting, reserving, rows_of, saving, statement_of, undoing }
 import ./main { play }
 import ./people { invited }
 import ./records { Pickup }
