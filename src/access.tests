@@ -4,7 +4,10 @@ import server/request_search
 import server/scenarios { Reply, TestClient, anonymous }
 import server/two_worlds
 import ./account { joined, signed_in }
-import ./helpers { canceling, collecting, id_of, open_farm, overview, owner_with, plan_of, recording, recounting, releasing, removing, requesting, reserving, saving, statement_of, undoing }
+import ./helpers {
+  canceling, collecting, id_of, open_farm, overview, owner_with, plan_of, recording, recounting,
+  releasing, removing, requesting, reserving, saving, statement_of, undoing,
+}
 import ./main { play }
 import ./people { invited }
 import ./plans { Version }

@@ -2,7 +2,9 @@ import calls { Seen }
 import test_tabs { BrowserTab, css }
 import server/scenarios
 import ./farms { feeding_one_a_day, overstocked, staying_away }
-import ./helpers { canceling, day, newest_load, open_farm, owner_with, recording, requesting, statement_of, undoing }
+import ./helpers {
+  canceling, day, newest_load, open_farm, owner_with, recording, requesting, statement_of, undoing,
+}
 import ./loads
 import ./main { play }
 

@@ -4,10 +4,9 @@ import error
 import server/backend { User }
 import server/http { Request }
 import server/sheets
-import ./access
+import ./access { Caller }
 import ./account
 import ./loads { Ticket }
-import ./order_book
 import ./state { database, State }
 
 pub fn download_latest(user: User, request: Request) -> http.Response {
@@ -23,15 +22,26 @@ pub data Contents { file_name: Text, collected: List<(Text, Ticket)> }
 
 // Gives the latest season's if `number` is none, and none if no season has that number.
 pub fn contents(user: User, db: State, number: Int?) -> Contents? {
-  standing = order_book.standing_loads(db, access.viewer(user), number else db.season_number)
   var collected = List<(Text, Ticket)>()
-  for load in take standing {
-    if load.status is :collected(_) { collected.push((account.name_of(db, load.owner_id), load)) }
+  for load in take collected_by_day(db, access.viewer(user), number else db.season_number) {
+    collected.push((account.name_of(db, load.owner_id), load))
   }
 
   asked_for = number else return Contents { file_name: "collected-loads.csv", collected }
   season = try db.seasons.get(asked_for)
   Contents { file_name: "collected-loads-{season.terms.ends_on}.csv", collected }
+}
+
+fn collected_by_day(db: State, caller: Caller, season: Int) -> List<Ticket> {
+  var found = List<Ticket>()
+  for owner_id, _ in access.all_reservations(db, caller, season) {
+    for id, load in access.loads(db, caller, season, owner_id) {
+      if load.status is :collected(_) { found.push(Ticket(owner_id, id, load)) }
+    }
+  }
+
+  found.sort_by(load => (load.day, load.id[..]))
+  found
 }
 
 fn download(user: User, request: Request, number: Int?) -> http.Response {

@@ -2,7 +2,9 @@ import csv
 import test_tabs { BrowserTab, css }
 import server/scenarios { anonymous, wait }
 import ./account { joined }
-import ./helpers { canceling, collecting, open_farm, owner_with, recording, rename, requesting, reserving, rows_of }
+import ./helpers {
+  canceling, collecting, open_farm, owner_with, recording, rename, requesting, reserving, rows_of,
+}
 import ./main { play }
 import ./people { invited }
 

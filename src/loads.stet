@@ -22,14 +22,14 @@ pub data Ticket {
   revision: Int,
 }
 
-fn Ticket.new(owner_id: Str, id: Str, load: Load) -> Ticket {
+pub fn Ticket.new(owner_id: Str, id: Str, load: Load) -> Ticket {
   Load { due_on, note, status, revision, .. } = load
   (day, bales) = if load.pickup() is some(it) { (it.day, it.bales) } else { (due_on, load.bales) }
   Ticket { id, owner_id, day, bales, requested_bales: load.bales, note, status, revision }
 }
 
-pub fn tickets(db: State, caller: Caller, season: Int, owner_id: Str) -> List<Ticket> {
-  access.loads(db, caller, season, owner_id).map((id, load) => Ticket(owner_id, id, load))
+pub fn tickets(db: State, caller: Caller, owner_id: Str) -> List<Ticket> {
+  access.loads(db, caller, db.season_number, owner_id).map((id, load) => Ticket(owner_id, id, load))
 }
 
 pub data UndonePickup {
@@ -50,16 +50,12 @@ pub fn UndonePickup.new(db: State, addresses: Addresses, undone: Undo) -> Undone
 pub data Trail { marked_by: Contact?, undos: List<UndonePickup> = [] }
 
 pub fn trail(db: State, caller: Caller, addresses: Addresses, ticket: Ticket) -> Trail {
+  load = access.load(db, caller, ticket.owner_id, ticket.id, :see_hay)
   undos = access.undos(db, caller, ticket.owner_id, ticket.id)
   Trail {
-    marked_by: marker(db, caller, addresses, ticket),
+    marked_by: load.marked_by.map(marker_id => Contact(db, addresses, marker_id)),
     undos: undos.map(undone => UndonePickup(db, addresses, undone)),
   }
-}
-
-pub fn marker(db: State, caller: Caller, addresses: Addresses, ticket: Ticket) -> Contact? {
-  load = access.load(db, caller, ticket.owner_id, ticket.id, :see_hay)
-  load.marked_by.map(marker_id => Contact(db, addresses, marker_id))
 }
 
 // ## For an owner, or the farm on their behalf

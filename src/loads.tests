@@ -5,7 +5,11 @@ import server/scenarios { TestClient, kill, start, wait }
 import ./account { joined, signed_in }
 import ./barn
 import ./farms { Farm, expecting_ann, older_book }
-import ./helpers { canceling, collecting, day, id_of, newest_load, open_farm, opening, overview, owner_with, plan_of, recording, refusal, releasing, rename, requesting, reserving, rows_of, saving, statement_of, undoing }
+import ./helpers {
+  canceling, collecting, day, id_of, newest_load, open_farm, opening, overview, owner_with, plan_of,
+  recording, refusal, releasing, rename, requesting, reserving, rows_of, saving, statement_of,
+  undoing,
+}
 import ./main { play }
 import ./order_book
 import ./people { invited }
@@ -452,7 +456,7 @@ test "a pickup that was marked before the book kept who did names nobody, and ca
   var db = older_book([("old", "2027-02-27")])
   var tx = saved_state.fake_tx("hal", Clock.now(), Role.farmhand.rank())
   (hal, addresses) = (access.writer(tx), access.no_addresses())
-  ticket = tickets(db, hal, 1, "ann")[0]
+  ticket = tickets(db, hal, "ann")[0]
   expect trail(db, hal, addresses, ticket) == Trail { marked_by: none }
   undo(edit db, edit tx, Seen.of(ticket))
   [undone] = trail(db, hal, addresses, ticket).undos else panic("there should be one undo")

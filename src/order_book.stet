@@ -58,19 +58,7 @@ export query earlier_seasons(user: User, db: State) -> List<EarlierSeason> {
   })
 }
 
-// Everyone's waiting and collected loads in a season, from the earliest day to the latest. Canceled
-// ones take no hay, so with enough accounts there could be more of them than a request can hold.
-pub fn standing_loads(db: State, caller: Caller, season: Int) -> List<Ticket> {
-  var found = List<Ticket>()
-  for owner_id, _ in access.all_reservations(db, caller, season) {
-    for load in loads.tickets(db, caller, season, owner_id) {
-      if load.status is :waiting | :collected(_) { found.push(load) }
-    }
-  }
-
-  found.sort_by(load => (load.day, load.id[..]))
-  found
-}
+// ## Pickups
 
 pub data OwnersLoad { owner: Contact, load: Ticket, marked_by: Contact? = none }
 pub data OwnersUndo { owner_id: Text, owner: Contact, undo: UndonePickup }
@@ -95,19 +83,17 @@ export query pickups(user: User, request: Request, now: Now) -> Pickups {
 
 pub fn read_pickups(user: User, db: State, addresses: Addresses, now: Now) -> Pickups {
   caller = access.viewer(user)
-  var waiting = List<OwnersLoad>(), gone = List<Ticket>()
-  for load in take standing_loads(db, caller, db.season_number) {
-    if load.status is :waiting {
-      waiting.push(OwnersLoad { owner: Contact(db, addresses, load.owner_id), load })
-    } else {
-      gone.push(load)
-    }
+  var standing = standing_loads(db, caller)
+  standing.waiting.sort_by(load => (load.day, load.id[..]))
+  var waiting = List<OwnersLoad>()
+  for load in take standing.waiting {
+    waiting.push(OwnersLoad { owner: Contact(db, addresses, load.owner_id), load })
   }
 
-  collected = last_marked(db, caller, gone).map(load => OwnersLoad {
-    owner: Contact(db, addresses, load.owner_id),
-    load,
-    marked_by: loads.marker(db, caller, addresses, load),
+  collected = last_marked(take standing.collected).map(it => OwnersLoad {
+    owner: Contact(db, addresses, it.load.owner_id),
+    load: it.load,
+    marked_by: it.marker_id.map(id => Contact(db, addresses, id)),
   })
 
   undone = access.all_undos(db, caller).map(((owner_id, undo)) => OwnersUndo {
@@ -119,19 +105,39 @@ pub fn read_pickups(user: User, db: State, addresses: Addresses, now: Now) -> Pi
   Pickups { running_low: running_low(db, caller, addresses, now), waiting, collected, undone }
 }
 
-// The last to be marked comes first. Those that an earlier build marked have no id for that, so
-// they come after the rest, in the reverse of the order that they're given in.
-fn last_marked(db: State, caller: Caller, collected: [Ticket]) -> List<Ticket> {
-  var order = List<(Text, Int)>()
-  for at, ticket in collected {
-    load = access.load(db, caller, ticket.owner_id, ticket.id, :see_hay)
-    order.push((load.marking_id else "", at))
+data CollectedLoad { load: Ticket, marking_order: Text, marker_id: Text? }
+
+// Neither list is in any order.
+data StandingLoads { waiting: List<Ticket> = [], collected: List<CollectedLoad> = [] }
+
+// Everyone's waiting and collected loads this season. Canceled ones take no hay, so with enough
+// accounts there could be more of them than a request can hold.
+fn standing_loads(db: State, caller: Caller) -> StandingLoads {
+  var found = StandingLoads {}
+  for owner_id, _ in access.all_reservations(db, caller, db.season_number) {
+    for id, saved in take access.loads(db, caller, db.season_number, owner_id) {
+      match saved.status {
+        :waiting => found.waiting.push(Ticket(owner_id, id, saved))
+        :collected(_) => found.collected.push(CollectedLoad {
+          load: Ticket(owner_id, id, saved),
+          marking_order: saved.marking_order(),
+          marker_id: take saved.marked_by,
+        })
+        :canceled | :canceled_by_farm => {}
+      }
+    }
   }
 
-  order.sort()
-  order.reverse()
-  order.truncate(max_collected)
-  order.map(((_, at)) => collected[at])
+  found
+}
+
+// The last to be marked comes first. Those that an earlier build marked go by their days, and then
+// by when they were entered.
+fn last_marked(take collected: List<CollectedLoad>) -> List<CollectedLoad> {
+  collected.sort_by(it => (it.marking_order[..], it.load.day, it.load.id[..]))
+  collected.reverse()
+  collected.truncate(max_collected)
+  collected
 }
 
 // An owner is running low if their next load is needed within this many days after today.

@@ -2,8 +2,14 @@ import calls { Seen }
 import test_tabs { BrowserTab, css, in_row }
 import server/saved_state
 import server/scenarios { TestClient, kill, start, wait }
-import ./farms { Farm, counted_last_week, expecting_ann, feeding_one_a_day, filling_the_loft, older_book, overstocked, planner, staying_away }
-import ./helpers { canceling, day, id_of, open_farm, owner_with, plan_of, recording, refusal, releasing, removing, rename, requesting, reserving, rows_of, saving, statement_of, undoing }
+import ./farms {
+  Farm, counted_last_week, expecting_ann, feeding_one_a_day, filling_the_loft, older_book,
+  overstocked, planner, staying_away,
+}
+import ./helpers {
+  canceling, day, id_of, open_farm, owner_with, plan_of, recording, refusal, releasing, removing,
+  rename, requesting, reserving, rows_of, saving, statement_of, undoing,
+}
 import ./main { play }
 import ./people { invited }
 import ./records { Pickup }
@@ -99,18 +105,22 @@ test "the load that was just marked heads the latest collected, whatever its day
   })
 }
 
+fn ids_by_marking(db: State, caller: Caller) -> List<Text> {
+  last_marked(standing_loads(db, caller).collected).map(it => it.load.id)
+}
+
 test "pickups that an earlier build marked come last, by day and then by when they were entered" {
   var db =
     older_book([("a", "2027-02-27"), ("b", "2027-02-28"), ("c", "2027-02-27"), ("d", "2027-03-01")])
   var tx =
     saved_state.fake_tx("hal", time.parse("2027-03-01T09:00:00Z") else never, Role.farmhand.rank())
   hal = access.writer(tx)
-  expect last_marked(db, hal, standing_loads(db, hal, 1)).map(it => it.id) == ["d", "b", "c", "a"]
+  expect ids_by_marking(db, hal) == ["d", "b", "c", "a"]
 
-  loads.undo(edit db, edit tx, Seen.of(loads.tickets(db, hal, 1, "ann")[0]))
+  loads.undo(edit db, edit tx, Seen.of(loads.tickets(db, hal, "ann")[0]))
   long_ago = Pickup { day: day("2027-01-01"), bales: 30 }
-  loads.collect(edit db, edit tx, Seen.of(loads.tickets(db, hal, 1, "ann")[0]), long_ago)
-  expect last_marked(db, hal, standing_loads(db, hal, 1)).map(it => it.id) == ["a", "d", "b", "c"]
+  loads.collect(edit db, edit tx, Seen.of(loads.tickets(db, hal, "ann")[0]), long_ago)
+  expect ids_by_marking(db, hal) == ["a", "d", "b", "c"]
 }
 
 test "the order book puts those who are short first, and only the farm sees it" with test_tabs {

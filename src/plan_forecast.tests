@@ -2,7 +2,10 @@ import test_tabs { BrowserTab, css, in_row }
 import server/scenarios { TestClient, wait }
 import ./account { joined }
 import ./farms { Farm, counted_last_week, expecting_ann, filling_the_loft, planner, staying_away }
-import ./helpers { canceling, day, end_season_on, gist, id_of, open_farm, opening, owner_with, plan_of, recording, releasing, requesting, reserving, saving, statement_of, undoing }
+import ./helpers {
+  canceling, day, end_season_on, gist, id_of, open_farm, opening, owner_with, plan_of, recording,
+  releasing, requesting, reserving, saving, statement_of, undoing,
+}
 import ./main { play }
 import ./order_book
 import ./people { invited }

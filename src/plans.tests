@@ -4,7 +4,10 @@ import server/scenarios { TestClient, kill, start, wait }
 import ./account { joined }
 import ./barn
 import ./farms { planner }
-import ./helpers { day, id_of, open_farm, opening, owner_with, plan_of, recording, refusal, releasing, removing, requesting, reserving, saving, statement_of }
+import ./helpers {
+  day, id_of, open_farm, opening, owner_with, plan_of, recording, refusal, releasing, removing,
+  requesting, reserving, saving, statement_of,
+}
 import ./main { play }
 import ./people { invited }
 import ./records { RateChange }

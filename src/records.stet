@@ -184,6 +184,17 @@ pub fn Load.collected(self) -> Count {
   if @status is :collected(pickup) { pickup.bales } else { 0 }
 }
 
+// The next two read the order of markings. They differ on one that an earlier build made, which has
+// no id. All that's known of it is that it wasn't before its load was entered.
+
+// Whether it's sure to have been marked after `event_id` was made. `load_id` is its own.
+pub fn Load.was_marked_after(self, load_id: Text, event_id: Text) -> Bool {
+  (@marking_id else load_id) > event_id
+}
+
+// Sorts markings by time. An earlier build's came before all the rest, and are in no known order.
+pub fn Load.marking_order(self) -> Text { @marking_id else "" }
+
 // A pickup that was taken back, by `author_id` on `day`. A later undo's id sorts after this one's.
 pub data Undo { id: Text, day: Date, author_id: Text, pickup: Pickup, marked_by: Text? }
 

@@ -69,8 +69,7 @@ fn has_late_marking(db: State, caller: Caller, recount_id: Text, day: Date) -> B
     }
 
     is_found = access.loads(db, caller, db.season_number, owner_id).any((id, load) => {
-      // All that's known of an older marking is that it wasn't before its load was entered.
-      load.pickup() is some(pickup) and pickup.day < day and (load.marking_id else id) > recount_id
+      load.pickup() is some(pickup) and pickup.day < day and load.was_marked_after(id, recount_id)
     })
 
     if is_found { return true }

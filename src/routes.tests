@@ -5,7 +5,10 @@ import time { Date }
 import server/scenarios { Reply, TestClient, wait }
 import ./account { joined }
 import ./forecast { Outlook }
-import ./helpers { day, open_farm, opening, overview, recording, recounting, releasing, removing, requesting, reserving, saving, statement_of }
+import ./helpers {
+  day, open_farm, opening, overview, recording, recounting, releasing, removing, requesting,
+  reserving, saving, statement_of,
+}
 import ./loads { Ticket, UndonePickup }
 import ./main { play }
 import ./people { invited }

@@ -45,7 +45,7 @@ pub fn read_statement(
     farmer: if entry.author_id == id { none } else { account.name_of(db, entry.author_id) },
   })
 
-  tickets = loads.tickets(db, caller, db.season_number, id)
+  tickets = loads.tickets(db, caller, id)
   Statement {
     holding: Holding(id, reservation),
     owner: Contact(db, addresses, id),

@@ -5,7 +5,10 @@ import test_tabs { BrowserTab, css, in_row }
 import server/scenarios { TestClient, wait }
 import ./barn
 import ./farms { feeding_one_a_day, planner }
-import ./helpers { day, end_season_on, gist, id_of, open_farm, owner_with, plan_of, recording, recounting, refusal, rename, requesting, rows_of, saving, undoing }
+import ./helpers {
+  day, end_season_on, gist, id_of, open_farm, owner_with, plan_of, recording, recounting, refusal,
+  rename, requesting, rows_of, saving, undoing,
+}
 import ./main { play }
 import ./people { invited }
 import ./records { Plan }
