@@ -274,6 +274,23 @@ test "a day or a count that's refused is explained at its field" with test_tabs 
   })
 }
 
+test "while a press is unanswered, the form doesn't send the load again" with test_tabs {
+  play(() => {
+    Farm { hal, ann, .. } = expecting_ann()
+    tab = hal.open_tab("/owners/{id_of(ann)}")
+    tab.set_network(:offline)
+    tab.click("Mark collected")
+    tab.click("More")
+    tab.click("Different count or day…")
+    tab.type("Bales", "5")
+    tab.click("Save")
+    tab.set_network(:ok)
+    wait(30s)
+    expect totals(ann) == (20, 0, 80) and tab.count(css("dialog")) == 0
+    expect not tab.screen().contains("already been collected")
+  })
+}
+
 // ## The day of a pickup
 
 test "a press on a page that's days behind saves the farm's day" with test_tabs {

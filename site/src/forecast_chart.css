@@ -2,7 +2,8 @@ figure { container-type: inline-size; display: block; min-width: 0; margin: 0; p
 .plot { display: block; width: 100%; height: 11rem; overflow: visible; font-size: 0.75rem }
 text { fill: var(--muted-foreground) }
 
-/* Beside the verdict, the chart can be so narrow that a month's date runs into an end's. */
+/* Beside the verdict, the chart can be so narrow that a month's date runs into an end's.
+   `clearance_when_narrow`, in forecast_chart.stet, says which dates those are. */
 @container (width < 32rem) { .near-end { display: none } }
 
 .rule { stroke: var(--border) }

@@ -2,7 +2,7 @@
 // slope is the owner's pace. With a plan, it's all the hay that's left to feed from today.
 import time { Date }
 import ../../share/counts { parts_per_bale }
-import ../../src/forecast { Forecast }
+import ../../src/forecast { Forecast, Outlook }
 import ../../src/loads { Ticket }
 import ../../src/plan_forecast { PlanForecast }
 import ../../src/records { Plan }
@@ -25,6 +25,8 @@ fn Scale.y_of_parts(self, parts: Int) -> F64 {
 }
 
 fn percent(part: Int, whole: Int) -> F64 { (1000.0 * F64(part) / F64(whole)).round() / 10.0 }
+
+// ## By the loads
 
 pub view LoadsChart(forecast: Forecast, statement: Statement, season: Overview) {
   scale = Scale {
@@ -72,14 +74,12 @@ view PaceLine(scale: Scale, forecast: Forecast) {
     :runs_out(on, _) => (scale.x(on), 100.0)
   }
 
-  is_short = forecast.outlook is :runs_out(_, _)
-
-  if is_short {
-    <rect class="gap" x="{x}%" width="{100.0 - x}%" height="100%"/>
-  }
-  <line class="pace" x1="0" y1="0" x2="{x}%" y2="{y}%"/>
-  <circle class="outcome" class.short={is_short} cx="{x}%" cy="{y}%" r="6"/>
+  <Outcome outlook={forecast.outlook} x={x} y={y}>
+    <line class="pace" x1="0" y1="0" x2="{x}%" y2="{y}%"/>
+  </Outcome>
 }
+
+// ## By a plan
 
 pub view PlanChart(forecast: PlanForecast, plan: Plan, season: Overview) {
   // The axis has three different numbers, even if there's no hay.
@@ -87,7 +87,6 @@ pub view PlanChart(forecast: PlanForecast, plan: Plan, season: Overview) {
   scale = Scale { since: season.today, ends_on: season.terms.ends_on, top }
   corners = corners_of(scale, forecast, plan)
   (x, y) = corners.last() else never
-  is_short = forecast.outlook is :runs_out(_, _)
 
   <figure>
     <svg
@@ -97,13 +96,11 @@ pub view PlanChart(forecast: PlanForecast, plan: Plan, season: Overview) {
     >
       <Axes scale={scale}/>
       <text x="0" y="-8">"Today"</text>
-      if is_short {
-        <rect class="gap" x="{x}%" width="{100.0 - x}%" height="100%"/>
-      }
-      <svg class="stretched" viewBox="0 0 100 100" preserveAspectRatio="none">
-        <polyline class="pace" points={corners.map(it => "{it.0},{it.1}").join(" ")}/>
-      </svg>
-      <circle class="outcome" class.short={is_short} cx="{x}%" cy="{y}%" r="6"/>
+      <Outcome outlook={forecast.outlook} x={x} y={y}>
+        <svg class="stretched" viewBox="0 0 100 100" preserveAspectRatio="none">
+          <polyline class="pace" points={corners.map(it => "{it.0},{it.1}").join(" ")}/>
+        </svg>
+      </Outcome>
     </svg>
     <figcaption>
       <span><span class="key-line"></span>"Left to feed by the plan, at home and in the barn"</span>
@@ -133,6 +130,19 @@ fn corners_of(scale: Scale, forecast: PlanForecast, plan: Plan) -> List<(F64, F6
   corners
 }
 
+// ## What both charts draw
+
+// Puts a dot where the line in `children` ends, and shades any days after it that have no hay.
+view Outcome(outlook: Outlook, x: F64, y: F64, children: view()) {
+  is_short = outlook is :runs_out(_, _)
+
+  if is_short {
+    <rect class="gap" x="{x}%" width="{100.0 - x}%" height="100%"/>
+  }
+  children()
+  <circle class="outcome" class.short={is_short} cx="{x}%" cy="{y}%" r="6"/>
+}
+
 view Axes(scale: Scale) {
   for i, bales in [0, scale.top / 2, scale.top] key i {
     y = scale.y(bales)
@@ -140,13 +150,28 @@ view Axes(scale: Scale) {
     <text x="-8" y="{y}%" dy="4" text-anchor="end">{bales.with_commas()}</text>
   }
   <text x="0" y="100%" dy="22">{words.day(scale.since)}</text>
+  <MonthLabels scale={scale}/>
+  <text x="100%" y="100%" dy="22" text-anchor="end">{words.day(scale.ends_on)}</text>
+}
+
+// ## Which months fit on the axis
+
+// A season that has more months than this labels only every second or third.
+const max_labels = 7
+
+// The narrower the chart, the further a month's date has to be from each end's, as a percentage of
+// the plot. Only a style sheet knows the width, so the last two work by giving a date a class.
+const clearance_when_wide = 12.0    // Any closer, and it isn't drawn at all.
+const clearance_when_narrow = 18.0  // forecast_chart.css hides .near-end in a narrow chart.
+const clearance_on_a_phone = 25.0   // Stet's look hides .wide-only on a phone.
+
+view MonthLabels(scale: Scale) {
   for i, first in labeled_months(scale) key i {
-    x = scale.x(first)
-    to_end = min(x, 100.0 - x)
+    clearance = scale.to_nearest_end(first)
     <text
-      class.wide-only={to_end < 25.0}
-      class.near-end={to_end < 18.0}
-      x="{x}%"
+      class.wide-only={clearance < clearance_on_a_phone}
+      class.near-end={clearance < clearance_when_narrow}
+      x="{scale.x(first)}%"
       y="100%"
       dy="22"
       text-anchor="middle"
@@ -154,13 +179,17 @@ view Axes(scale: Scale) {
       {words.day(first)}
     </text>
   }
-  <text x="100%" y="100%" dy="22" text-anchor="end">{words.day(scale.ends_on)}</text>
 }
 
 // The first days of the months that fit between the two ends' dates on a wide chart.
 fn labeled_months(scale: Scale) -> List<Date> {
   months = scale.since.year_month().through(scale.ends_on.year_month())
-  step = months.size.ceil_div(7)
+  step = months.size.ceil_div(max_labels)
   firsts = months.map(month => month.first_day())
-  firsts.filter(first => Int(first.month) % step == 0 and 12.0 < scale.x(first) < 88.0)
+  firsts.filter(first => {
+    Int(first.month) % step == 0 and scale.to_nearest_end(first) > clearance_when_wide
+  })
 }
+
+// This is negative for a day that's before the plot.
+fn Scale.to_nearest_end(self, day: Date) -> F64 { min(@x(day), 100.0 - @x(day)) }

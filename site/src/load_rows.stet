@@ -6,7 +6,6 @@ import time { Date }
 import widgets/dialog
 import widgets/menus
 import widgets/toasts
-import ../../share/counts { Bales }
 import ../../src/account { Contact }
 import ../../src/loads { Ticket, Trail, UndonePickup }
 import ../../src/records { Pickup }
@@ -73,25 +72,40 @@ view StatusBadge(load: Ticket, today: Date) {
   }
 }
 
-// What the form "What was collected?" has for the day when it opens.
-type FirstDay = today | blank
-
 view LoadButtons(load: Ticket, today: Date, may_collect: Bool) {
   live decision = calls.deciding_on(load)
-  var open_form: FirstDay? = none
+  var is_form_open = false
+  var suggests_today = false
 
-  // With no `day`, the server marks the load as it was requested, on the farm's day.
-  action collect(day: Date?, bales: Bales) {
+  fn open_form(with_today: Bool) {
+    @is_form_open = true
+    @suggests_today = with_today
+  }
+
+  // With no `pickup`, the server marks the load as it was requested, on the farm's day.
+  fn collect(pickup: Pickup?) {
+    bales = pickup?.bales else load.bales
+    await Server.loads.collect(@decision.seen, pickup)
+    @is_form_open = false
+    toasts.show("Marked {words.bales(bales)} collected.", kind: :success)
+  }
+
+  // While either of these two is unanswered, the load isn't sent again.
+  action collect_as_requested() {
     skip if running
 
-    await Server.loads.collect(@decision.seen, day.map(entered => Pickup { day: entered, bales }))
-    @open_form = none
-    toasts.show("Marked {words.bales(bales)} collected.", kind: :success)
+    if not collect_as_entered.running { await collect(none) }
+  }
+
+  action collect_as_entered(pickup: Pickup) {
+    skip if running
+
+    if not collect_as_requested.running { await collect(pickup) }
   }
 
   // An overdue load may have left on any day, and a plan that has counted it needs the true one.
   fn mark() {
-    if is_overdue(load, today) { @open_form = :blank } else { collect(none, load.bales) }
+    if is_overdue(load, today) { open_form(with_today: false) } else { collect_as_requested() }
   }
 
   action cancel() {
@@ -129,7 +143,9 @@ view LoadButtons(load: Ticket, today: Date, may_collect: Bool) {
         </button>
         <menus.Menu class="ghost icon" aria-label="More">
           view label() { <Icon name={icons.ellipsis}/> }
-          <menus.MenuItem on.click={@open_form = :today}>"Different count or day…"</menus.MenuItem>
+          <menus.MenuItem on.click={open_form(with_today: true)}>
+            "Different count or day…"
+          </menus.MenuItem>
           <menus.MenuItem on.click={cancel()}>"Cancel load…"</menus.MenuItem>
         </menus.Menu>
       }
@@ -138,11 +154,11 @@ view LoadButtons(load: Ticket, today: Date, may_collect: Bool) {
       else => {}
     }
   </span>
-  if @open_form is some(first_day) {
-    <FormDialog title="What was collected?" on.close={@open_form = none}>
-      <form key={load.id} on.submit={collect(form)}>
-        <PickupFields day={if first_day is :today { today } else { none }} bales={load.bales}/>
-        <DialogButtons accept="Save" on.close={@open_form = none}/>
+  if @is_form_open {
+    <FormDialog title="What was collected?" on.close={@is_form_open = false}>
+      <form key={load.id} on.submit={collect_as_entered(form)}>
+        <PickupFields day={if @suggests_today { today } else { none }} bales={load.bales}/>
+        <DialogButtons accept="Save" on.close={@is_form_open = false}/>
       </form>
     </FormDialog>
   }

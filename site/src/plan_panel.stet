@@ -83,23 +83,30 @@ view PlanFigures(plan: Plan, ends_on: Date) {
   </ul>
 }
 
+// If someone else saves while the dialog is open, the next press has to be stopped just once.
+// Either of two checks can do that, and with both it would be stopped twice.
+type StaleCheck =
+  | by_form      // Its Edit notices a save, but only one that came after the person began typing.
+  | by_decision  // This is for a save that came before.
+
 view PlanDialog(planning: Planning, today: Date, on.close) {
   var draft = Draft.of(planning.plan)
     .preset((edit new) => if planning.plan is none { new.counted_on.set(today) })
 
-  // Someone else's save stops the next press once. The form only does that itself if the person had
-  // begun by then, so otherwise the decision does.
-  var has_begun = false
-  var had_begun = false
+  var has_typed = false
+  var stale_check = StaleCheck.by_decision
   live decision = calls.deciding_on(planning.version)
 
-  // allow(unchecked-edit): The form's own Edit has the check then.
-  live seen = if @had_begun { Seen.of(planning.version) } else { @decision.seen }
-
-  task note_other_save {
+  task choose_stale_check {
     restart on planning.version
 
-    @had_begun = @has_begun
+    @stale_check = if @has_typed { :by_form } else { :by_decision }
+  }
+
+  live seen = match @stale_check {
+    // allow(unchecked-edit): The form's own Edit has the check.
+    :by_form => Seen.of(planning.version)
+    :by_decision => @decision.seen
   }
 
   <FormDialog
@@ -110,7 +117,7 @@ view PlanDialog(planning: Planning, today: Date, on.close) {
     <form
       edits={edit @draft}
       key={(planning.version.season, planning.version.owner_id)}
-      on.input={@has_begun = true}
+      on.input={@has_typed = true}
       on.submit={
         await Server.plans.save(@seen, form)
         on.close()
