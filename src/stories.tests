@@ -2,7 +2,9 @@
 // is March 1, the season ends on April 30, the barn opened with 1,000 bales, and Ann has reserved
 // 100.
 import test_tabs { BrowserTab, css, in_row }
+import time
 import server/scenarios { TestClient, wait }
+import ./account { join_by_form, signed_in }
 import ./barn
 import ./farms { feeding_one_a_day, planner }
 import ./helpers {
@@ -180,5 +182,39 @@ test "a season that has ended has no forecasts, and its download later has an ow
       "2027-02-10,Maple Ridge,40,,ann@example.com",
     ]
     expect rows_of(farmer.get("/loads.csv")) == [heading]
+  })
+}
+
+// The later dates are a year's last day and a leap day.
+test "the example in README.md gives its forecast on any date" {
+  set_time_limit(5m)
+  today = day(each("2027-03-01", "2027-12-31", "2028-02-29"))
+  play(() => {
+    wait(24h * time.days_between(day("2027-03-01"), today))
+    farmer = signed_in("farmer").open_tab("/")
+    farmer.type("Bales in the barn", "500")
+    farmer.type("Season ends on", "{today.plus_days(60) else never}")
+    farmer.click("Open the season")
+
+    ann = test_tabs.open_tab("/", browser: "private")
+    join_by_form(ann, "ann")
+    ann.type("Bales for the winter", "100")
+    ann.click("Reserve")
+    ann.click("Request a load")
+    ann.type("Bales", "20")
+    ann.type("Pickup day", "{today}")
+    ann.click("Request")
+
+    wait(5s)
+    expect farmer.texts(css("#due li p")) == ["20 bales for ann Today"]
+    farmer.click("Mark collected")
+    expect gist(ann) == ["Too early to tell"]
+
+    ann.click("Make a plan")
+    ann.type("Bales at home", "0")
+    ann.type("Bales fed a week", "7")
+    ann.click("Save")
+    expect gist(ann)[..2] == ["39 bales to spare", "20 bales at home today"]
+    expect ann.texts(css("#forecast button")) == ["Release 39 bales"]
   })
 }
